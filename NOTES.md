@@ -1,0 +1,16 @@
+# Notes
+
+## Open questions
+SPEC.md is a brief, so these were decided here. The owner may want them otherwise.
+- **Does a shortened sample share its prefix's handle?** Here it doesn't. The mark is a bit of the handle, so a program that keeps only handles still knows which stacks were cut.
+- **What does the allowance cover?** Here it covers all that the depot holds, including the space in which it builds a report. What a call hands to its caller (an expanded stack, saved bytes, a merge's map of handles) is the caller's.
+- **Is a frame a function?** Not always. A frame is any 64-bit number, such as a return address, and a report can be told which function each one is in.
+
+## Rules that must always hold
+1. Equal stacks get the same handle from a depot, whichever thread they come from and whatever was recorded in between.
+2. A handle expands to the stack that was recorded, unless it's marked as shortened. Then it expands to the longest prefix that the depot has, and the depot is full.
+3. No time is lost or counted twice, even when the depot is full, merged or saved.
+4. A function counts once for each sample in its inclusive time, however often it's on the stack.
+5. A depot never grows past its allowance.
+6. The frames that a stack shares with its thread's previous one aren't looked up.
+7. A call that's refused changes nothing that was recorded.
