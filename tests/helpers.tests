@@ -1,0 +1,38 @@
+// Generated samples, and the comparison of a depot with the model.
+
+import call_stack_depot { Depot, Options, allowance_for }
+import ./model { Model }
+
+// With few frames, stacks often overlap and recurse. With little room, depots often fill up.
+pub type FewFrames = u64 where it <= 3
+pub type Room = Int where 0 <= it <= 40
+
+// A sample that keeps some of the stack before it, and then calls more frames.
+pub data Step { returns: Int where 0 <= it <= 6, calls: List<FewFrames>, time: u8 }
+
+pub fn Step.apply(self, edit stack: List<u64>) {
+  stack.truncate(max(stack.size - @returns, 0))
+  for frame in @calls.first_items(4) { stack.push(frame) }
+}
+
+pub fn depot_with_room(capacity: Int, options: Options = Options {}) -> Depot {
+  Depot.new(allowance_for(capacity), options)
+}
+
+pub fn stack_times(depot: Depot) -> Map<(List<u64>, Bool), Int> {
+  var times = Map<(List<u64>, Bool), Int>()
+  depot.each_stack((handle, time) => {
+    key = (depot.expand(handle), handle.is_shortened())
+    expect not times.has(key) and depot.time_of(handle) == time
+    times[key] = time
+  })
+
+  times
+}
+
+pub fn expect_same(depot: Depot, model: Model) {
+  expect depot.size() == model.prefixes.size and depot.capacity() == model.capacity
+  expect depot.total_time() == model.total_time()
+  expect depot.shortened_time() == model.shortened_time()
+  expect stack_times(depot) == model.stack_times()
+}

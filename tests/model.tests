@@ -1,0 +1,39 @@
+// A plain version of the depot, written from SPEC.md. It keeps whole stacks in lists, and calls
+// nothing of the package.
+
+// A sample as it was charged.
+pub data Sample { stack: List<u64>, is_shortened: Bool, time: Int }
+
+pub data Model { capacity: Int, prefixes: List<List<u64>> = [], samples: List<Sample> = [] }
+
+// Stores each new prefix of the stack while there's room, and charges the longest one that's
+// stored.
+pub fn Model.record(edit self, stack: [u64], time: Int) -> Sample {
+  for size in 1..=stack.size {
+    if @prefixes.size < @capacity { @prefixes.push_unique(copy stack[..size]) }
+  }
+
+  longest = @prefixes.filter(prefix => stack.starts_with(prefix)).max_by(prefix => prefix.size)
+  stored = longest else List<u64>()
+  sample = Sample { stack: stored, is_shortened: stored.size < stack.size, time }
+  @samples.push(sample)
+  sample
+}
+
+pub fn Model.total_time(self) -> Int { @samples.sum(sample => sample.time) }
+
+pub fn Model.shortened_time(self) -> Int {
+  @samples.sum(sample => if sample.is_shortened { sample.time } else { 0 })
+}
+
+// The time of each stack that has any, with its shortened samples counted apart.
+pub fn Model.stack_times(self) -> Map<(List<u64>, Bool), Int> {
+  var times = Map<(List<u64>, Bool), Int>()
+  for sample in @samples {
+    if sample.time > 0 {
+      times.get_or_insert((sample.stack, sample.is_shortened), 0) += sample.time
+    }
+  }
+
+  times
+}
