@@ -1,7 +1,7 @@
 // Turns sampled call stacks into four-byte handles, within a fixed memory allowance.
 //
 //     var depot = Depot.new(64 << 20)
-//     handle = depot.record([main, parse, read], time: 10)
+//     handle = depot.record(thread, [main, parse, read], time: 10)
 //     frames = depot.expand(handle)
 //
 // A stack is a list of frames with the outermost caller first.
@@ -12,25 +12,37 @@ import ./allowance
 import ./frame_table { FrameTable }
 import ./handle as handles
 import ./ledger { Ledger }
+import ./threads { Threads }
+
+pub type Depth = threads.Depth
+
+pub type ThreadCount = threads.ThreadCount
 
 pub type Frame = handles.Frame
 pub type Handle = handles.Handle
+pub type ThreadId = threads.ThreadId
 pub type Time = ledger.Time
 pub type Capacity = frame_table.Capacity
 pub type Options = allowance.Options
 pub type AllowanceTooSmall = allowance.AllowanceTooSmall
 pub type TimeOverflow = ledger.TimeOverflow
 
-pub type Depot { table: FrameTable, ledger: Ledger }
+pub type Depot { table: FrameTable, ledger: Ledger, threads: Threads }
 
 // Returns the smallest allowance that has room for this many frames.
-pub fn allowance_for(capacity: Capacity) -> Int { allowance.bytes_needed(capacity) }
+pub fn allowance_for(capacity: Capacity, options: Options = Options {}) -> Int {
+  allowance.bytes_needed(capacity, options)
+}
 
 // Makes an empty depot with room for as many frames as fit in this many bytes. It takes all of its
 // memory now.
 pub fn Depot.new(bytes: Size, options: Options = Options {}) -> Depot fails AllowanceTooSmall {
-  capacity = allowance.capacity_within(bytes)
-  Depot { table: FrameTable.new(capacity, options.seed), ledger: Ledger.new(capacity) }
+  capacity = allowance.capacity_within(bytes, options)
+  Depot {
+    table: FrameTable.new(capacity, options.seed),
+    ledger: Ledger.new(capacity),
+    threads: Threads.new(options.threads, options.remembered_depth),
+  }
 }
 
 // How many pairs of caller and frame are stored.
@@ -44,16 +56,20 @@ pub fn Depot.total_time(self) -> Time { @ledger.total }
 
 pub fn Depot.shortened_time(self) -> Time { @ledger.shortened }
 
+// How many frames needed no lookup, because their thread's previous stack had them.
+pub fn Depot.reused_frames(self) -> Int { @threads.reused }
+
 // Charges a sample's time to its stack, and returns the stack's handle. If the stack doesn't fit,
 // the time goes to its longest stored prefix, and the handle is marked as shortened.
-pub fn Depot.record(edit self, stack: [Frame], time: Time = 1) -> Handle fails TimeOverflow {
+pub fn Depot.record(edit self, thread: ThreadId, stack: [Frame], time: Time = 1) -> Handle
+    fails TimeOverflow {
   claim never allocates
   claim fails == ((old self).total_time() + time > Int.max_value())
   claim if fails { identical(self, old self) }
   claim if succeeds { @total_time() == (old self).total_time() + time }
 
   @ledger.check_room(time)
-  handle = @table.intern(handles.root, stack, (_, _) => {})
+  handle = @threads.intern(edit @table, thread, stack)
   @ledger.charge(handle, time)
   handle
 }

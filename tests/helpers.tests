@@ -7,8 +7,25 @@ import ./model { Model }
 pub type FewFrames = u64 where it <= 3
 pub type Room = Int where 0 <= it <= 40
 
+// There are often more threads than rows, and stacks that are deeper than a row.
+pub data Setup {
+  capacity: Room,
+  threads: Int where 1 <= it <= 4,
+  depth: Int where 0 <= it <= 12,
+  seed: u64,
+}
+
+pub fn Setup.depot(self) -> Depot {
+  depot_with_room(@capacity, Options { threads: @threads, remembered_depth: @depth, seed: @seed })
+}
+
 // A sample that keeps some of the stack before it, and then calls more frames.
-pub data Step { returns: Int where 0 <= it <= 6, calls: List<FewFrames>, time: u8 }
+pub data Step {
+  thread: u64 where it <= 3,
+  returns: Int where 0 <= it <= 6,
+  calls: List<FewFrames>,
+  time: u8,
+}
 
 pub fn Step.apply(self, edit stack: List<u64>) {
   stack.truncate(max(stack.size - @returns, 0))
@@ -16,7 +33,7 @@ pub fn Step.apply(self, edit stack: List<u64>) {
 }
 
 pub fn depot_with_room(capacity: Int, options: Options = Options {}) -> Depot {
-  Depot.new(allowance_for(capacity), options)
+  Depot.new(allowance_for(capacity, options), options)
 }
 
 pub fn stack_times(depot: Depot) -> Map<(List<u64>, Bool), Int> {

@@ -1,52 +1,64 @@
-import call_stack_depot { AllowanceTooSmall, Depot, Handle, Options, TimeOverflow, allowance_for }
-import ./helpers { Room, Step, depot_with_room, expect_same }
+import call_stack_depot { AllowanceTooSmall, Depot, Handle, TimeOverflow, allowance_for }
+import ./helpers { Setup, Step, depot_with_room, expect_same }
 import ./model { Model }
 
 test "equal stacks get one handle, which expands to the stack" {
   var depot = Depot.new(1 << 20)
-  first = depot.record([1, 2, 3], time: 10)
-  other = depot.record([1, 2, u64.max_value()])
-  expect depot.record([1, 2, 3], time: 5) == first and first != other
+  first = depot.record(0, [1, 2, 3], time: 10)
+  other = depot.record(0, [1, 2, u64.max_value()])
+  expect depot.record(0, [1, 2, 3], time: 5) == first and first != other
   expect depot.expand(first) == [1, 2, 3] and depot.expand(other) == [1, 2, u64.max_value()]
   expect depot.time_of(first) == 15 and depot.total_time() == 16 and depot.size() == 4
 }
 
 test "a sample that doesn't fit is charged to its longest stored prefix, and marked" {
   var depot = depot_with_room(3)
-  whole = depot.record([1, 2, 3], time: 1)
-  cut = depot.record([1, 2, 4, 3], time: 10)
+  whole = depot.record(0, [1, 2, 3], time: 1)
+  cut = depot.record(0, [1, 2, 4, 3], time: 10)
   expect not whole.is_shortened() and cut.is_shortened() and depot.expand(cut) == [1, 2]
-  expect depot.record([1, 2, 4, 3], time: 100) == cut
-  expect not depot.record([1, 2], time: 1000).is_shortened()
+  expect depot.record(0, [1, 2, 4, 3], time: 100) == cut
+  expect not depot.record(0, [1, 2], time: 1000).is_shortened()
   expect depot.time_of(cut) == 110 and depot.shortened_time() == 110 and depot.total_time() == 1111
 }
 
 test "an empty stack is whole, even in a depot with no room" {
   var depot = depot_with_room(0)
-  empty = depot.record([])
-  cut = depot.record([5])
+  empty = depot.record(0, [])
+  cut = depot.record(0, [5])
   expect not empty.is_shortened() and cut.is_shortened()
   expect depot.expand(empty) == [] and depot.expand(cut) == []
 }
 
-test "recording agrees with the model" (capacity: Room, seed: u64, steps: List<Step>) {
-  var depot = depot_with_room(capacity, Options { seed }), model = Model { capacity }
+test "recording agrees with the model" (setup: Setup, steps: List<Step>) {
+  var depot = setup.depot(), model = Model { capacity: setup.capacity }
   var stack = List<u64>(), seen = Map<List<u64>, Handle>()
   for step in steps {
     step.apply(edit stack)
-    handle = depot.record(stack, step.time)
+    handle = depot.record(step.thread, stack, step.time)
     sample = model.record(stack, step.time)
     expect depot.expand(handle) == sample.stack and handle.is_shortened() == sample.is_shortened
     expect seen.get_or_insert(stack, handle) == handle
   }
 
-  for earlier, handle in seen { expect depot.record(earlier, 0) == handle }
+  for earlier, handle in seen { expect depot.record(9, earlier, 0) == handle }
   expect_same(depot, model)
+}
+
+test "threads that take turns each reuse their own previous stack" (steps: List<Step>) {
+  var depot = depot_with_room(4 * steps.size), stacks = List.filled(4, List<u64>())
+  for step in steps {
+    edit stack = stacks[Int(step.thread)]
+    previous = copy stack
+    step.apply(edit stack)
+    before = depot.reused_frames()
+    _ = depot.record(step.thread << 40, stack)
+    expect depot.reused_frames() - before >= min(stack.common_prefix(previous).size, 512)
+  }
 }
 
 test "a handle can be kept as its number" {
   var depot = depot_with_room(2)
-  for handle in [depot.record([1, 2]), depot.record([1, 2, 3])] {
+  for handle in [depot.record(0, [1, 2]), depot.record(0, [1, 2, 3])] {
     expect depot.handle(handle.number) == handle
   }
 
@@ -55,17 +67,17 @@ test "a handle can be kept as its number" {
 
 test "expand_into keeps what's already in the list" {
   var depot = depot_with_room(2), frames: List<u64> = [9]
-  handle = depot.record([1, 2])
+  handle = depot.record(0, [1, 2])
   depot.expand_into(handle, edit frames)
   expect frames == [9, 1, 2]
 }
 
 test "a time that would overflow the total is refused, and stores nothing" {
   var depot = depot_with_room(9)
-  _ = depot.record([1], Int.max_value() - 1)
-  expect depot.record([2], 2) fails TimeOverflow {}
+  _ = depot.record(0, [1], Int.max_value() - 1)
+  expect depot.record(0, [2], 2) fails TimeOverflow {}
   expect depot.size() == 1
-  _ = depot.record([2], 1)
+  _ = depot.record(0, [2], 1)
   expect depot.total_time() == Int.max_value()
 }
 
