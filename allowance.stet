@@ -2,6 +2,8 @@
 
 import ./frame_table { Capacity }
 import ./handle { max_capacity }
+import ./ledger
+import ./report
 import ./threads { Depth, ThreadCount }
 
 pub data Options {
@@ -9,6 +11,9 @@ pub data Options {
   // and deeper stacks get the same handles, but take longer.
   threads: ThreadCount = 64,
   remembered_depth: Depth = 512,
+  // The most functions that a report can have. By default there's space for one for each frame, so
+  // a report can't fail. A limit leaves up to twice as much room for frames.
+  max_functions: Capacity = max_capacity,
   // Changes where frames go in the hash tables, and never changes a result. Choose it at random if
   // someone might craft frames that collide.
   seed: u64 = 0,
@@ -26,13 +31,18 @@ AllowanceTooSmall is Shown {
 // The depot's own record, and the rounding of its shortest lists.
 const overhead_bytes = 1024
 
-// A node has a time for whole samples, and one for shortened samples.
-const bytes_per_node = frame_table.bytes_per_node + 2 * 8
+const bytes_per_node = frame_table.bytes_per_node + ledger.bytes_per_node + report.bytes_per_node
+
+// A report can't have more functions than there are frames.
+pub fn function_capacity(capacity: Capacity, options: Options) -> Capacity {
+  min(capacity, options.max_functions)
+}
 
 // Returns the memory that a depot takes if it has room for this many frames.
 pub fn bytes_needed(capacity: Capacity, options: Options) -> Int {
   thread_bytes = threads.bytes_needed(options.threads, options.remembered_depth)
-  overhead_bytes + thread_bytes + (capacity + 1) * bytes_per_node
+  function_bytes = function_capacity(capacity, options) * report.bytes_per_function
+  overhead_bytes + thread_bytes + function_bytes + (capacity + 1) * bytes_per_node
 }
 
 // Returns the most frames that fit in an allowance.
@@ -43,5 +53,10 @@ pub fn capacity_within(allowance: Size, options: Options) -> Capacity fails Allo
 
   needed = bytes_needed(0, options)
   if allowance < needed { fail AllowanceTooSmall { allowance, needed } }
-  min((allowance - needed) / bytes_per_node, max_capacity)
+
+  // Each frame also pays for a function, until max_functions of those are paid for.
+  spare = allowance - needed
+  below_limit = spare / (bytes_per_node + report.bytes_per_function)
+  past_limit = (spare - options.max_functions * report.bytes_per_function) / bytes_per_node
+  min(max(below_limit, past_limit), max_capacity)
 }

@@ -12,6 +12,7 @@ import ./allowance
 import ./frame_table { FrameTable }
 import ./handle as handles
 import ./ledger { Ledger }
+import ./report as reports { Workspace }
 import ./threads { Threads }
 
 pub type Depth = threads.Depth
@@ -25,9 +26,12 @@ pub type Time = ledger.Time
 pub type Capacity = frame_table.Capacity
 pub type Options = allowance.Options
 pub type AllowanceTooSmall = allowance.AllowanceTooSmall
+pub type Function = reports.Function
+pub type FunctionTime = reports.FunctionTime
+pub type TooManyFunctions = reports.TooManyFunctions
 pub type TimeOverflow = ledger.TimeOverflow
 
-pub type Depot { table: FrameTable, ledger: Ledger, threads: Threads }
+pub type Depot { table: FrameTable, ledger: Ledger, threads: Threads, workspace: Workspace }
 
 // Returns the smallest allowance that has room for this many frames.
 pub fn allowance_for(capacity: Capacity, options: Options = Options {}) -> Int {
@@ -42,6 +46,11 @@ pub fn Depot.new(bytes: Size, options: Options = Options {}) -> Depot fails Allo
     table: FrameTable.new(capacity, options.seed),
     ledger: Ledger.new(capacity),
     threads: Threads.new(options.threads, options.remembered_depth),
+    workspace: Workspace.new(
+      capacity,
+      allowance.function_capacity(capacity, options),
+      options.seed,
+    ),
   }
 }
 
@@ -55,6 +64,9 @@ pub fn Depot.capacity(self) -> Int { @table.capacity() }
 pub fn Depot.total_time(self) -> Time { @ledger.total }
 
 pub fn Depot.shortened_time(self) -> Time { @ledger.shortened }
+
+// The time that belongs to no function, because a stack was empty or was shortened to nothing.
+pub fn Depot.unattributed_time(self) -> Time { @ledger.time_at(handles.root) }
 
 // How many frames needed no lookup, because their thread's previous stack had them.
 pub fn Depot.reused_frames(self) -> Int { @threads.reused }
@@ -117,3 +129,19 @@ pub fn Depot.each_stack<E>(self, visit: fn(Handle, Time) fails E) fails E {
     }
   }
 }
+
+// Returns the time in and beneath each function. If frames are addresses, pass a function_of that
+// says which function each is in. It's called once for each stored frame.
+//
+// The rows are sorted by inclusive time and then own time, longest first, and then by function.
+// They're in the depot's space for reports, which is all that this edits.
+pub fn Depot.report(
+  edit self,
+  function_of: fn(Frame) -> Function = unchanged,
+) -> edit [FunctionTime] fails TooManyFunctions {
+  @workspace.add_up(@table, @ledger, function_of)
+  @workspace.report()
+}
+
+// The default for a function that maps frames.
+pub fn unchanged(frame: Frame) -> Frame { frame }

@@ -1,7 +1,7 @@
 // The time that has been charged to each handle.
 
 import ./frame_table { Capacity }
-import ./handle { Handle }
+import ./handle { Handle, Node }
 
 // Time in a unit of the caller's choice, such as nanoseconds, cycles or samples.
 pub type Time = Int where it >= 0
@@ -12,6 +12,8 @@ pub data TimeOverflow {}
 TimeOverflow is Shown {
   fn text(self) -> Text { "the depot's total time would be over 2^63 - 1" }
 }
+
+pub const bytes_per_node = 2 * 8
 
 pub type Ledger {
   // Indexed by a handle's number, so a node's whole and shortened times are side by side.
@@ -25,6 +27,11 @@ pub fn Ledger.new(capacity: Capacity) -> Ledger {
 }
 
 pub fn Ledger.time_of(self, handle: Handle) -> Time { @times[handle.number] }
+
+// The time of a node's samples, both whole and shortened.
+pub fn Ledger.time_at(self, node: Node) -> Time {
+  @time_of(Handle.whole(node)) + @time_of(Handle.shortened(node))
+}
 
 // Call this before changing anything. No sum of charges can overflow if the total doesn't.
 pub fn Ledger.check_room(self, time: Time) fails TimeOverflow {

@@ -1,7 +1,7 @@
 // Generated samples, and the comparison of a depot with the model.
 
-import call_stack_depot { Depot, Options, allowance_for }
-import ./model { Model }
+import call_stack_depot { Depot, FunctionTime, Options, allowance_for }
+import ./model { Model, Row }
 
 // With few frames, stacks often overlap and recurse. With little room, depots often fill up.
 pub type FewFrames = u64 where it <= 3
@@ -47,9 +47,23 @@ pub fn stack_times(depot: Depot) -> Map<(List<u64>, Bool), Int> {
   times
 }
 
-pub fn expect_same(depot: Depot, model: Model) {
+pub fn rows(report: [FunctionTime]) -> List<Row> {
+  report.map(row => Row {
+    function: row.function,
+    own: row.own,
+    inclusive: row.inclusive,
+    shortened: row.shortened,
+  })
+}
+
+pub fn expect_same(edit depot: Depot, model: Model) {
   expect depot.size() == model.prefixes.size and depot.capacity() == model.capacity
   expect depot.total_time() == model.total_time()
   expect depot.shortened_time() == model.shortened_time()
   expect stack_times(depot) == model.stack_times()
+  expect rows(depot.report()) == model.report(frame => frame)
+
+  by_pairs = depot.report(frame => frame / 2)
+  expect rows(by_pairs) == model.report(frame => frame / 2)
+  expect depot.unattributed_time() + by_pairs.sum(row => row.own) == model.total_time()
 }

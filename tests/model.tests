@@ -37,3 +37,25 @@ pub fn Model.stack_times(self) -> Map<(List<u64>, Bool), Int> {
 
   times
 }
+
+pub data Row { function: u64, own: Int, inclusive: Int, shortened: Int }
+
+// Asks of each function and each sample whether the function is on top, and whether it's there at
+// all.
+pub fn Model.report(self, function_of: fn(u64) -> u64) -> List<Row> {
+  functions = Set.of(@prefixes.flatten().map(frame => function_of(frame)))
+  var rows = List<Row>()
+  for function in functions {
+    var row = Row { function, own: 0, inclusive: 0, shortened: 0 }
+    for sample in @samples {
+      called = sample.stack.map(frame => function_of(frame))
+      if called.has(function) { row.inclusive += sample.time }
+      if called.last() == function { row.own += sample.time }
+      if called.last() == function and sample.is_shortened { row.shortened += sample.time }
+    }
+
+    rows.push(row)
+  }
+
+  rows.sorted_by(row => (-row.inclusive, -row.own, row.function))
+}

@@ -41,7 +41,7 @@ test "recording agrees with the model" (setup: Setup, steps: List<Step>) {
   }
 
   for earlier, handle in seen { expect depot.record(9, earlier, 0) == handle }
-  expect_same(depot, model)
+  expect_same(edit depot, model)
 }
 
 test "threads that take turns each reuse their own previous stack" (steps: List<Step>) {
