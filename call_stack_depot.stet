@@ -12,6 +12,7 @@ import ./allowance
 import ./frame_table { FrameTable }
 import ./handle as handles
 import ./ledger { Ledger }
+import ./merging
 import ./report as reports { Workspace }
 import ./threads { Threads }
 
@@ -26,6 +27,7 @@ pub type Time = ledger.Time
 pub type Capacity = frame_table.Capacity
 pub type Options = allowance.Options
 pub type AllowanceTooSmall = allowance.AllowanceTooSmall
+pub type HandleMap = merging.HandleMap
 pub type Function = reports.Function
 pub type FunctionTime = reports.FunctionTime
 pub type TooManyFunctions = reports.TooManyFunctions
@@ -66,7 +68,7 @@ pub fn Depot.total_time(self) -> Time { @ledger.total }
 pub fn Depot.shortened_time(self) -> Time { @ledger.shortened }
 
 // The time that belongs to no function, because a stack was empty or was shortened to nothing.
-pub fn Depot.unattributed_time(self) -> Time { @ledger.time_at(handles.root) }
+pub fn Depot.unattributed_time(self) -> Time { @ledger.times_at(handles.root).sum() }
 
 // How many frames needed no lookup, because their thread's previous stack had them.
 pub fn Depot.reused_frames(self) -> Int { @threads.reused }
@@ -141,6 +143,34 @@ pub fn Depot.report(
 ) -> edit [FunctionTime] fails TooManyFunctions {
   @workspace.add_up(@table, @ledger, function_of)
   @workspace.report()
+}
+
+// Adds another depot's stacks and times to this one, whose own handles stay as they are. If the
+// runs numbered their frames differently, pass a translate that turns the other's frames into this
+// one's. Stacks that don't fit are shortened, with the space going to those that the other stored
+// first.
+pub fn Depot.merge(
+  edit self,
+  other: Depot,
+  translate: fn(Frame) -> Frame = unchanged,
+) -> ignorable HandleMap fails TimeOverflow {
+  claim fails == ((old self).total_time() + other.total_time() > Int.max_value())
+  claim if fails { identical(self, old self) }
+  tested claim if succeeds {
+    @total_time() == (old self).total_time() + other.total_time()
+  }
+
+  @ledger.check_room(other.total_time())
+  var map = HandleMap.new(other.table.size)
+  for node in handles.root..=other.table.size {
+    if node != handles.root {
+      map.add(edit @table, other.table.caller(node), translate(other.table.frame(node)))
+    }
+
+    map.charge(edit @ledger, node, other.ledger.times_at(node))
+  }
+
+  map
 }
 
 // The default for a function that maps frames.

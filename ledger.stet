@@ -28,9 +28,12 @@ pub fn Ledger.new(capacity: Capacity) -> Ledger {
 
 pub fn Ledger.time_of(self, handle: Handle) -> Time { @times[handle.number] }
 
-// The time of a node's samples, both whole and shortened.
-pub fn Ledger.time_at(self, node: Node) -> Time {
-  @time_of(Handle.whole(node)) + @time_of(Handle.shortened(node))
+pub data NodeTimes { whole: Time, shortened: Time }
+
+pub fn NodeTimes.sum(self) -> Time { @whole + @shortened }
+
+pub fn Ledger.times_at(self, node: Node) -> NodeTimes {
+  NodeTimes { whole: @time_of(Handle.whole(node)), shortened: @time_of(Handle.shortened(node)) }
 }
 
 // Call this before changing anything. No sum of charges can overflow if the total doesn't.

@@ -6,7 +6,7 @@
 
 import sorted
 import ./frame_table { Capacity, FrameTable }
-import ./handle { Frame, Handle, Node, root }
+import ./handle { Frame, Node, root }
 import ./hashing
 import ./ledger { Ledger, Time }
 
@@ -117,10 +117,10 @@ fn Workspace.walk(
       innermost_row = row
     }
 
-    own = ledger.time_at(node)
-    @rows[row].own += own
-    @rows[row].shortened += ledger.time_of(Handle.shortened(node))
-    clock += own
+    times = ledger.times_at(node)
+    @rows[row].own += times.sum()
+    @rows[row].shortened += times.shortened
+    clock += times.sum()
 
     // Leave each node that has no more callees to visit.
     var next = @links[node].first_callee

@@ -1,6 +1,6 @@
 // Generated samples, and the comparison of a depot with the model.
 
-import call_stack_depot { Depot, FunctionTime, Options, allowance_for }
+import call_stack_depot { Depot, FunctionTime, Handle, Options, allowance_for }
 import ./model { Model, Row }
 
 // With few frames, stacks often overlap and recurse. With little room, depots often fill up.
@@ -34,6 +34,24 @@ pub fn Step.apply(self, edit stack: List<u64>) {
 
 pub fn depot_with_room(capacity: Int, options: Options = Options {}) -> Depot {
   Depot.new(allowance_for(capacity, options), options)
+}
+
+// A depot and a model that have been given the same samples, and the handle of each sample.
+pub data Run { depot: Depot, model: Model, handles: List<Handle> = [] }
+
+pub fn Run.new(setup: Setup, steps: [Step]) -> Run {
+  var run = Run { depot: setup.depot(), model: Model { capacity: setup.capacity } }
+  run.record(steps)
+  run
+}
+
+pub fn Run.record(edit self, steps: [Step]) {
+  var stack = List<u64>()
+  for step in steps {
+    step.apply(edit stack)
+    @handles.push(@depot.record(step.thread, stack, step.time))
+    _ = @model.record(stack, step.time)
+  }
 }
 
 pub fn stack_times(depot: Depot) -> Map<(List<u64>, Bool), Int> {

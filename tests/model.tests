@@ -8,16 +8,23 @@ pub data Model { capacity: Int, prefixes: List<List<u64>> = [], samples: List<Sa
 
 // Stores each new prefix of the stack while there's room, and charges the longest one that's
 // stored.
-pub fn Model.record(edit self, stack: [u64], time: Int) -> Sample {
+pub fn Model.record(edit self, stack: [u64], time: Int, was_shortened: Bool = false) -> Sample {
   for size in 1..=stack.size {
     if @prefixes.size < @capacity { @prefixes.push_unique(copy stack[..size]) }
   }
 
   longest = @prefixes.filter(prefix => stack.starts_with(prefix)).max_by(prefix => prefix.size)
   stored = longest else List<u64>()
-  sample = Sample { stack: stored, is_shortened: stored.size < stack.size, time }
+  sample = Sample { stack: stored, is_shortened: was_shortened or stored.size < stack.size, time }
   @samples.push(sample)
   sample
+}
+
+// Merging is recording the other's samples again.
+pub fn Model.merge(edit self, other: Model, translate: fn(u64) -> u64) -> List<Sample> {
+  other.samples.map(
+    sample => @record(sample.stack.map(frame => translate(frame)), sample.time, sample.is_shortened)
+  )
 }
 
 pub fn Model.total_time(self) -> Int { @samples.sum(sample => sample.time) }

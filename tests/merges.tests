@@ -1,0 +1,66 @@
+import call_stack_depot { TimeOverflow }
+import ./helpers { Run, Setup, Step, depot_with_room, expect_same }
+
+test "runs that loaded the program at different addresses add up" {
+  var first = depot_with_room(9), second = depot_with_room(9)
+  ours = first.record(0, [0x1010, 0x1020], time: 3)
+  _ = second.record(0, [0x7030], time: 1)
+  theirs = second.record(0, [0x7010, 0x7020], time: 4)
+  map = first.merge(second, address => address - 0x6000)
+  expect map.get(theirs) == ours and first.time_of(ours) == 7
+  expect first.size() == 3 and first.total_time() == 8 and second.total_time() == 5
+}
+
+test "frames above a cut aren't attached to the prefix" {
+  var small = depot_with_room(2), other = depot_with_room(9)
+  _ = small.record(0, [1, 3])
+  deep = other.record(0, [1, 2, 3], time: 5)
+  cut = try small.merge(other).get(deep)
+  expect cut.is_shortened() and small.expand(cut) == [1] and small.shortened_time() == 5
+}
+
+test "a shortened sample stays marked in a larger depot" {
+  var small = depot_with_room(1), large = depot_with_room(9)
+  cut = small.record(0, [1, 2], time: 5)
+  merged = try large.merge(small).get(cut)
+  expect merged.is_shortened() and large.expand(merged) == [1] and large.shortened_time() == 5
+}
+
+test "a map has no handles past the other depot's" {
+  var depot = depot_with_room(9)
+  ours = depot.record(0, [1])
+  expect depot.merge(depot_with_room(9)).get(ours) is none
+}
+
+test "a merge that would overflow the total is refused, and stores nothing" {
+  var depot = depot_with_room(9), other = depot_with_room(9)
+  _ = depot.record(0, [1], Int.max_value())
+  _ = other.record(0, [2], 1)
+  expect depot.merge(other) fails TimeOverflow {}
+  expect depot.size() == 1
+}
+
+// A divisor of 2 makes different frames of the other depot equal in this one.
+type Divisor = u64 where 1 <= it <= 2
+
+test "merging agrees with recording the other's samples" (
+  setups: [Setup; 2],
+  steps: [List<Step>; 3],
+  divisor: Divisor,
+) {
+  var ours = Run(setups[0], steps[0])
+  theirs = Run(setups[1], steps[1])
+  map = ours.depot.merge(theirs.depot, frame => frame / divisor)
+  for index, sample in ours.model.merge(theirs.model, frame => frame / divisor) {
+    handle = try map.get(theirs.handles[index])
+    expect ours.depot.expand(handle) == sample.stack
+    expect handle.is_shortened() == sample.is_shortened
+  }
+
+  // Stacks from before the merge keep their handles, and new ones can still be recorded.
+  earlier = ours.handles.take()
+  ours.record(steps[0])
+  expect ours.handles == earlier
+  ours.record(steps[2])
+  expect_same(edit ours.depot, ours.model)
+}
