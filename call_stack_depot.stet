@@ -14,6 +14,7 @@ import ./handle as handles
 import ./ledger { Ledger }
 import ./merging
 import ./report as reports { Workspace }
+import ./saved
 import ./threads { Threads }
 
 pub type Depth = threads.Depth
@@ -28,6 +29,7 @@ pub type Capacity = frame_table.Capacity
 pub type Options = allowance.Options
 pub type AllowanceTooSmall = allowance.AllowanceTooSmall
 pub type HandleMap = merging.HandleMap
+pub type Unreadable = saved.Unreadable
 pub type Function = reports.Function
 pub type FunctionTime = reports.FunctionTime
 pub type TooManyFunctions = reports.TooManyFunctions
@@ -169,6 +171,29 @@ pub fn Depot.merge(
 
     map.charge(edit @ledger, node, other.ledger.times_at(node))
   }
+
+  map
+}
+
+// Returns the stacks and times in a compact form, for another run to pass to merge_bytes.
+pub fn Depot.to_bytes(self) -> List<u8> { saved.write(@table, @ledger) }
+
+// Does what merge does, straight from a depot's bytes. An empty depot that has room for them gives
+// each stack the handle that it had before, unless translate makes two frames equal.
+pub fn Depot.merge_bytes(
+  edit self,
+  bytes: [u8],
+  translate: fn(Frame) -> Frame = unchanged,
+) -> ignorable HandleMap fails Unreadable | TimeOverflow {
+  tested claim if fails { identical(self, old self) }
+
+  summary = saved.check(bytes)
+  @ledger.check_room(summary.total_time)
+  var map = HandleMap.new(summary.frame_count)
+  _ = saved.read(bytes, (node, found) => {
+    if node != handles.root { map.add(edit @table, found.caller, translate(found.frame)) }
+    map.charge(edit @ledger, node, found.times)
+  })
 
   map
 }

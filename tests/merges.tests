@@ -47,10 +47,16 @@ test "merging agrees with recording the other's samples" (
   setups: [Setup; 2],
   steps: [List<Step>; 3],
   divisor: Divisor,
+  is_saved: Bool,
 ) {
   var ours = Run(setups[0], steps[0])
   theirs = Run(setups[1], steps[1])
-  map = ours.depot.merge(theirs.depot, frame => frame / divisor)
+  map = if is_saved {
+    ours.depot.merge_bytes(theirs.depot.to_bytes(), frame => frame / divisor)
+  } else {
+    ours.depot.merge(theirs.depot, frame => frame / divisor)
+  }
+
   for index, sample in ours.model.merge(theirs.model, frame => frame / divisor) {
     handle = try map.get(theirs.handles[index])
     expect ours.depot.expand(handle) == sample.stack
