@@ -62,13 +62,26 @@ pub inline fn FrameTable.intern(
 ) -> Handle {
   var node = start, hash = @entries[start].hash
   for index, frame in frames {
-    // For a given frame this is a permutation, so deep recursion doesn't fall into a short cycle.
-    hash = (hash.rotate_left(15) +% hashing.hash(frame, @seed)) *% 0x9e37_79b1
+    hash = @callee_hash(hash, frame)
     node = @find_or_add(Entry { frame, caller: node, hash }) else return Handle.shortened(node)
     reached(index, node)
   }
 
   Handle.whole(node)
+}
+
+// Starts loading the slots that interning these frames would read.
+pub inline fn FrameTable.prefetch(self, start: Node, frames: [Frame]) {
+  var hash = @entries[start].hash
+  for frame in frames {
+    hash = @callee_hash(hash, frame)
+    @slots.prefetch(hashing.position(hash, @slots.size))
+  }
+}
+
+// For a given frame this is a permutation, so deep recursion doesn't fall into a short cycle.
+inline fn FrameTable.callee_hash(self, caller_hash: u32, frame: Frame) -> u32 {
+  (caller_hash.rotate_left(15) +% hashing.hash(frame, @seed)) *% 0x9e37_79b1
 }
 
 // Returns none if the pair is new and the table is full.

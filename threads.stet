@@ -15,6 +15,9 @@ pub type ThreadId = u64
 pub type ThreadCount = Int where 1 <= it <= 1 << 24
 pub type Depth = Int where 0 <= it <= 1 << 24
 
+// About as many loads as a processor can have in progress.
+const max_prefetch = 32
+
 // Rows are found by a chained hash table, from which a thread can be removed without moving others.
 type Row { thread: ThreadId = 0, next: u32? = none, depth: Depth = 0 }
 
@@ -60,9 +63,10 @@ pub fn Threads.intern(
   edit row = @rows[index]
   edit frames = @frames.chunk(index, @max_depth)
   edit nodes = @nodes.chunk(index, @max_depth)
-  shared = stack.common_prefix(frames[..row.depth]).size
+  shared = shared_depth(stack, frames[..row.depth])
   @reused += shared
   start = if shared == 0 { root } else { nodes[shared - 1] }
+  table.prefetch(start, stack[shared..].first_items(max_prefetch))
 
   // If no frame is reached, the row keeps its longer stack, which is still right.
   table.intern(start, stack[shared..], (offset, node) => {
@@ -73,6 +77,28 @@ pub fn Threads.intern(
       row.depth = at + 1
     }
   })
+}
+
+// Returns how many frames two stacks begin with in common. Most of a sample's frames only ever pass
+// through here, so it compares eight at a time.
+simd fn shared_depth(a: [Frame], b: [Frame]) -> Size {
+  claim result <= min(a.size, b.size) and every i in 0..result { a[i] == b[i] }
+  claim result == min(a.size, b.size) or a[result] != b[result]
+
+  end = min(a.size, b.size)
+  var at: Size = 0
+  while at + 8 <= end {
+    var differences: u32 = 0
+    for k in 0..8 {
+      differences |= if a[at + k] != b[at + k] { u32(1) << k } else { 0 }
+    }
+
+    if differences != 0 { return at + differences.trailing_zeros() }
+    at += 8
+  }
+
+  while at < end and a[at] == b[at] { at += 1 }
+  at
 }
 
 inline fn Threads.row_of(edit self, thread: ThreadId) -> u32 {

@@ -36,3 +36,18 @@ test "most threads keep their rows when there's one too many" {
   for turn in 0..1700 { _ = threads.row_of(u64(turn % 17)) }
   expect threads.arrivals < 1700 / 5
 }
+
+test "shared_depth finds a difference at every position, in either half of a frame" {
+  stack = List.filled_by(27, n => u64(n))
+  for size in 0..=stack.size {
+    expect shared_depth(stack, stack[..size]) == size and shared_depth(stack[..size], stack) == size
+    for at in 0..size {
+      for bit in [0, 63] {
+        var other = copy stack[..size]
+        other[size - 1] += 100
+        other[at] = stack[at] ^ (u64(1) << bit)
+        expect shared_depth(stack, other) == at
+      }
+    }
+  }
+}
