@@ -12,7 +12,7 @@ import ./allowance
 import ./frame_table { FrameTable }
 import ./handle as handles
 import ./ledger { Ledger }
-import ./merging
+import ./merging { Incoming, Merge }
 import ./report as reports { Workspace }
 import ./saved
 import ./threads { Threads }
@@ -163,16 +163,18 @@ pub fn Depot.merge(
   }
 
   @ledger.check_room(other.total_time())
-  var map = HandleMap.new(other.table.size)
-  for node in handles.root..=other.table.size {
-    if node != handles.root {
-      map.add(edit @table, other.table.caller(node), translate(other.table.frame(node)))
-    }
-
-    map.charge(edit @ledger, node, other.ledger.times_at(node))
+  var merge = Merge.begin(edit @ledger, other.table.size, other.ledger.times_at(handles.root))
+  for node in handles.root + 1..=other.table.size {
+    caller = other.table.caller(node)
+    frame = translate(other.table.frame(node))
+    merge.add(edit @table, edit @ledger, Incoming {
+      caller,
+      frame,
+      times: other.ledger.times_at(node),
+    })
   }
 
-  map
+  merge.finish(edit @table, edit @ledger)
 }
 
 // Returns the stacks and times in a compact form, for another run to pass to merge_bytes.
@@ -189,13 +191,12 @@ pub fn Depot.merge_bytes(
 
   summary = saved.check(bytes)
   @ledger.check_room(summary.total_time)
-  var map = HandleMap.new(summary.frame_count)
-  _ = saved.read(bytes, (node, found) => {
-    if node != handles.root { map.add(edit @table, found.caller, translate(found.frame)) }
-    map.charge(edit @ledger, node, found.times)
+  var merge = Merge.begin(edit @ledger, summary.frame_count, summary.root_times)
+  _ = saved.read(bytes, node => {
+    merge.add(edit @table, edit @ledger, Incoming { ..node, frame: translate(node.frame) })
   })
 
-  map
+  merge.finish(edit @table, edit @ledger)
 }
 
 // The default for a function that maps frames.

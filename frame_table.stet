@@ -51,6 +51,8 @@ pub fn FrameTable.frame(self, node: Node) -> Frame { @entries[node].frame }
 
 pub fn FrameTable.caller(self, node: Node) -> Node { @entries[node].caller }
 
+pub fn FrameTable.hash(self, node: Node) -> u32 { @entries[node].hash }
+
 // Returns the handle of the stack that continues from start with these frames, and stores what's
 // new of it while there's room. It calls reached with the index and node of each frame that has
 // one.
@@ -60,7 +62,7 @@ pub inline fn FrameTable.intern(
   frames: [Frame],
   reached: fn(Int, Node),
 ) -> Handle {
-  var node = start, hash = @entries[start].hash
+  var node = start, hash = @hash(start)
   for index, frame in frames {
     hash = @callee_hash(hash, frame)
     node = @find_or_add(Entry { frame, caller: node, hash }) else return Handle.shortened(node)
@@ -72,11 +74,15 @@ pub inline fn FrameTable.intern(
 
 // Starts loading the slots that interning these frames would read.
 pub inline fn FrameTable.prefetch(self, start: Node, frames: [Frame]) {
-  var hash = @entries[start].hash
-  for frame in frames {
-    hash = @callee_hash(hash, frame)
-    @slots.prefetch(hashing.position(hash, @slots.size))
-  }
+  var hash = @hash(start)
+  for frame in frames { hash = @prefetch_callee(hash, frame) }
+}
+
+// Starts loading the slot of one frame, and returns its hash.
+pub inline fn FrameTable.prefetch_callee(self, caller_hash: u32, frame: Frame) -> u32 {
+  hash = @callee_hash(caller_hash, frame)
+  @slots.prefetch(hashing.position(hash, @slots.size))
+  hash
 }
 
 // For a given frame this is a permutation, so deep recursion doesn't fall into a short cycle.

@@ -1,4 +1,4 @@
-// Adds another depot's stacks and times to a table and a ledger, one node at a time.
+// Adds another depot's stacks and times to a table and a ledger, a batch of nodes at a time.
 
 import ./frame_table { FrameTable }
 import ./handle { Frame, Handle, Node, root }
@@ -19,29 +19,68 @@ pub fn HandleMap.get_by_number(self, number: u32) -> Handle? {
   if number % 2 == 0 { handle } else { Handle.shortened(handle.node()) }
 }
 
-// The map starts with the empty stack, and has space for this many frames.
-internal fn HandleMap.new(frame_count: Node) -> HandleMap {
+// One of the other depot's nodes, apart from its root.
+pub data Incoming { caller: Node, frame: Frame, times: NodeTimes }
+
+const batch_size = 64
+
+// A merge that's in progress. Each of its calls has to be given the same table and ledger.
+pub type Merge { handles: List<Handle>, batch: [Incoming; batch_size], waiting: Size }
+
+// Begins with the time of the other depot's empty stack. The ledger has to have room for its total.
+pub fn Merge.begin(edit ledger: Ledger, frame_count: Node, root_times: NodeTimes) -> Merge {
   var handles = List<Handle>()
   handles.reserve_exact(Int(frame_count) + 1)
   handles.push(Handle.whole(root))
-  HandleMap { handles }
+  charge(edit ledger, Handle.whole(root), root_times)
+  unused = Incoming { caller: root, frame: 0, times: NodeTimes { whole: 0, shortened: 0 } }
+  Merge { handles, batch: [unused; batch_size], waiting: 0 }
 }
 
-// Interns the other depot's next node, whose caller has to be in the map already.
-internal inline fn HandleMap.add(edit self, edit table: FrameTable, caller: Node, frame: Frame) {
-  prefix = @handles[caller]
+// Adds the other depot's next node.
+pub inline fn Merge.add(edit self, edit table: FrameTable, edit ledger: Ledger, node: Incoming) {
+  @batch[@waiting] = node
+  @waiting += 1
+  if @waiting == batch_size { @flush(edit table, edit ledger) }
+}
 
-  // If the caller was cut off, a lookup might find this frame under a different stack.
-  if prefix.is_shortened() {
-    @handles.push(prefix)
-  } else {
-    @handles.push(table.intern(prefix.node(), [frame], (_, _) => {}))
+pub fn Merge.finish(take self, edit table: FrameTable, edit ledger: Ledger) -> HandleMap {
+  @flush(edit table, edit ledger)
+  HandleMap { handles: @handles }
+}
+
+fn Merge.flush(edit self, edit table: FrameTable, edit ledger: Ledger) {
+  @prefetch(table)
+  for node in @batch[..@waiting] {
+    // If the caller was cut off, a lookup might find this frame under a different stack.
+    var handle = @handles[node.caller]
+    if not handle.is_shortened() {
+      handle = table.intern(handle.node(), [node.frame], (_, _) => {})
+    }
+
+    @handles.push(handle)
+    charge(edit ledger, handle, node.times)
+  }
+
+  @waiting = 0
+}
+
+// Works out the batch's hashes ahead of its lookups, so that their cache misses overlap.
+fn Merge.prefetch(self, table: FrameTable) {
+  var hashes = [u32(0); batch_size]
+  for index, node in @batch[..@waiting] {
+    caller = Int(node.caller)
+    caller_hash = if caller < @handles.size {
+      table.hash(@handles[caller].node())
+    } else {
+      hashes[caller - @handles.size]
+    }
+
+    hashes[index] = table.prefetch_callee(caller_hash, node.frame)
   }
 }
 
-// Charges the times that one of the other depot's nodes had.
-internal inline fn HandleMap.charge(self, edit ledger: Ledger, node: Node, times: NodeTimes) {
-  handle = @handles[node]
+inline fn charge(edit ledger: Ledger, handle: Handle, times: NodeTimes) {
   if times.whole > 0 { ledger.charge(handle, times.whole) }
   if times.shortened > 0 {
     ledger.charge(Handle.shortened(handle.node()), times.shortened)

@@ -12,8 +12,9 @@
 import crc
 import leb128
 import ./frame_table { FrameTable }
-import ./handle { Frame, Node, max_capacity, root }
+import ./handle { Node, max_capacity, root }
 import ./ledger { Ledger, NodeTimes, Time }
+import ./merging { Incoming }
 
 const magic = "CSD"
 const version: u8 = 1
@@ -53,10 +54,7 @@ pub fn write(table: FrameTable, ledger: Ledger) -> List<u8> {
   out
 }
 
-// The root's caller and frame mean nothing.
-pub data SavedNode { caller: Node, frame: Frame, times: NodeTimes }
-
-pub data Summary { frame_count: Node, total_time: Time }
+pub data Summary { frame_count: Node, root_times: NodeTimes, total_time: Time }
 
 // Checks all of the bytes, so that a merge can refuse them before it has changed anything.
 pub fn check(bytes: [u8]) -> Summary fails Unreadable {
@@ -66,33 +64,30 @@ pub fn check(bytes: [u8]) -> Summary fails Unreadable {
   if bytes[3] != version { fail :unknown_version(bytes[3]) }
   end = bytes.size - checksum_size
   if end < header_size or bytes.load_le32(end) != crc.crc32(0, bytes[..end]) { fail :bad_checksum }
-  read(bytes, (_, _) => {})
+  read(bytes, _ => {})
 }
 
-// Calls visit with each node in order. This doesn't look at the header or the checksum.
-pub inline fn read(bytes: [u8], visit: fn(Node, SavedNode)) -> Summary fails Unreadable {
+// Calls visit with each frame's node in order. This doesn't look at the header or the checksum.
+pub inline fn read(bytes: [u8], visit: fn(Incoming)) -> Summary fails Unreadable {
   require bytes.size >= header_size + checksum_size
 
   body = bytes[..bytes.size - checksum_size]
   var at = header_size, total: Time = 0
   frame_count = Node(read_number(body, edit at, 0, max_capacity))
-  for node in root..=frame_count {
-    var caller = root, frame: Frame = 0
-    if node != root {
-      caller = node - u32(read_number(body, edit at, 1, node))
-      frame = read_number(body, edit at, 0, u64.max_value())
-    }
-
-    times = NodeTimes {
-      whole: read_time(body, edit at, edit total),
-      shortened: read_time(body, edit at, edit total),
-    }
-
-    visit(node, SavedNode { caller, frame, times })
+  root_times = read_times(body, edit at, edit total)
+  for node in root + 1..=frame_count {
+    caller = node - u32(read_number(body, edit at, 1, node))
+    frame = read_number(body, edit at, 0, u64.max_value())
+    visit(Incoming { caller, frame, times: read_times(body, edit at, edit total) })
   }
 
   if at != body.size { fail :malformed(at) }
-  Summary { frame_count, total_time: total }
+  Summary { frame_count, root_times, total_time: total }
+}
+
+inline fn read_times(body: [u8], edit at: Int, edit total: Time) -> NodeTimes fails Unreadable {
+  whole = read_time(body, edit at, edit total)
+  NodeTimes { whole, shortened: read_time(body, edit at, edit total) }
 }
 
 // Reads a time and adds it to the total, which no depot could have let overflow.

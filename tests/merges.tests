@@ -1,5 +1,7 @@
 import call_stack_depot { TimeOverflow }
+import random
 import ./helpers { Run, Setup, Step, depot_with_room, expect_same }
+import ./model { Model }
 
 test "runs that loaded the program at different addresses add up" {
   var first = depot_with_room(9), second = depot_with_room(9)
@@ -68,5 +70,32 @@ test "merging agrees with recording the other's samples" (
   ours.record(steps[0])
   expect ours.handles == earlier
   ours.record(steps[2])
+  expect_same(edit ours.depot, ours.model)
+}
+
+fn random_run(capacity: Int, frame_count: Int, seed: Int) -> Run {
+  var run = Run { depot: depot_with_room(capacity), model: Model { capacity } }
+  var rng = random.new(seed)
+  while run.depot.size() < frame_count {
+    run.record([
+      Step { thread: 0, returns: 0, calls: List.filled_by(4, _ => u64(rng.below(4))), time: 3 },
+    ])
+  }
+
+  run
+}
+
+// Generated depots are smaller than one of a merge's batches.
+test "merges that end around a batch's edge agree with the model" {
+  frame_count = each(63, 64, 65, 128, 150)
+  theirs = random_run(frame_count, frame_count, 1)
+  var ours = random_run(each(100, 300), 30, 2)
+  if each(false, true) {
+    ours.depot.merge_bytes(theirs.depot.to_bytes())
+  } else {
+    ours.depot.merge(theirs.depot)
+  }
+
+  _ = ours.model.merge(theirs.model, frame => frame)
   expect_same(edit ours.depot, ours.model)
 }
