@@ -1,0 +1,36 @@
+import call_stack_depot { Depot, Options, allowance_for }
+import sim
+
+// The allowance is divided by sizes that are written by hand, so this checks them against the heap.
+test "a depot takes nearly all of its allowance, and no more" {
+  options = each(
+    Options {},
+    Options { max_functions: 0 },
+    Options { max_functions: 3000 },
+    Options { threads: 5000, remembered_depth: 0 },
+    Options { threads: 1, remembered_depth: 1 },
+  )
+
+  allowance = allowance_for(0, options) + each(0, 150, 1_000_000)
+  var depot: Depot? = none
+  taken = sim.bytes_allocated(() => { depot = Depot.new(allowance, options) })
+  expect depot is not none and allowance - 1200 < taken <= allowance
+}
+
+test "filling a depot and reporting on it take no more memory" {
+  var depot = Depot.new(1 << 20)
+  taken = sim.bytes_allocated(() => {
+    for n in 0..depot.capacity() + 100 { _ = depot.record(u64(n % 100), [u64(n / 50), u64(n)]) }
+    _ = depot.report().size
+  })
+
+  expect depot.shortened_time() > 0 and taken == 0
+}
+
+test "a merge only takes four bytes for each of the other's frames, for its map" {
+  var depot = Depot.new(1 << 20), other = Depot.new(2 << 20)
+  for n in 0..10_000 { _ = other.record(0, [u64(n)]) }
+  bytes = other.to_bytes()
+  expect sim.bytes_allocated(() => { depot.merge(other) }) < 4 * 10_000 + 1000
+  expect sim.bytes_allocated(() => { depot.merge_bytes(bytes) }) < 4 * 10_000 + 1000
+}
