@@ -12,5 +12,16 @@ SPEC.md is a brief, so these were decided here. The owner may want them otherwis
 3. No time is lost or counted twice, even when the depot is full, merged or saved.
 4. A function counts once for each sample in its inclusive time, however often it's on the stack.
 5. A depot never grows past its allowance.
-6. The frames that a stack shares with its thread's previous one aren't looked up.
+6. The frames that a stack shares with its thread's previous one aren't looked up, within the options `threads` and `remembered_depth`.
 7. A call that's refused changes nothing that was recorded.
+
+## Other rules
+- A stack that only partly fits takes the room that's left, and nothing is ever evicted to make more.
+- Different stacks that are cut at the same prefix share one shortened handle.
+- A shortened sample's time counts as the own time of its last stored function, and that row's `shortened` says how much.
+- A shortened sample stays marked when it's merged into a depot that has room.
+- When a merge runs out of room, the stacks that the other depot stored first are the ones that are kept.
+- An empty stack is a whole sample. Its time belongs to no function.
+- A sample with a time of 0 is stored and gets a handle. Its functions have rows in a report, but `each_stack` skips a stack with no time.
+- Saved bytes have stacks and times, and not the options or the remembered stacks. Damaged bytes are refused whole.
+- A handle from another depot panics if it's out of range, and otherwise stands for a different stack.

@@ -1,2 +1,80 @@
 # call_stack_depot
-Turns millions of sampled call stacks into four-byte handles, and reports the time spent in and beneath each function, within a fixed memory allowance.
+Turns millions of sampled call stacks into four-byte handles, and reports the time spent in and beneath each function, within a fixed memory allowance. It's a Stet package for profilers.
+
+Each pair of caller and frame is stored once, in a flat hash table. Each thread's previous stack is remembered, so only the frames that differ are looked up. Once the depot is full, a sample is charged to its longest stored prefix, and its handle is marked as shortened.
+
+## Using it
+Add the package with `stet add PATH/TO/THIS/FOLDER profiling/call_stack_depot`.
+
+```stet
+import profiling/call_stack_depot { Depot }
+
+fn main() {
+  var depot = Depot.new(64 << 20)  // 64 MiB, which is room for about 640,000 frames.
+
+  // A sample has a thread's id, its frames with the outermost caller first, and a time.
+  handle = depot.record(1, [10, 20, 20, 30], time: 5)
+  _ = depot.record(2, [10, 20], time: 2)
+  Console.print("{depot.expand(handle)}, shortened: {handle.is_shortened()}")
+
+  // Another run can add these bytes to its own depot.
+  var combined = Depot.new(64 << 20)
+  combined.merge_bytes(depot.to_bytes())
+  for row in combined.report() {
+    Console.print("function {row.function}: {row.own} in it, {row.beneath()} beneath it")
+  }
+}
+```
+```text
+[10, 20, 20, 30], shortened: false
+function 20: 2 in it, 5 beneath it
+function 10: 0 in it, 7 beneath it
+function 30: 5 in it, 0 beneath it
+```
+
+A frame is any u64, and time is a whole number in a unit of your choice. If your unwinder gives the innermost frame first, reverse its frames. A depot has one owner, so a collector passes it the samples of every thread. For a longer example, build the demo with `stet build demo/main.stet -o tmp/demo`, and run `tmp/demo`.
+
+| Call | What it does |
+|-|-|
+| `Depot.new(bytes, options)` | Takes all of the depot's memory. `allowance_for(frames, options)` says how much to ask for. |
+| `record(thread, stack, time)` | Charges a sample, and returns its handle. |
+| `expand(handle)`, `expand_into(handle, edit list)` | Gives a handle's frames. Use a handle only with the depot that it came from. |
+| `time_of(handle)`, `each_stack(visit)` | Gives each stack's time, as for a flame graph. |
+| `report(function_of)` | Gives each function's `own`, `inclusive` and `shortened` time, longest inclusive time first. If frames are addresses, `function_of` says which function each is in. |
+| `merge(other, translate)` | Adds another depot, and returns a map from its handles to this one's. If the runs had different addresses, `translate` converts the other's. |
+| `to_bytes()`, `merge_bytes(bytes, translate)` | Does the same between processes. The format is at the top of saved.stet. |
+| `handle(number)` | Turns a stored `handle.number` back into a handle. |
+| `size()`, `capacity()`, `reused_frames()` | Says how many frames are stored, would fit, and needed no lookup. |
+| `total_time()`, `shortened_time()`, `unattributed_time()` | Gives the time of all samples, the shortened ones, and those with no stored frame. |
+
+| Option | Default | What it sets |
+|-|-|-|
+| `threads` | 64 | How many threads' previous stacks are remembered. More threads work, but more slowly. |
+| `remembered_depth` | 512 | How many frames of each are remembered. Deeper ones are looked up every time. |
+| `max_functions` | No limit | The most functions in a report. A limit leaves more room for frames, but a report that passes it fails. |
+| `seed` | 0 | The hash's seed. Choose it at random if the frames could be crafted to collide. |
+
+## Memory and speed
+A frame takes 48 bytes, and space to report a function takes 56. Without `max_functions` there's space for a function for each frame. The remembered stacks take 12 bytes a frame, or 0.4 MB by default. What a call returns is yours, and is outside the allowance: an expanded stack, saved bytes, or a merge's map, which has 4 bytes for each of the other depot's frames.
+
+bench/main.stet records ten million samples of about 120 frames from 16 threads. Its stacks are chosen at random, so the larger cases mostly wait for memory. These are from one core of a 2.6 GHz AMD EPYC, and vary by about a third between runs.
+
+| Frames stored | Record a sample | Report | Merge into an empty depot |
+|-|-|-|-|
+| 57,000 | 75 ns | 1 ms | 3 ms |
+| 3.6 million | 440 ns | 0.3 s | 0.2 s |
+| 21 million | 550 ns | 1.8 s | 2.1 s |
+
+## What's proved
+- Recording a sample and adding up a report never allocate, in a native build. What your `function_of` does is up to you.
+- `record` adds exactly its sample's time to the total. It's refused only if the total would pass 2^63 - 1, and then changes nothing.
+- A depot gets the most frames whose calculated size fits its allowance, up to 2^31 - 1. That the calculation matches the heap is only tested.
+- The vector comparison finds exactly how many frames two stacks begin with in common.
+- No bytes can make the check that `merge_bytes` begins with panic.
+
+## What's only tested
+The hash table, the remembered stacks, reports, merging and saving are not proved, and most of their indexes are checked at run time. They're compared with a plain model on generated samples, and with separate sums on two million samples (test/millions.stet). That's what stands behind these rules:
+- Equal stacks get the same handle, which expands to the stack or to its longest stored prefix.
+- A recursive function counts once for each sample.
+- No time is lost or counted twice in a merge or a save, and a refused merge changes nothing.
+- The frames that a thread's stack shares with its previous one aren't looked up.
