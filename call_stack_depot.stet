@@ -45,6 +45,13 @@ pub fn allowance_for(capacity: Capacity, options: Options = Options {}) -> Int {
 // Makes an empty depot with room for as many frames as fit in this many bytes. It takes all of its
 // memory now.
 pub fn Depot.new(bytes: Size, options: Options = Options {}) -> Depot fails AllowanceTooSmall {
+  claim fails == (bytes < allowance_for(0, options))
+  claim if succeeds { result.size() == 0 and result.total_time() == 0 }
+  claim if succeeds { allowance_for(result.capacity(), options) <= bytes }
+  claim if succeeds and result.capacity() < handles.max_capacity {
+    allowance_for(result.capacity() + 1, options) > bytes
+  }
+
   capacity = allowance.capacity_within(bytes, options)
   Depot {
     table: FrameTable.new(capacity, options.seed),

@@ -10,8 +10,7 @@ import ./hashing
 pub type Capacity = Int where 0 <= it <= max_capacity
 
 // The hash is of the whole stack up to this frame, and not of the caller's number. So the slots for
-// a run of frames are known before any of them is read, and their cache misses overlap. That was
-// two to four times as fast.
+// a run of frames are known before any of them is read, and their cache misses overlap.
 type Entry { frame: Frame, caller: Node, hash: u32 }
 
 // The index is never over half full, so probes are short and always reach an empty slot.

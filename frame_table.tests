@@ -40,6 +40,15 @@ test "pairs with the same hash are kept apart, even where probing wraps around" 
   }
 }
 
+// No test can afford 2^31 nodes, but this has their slots' layout.
+test "slots work with a tag of one bit" {
+  var table = FrameTable.new(500, 0)
+  table.node_bits = 31
+  for _ in 0..2 {
+    for n in 1..=500 { expect table.add([u64(n)]) == Handle.whole(u32(n)) }
+  }
+}
+
 // The mean number of occupied slots that a search passes before it reaches a stored node.
 fn FrameTable.mean_displacement(self) -> F64 {
   var total = 0
