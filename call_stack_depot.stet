@@ -17,23 +17,23 @@ import ./report as reports { Workspace }
 import ./saved
 import ./threads { Threads }
 
-pub type Depth = threads.Depth
-
-pub type ThreadCount = threads.ThreadCount
-
 pub type Frame = handles.Frame
-pub type Handle = handles.Handle
 pub type ThreadId = threads.ThreadId
 pub type Time = ledger.Time
-pub type Capacity = frame_table.Capacity
-pub type Options = allowance.Options
-pub type AllowanceTooSmall = allowance.AllowanceTooSmall
+pub type Handle = handles.Handle
 pub type HandleMap = merging.HandleMap
-pub type Unreadable = saved.Unreadable
 pub type Function = reports.Function
 pub type FunctionTime = reports.FunctionTime
-pub type TooManyFunctions = reports.TooManyFunctions
+
+pub type Options = allowance.Options
+pub type Capacity = frame_table.Capacity
+pub type ThreadCount = threads.ThreadCount
+pub type Depth = threads.Depth
+
+pub type AllowanceTooSmall = allowance.AllowanceTooSmall
 pub type TimeOverflow = ledger.TimeOverflow
+pub type TooManyFunctions = reports.TooManyFunctions
+pub type Unreadable = saved.Unreadable
 
 pub type Depot { table: FrameTable, ledger: Ledger, threads: Threads, workspace: Workspace }
 
