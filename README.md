@@ -57,7 +57,7 @@ A frame is any u64, and time is a whole number in a unit of your choice. If your
 ## Memory and speed
 A frame takes 48 bytes, and space to report a function takes 56. Without `max_functions` there's space for a function for each frame. The remembered stacks take 12 bytes a frame, or 0.4 MB by default. What a call returns is yours, and is outside the allowance: an expanded stack, saved bytes, or a merge's map, which has 4 bytes for each of the other depot's frames.
 
-bench/main.stet records ten million samples of about 120 frames from 16 threads. Its stacks are chosen at random, so the larger cases mostly wait for memory. These are from one core of a 2.6 GHz AMD EPYC, and vary by about a third between runs.
+bench/scattered.stet records ten million samples of about 120 frames from 16 threads. Its stacks are chosen at random, so the larger cases mostly wait for memory. These are from one core of a 2.6 GHz AMD EPYC, and vary by about a third between runs.
 
 | Frames stored | Record a sample | Report | Merge into an empty depot |
 |-|-|-|-|

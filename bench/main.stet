@@ -1,86 +1,139 @@
-// Times each of the depot's jobs on ten million samples of about 120 frames from 16 threads.
-import call_stack_depot { Depot, Options }
-import ./workload { Workload, function_of, thread_count }
+// Times a profiler's whole job over two runs of a large server, as TICKET.md describes it. Its
+// arguments are each depot's allowance in MiB, and by default it runs with 1024 and then with 64.
+//
+// Each line ends with a digest of that part's answers, for comparing two builds.
+import call_stack_depot { Depot, Handle }
+import crc
+import ./server { Server, function_of }
 
 const sample_count = 10_000_000
+const batch_size = 100
 
-// Prints the mean time that take_sample takes.
-inline fn time_samples<E>(label: Str, choices: Int, count: Int, take_sample: fn(u64, [u64]) fails E)
-    fails E {
-  var samples = Workload.new(choices, 1), spent = 0s
+// This keeps a million handles from the two runs.
+const samples_per_kept_handle = 20
 
-  // Stacks are made a batch at a time, outside the time that's measured.
-  var batch = List.filled(20 * thread_count, List<u64>())
-  for _ in 0..count by batch.size {
-    for index, edit stack in batch {
-      samples.advance(index % thread_count)
-      stack.clear()
-      stack.extend(samples.stack(index % thread_count))
-    }
+type Stopwatch { total: Duration = 0s }
 
-    start = Clock.monotonic()
-    for index, stack in batch { take_sample(u64(index % thread_count), stack) }
-    spent += Clock.monotonic() - start
-  }
-
-  Console.print("  {label.pad_end(30)}{spent.micros() * 1000 / count} ns a sample")
+fn Stopwatch.print(edit self, label: Str, spent: Duration, outcome: Str) {
+  @total += spent
+  Console.print("  {label.pad_end(20)}{"{spent.ms()}".pad_start(6)} ms  {outcome}")
 }
 
 // The job returns something to print, so that its work can't be optimized away.
-inline fn time_once<E>(label: Str, job: fn() -> Text fails E) fails E {
+inline fn Stopwatch.time<E>(edit self, label: Str, job: fn() -> Text fails E) fails E {
   start = Clock.monotonic()
   outcome = job()
-  Console.print("  {label.pad_end(30)}{(Clock.monotonic() - start).ms()} ms, {outcome}")
+  @print(label, Clock.monotonic() - start, outcome)
 }
 
-fn time_depot(choices: Int, allowance: Size) {
-  var depot = Depot.new(allowance)
-  time_samples("record", choices, sample_count, (thread, stack) => {
-    _ = depot.record(thread, stack)
-  })
-
-  Console.print(
-    "  {"".pad_end(30)}{depot.size()} frames, {depot.shortened_time()} samples shortened"
-  )
-  time_once("report", () => "{depot.report(function_of).size} functions")
-
-  var merged = Depot.new(allowance), bytes = List<u8>()
-  time_once("merge into an empty depot", () => {
-    merged.merge(depot)
-    "{merged.size()} frames"
-  })
-
-  time_once("to_bytes", () => {
-    bytes = depot.to_bytes()
-    "{bytes.size} bytes"
-  })
-
-  time_once("merge_bytes on top of that", () => {
-    merged.merge_bytes(bytes)
-    "{merged.total_time()} samples"
-  })
+fn mix(digest: u64, number: u64) -> u64 {
+  (digest.rotate_left(5) ^ number) *% 0x9e37_79b9_7f4a_7c15
 }
 
-// These are slower, so they get a tenth of the samples.
-fn time_alternatives(choices: Int, allowance: Size) {
-  var forgetful = Depot.new(allowance, Options { remembered_depth: 0 })
-  time_samples("record, remembering nothing", choices, sample_count / 10, (thread, stack) => {
-    _ = forgetful.record(thread, stack)
-  })
+data Sample { thread: u64 = 0, stack: List<u64> = [] }
 
-  var times = Map<List<u64>, Int>()
-  time_samples(
-    "a Map of whole stacks",
-    choices,
-    sample_count / 10,
-    (_, stack) => times.increment(stack),
+fn profile(
+  edit watch: Stopwatch,
+  allowance: Size,
+  thread_count: Size,
+  edit kept: List<Handle>,
+) -> Depot {
+  var server = Server.new(thread_count, seed: thread_count)
+  var batch = List.filled(batch_size, Sample {})
+  created = Clock.monotonic()
+  var depot = Depot.new(allowance), digest: u64 = 0
+  var spent = Clock.monotonic() - created
+  for _ in 0..sample_count by batch_size {
+    // Stacks are made a batch at a time, outside the time that's measured.
+    for edit sample in batch {
+      thread = server.advance()
+      sample.thread = u64(4000 + thread)
+      sample.stack.clear()
+      sample.stack.extend(server.stack(thread))
+    }
+
+    start = Clock.monotonic()
+    for index, sample in batch {
+      handle = depot.record(sample.thread, sample.stack, time: 1000 + index)
+      digest = mix(digest, handle.number)
+      if index % samples_per_kept_handle == 0 { kept.push(handle) }
+    }
+
+    spent += Clock.monotonic() - start
+  }
+
+  shortened = 100 * depot.shortened_time() / depot.total_time()
+  watch.print(
+    "record, {thread_count} threads",
+    spent,
+    "{depot.size()} frames, {shortened}% shortened, {digest.hex(16)}",
   )
+  depot
+}
+
+fn save(edit watch: Stopwatch, take depot: Depot) -> List<u8> {
+  start = Clock.monotonic()
+  bytes = depot.to_bytes()
+  spent = Clock.monotonic() - start
+  watch.print("to_bytes", spent, "{bytes.size} bytes, {crc.crc32c(0, bytes).hex(8)}")
+  bytes
+}
+
+// Merges a second run into the depot, and adds handles of its samples to those that are kept.
+fn add_second_run(
+  edit watch: Stopwatch,
+  allowance: Size,
+  edit depot: Depot,
+  edit kept: List<Handle>,
+) {
+  first_count = kept.size
+  bytes = save(edit watch, profile(edit watch, allowance, 256, edit kept))
+  start = Clock.monotonic()
+  map = depot.merge_bytes(bytes)
+  for edit handle in kept[first_count..] {
+    handle = map.get(handle) else panic("the map has each of the second run's handles")
+  }
+
+  watch.print("merge_bytes", Clock.monotonic() - start, "{depot.size()} frames")
+}
+
+fn report(edit depot: Depot) -> Text {
+  rows = depot.report(function_of)
+  var digest: u64 = 0
+  for row in rows {
+    for number in [row.function, u64(row.own), u64(row.inclusive), u64(row.shortened)] {
+      digest = mix(digest, number)
+    }
+  }
+
+  "{rows.size} functions, {digest.hex(16)}"
+}
+
+fn expand(depot: Depot, handles: [Handle]) -> Text {
+  var digest: u64 = 0, frame_count = 0
+  for handle in handles {
+    frames = depot.expand(handle)
+    var sum: u64 = 0
+    for frame in frames { sum = sum +% frame }
+    digest = mix(digest, sum)
+    frame_count += frames.size
+  }
+
+  "{frame_count} frames, {digest.hex(16)}"
+}
+
+fn whole_job(megabytes: Size) {
+  Console.print("{megabytes} MiB for each depot")
+  var watch = Stopwatch {}, kept = List<Handle>()
+  var depot = profile(edit watch, megabytes << 20, 32, edit kept)
+  add_second_run(edit watch, megabytes << 20, edit depot, edit kept)
+  watch.time("report", () => report(edit depot))
+  watch.time("expand", () => expand(depot, kept))
+  Console.print("  {"total".pad_end(20)}{"{watch.total.ms()}".pad_start(6)} ms")
 }
 
 fn main() {
-  for (choices, megabytes) in [(4, 64), (6, 512), (8, 2048), (8, 64)] {
-    Console.print("up to {3 * choices} frames differ, in {megabytes} MiB")
-    time_depot(choices, megabytes << 20)
-    time_alternatives(choices, megabytes << 20)
-  }
+  sizes = Env.args().map(arg => arg.to_int() else panic("an argument is a number of MiB"))
+  usual: List<Int> = [1024, 64]
+  for megabytes in if sizes.is_empty() { usual } else { sizes } { whole_job(megabytes) }
 }
