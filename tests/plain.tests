@@ -1,0 +1,100 @@
+// A plain depot on a Map, which calls nothing of the package. It's quick enough for thousands of
+// deep stacks, unlike the model, and also says what each handle's number and each saved byte is.
+
+import crc
+import leb128
+import ./model { Row }
+
+data Pair { caller: Int, frame: u64 }
+
+pub type PlainDepot {
+  capacity: Int,
+  // Indexed by node. The first is the empty stack.
+  pairs: List<Pair> = [Pair { caller: 0, frame: 0 }],
+  nodes: Map<Pair, Int> = Map(),
+  // Indexed by a handle's number.
+  times: List<Int> = [0, 0],
+}
+
+pub fn PlainDepot.new(capacity: Int) -> PlainDepot { PlainDepot { capacity } }
+
+pub fn PlainDepot.handle_count(self) -> Int { @times.size }
+
+pub fn PlainDepot.time_of(self, number: Int) -> Int { @times[number] }
+
+// Returns the number of the handle that has one more frame.
+fn PlainDepot.call(edit self, number: Int, frame: u64) -> Int {
+  if number % 2 == 1 { return number }
+  pair = Pair { caller: number / 2, frame }
+  if @nodes.get(pair) is some(node) { return 2 * node }
+  if @nodes.size == @capacity { return number + 1 }
+  @nodes[pair] = @pairs.size
+  @pairs.push(pair)
+  @times.extend([0, 0])
+  @times.size - 2
+}
+
+pub fn PlainDepot.record(edit self, stack: [u64], time: Int) -> Int {
+  var number = 0
+  for frame in stack { number = @call(number, frame) }
+  @times[number] += time
+  number
+}
+
+pub fn PlainDepot.expand(self, number: Int) -> List<u64> {
+  var frames = List<u64>(), node = number / 2
+  while node != 0 {
+    frames.push(@pairs[node].frame)
+    node = @pairs[node].caller
+  }
+
+  frames.reversed()
+}
+
+// Returns the new number of each of the other's handles.
+pub fn PlainDepot.merge(edit self, other: PlainDepot) -> List<Int> {
+  var numbers: List<Int> = [0, 1]
+  for pair in other.pairs[1..] {
+    number = @call(numbers[2 * pair.caller], pair.frame)
+    numbers.extend([number, number | 1])
+  }
+
+  for old_number, number in numbers { @times[number] += other.times[old_number] }
+  numbers
+}
+
+pub fn PlainDepot.to_bytes(self) -> List<u8> {
+  var bytes: List<u8> = ['C', 'S', 'D', 1]
+  leb128.put(edit bytes, u64(@nodes.size))
+  for node, pair in @pairs {
+    if node > 0 {
+      leb128.put(edit bytes, u64(node - pair.caller))
+      leb128.put(edit bytes, pair.frame)
+    }
+
+    leb128.put(edit bytes, u64(@times[2 * node]))
+    leb128.put(edit bytes, u64(@times[2 * node + 1]))
+  }
+
+  bytes.put_le32(crc.crc32(0, bytes))
+  bytes
+}
+
+pub fn PlainDepot.report(self, function_of: fn(u64) -> u64) -> List<Row> {
+  var rows = Map<u64, Row>()
+  for pair in @pairs[1..] {
+    function = function_of(pair.frame)
+    rows[function] = Row { function, own: 0, inclusive: 0, shortened: 0 }
+  }
+
+  for number, time in @times {
+    if number < 2 or time == 0 { continue }
+    called = @expand(number).map(frame => function_of(frame))
+    for function in Set.of(called) { rows[function].inclusive += time }
+    edit top = rows[called[called.size - 1]]
+    top.own += time
+    if number % 2 == 1 { top.shortened += time }
+  }
+
+  rows.values().sorted_by(row => (-row.inclusive, -row.own, row.function))
+}

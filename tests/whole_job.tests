@@ -1,0 +1,101 @@
+// Compares every answer of a profiler's whole job with the plain depot's.
+
+import call_stack_depot { Depot, Handle }
+import random
+import ../bench/server { Server, function_of }
+import ./helpers { depot_with_room, rows }
+import ./plain { PlainDepot }
+
+type Both { depot: Depot, plain: PlainDepot }
+
+fn Both.new(capacity: Int) -> Both {
+  Both { depot: depot_with_room(capacity), plain: PlainDepot.new(capacity) }
+}
+
+fn Both.record(edit self, thread: Int, stack: [u64], time: Int) {
+  handle = @depot.record(u64(thread), stack, time)
+  expect Int(handle.number) == @plain.record(stack, time)
+  expect @depot.expand(handle) == stack or handle.is_shortened()
+}
+
+fn Both.handle(self, number: Int) -> Handle {
+  @depot.handle(u32(number)) else panic("the depot has no handle {number}")
+}
+
+fn Both.merge(edit self, other: Both, is_saved: Bool) {
+  bytes = other.depot.to_bytes()
+  expect bytes == other.plain.to_bytes()
+  map = if is_saved { @depot.merge_bytes(bytes) } else { @depot.merge(other.depot) }
+  for old_number, number in @plain.merge(other.plain) {
+    expect map.get(other.handle(old_number)) == @handle(number)
+  }
+}
+
+fn Both.expect_same(edit self, function_of: fn(u64) -> u64) {
+  expect @depot.to_bytes() == @plain.to_bytes()
+  expect rows(@depot.report(function_of)) == @plain.report(function_of)
+  for number in 0..@plain.handle_count() {
+    time = @plain.time_of(number)
+    expect @depot.time_of(@handle(number)) == time
+    if time > 0 {
+      expect @depot.expand(@handle(number)) == @plain.expand(number)
+    }
+  }
+}
+
+fn server_run(capacity: Int, thread_count: Size) -> Both {
+  var both = Both.new(capacity), server = Server.new(thread_count, seed: thread_count)
+  for n in 0..2000 {
+    thread = server.advance()
+    both.record(thread, server.stack(thread), time: 10_000_000 + n)
+  }
+
+  both
+}
+
+test "two runs of a server agree with the plain depot" {
+  set_time_limit(120s)
+
+  capacity = each(4000, 40_000)
+  var first = server_run(capacity, 32)
+  first.merge(server_run(capacity, 256), is_saved: true)
+  expect (first.depot.shortened_time() > 0) == (capacity == 4000)
+  first.expect_same(function_of)
+}
+
+// Trees from a single path to a wide bush, with frames and times of every width.
+data Shape {
+  capacity: Int where 0 <= it <= 1500,
+  thread_count: Int where 1 <= it <= 100,
+  fan_out: Int where 1 <= it <= 100,
+  max_change: Int where 1 <= it <= 24,
+  frame_shift: Int where 0 <= it <= 63,
+  time_bits: Int where 0 <= it <= 50,
+  seed: Int,
+}
+
+fn Both.record_shape(edit self, shape: Shape) {
+  var rng = random.new(shape.seed), stacks = List.filled(shape.thread_count, List<u64>())
+  for _ in 0..150 {
+    thread = rng.below(shape.thread_count)
+    edit stack = stacks[thread]
+    stack.truncate(max(stack.size - rng.below(shape.max_change + 1), 0))
+    for _ in 0..rng.below(shape.max_change + 1) {
+      stack.push(u64(rng.below(1 + rng.below(shape.fan_out))).rotate_left(shape.frame_shift))
+    }
+
+    @record(thread, stack, rng.below(1 << shape.time_bits))
+  }
+}
+
+test "generated runs agree with the plain depot" (ours: Shape, theirs: Shape, is_saved: Bool) {
+  var first = Both.new(ours.capacity), second = Both.new(theirs.capacity)
+  first.record_shape(ours)
+  second.record_shape(Shape { ..theirs, frame_shift: ours.frame_shift })
+  first.merge(second, is_saved)
+  first.expect_same(frame => frame)
+
+  // Recording goes on after a merge and a report, and finds what the merge stored.
+  first.record_shape(Shape { ..theirs, frame_shift: ours.frame_shift })
+  first.expect_same(frame => frame % 7)
+}
