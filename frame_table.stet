@@ -1,45 +1,40 @@
 // The flat hash table that stores each pair of caller and frame once.
 //
-// The pairs are in one list, in the order that they arrived, and an index of four-byte slots finds
-// them by linear probing. Nothing is ever moved or removed, so a node's number is good for the
-// table's life, and a table that's full stays as it is.
+// The pairs are in one list, in the order that they arrived. None is ever moved or removed, so a
+// node's number is good for the table's life, and a table that's full stays as it is.
+//
+// A stack's new frames are stored one after another, so most nodes come just after their caller,
+// and are found there. The others are called branches, and only they need a slot in the index. A
+// branch and the nodes that follow it in this way are a run.
 
+import ./branch_index { BranchIndex }
 import ./handle { Frame, Handle, Node, max_capacity, root }
-import ./hashing
 
 pub type Capacity = Int where 0 <= it <= max_capacity
 
-// The hash is of the whole stack up to this frame, and not of the caller's number. So the slots for
-// a run of frames are known before any of them is read, and their cache misses overlap.
-type Entry { frame: Frame, caller: Node, hash: u32 }
+type Entry { frame: Frame = 0, caller: Node = root }
 
-// The index is never over half full, so probes are short and always reach an empty slot.
-const slots_per_node = 2
+// An entry with its padding, and two slots of the index.
+const index_bytes_per_node = 8
+pub const bytes_per_node = 16 + index_bytes_per_node
 
-pub const bytes_per_node = 16 + 4 * slots_per_node
+// How many branches have their buckets loading at once, while the index is rebuilt.
+const batch_size = 32
 
 pub type FrameTable {
   entries: List<Entry>,
-  // An empty slot is 0. The others have a node in their low bits. The rest is a tag from the node's
-  // hash, which rejects most mismatches without reading the entry.
-  slots: List<u32>,
-  node_bits: Int where 0 <= it <= 31,
-  seed: u64,
+  index: BranchIndex,
   // How many frames are stored, which is also the last node's number.
   pub readonly size: Node,
 }
 
 pub fn FrameTable.new(capacity: Capacity, seed: u64) -> FrameTable {
-  var entries = List.filled(capacity + 1, Entry { frame: 0, caller: root, hash: 0 })
-
-  // From a hash of 0, a recursion of a frame that also hashes to 0 would crowd into one slot.
-  entries[root].hash = 0x6a09_e667
-
   FrameTable {
-    entries,
-    slots: List.filled(slots_per_node * (capacity + 1), u32(0)),
-    node_bits: u64(capacity).bit_width(),
-    seed,
+    entries: List.filled(capacity + 1, Entry {}),
+    index: BranchIndex.new(
+      capacity * index_bytes_per_node / branch_index.bytes_per_bucket + 1,
+      seed,
+    ),
     size: 0,
   }
 }
@@ -50,7 +45,7 @@ pub fn FrameTable.frame(self, node: Node) -> Frame { @entries[node].frame }
 
 pub fn FrameTable.caller(self, node: Node) -> Node { @entries[node].caller }
 
-pub fn FrameTable.hash(self, node: Node) -> u32 { @entries[node].hash }
+pub inline fn FrameTable.is_branch(self, node: Node) -> Bool { @caller(node) + 1 != node }
 
 // Returns the handle of the stack that continues from start with these frames, and stores what's
 // new of it while there's room. It calls reached with the index and node of each frame that has
@@ -61,59 +56,76 @@ pub inline fn FrameTable.intern(
   frames: [Frame],
   reached: fn(Int, Node),
 ) -> Handle {
-  var node = start, hash = @hash(start)
-  for index, frame in frames {
-    hash = @callee_hash(hash, frame)
-    node = @find_or_add(Entry { frame, caller: node, hash }) else return Handle.shortened(node)
-    reached(index, node)
+  var node = start, at: Size = 0
+  while at < frames.size {
+    node = @find(node, frames[at], frames.size - at - 1) else break
+    reached(at, node)
+    at += 1
+  }
+
+  // A new node has no callees, so the rest need no search.
+  while at < frames.size {
+    if @size == @capacity() { return Handle.shortened(node) }
+    node = @add(node, frames[at])
+    reached(at, node)
+    at += 1
   }
 
   Handle.whole(node)
 }
 
-// Starts loading the slots that interning these frames would read.
-pub inline fn FrameTable.prefetch(self, start: Node, frames: [Frame]) {
-  var hash = @hash(start)
-  for frame in frames { hash = @prefetch_callee(hash, frame) }
+// Returns the node of a pair. The stack has frames_left more frames, which are likely to be in that
+// node's run, so all that they'd read starts loading together with the node itself.
+inline fn FrameTable.find(self, caller: Node, frame: Frame, frames_left: Size) -> Node? {
+  if caller == @size { return none }
+  if @holds(caller + 1, caller, frame) { return caller + 1 }
+
+  @index.find(@index.probe(caller, frame), @size, node => {
+    @entries.prefetch(Int(node) + frames_left / 2)
+    @entries.prefetch(Int(node) + frames_left)
+    @index.prefetch_homes(node)
+    @holds(node, caller, frame)
+  })
 }
 
-// Starts loading the slot of one frame, and returns its hash.
-pub inline fn FrameTable.prefetch_callee(self, caller_hash: u32, frame: Frame) -> u32 {
-  hash = @callee_hash(caller_hash, frame)
-  @slots.prefetch(hashing.position(hash, @slots.size))
-  hash
+inline fn FrameTable.holds(self, node: Node, caller: Node, frame: Frame) -> Bool {
+  entry = @entries[node]
+  entry.frame == frame and entry.caller == caller
 }
 
-// For a given frame this is a permutation, so deep recursion doesn't fall into a short cycle.
-inline fn FrameTable.callee_hash(self, caller_hash: u32, frame: Frame) -> u32 {
-  (caller_hash.rotate_left(15) +% hashing.hash(frame, @seed)) *% 0x9e37_79b1
+// Starts loading what the search for a pair would read first.
+pub inline fn FrameTable.prefetch(self, caller: Node, frame: Frame) {
+  @entries.prefetch(Int(caller) + 1)
+  @index.prefetch(@index.probe(caller, frame))
 }
 
-// Returns none if the pair is new and the table is full.
-inline fn FrameTable.find_or_add(edit self, wanted: Entry) -> Node? {
-  // A stack's new frames are stored one after another, so a callee often comes just after its
-  // caller, where it's found without a probe.
-  if wanted.caller < @size and @holds(wanted.caller + 1, wanted) { return wanted.caller + 1 }
-
-  tag = wanted.hash <<% @node_bits
-  var at = hashing.position(wanted.hash, @slots.size)
-  while @slots[at] != 0 {
-    // If the tags differ, this has high bits set, and is too large to be a node.
-    candidate = @slots[at] ^ tag
-    if candidate <= @size and @holds(candidate, wanted) { return candidate }
-    at = hashing.next_position(at, @slots.size)
+inline fn FrameTable.add(edit self, caller: Node, frame: Frame) -> Node {
+  node = @size + 1
+  if caller != @size {
+    if @index.is_full() { @grow_index() }
+    @index.add(@index.probe(caller, frame), node)
   }
 
-  if @size == @capacity() { return none }
-  @size += 1
-  @entries[@size] = wanted
-  @slots[at] = tag | @size
-  @size
+  @entries[node] = Entry { frame, caller }
+  @size = node
+  node
 }
 
-inline fn FrameTable.holds(self, node: Node, wanted: Entry) -> Bool {
-  entry = @entries[node]
-  entry.frame == wanted.frame and entry.caller == wanted.caller
+// The oldest branches go in first, and so get their homes. They tend to be the busiest.
+simd fn FrameTable.grow_index(edit self) {
+  @index.clear_and_grow()
+  var batch = [u32(0); batch_size], next = 1
+  while next <= @size {
+    var count = 0
+    while count < batch_size and next <= @size {
+      batch[count] = u32(next)
+      count += Int(@is_branch(u32(next)))
+      next += 1
+    }
+
+    for node in batch[..count] { @index.prefetch(@index.probe(@caller(node), @frame(node))) }
+    for node in batch[..count] { @index.add(@index.probe(@caller(node), @frame(node)), node) }
+  }
 }
 
 // Appends a node's stack to frames, outermost first.

@@ -49,7 +49,7 @@ pub fn Merge.finish(take self, edit table: FrameTable, edit ledger: Ledger) -> H
   HandleMap { handles: @handles }
 }
 
-fn Merge.flush(edit self, edit table: FrameTable, edit ledger: Ledger) {
+simd fn Merge.flush(edit self, edit table: FrameTable, edit ledger: Ledger) {
   @prefetch(table)
   for node in @batch[..@waiting] {
     // If the caller was cut off, a lookup might find this frame under a different stack.
@@ -65,18 +65,10 @@ fn Merge.flush(edit self, edit table: FrameTable, edit ledger: Ledger) {
   @waiting = 0
 }
 
-// Works out the batch's hashes ahead of its lookups, so that their cache misses overlap.
-fn Merge.prefetch(self, table: FrameTable) {
-  var hashes = [u32(0); batch_size]
-  for index, node in @batch[..@waiting] {
-    caller = Int(node.caller)
-    caller_hash = if caller < @handles.size {
-      table.hash(@handles[caller].node())
-    } else {
-      hashes[caller - @handles.size]
-    }
-
-    hashes[index] = table.prefetch_callee(caller_hash, node.frame)
+// Starts the searches whose callers are known, so that their cache misses overlap.
+inline fn Merge.prefetch(self, table: FrameTable) {
+  for node in @batch[..@waiting] {
+    if @handles.get(node.caller) is some(caller) { table.prefetch(caller.node(), node.frame) }
   }
 }
 

@@ -15,9 +15,6 @@ pub type ThreadId = u64
 pub type ThreadCount = Int where 1 <= it <= 1 << 24
 pub type Depth = Int where 0 <= it <= 1 << 24
 
-// About as many loads as a processor can have in progress.
-const max_prefetch = 32
-
 // Rows are found by a chained hash table, from which a thread can be removed without moving others.
 type Row { thread: ThreadId = 0, next: u32? = none, depth: Depth = 0 }
 
@@ -53,7 +50,7 @@ pub fn Threads.new(count: ThreadCount, max_depth: Depth) -> Threads {
 
 // Interns a thread's stack, starting where it leaves that thread's previous one. Every call has to
 // pass the same table.
-pub fn Threads.intern(
+pub simd fn Threads.intern(
   edit self,
   edit table: FrameTable,
   thread: ThreadId,
@@ -66,7 +63,6 @@ pub fn Threads.intern(
   shared = shared_depth(stack, frames[..row.depth])
   @reused += shared
   start = if shared == 0 { root } else { nodes[shared - 1] }
-  table.prefetch(start, stack[shared..].first_items(max_prefetch))
 
   // If no frame is reached, the row keeps its longer stack, which is still right.
   table.intern(start, stack[shared..], (offset, node) => {
@@ -81,7 +77,7 @@ pub fn Threads.intern(
 
 // Returns how many frames two stacks begin with in common. Most of a sample's frames only ever pass
 // through here, so it compares eight at a time.
-simd fn shared_depth(a: [Frame], b: [Frame]) -> Size {
+inline fn shared_depth(a: [Frame], b: [Frame]) -> Size {
   claim result <= min(a.size, b.size) and every i in 0..result { a[i] == b[i] }
   claim result == min(a.size, b.size) or a[result] != b[result]
 

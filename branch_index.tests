@@ -1,0 +1,73 @@
+import ./handle { max_capacity }
+
+test "pairs with the same hash are kept apart, even where probing wraps around" {
+  var index = BranchIndex.new(8, 0)
+  probe = Probe { home: each(0, 3, 7), overflow: 7, tag: 0xffff_ffff }
+  for node in u32(1)..=60 {
+    expect index.find(probe, 60, found => found == node) is none
+    index.add(probe, node)
+  }
+
+  for node in u32(1)..=60 { expect index.find(probe, 60, found => found == node) == node }
+}
+
+// No test can afford a table of 2^31 nodes, but this has their slots.
+test "slots hold the widest node numbers" {
+  var index = BranchIndex.new(16, 0)
+  for n in u32(0)..100 {
+    index.add(index.probe(max_capacity - n - 1, 7), max_capacity - n)
+  }
+
+  for n in u32(0)..100 {
+    node: Node = max_capacity - n
+    index.prefetch_homes(node)
+    expect index.find(index.probe(node - 1, 7), max_capacity, found => found == node) == node
+  }
+}
+
+// The root's entry looks like a call of frame 0 from the root.
+test "another pair's slot never gives the root" {
+  var index = BranchIndex.new(1, 0)
+  index.add(Probe { home: 0, overflow: 0, tag: 0x8000_0005 }, 5)
+  expect index.find(Probe { home: 0, overflow: 0, tag: 0x8000_0000 }, 9, _ => true) is none
+}
+
+// How many buckets a search passes over before it reaches this node.
+fn BranchIndex.displacement(self, probe: Probe, node: Node) -> Int {
+  if @buckets[probe.home].has(node ^ probe.tag) { return 0 }
+  var passed = 0
+  while not @buckets[(probe.overflow + passed) % @in_use].has(node ^ probe.tag) { passed += 1 }
+  1 + passed
+}
+
+// With random hashes, a search seldom passes more than the home, or reads another pair's entry.
+test "regular addresses and deep recursion don't make long probes" {
+  count = 20_000
+  pairs: List<(Node, Frame)> = match each("siblings", "recursion", "grid") {
+    "siblings" => {
+      shift = each(0, 4, 12, 32, 48)
+      List.filled_by(count, n => (Node(0), u64(n) << shift))
+    }
+    "recursion" => {
+      frame = each(u64(0), u64(0x40_1000))
+      List.filled_by(count, n => (Node(u32(n)), frame))
+    }
+    else => List.filled_by(count, n => (Node(u32(n / 100)), u64(n % 100)))
+  }
+
+  var index = BranchIndex.new(count / nodes_per_bucket + 1, 0)
+  while index.in_use < index.buckets.size { index.clear_and_grow() }
+  for n, (caller, frame) in pairs { index.add(index.probe(caller, frame), u32(n + 1)) }
+
+  var passed = 0, entries_read = 0
+  for n, (caller, frame) in pairs {
+    probe = index.probe(caller, frame)
+    passed += index.displacement(probe, u32(n + 1))
+    _ = index.find(probe, u32(count), found => {
+      entries_read += 1
+      found == u32(n + 1)
+    })
+  }
+
+  expect F64(passed) < 1.1 * F64(count) and F64(entries_read) < 1.01 * F64(count)
+}
