@@ -77,7 +77,7 @@ pub fn Depot.total_time(self) -> Time { @ledger.total }
 pub fn Depot.shortened_time(self) -> Time { @ledger.shortened }
 
 // The time that belongs to no function, because a stack was empty or was shortened to nothing.
-pub fn Depot.unattributed_time(self) -> Time { @ledger.times_at(handles.root).sum() }
+pub fn Depot.unattributed_time(self) -> Time { @ledger.times_at(@table, handles.root).sum() }
 
 // How many frames needed no lookup, because their thread's previous stack had them.
 pub fn Depot.reused_frames(self) -> Int { @threads.reused }
@@ -93,7 +93,7 @@ pub fn Depot.record(edit self, thread: ThreadId, stack: [Frame], time: Time = 1)
 
   @ledger.check_room(time)
   handle = @threads.intern(edit @table, thread, stack)
-  @ledger.charge(handle, time)
+  @ledger.charge(edit @table, handle, time)
   handle
 }
 
@@ -128,14 +128,14 @@ pub fn Depot.expand_into(self, handle: Handle, edit frames: List<Frame>) {
 pub fn Depot.time_of(self, handle: Handle) -> Time {
   require @has(handle)
 
-  @ledger.time_of(handle)
+  @ledger.time_of(@table, handle)
 }
 
 // Calls visit with each handle that has been charged any time, and that time.
 pub fn Depot.each_stack<E>(self, visit: fn(Handle, Time) fails E) fails E {
   for node in handles.root..=@table.size {
     for handle in [Handle.whole(node), Handle.shortened(node)] {
-      time = @ledger.time_of(handle)
+      time = @ledger.time_of(@table, handle)
       if time > 0 { visit(handle, time) }
     }
   }
@@ -170,14 +170,19 @@ pub fn Depot.merge(
   }
 
   @ledger.check_room(other.total_time())
-  var merge = Merge.begin(edit @ledger, other.table.size, other.ledger.times_at(handles.root))
+  var merge = Merge.begin(
+    edit @table,
+    edit @ledger,
+    other.table.size,
+    other.ledger.times_at(other.table, handles.root),
+  )
   for node in handles.root + 1..=other.table.size {
     caller = other.table.caller(node)
     frame = translate(other.table.frame(node))
     merge.add(edit @table, edit @ledger, Incoming {
       caller,
       frame,
-      times: other.ledger.times_at(node),
+      times: other.ledger.times_at(other.table, node),
     })
   }
 
@@ -198,7 +203,7 @@ pub fn Depot.merge_bytes(
 
   summary = saved.check(bytes)
   @ledger.check_room(summary.total_time)
-  var merge = Merge.begin(edit @ledger, summary.frame_count, summary.root_times)
+  var merge = Merge.begin(edit @table, edit @ledger, summary.frame_count, summary.root_times)
   _ = saved.read(bytes, node => {
     merge.add(edit @table, edit @ledger, Incoming { ..node, frame: translate(node.frame) })
   })

@@ -12,9 +12,10 @@ import ./handle { Frame, Handle, Node, max_capacity, root }
 
 pub type Capacity = Int where 0 <= it <= max_capacity
 
-type Entry { frame: Frame = 0, caller: Node = root }
+// The tally is the ledger's. It's here because recording a sample has just read this cache line.
+type Entry { frame: Frame = 0, caller: Node = root, tally: u32 = 0 }
 
-// An entry with its padding, and two slots of the index.
+// An entry, and two slots of the index.
 const index_bytes_per_node = 8
 pub const bytes_per_node = 16 + index_bytes_per_node
 
@@ -44,6 +45,12 @@ pub fn FrameTable.capacity(self) -> Int { @entries.size - 1 }
 pub fn FrameTable.frame(self, node: Node) -> Frame { @entries[node].frame }
 
 pub fn FrameTable.caller(self, node: Node) -> Node { @entries[node].caller }
+
+pub fn FrameTable.tally(self, node: Node) -> u32 { @entries[node].tally }
+
+pub inline fn FrameTable.set_tally(edit self, node: Node, tally: u32) {
+  @entries[node].tally = tally
+}
 
 pub inline fn FrameTable.is_branch(self, node: Node) -> Bool { @caller(node) + 1 != node }
 

@@ -1,6 +1,10 @@
 // The time that has been charged to each handle.
+//
+// Most nodes have under 2^31 of whole time and no shortened time. All of that fits in the tally in
+// the node's entry, and the lists here are never touched for them, so they cost no cache miss and
+// no resident memory.
 
-import ./frame_table { Capacity }
+import ./frame_table { Capacity, FrameTable }
 import ./handle { Handle, Node }
 
 // Time in a unit of the caller's choice, such as nanoseconds, cycles or samples.
@@ -15,25 +19,49 @@ TimeOverflow is Shown {
 
 pub const bytes_per_node = 2 * 8
 
+// A tally has the low 31 bits of its node's whole time, and a flag in its top bit, which is set if
+// the lists have more for that node.
+const has_more: u32 = 1 << 31
+const tally_limit = 1 << 31
+
+// Each call has to be given the same table.
 pub type Ledger {
-  // Indexed by a handle's number, so a node's whole and shortened times are side by side.
-  times: List<Time>,
+  // Indexed by node. A carry is the rest of the whole time, in units of tally_limit.
+  carries: List<Time>,
+  shortened_times: List<Time>,
   pub readonly total: Time = 0,
   pub readonly shortened: Time = 0,
 }
 
 pub fn Ledger.new(capacity: Capacity) -> Ledger {
-  Ledger { times: List<Time>.filled(2 * (capacity + 1), 0) }
+  Ledger {
+    carries: List<Time>.filled(capacity + 1, 0),
+    shortened_times: List<Time>.filled(capacity + 1, 0),
+  }
 }
 
-pub fn Ledger.time_of(self, handle: Handle) -> Time { @times[handle.number] }
+// Whether the lists have an item for this node, and its flag is set if either of those isn't 0.
+spec fn Ledger.is_consistent(self, table: FrameTable, node: Node) -> Bool {
+  node < min(@carries.size, @shortened_times.size)
+    and (table.tally(node) >= has_more or (@carries[node] == 0 and @shortened_times[node] == 0))
+}
 
 pub data NodeTimes { whole: Time, shortened: Time }
 
 pub fn NodeTimes.sum(self) -> Time { @whole + @shortened }
 
-pub fn Ledger.times_at(self, node: Node) -> NodeTimes {
-  NodeTimes { whole: @time_of(Handle.whole(node)), shortened: @time_of(Handle.shortened(node)) }
+pub inline fn Ledger.times_at(self, table: FrameTable, node: Node) -> NodeTimes {
+  tally = table.tally(node)
+  if tally < has_more { return NodeTimes { whole: tally, shortened: 0 } }
+  NodeTimes {
+    whole: Int(@carries[node]) * tally_limit + Int(tally - has_more),
+    shortened: @shortened_times[node],
+  }
+}
+
+pub fn Ledger.time_of(self, table: FrameTable, handle: Handle) -> Time {
+  times = @times_at(table, handle.node())
+  if handle.is_shortened() { times.shortened } else { times.whole }
 }
 
 // Call this before changing anything. No sum of charges can overflow if the total doesn't.
@@ -43,11 +71,28 @@ pub fn Ledger.check_room(self, time: Time) fails TimeOverflow {
   if time > Int.max_value() - @total { fail TimeOverflow {} }
 }
 
-pub inline fn Ledger.charge(edit self, handle: Handle, time: Time) {
-  claim @total == old @total + time
-  claim @time_of(handle) == (old self).time_of(handle) + time
+pub inline fn Ledger.charge(edit self, edit table: FrameTable, handle: Handle, time: Time) {
+  tested claim @total == old @total + time
+  tested claim if (old self).is_consistent(old table, handle.node()) {
+    @is_consistent(table, handle.node())
+      and @time_of(table, handle) == (old self).time_of(old table, handle) + time
+  }
 
-  @times[handle.number] += time
+  node = handle.node()
+  tally = table.tally(node)
   @total += time
-  if handle.is_shortened() { @shortened += time }
+  if handle.is_shortened() {
+    @shortened += time
+    @shortened_times[node] += time
+    table.set_tally(node, tally | has_more)
+    return
+  }
+
+  sum = Int(tally % has_more) + time
+  if sum < tally_limit {
+    table.set_tally(node, tally + u32(time))
+  } else {
+    @carries[node] += sum / tally_limit
+    table.set_tally(node, u32(sum % tally_limit) + has_more)
+  }
 }

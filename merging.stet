@@ -28,11 +28,16 @@ const batch_size = 64
 pub type Merge { handles: List<Handle>, batch: [Incoming; batch_size], waiting: Size }
 
 // Begins with the time of the other depot's empty stack. The ledger has to have room for its total.
-pub fn Merge.begin(edit ledger: Ledger, frame_count: Node, root_times: NodeTimes) -> Merge {
+pub fn Merge.begin(
+  edit table: FrameTable,
+  edit ledger: Ledger,
+  frame_count: Node,
+  root_times: NodeTimes,
+) -> Merge {
   var handles = List<Handle>()
   handles.reserve_exact(Int(frame_count) + 1)
   handles.push(Handle.whole(root))
-  charge(edit ledger, Handle.whole(root), root_times)
+  charge(edit table, edit ledger, Handle.whole(root), root_times)
   unused = Incoming { caller: root, frame: 0, times: NodeTimes { whole: 0, shortened: 0 } }
   Merge { handles, batch: [unused; batch_size], waiting: 0 }
 }
@@ -59,7 +64,7 @@ simd fn Merge.flush(edit self, edit table: FrameTable, edit ledger: Ledger) {
     }
 
     @handles.push(handle)
-    charge(edit ledger, handle, node.times)
+    charge(edit table, edit ledger, handle, node.times)
   }
 
   @waiting = 0
@@ -72,9 +77,9 @@ inline fn Merge.prefetch(self, table: FrameTable) {
   }
 }
 
-inline fn charge(edit ledger: Ledger, handle: Handle, times: NodeTimes) {
-  if times.whole > 0 { ledger.charge(handle, times.whole) }
+inline fn charge(edit table: FrameTable, edit ledger: Ledger, handle: Handle, times: NodeTimes) {
+  if times.whole > 0 { ledger.charge(edit table, handle, times.whole) }
   if times.shortened > 0 {
-    ledger.charge(Handle.shortened(handle.node()), times.shortened)
+    ledger.charge(edit table, Handle.shortened(handle.node()), times.shortened)
   }
 }

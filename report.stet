@@ -117,7 +117,7 @@ fn Workspace.walk(
       innermost_row = row
     }
 
-    times = ledger.times_at(node)
+    times = ledger.times_at(table, node)
     @rows[row].own += times.sum()
     @rows[row].shortened += times.shortened
     clock += times.sum()

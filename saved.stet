@@ -45,7 +45,7 @@ pub fn write(table: FrameTable, ledger: Ledger) -> List<u8> {
       leb128.put(edit out, table.frame(node))
     }
 
-    times = ledger.times_at(node)
+    times = ledger.times_at(table, node)
     leb128.put(edit out, u64(times.whole))
     leb128.put(edit out, u64(times.shortened))
   }
