@@ -7,8 +7,8 @@ import ./report
 import ./threads { Depth, ThreadCount }
 
 pub data Options {
-  // How many threads have their previous stack remembered, and how many of its frames. More threads
-  // and deeper stacks get the same handles, but take longer.
+  // How many threads are sure to have their previous stack remembered, and how many of its frames.
+  // A large depot remembers more threads. Past those, handles are the same but take longer.
   threads: ThreadCount = 64,
   remembered_depth: Depth = 512,
   // The most functions that a report can have. By default there's space for one for each frame, so
@@ -31,7 +31,25 @@ AllowanceTooSmall is Shown {
 // The depot's own record, and the rounding of its shortest lists.
 const overhead_bytes = 1024
 
-const bytes_per_node = frame_table.bytes_per_node + ledger.bytes_per_node + report.bytes_per_node
+// What a frame costs. It decides a depot's capacity, and so which samples are shortened, so it
+// stays the same when a part gets smaller. The difference is spare.
+const bytes_per_node = 48
+
+const spare_per_node =
+  bytes_per_node - frame_table.bytes_per_node - ledger.bytes_per_node - report.bytes_per_node
+
+// More rows than this wouldn't stay in the processor's cache, and a cold row saves no time.
+const max_useful_rows = 1024
+
+pub data SpareUse { thread_rows: ThreadCount, index_bytes: Size }
+
+// Spends the spare bytes on remembering more threads, and gives what's left to the table's index.
+pub fn spend_spare(capacity: Capacity, options: Options) -> SpareUse {
+  spare = capacity * spare_per_node
+  row_bytes = threads.bytes_needed(1, options.remembered_depth)
+  more_rows = min(spare / row_bytes, max(max_useful_rows - options.threads, 0))
+  SpareUse { thread_rows: options.threads + more_rows, index_bytes: spare - more_rows * row_bytes }
+}
 
 // A report can't have more functions than there are frames.
 pub fn function_capacity(capacity: Capacity, options: Options) -> Capacity {

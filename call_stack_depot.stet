@@ -53,10 +53,11 @@ pub fn Depot.new(bytes: Size, options: Options = Options {}) -> Depot fails Allo
   }
 
   capacity = allowance.capacity_within(bytes, options)
+  spare = allowance.spend_spare(capacity, options)
   Depot {
-    table: FrameTable.new(capacity, options.seed),
+    table: FrameTable.new(capacity, options.seed, spare.index_bytes),
     ledger: Ledger.new(capacity),
-    threads: Threads.new(options.threads, options.remembered_depth),
+    threads: Threads.new(spare.thread_rows, options.remembered_depth),
     workspace: Workspace.new(
       capacity,
       allowance.function_capacity(capacity, options),

@@ -29,13 +29,11 @@ pub type FrameTable {
   pub readonly size: Node,
 }
 
-pub fn FrameTable.new(capacity: Capacity, seed: u64) -> FrameTable {
+pub fn FrameTable.new(capacity: Capacity, seed: u64, spare_bytes: Size = 0) -> FrameTable {
+  index_bytes = capacity * index_bytes_per_node + spare_bytes
   FrameTable {
     entries: List.filled(capacity + 1, Entry {}),
-    index: BranchIndex.new(
-      capacity * index_bytes_per_node / branch_index.bytes_per_bucket + 1,
-      seed,
-    ),
+    index: BranchIndex.new(index_bytes / branch_index.bytes_per_bucket + 1, seed),
     size: 0,
   }
 }

@@ -17,7 +17,7 @@ TimeOverflow is Shown {
   fn text(self) -> Text { "the depot's total time would be over 2^63 - 1" }
 }
 
-pub const bytes_per_node = 2 * 8
+pub const bytes_per_node = 4 + 8
 
 // A tally has the low 31 bits of its node's whole time, and a flag in its top bit, which is set if
 // the lists have more for that node.
@@ -27,7 +27,7 @@ const tally_limit = 1 << 31
 // Each call has to be given the same table.
 pub type Ledger {
   // Indexed by node. A carry is the rest of the whole time, in units of tally_limit.
-  carries: List<Time>,
+  carries: List<u32>,
   shortened_times: List<Time>,
   pub readonly total: Time = 0,
   pub readonly shortened: Time = 0,
@@ -35,7 +35,7 @@ pub type Ledger {
 
 pub fn Ledger.new(capacity: Capacity) -> Ledger {
   Ledger {
-    carries: List<Time>.filled(capacity + 1, 0),
+    carries: List.filled(capacity + 1, u32(0)),
     shortened_times: List<Time>.filled(capacity + 1, 0),
   }
 }
@@ -92,7 +92,7 @@ pub inline fn Ledger.charge(edit self, edit table: FrameTable, handle: Handle, t
   if sum < tally_limit {
     table.set_tally(node, tally + u32(time))
   } else {
-    @carries[node] += sum / tally_limit
+    @carries[node] += u32(sum / tally_limit)
     table.set_tally(node, u32(sum % tally_limit) + has_more)
   }
 }

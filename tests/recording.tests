@@ -56,6 +56,19 @@ test "threads that take turns each reuse their own previous stack" (steps: List<
   }
 }
 
+test "a large depot remembers more threads than it was asked to" {
+  var depot = Depot.new(64 << 20)
+  for _ in 0..3 {
+    for thread in u64(0)..256 { _ = depot.record(thread, [thread, 1]) }
+  }
+
+  expect depot.reused_frames() == 2 * 256 * 2
+}
+
+test "an allowance has the capacity that it always had" {
+  expect Depot.new(64 << 20).capacity() == 641_466 and allowance_for(1000) == 500_336
+}
+
 test "a handle can be kept as its number" {
   var depot = depot_with_room(2)
   for handle in [depot.record(0, [1, 2]), depot.record(0, [1, 2, 3])] {
