@@ -5,6 +5,7 @@ import ./handle { max_capacity }
 import ./ledger
 import ./report
 import ./threads { Depth, ThreadCount }
+import ./tree_walk
 
 pub data Options {
   // How many threads are sure to have their previous stack remembered, and how many of its frames.
@@ -35,9 +36,6 @@ const overhead_bytes = 1024
 // stays the same when a part gets smaller. The difference is spare.
 const bytes_per_node = 48
 
-const spare_per_node =
-  bytes_per_node - frame_table.bytes_per_node - ledger.bytes_per_node - report.bytes_per_node
-
 // More rows than this wouldn't stay in the processor's cache, and a cold row saves no time.
 const max_useful_rows = 1024
 
@@ -45,7 +43,9 @@ pub data SpareUse { thread_rows: ThreadCount, index_bytes: Size }
 
 // Spends the spare bytes on remembering more threads, and gives what's left to the table's index.
 pub fn spend_spare(capacity: Capacity, options: Options) -> SpareUse {
-  spare = capacity * spare_per_node
+  used = (capacity + 1) * (frame_table.bytes_per_node + ledger.bytes_per_node)
+    + tree_walk.bytes_needed(capacity)
+  spare = (capacity + 1) * bytes_per_node - used
   row_bytes = threads.bytes_needed(1, options.remembered_depth)
   more_rows = min(spare / row_bytes, max(max_useful_rows - options.threads, 0))
   SpareUse { thread_rows: options.threads + more_rows, index_bytes: spare - more_rows * row_bytes }

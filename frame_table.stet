@@ -98,6 +98,12 @@ inline fn FrameTable.holds(self, node: Node, caller: Node, frame: Frame) -> Bool
   entry.frame == frame and entry.caller == caller
 }
 
+// Starts loading a node's entry, and the next few of its run.
+pub inline fn FrameTable.prefetch_node(self, node: u32) {
+  @entries.prefetch(node)
+  @entries.prefetch(Int(node) + 4)
+}
+
 // Starts loading what the search for a pair would read first.
 pub inline fn FrameTable.prefetch(self, caller: Node, frame: Frame) {
   @entries.prefetch(Int(caller) + 1)
