@@ -49,7 +49,7 @@ A frame is any u64, and time is a whole number in a unit of your choice. If your
 
 | Option | Default | What it sets |
 |-|-|-|
-| `threads` | 64 | How many threads' previous stacks are sure to be remembered. A large depot remembers more: about 450 with 64 MiB, and 1,024 with 256 MiB. Past that, threads work more slowly. |
+| `threads` | 64 | How many threads' previous stacks are sure to be remembered. A large depot remembers more: about 660 with 64 MiB, and 1,024 with 128 MiB. Past that, threads work more slowly. |
 | `remembered_depth` | 512 | How many frames of each are remembered. Deeper ones are looked up every time. |
 | `max_functions` | No limit | The most functions in a report. A limit leaves more room for frames, but a report that passes it fails. |
 | `seed` | 0 | The hash's seed. Choose it at random if the frames could be crafted to collide. |

@@ -16,8 +16,9 @@ import ./hashing
 const bucket_slots = 16
 pub const bytes_per_bucket = 4 * bucket_slots
 
-// The buckets are never over half full, so probes are short and always reach an empty slot.
-const nodes_per_bucket = bucket_slots / 2
+// The buckets are never over three quarters full, so probes are short and always reach an empty
+// slot.
+const nodes_per_bucket = 12
 
 const callers_per_home = 4
 const first_bucket_count = 16

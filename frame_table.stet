@@ -15,8 +15,8 @@ pub type Capacity = Int where 0 <= it <= max_capacity
 // The tally is the ledger's. It's here because recording a sample has just read this cache line.
 type Entry { frame: Frame = 0, caller: Node = root, tally: u32 = 0 }
 
-// An entry, and two slots of the index.
-const index_bytes_per_node = 8
+// An entry, and enough of the index for every node to be a branch.
+const index_bytes_per_node = 6
 pub const bytes_per_node = 16 + index_bytes_per_node
 
 // How many branches have their buckets loading at once, while the index is rebuilt.
@@ -103,6 +103,8 @@ pub inline fn FrameTable.prefetch_node(self, node: u32) {
   @entries.prefetch(node)
   @entries.prefetch(Int(node) + 4)
 }
+
+pub inline fn FrameTable.prefetch_homes(self, node: Node) { @index.prefetch_homes(node) }
 
 // Starts loading what the search for a pair would read first.
 pub inline fn FrameTable.prefetch(self, caller: Node, frame: Frame) {

@@ -15,6 +15,8 @@ pub type ThreadId = u64
 pub type ThreadCount = Int where 1 <= it <= 1 << 24
 pub type Depth = Int where 0 <= it <= 1 << 24
 
+const nodes_per_line = 16
+
 // Rows are found by a chained hash table, from which a thread can be removed without moving others.
 type Row { thread: ThreadId = 0, next: u32? = none, depth: Depth = 0 }
 
@@ -60,9 +62,14 @@ pub simd fn Threads.intern(
   edit row = @rows[index]
   edit frames = @frames.chunk(index, @max_depth)
   edit nodes = @nodes.chunk(index, @max_depth)
+
+  // The stacks usually part near the top, so the nodes there load during the comparison.
+  nodes.prefetch(row.depth - nodes_per_line)
+  nodes.prefetch(row.depth - 1)
   shared = shared_depth(stack, frames[..row.depth])
   @reused += shared
   start = if shared == 0 { root } else { nodes[shared - 1] }
+  table.prefetch_homes(start)
 
   // If no frame is reached, the row keeps its longer stack, which is still right.
   table.intern(start, stack[shared..], (offset, node) => {
