@@ -15,12 +15,20 @@ pub type Capacity = Int where 0 <= it <= max_capacity
 // The tally is the ledger's. It's here because recording a sample has just read this cache line.
 type Entry { frame: Frame = 0, caller: Node = root, tally: u32 = 0 }
 
+const entries_per_line = 4
+
 // An entry, and enough of the index for every node to be a branch.
 const index_bytes_per_node = 6
 pub const bytes_per_node = 16 + index_bytes_per_node
 
 // How many branches have their buckets loading at once, while the index is rebuilt.
 const batch_size = 32
+
+// How many frames are expanded before the caller's list grows, so that it usually grows just once.
+const buffer_size = 256
+
+// Clearing that buffer would take longer than expanding a stack this short.
+const max_shallow_depth = 4
 
 pub type FrameTable {
   entries: List<Entry>,
@@ -101,7 +109,7 @@ inline fn FrameTable.holds(self, node: Node, caller: Node, frame: Frame) -> Bool
 // Starts loading a node's entry, and the next few of its run.
 pub inline fn FrameTable.prefetch_node(self, node: u32) {
   @entries.prefetch(node)
-  @entries.prefetch(Int(node) + 4)
+  @entries.prefetch(Int(node) + entries_per_line)
 }
 
 pub inline fn FrameTable.prefetch_homes(self, node: Node) { @index.prefetch_homes(node) }
@@ -142,13 +150,47 @@ simd fn FrameTable.grow_index(edit self) {
 }
 
 // Appends a node's stack to frames, outermost first.
-pub fn FrameTable.expand(self, node: Node, edit frames: List<Frame>) {
+pub simd fn FrameTable.expand(self, node: Node, edit frames: List<Frame>) {
   start = frames.size
+  var at = node
+  for _ in 0..max_shallow_depth { at = @caller(at) }
+  if at == root { @climb(node, edit frames) } else { @climb_by_runs(node, edit frames) }
+  frames[start..].reverse()
+}
+
+// Appends a node's stack to frames, innermost first.
+fn FrameTable.climb(self, node: Node, edit frames: List<Frame>) {
   var at = node
   while at != root {
     frames.push(@frame(at))
     at = @caller(at)
   }
+}
 
-  frames[start..].reverse()
+// Does the same as climb, and is faster on a deep stack.
+inline fn FrameTable.climb_by_runs(self, node: Node, edit frames: List<Frame>) {
+  var buffer = [u64(0); buffer_size], at = node
+  while at != root {
+    var count: Size = 0
+    while at != root and count < buffer_size { at = @climb_run(at, edit buffer, edit count) }
+    frames.extend(buffer[..count])
+  }
+}
+
+// Adds the frames from this node back to the start of its run, as far as there's room, and returns
+// the caller of the last. It steps by position and not by caller, so no load waits for another.
+inline fn FrameTable.climb_run(self, node: Node, edit buffer: [Frame], edit count: Size) -> Node {
+  require node != root, count < buffer.size
+
+  @entries.prefetch(Int(node) - entries_per_line)
+  @entries.prefetch(Int(node) - 2 * entries_per_line)
+  entries = @entries[1..=Int(node)].last_items(buffer.size - count)
+  before = Int(node) - entries.size
+  var at = entries.size - 1
+  loop {
+    buffer[count] = entries[at].frame
+    count += 1
+    if at == 0 or Int(entries[at].caller) != before + at { return entries[at].caller }
+    at -= 1
+  }
 }

@@ -50,3 +50,19 @@ test "every branch is still found each time that the index grows" {
 
   for n in 0..count { expect table.store([u64(n)]) == Handle.whole(u32(2 * n + 1)) }
 }
+
+test "a stack expands whole, wherever its runs and the buffer end" {
+  stack = List.filled_by(2 * buffer_size + 2, n => u64(n))
+  run_size = each(1, 3, buffer_size - 1, buffer_size, buffer_size + 1, stack.size)
+  var table = FrameTable.new(2 * stack.size, 0)
+
+  // Storing another stack in between ends a run.
+  for size in run_size..stack.size by run_size {
+    _ = table.store(stack[..size])
+    _ = table.store([u64(1000 + size)])
+  }
+
+  for size in reverse 0..=stack.size {
+    expect table.stack(table.store(stack[..size])) == stack[..size]
+  }
+}
