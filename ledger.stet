@@ -72,8 +72,8 @@ pub fn Ledger.check_room(self, time: Time) fails TimeOverflow {
 }
 
 pub inline fn Ledger.charge(edit self, edit table: FrameTable, handle: Handle, time: Time) {
-  tested claim @total == old @total + time
-  tested claim if (old self).is_consistent(old table, handle.node()) {
+  claim @total == old @total + time
+  claim if (old self).is_consistent(old table, handle.node()) {
     @is_consistent(table, handle.node())
       and @time_of(table, handle) == (old self).time_of(old table, handle) + time
   }
