@@ -55,8 +55,9 @@ pub inline fn BranchIndex.probe(self, caller: Node, frame: Frame) -> Probe {
   }
 }
 
+// Without the seed, crafted stacks could fill a long stretch of neighboring homes.
 inline fn BranchIndex.home_of(self, caller: u32) -> Int {
-  hashing.position((caller / callers_per_home) *% 0x9e37_79b1, @in_use)
+  hashing.position(hashing.hash(caller / callers_per_home, @seed), @in_use)
 }
 
 // Starts loading the homes of this node's callees, and of the next few nodes' callees.

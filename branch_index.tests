@@ -32,6 +32,13 @@ test "another pair's slot never gives the root" {
   expect index.find(Probe { home: 0, overflow: 0, tag: 0x8000_0000 }, 9, _ => true) is none
 }
 
+test "callers with neighboring homes are spread out by a seed" {
+  unseeded = BranchIndex.new(16, 0)
+  seeded = BranchIndex.new(16, 0x1234_5678_9abc_def1)
+  crafted = List.filled_by(4000, n => u32(n)).filter(caller => unseeded.home_of(caller) == 0)
+  expect Set.of(crafted.map(caller => seeded.home_of(caller))).size >= 12
+}
+
 // How many buckets a search passes over before it reaches this node.
 fn BranchIndex.displacement(self, probe: Probe, node: Node) -> Int {
   if @buckets[probe.home].has(node ^ probe.tag) { return 0 }
