@@ -57,7 +57,7 @@ fn profile(seed: Int, edit tally: Tally) -> Depot {
   samples = Workload.new(6, seed)
   for n, handle in handles {
     samples.advance(n % thread_count)
-    again = depot.record(u64(n % 1000), samples.stack(n % thread_count), time: 0)
+    again = depot.record(u64(n % 3000), samples.stack(n % thread_count), time: 0)
     ensure(again == handle, "equal stacks get equal handles")
   }
 

@@ -21,7 +21,7 @@ pub fn Setup.depot(self) -> Depot {
 
 // A sample that keeps some of the stack before it, and then calls more frames.
 pub data Step {
-  thread: u64 where it <= 3,
+  thread: u64 where it <= 11,
   returns: Int where 0 <= it <= 6,
   calls: List<FewFrames>,
   time: u8,

@@ -45,7 +45,7 @@ test "recording agrees with the model" (setup: Setup, steps: List<Step>) {
 }
 
 test "threads that take turns each reuse their own previous stack" (steps: List<Step>) {
-  var depot = depot_with_room(4 * steps.size), stacks = List.filled(4, List<u64>())
+  var depot = depot_with_room(4 * steps.size), stacks = List.filled(12, List<u64>())
   for step in steps {
     edit stack = stacks[Int(step.thread)]
     previous = copy stack
