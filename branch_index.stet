@@ -32,7 +32,13 @@ const empty_bucket: Bucket = [0; bucket_slots]
 
 type BucketCount = Int where 1 <= it <= 1 << 32
 
-pub type BranchIndex { buckets: List<Bucket>, in_use: BucketCount, node_count: Int = 0, seed: u64 }
+pub type BranchIndex {
+  buckets: List<Bucket>,
+  in_use: BucketCount,
+  node_count: Int = 0,
+  seed: u64,
+  home_multiplier: u32,
+}
 
 // Where a pair's search starts, where it goes on, and the tag of its slot. A tag has its top bit
 // set, which no node has, so a slot that's in use isn't 0 and an empty one never gives a node.
@@ -43,6 +49,9 @@ pub fn BranchIndex.new(bucket_count: Int, seed: u64) -> BranchIndex {
     buckets: List.filled(bucket_count, empty_bucket),
     in_use: min(bucket_count, first_bucket_count),
     seed,
+    // With no seed this is the golden ratio, which spreads consecutive callers most evenly. A seed
+    // changes it, or crafted stacks could fill a long stretch of neighboring homes.
+    home_multiplier: (0x9e37_79b1 ^ hashing.hash(seed, 0)) | 1,
   }
 }
 
@@ -55,9 +64,8 @@ pub inline fn BranchIndex.probe(self, caller: Node, frame: Frame) -> Probe {
   }
 }
 
-// Without the seed, crafted stacks could fill a long stretch of neighboring homes.
 inline fn BranchIndex.home_of(self, caller: u32) -> Int {
-  hashing.position(hashing.hash(caller / callers_per_home, @seed), @in_use)
+  hashing.position((caller / callers_per_home) *% @home_multiplier, @in_use)
 }
 
 // Starts loading the homes of this node's callees, and of the next few nodes' callees.
