@@ -5,7 +5,7 @@
 // no resident memory.
 
 import ./frame_table { Capacity, FrameTable }
-import ./handle { Handle, Node }
+import ./handle { Handle, Node, root }
 
 // Time in a unit of the caller's choice, such as nanoseconds, cycles or samples.
 pub type Time = Int where it >= 0
@@ -29,6 +29,9 @@ pub type Ledger {
   // Indexed by node. A carry is the rest of the whole time, in units of tally_limit.
   carries: List<u32>,
   shortened_times: List<Time>,
+  // The last shortened charge waits here until the next, while its place in the list is loaded.
+  waiting_node: Node = root,
+  waiting_time: Time = 0,
   pub readonly total: Time = 0,
   pub readonly shortened: Time = 0,
 }
@@ -40,10 +43,18 @@ pub fn Ledger.new(capacity: Capacity) -> Ledger {
   }
 }
 
-// Whether the lists have an item for this node, and its flag is set if either of those isn't 0.
+// Whether a node is in range, its shortened time fits, and its flag is set if it has more time than
+// its tally.
 spec fn Ledger.is_consistent(self, table: FrameTable, node: Node) -> Bool {
-  node < min(@carries.size, @shortened_times.size)
-    and (table.tally(node) >= has_more or (@carries[node] == 0 and @shortened_times[node] == 0))
+  node <= table.capacity()
+    and node < min(@carries.size, @shortened_times.size)
+    and (node != @waiting_node or @shortened_times[node] + @waiting_time <= @total)
+    and @shortened_times[node] <= @total
+    and (table.tally(node) >= has_more or (@carries[node] == 0 and @shortened_time_at(node) == 0))
+}
+
+inline fn Ledger.shortened_time_at(self, node: Node) -> Time {
+  @shortened_times[node] + (if node == @waiting_node { @waiting_time } else { 0 })
 }
 
 pub data NodeTimes { whole: Time, shortened: Time }
@@ -55,7 +66,7 @@ pub inline fn Ledger.times_at(self, table: FrameTable, node: Node) -> NodeTimes 
   if tally < has_more { return NodeTimes { whole: tally, shortened: 0 } }
   NodeTimes {
     whole: Int(@carries[node]) * tally_limit + Int(tally - has_more),
-    shortened: @shortened_times[node],
+    shortened: @shortened_time_at(node),
   }
 }
 
@@ -83,7 +94,9 @@ pub inline fn Ledger.charge(edit self, edit table: FrameTable, handle: Handle, t
   @total += time
   if handle.is_shortened() {
     @shortened += time
-    @shortened_times[node] += time
+    @shortened_times[@waiting_node] += @waiting_time
+    @shortened_times.prefetch(node)
+    (@waiting_node, @waiting_time) = (node, time)
     table.set_tally(node, tally | has_more)
     return
   }
