@@ -5,6 +5,7 @@ SPEC.md is a brief, so these were decided here. The owner may want them otherwis
 - **Does a shortened sample share its prefix's handle?** Here it doesn't. The mark is a bit of the handle, so a program that keeps only handles still knows which stacks were cut.
 - **What does the allowance cover?** Here it covers all that the depot holds, including the space in which it builds a report. What a call hands to its caller (an expanded stack, saved bytes, a merge's map of handles) is the caller's.
 - **Is a frame a function?** Not always. A frame is any 64-bit number, such as a return address, and a report can be told which function each one is in.
+- **Should an allowance hold more frames?** A frame needs about 42 bytes at worst, but costs 48, since a new price would change which samples are shortened. The difference goes to remembering more threads than the option `threads` asks for, and `reused_frames()` counts what those save too.
 
 ## Rules that must always hold
 1. Equal stacks get the same handle from a depot, whichever thread they come from and whatever was recorded in between.

@@ -36,7 +36,7 @@ A frame is any u64, and time is a whole number in a unit of your choice. If your
 
 | Call | What it does |
 |-|-|
-| `Depot.new(bytes, options)` | Takes all of the depot's memory. `allowance_for(frames, options)` says how much to ask for. |
+| `Depot.new(bytes, options)` | Reserves all of the depot's memory. `allowance_for(frames, options)` says how much to ask for. |
 | `record(thread, stack, time)` | Charges a sample, and returns its handle. |
 | `expand(handle)`, `expand_into(handle, edit list)` | Gives a handle's frames. Use a handle only with the depot that it came from. |
 | `time_of(handle)`, `each_stack(visit)` | Gives each stack's time, as for a flame graph. |
@@ -55,15 +55,26 @@ A frame is any u64, and time is a whole number in a unit of your choice. If your
 | `seed` | 0 | The hash's seed. Choose it at random if the frames could be crafted to collide. |
 
 ## Memory and speed
-A frame takes 48 bytes, and space to report a function takes 56. Without `max_functions` there's space for a function for each frame. The remembered stacks take 12 bytes a frame, or 0.4 MB by default. What a call returns is yours, and is outside the allowance: an expanded stack, saved bytes, or a merge's map, which has 4 bytes for each of the other depot's frames.
+A frame costs 48 bytes of the allowance, and space to report a function costs 56. Without `max_functions` there's space for a function for each frame. The remembered stacks cost 12 bytes a frame, or 0.4 MB by default. What a call returns is yours, and is outside the allowance: an expanded stack, saved bytes, or a merge's map, which has 4 bytes for each of the other depot's frames.
 
-bench/scattered.stet records ten million samples of about 120 frames from 16 threads. Its stacks are chosen at random, so the larger cases mostly wait for memory. These are from one core of a 2.6 GHz AMD EPYC, and vary by about a third between runs.
+That's the worst case, and a depot only touches the memory that it needs. A stored frame usually takes about 18 bytes, and 3 more once there's been a report. Shortened samples add up to 8.
 
-| Frames stored | Record a sample | Report | Merge into an empty depot |
-|-|-|-|-|
-| 57,000 | 75 ns | 1 ms | 3 ms |
-| 3.6 million | 440 ns | 0.3 s | 0.2 s |
-| 21 million | 550 ns | 1.8 s | 2.1 s |
+bench/main.stet times a profiler's whole job. Two runs of a server record ten million samples each, of 40 to 200 frames, and have 3.1 million distinct frames each. The second is saved and merged into the first. These are medians from one core of a shared 2.7 GHz Xeon, and vary by about a quarter between runs.
+
+| | 1 GiB depots | 64 MiB depots, which fill |
+|-|-|-|
+| Record a sample, from 32 threads | 175 ns | 145 ns |
+| Record a sample, from 256 threads | 200 ns | 150 ns |
+| Save | 70 ms | 15 ms |
+| Merge the bytes | 310 ms | 45 ms |
+| Report | 410 ms | 35 ms |
+| Expand a handle | 350 ns | 220 ns |
+| The whole job | 4.9 s | 3.2 s |
+| The process's peak memory | 151 MiB | 46 to 57 MiB |
+
+Recording mostly waits for memory, so it depends on how many samples leave the hot paths. bench/scattered.stet has none of those paths, and takes from 75 ns a sample with 57,000 frames stored to 580 ns with 21 million. bench/unusual.stet has tiny, very deep and very wide loads.
+
+The hash table's index doubles as it fills, inside the allowance. The `record` that sets that off takes a few milliseconds for each million frames that are stored.
 
 ## What's proved
 - Recording a sample and adding up a report never allocate, in a native build. What your `function_of` does is up to you.
@@ -73,7 +84,7 @@ bench/scattered.stet records ten million samples of about 120 frames from 16 thr
 - No bytes can make the check that `merge_bytes` begins with panic.
 
 ## What's only tested
-The hash table, the remembered stacks, reports, merging and saving are not proved, and most of their indexes are checked at run time. They're compared with a plain model on generated samples, and with separate sums on two million samples (test/millions.stet). That's what stands behind these rules:
+The hash table, the remembered stacks, reports, merging and saving are not proved, and most of their indexes are checked at run time. They're compared with a plain model on generated samples, with a plain depot on a server's samples and generated ones, down to each handle's number and saved byte (tests/whole_job.tests), and with separate sums on two million samples (test/millions.stet). That's what stands behind these rules:
 - Equal stacks get the same handle, which expands to the stack or to its longest stored prefix.
 - A recursive function counts once for each sample.
 - No time is lost or counted twice in a merge or a save, and a refused merge changes nothing.

@@ -42,8 +42,8 @@ pub fn allowance_for(capacity: Capacity, options: Options = Options {}) -> Int {
   allowance.bytes_needed(capacity, options)
 }
 
-// Makes an empty depot with room for as many frames as fit in this many bytes. It takes all of its
-// memory now.
+// Makes an empty depot with room for as many frames as fit in this many bytes. It reserves all of
+// its memory now.
 pub fn Depot.new(bytes: Size, options: Options = Options {}) -> Depot fails AllowanceTooSmall {
   claim fails == (bytes < allowance_for(0, options))
   claim if succeeds { result.size() == 0 and result.total_time() == 0 }
