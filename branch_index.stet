@@ -9,6 +9,8 @@
 // Only the first buckets are in use, and their number doubles as they fill, so that a depot with
 // much room to spare doesn't scatter its slots over all of it.
 
+part proofs/branch_index
+
 import masks
 import ./handle { Frame, Node }
 import ./hashing
@@ -18,7 +20,7 @@ pub const bytes_per_bucket = 4 * bucket_slots
 
 // The buckets are never over three quarters full, so probes are short and always reach an empty
 // slot.
-const nodes_per_bucket = 12
+pub const nodes_per_bucket = 12
 
 const callers_per_home = 4
 const first_bucket_count = 16
@@ -34,17 +36,37 @@ type BucketCount = Int where 1 <= it <= 1 << 32
 
 pub type BranchIndex {
   buckets: List<Bucket>,
-  in_use: BucketCount,
-  node_count: Int = 0,
+  pub readonly in_use: BucketCount,
+  pub readonly node_count: Int = 0,
   seed: u64,
   home_multiplier: u32,
 }
+  // The buckets in use are never all full.
+  claim @in_use <= @buckets.size and @node_count <= @in_use * nodes_per_bucket
+  claim are_filled_in_order(@buckets, @in_use, @node_count)
 
 // Where a pair's search starts, where it goes on, and the tag of its slot. A tag has its top bit
 // set, which no node has, so a slot that's in use isn't 0 and an empty one never gives a node.
 pub type Probe { home: Int, overflow: Int, tag: u32 }
 
+pub spec fn BranchIndex.bucket_count(self) -> Int { @buckets.size }
+
+// Whether a search that starts from this probe comes to a slot for this node.
+pub spec fn BranchIndex.leads_to(self, probe: Probe, node: Node) -> Bool {
+  is_on_route(@buckets, @in_use, probe, node ^ probe.tag)
+}
+
+pub spec fn BranchIndex.accepts(self, probe: Probe) -> Bool {
+  0 <= probe.home < @in_use and 0 <= probe.overflow < @in_use and probe.tag >= 1 << 31
+}
+
+pub spec fn BranchIndex.probes_like(self, other: BranchIndex) -> Bool {
+  @in_use == other.in_use and @seed == other.seed and @home_multiplier == other.home_multiplier
+}
+
 pub fn BranchIndex.new(bucket_count: Int, seed: u64) -> BranchIndex {
+  claim result.bucket_count() == bucket_count and result.node_count == 0
+
   BranchIndex {
     buckets: List.filled(bucket_count, empty_bucket),
     in_use: min(bucket_count, first_bucket_count),
@@ -56,6 +78,9 @@ pub fn BranchIndex.new(bucket_count: Int, seed: u64) -> BranchIndex {
 }
 
 pub inline fn BranchIndex.probe(self, caller: Node, frame: Frame) -> Probe {
+  claim @accepts(result)
+  claim never panics
+
   hash = hashing.hash_pair(frame, caller, @seed)
   Probe {
     home: @home_of(caller),
@@ -86,13 +111,46 @@ pub inline fn BranchIndex.find(
   last: Node,
   is_match: fn(Node) -> Bool,
 ) -> Node? {
+  proved require @accepts(probe)
+  claim terminates
+  claim if result is some(node) { 1 <= node <= last and is_match(node) }
+  claim if result is none {
+    every node in u32(1)..=last {
+      if @leads_to(probe, node) { not is_match(node) }
+    }
+  }
+
   var at = probe.home, next = probe.overflow
+  spec var step = 0
+  spec end = step_with_room(@buckets, @in_use, @node_count, probe)
   loop {
+    invariant 0 <= step <= end
+    invariant at == probed(@in_use, probe, step) and next == probed(@in_use, probe, step + 1)
+    invariant every earlier in 0..step {
+      every k in 0..bucket_slots {
+        node = @buckets[probed(@in_use, probe, earlier)][k] ^ probe.tag
+        if 1 <= node <= last { not is_match(node) }
+      }
+    }
+
+    decreases end - step
+
     bucket = @buckets[at]
 
     // Taking 1 away wraps the root around, so one comparison tests both ends of the range.
     var candidates = u64(masks.bitmask_x16(k => (bucket[k] ^ probe.tag) -% 1 < last))
     while candidates != 0 {
+      invariant every k in 0..64 {
+        if has_bit(candidates, k) { k < bucket_slots and 1 <= (bucket[k] ^ probe.tag) <= last }
+      }
+
+      invariant every k in 0..bucket_slots {
+        node = bucket[k] ^ probe.tag
+        if 1 <= node <= last { has_bit(candidates, k) or not is_match(node) }
+      }
+
+      decreases candidates
+
       node = bucket[masks.first_set_bit(candidates)] ^ probe.tag
       if is_match(node) { return node }
       candidates = masks.clear_first_set_bit(candidates)
@@ -100,17 +158,45 @@ pub inline fn BranchIndex.find(
 
     if has_room(bucket) { return none }
     (at, next) = (next, hashing.next_position(next, @in_use))
+    spec step += 1
   }
 }
 
 pub inline fn BranchIndex.add(edit self, probe: Probe, node: Node) {
-  var at = probe.home, next = probe.overflow
-  while not has_room(@buckets[at]) { (at, next) = (next, hashing.next_position(next, @in_use)) }
+  proved require @accepts(probe) and not @is_full()
+  claim terminates
+  claim @leads_to(probe, node) and @node_count == old @node_count + 1
+  claim @probes_like(old self) and @bucket_count() == (old self).bucket_count()
+  claim every other: Probe {
+    every earlier: Node {
+      if (old self).leads_to(other, earlier) { @leads_to(other, earlier) }
+    }
+  }
 
-  edit bucket = @buckets[at]
-  empty_slots = masks.bitmask_x16(k => bucket[k] == 0)
-  bucket[masks.first_set_bit(empty_slots)] = node ^ probe.tag
+  var at = probe.home, next = probe.overflow
+  spec var step = 0
+  spec end = step_with_room(@buckets, @in_use, @node_count, probe)
+  while not has_room(@buckets[at]) {
+    invariant 0 <= step <= end and is_reached(@buckets, @in_use, probe, step)
+    invariant at == probed(@in_use, probe, step) and next == probed(@in_use, probe, step + 1)
+    decreases end - step
+
+    (at, next) = (next, hashing.next_position(next, @in_use))
+    spec step += 1
+  }
+
+  fill_slot(edit @buckets[at], node ^ probe.tag)
   @node_count += 1
+}
+
+inline fn fill_slot(edit bucket: Bucket, slot: u32) {
+  proved require has_room(bucket) and slot != 0
+  claim bucket.has(slot) and used_slots(bucket) == used_slots(old bucket) + 1
+  claim every k in 0..bucket_slots { (old bucket)[k] == 0 or bucket[k] == (old bucket)[k] }
+  claim has_room(bucket) or used_slots(bucket) == bucket_slots
+
+  empty_slots = masks.bitmask_x16(k => bucket[k] == 0)
+  bucket[masks.first_set_bit(empty_slots)] = slot
 }
 
 inline fn has_room(bucket: Bucket) -> Bool { bucket[bucket_slots - 1] == 0 }
@@ -120,6 +206,9 @@ pub inline fn BranchIndex.is_full(self) -> Bool { @node_count >= @in_use * nodes
 
 // Puts more buckets in use, and empties them all. Its nodes then have to be added again.
 pub fn BranchIndex.clear_and_grow(edit self) {
+  claim @node_count == 0 and @bucket_count() == (old self).bucket_count()
+  claim @in_use == min(2 * old @in_use, @bucket_count())
+
   @buckets[..@in_use].fill(empty_bucket)
   @in_use = min(2 * @in_use, @buckets.size)
   @node_count = 0

@@ -7,7 +7,9 @@
 // and are found there. The others are called branches, and only they need a slot in the index. A
 // branch and the nodes that follow it in this way are a run.
 
-import ./branch_index { BranchIndex }
+part proofs/frame_table
+
+import ./branch_index { BranchIndex, Probe, nodes_per_bucket }
 import ./handle { Frame, Handle, Node, max_capacity, root }
 
 pub type Capacity = Int where 0 <= it <= max_capacity
@@ -36,8 +38,15 @@ pub type FrameTable {
   // How many frames are stored, which is also the last node's number.
   pub readonly size: Node,
 }
+  claim @size < @entries.size <= max_capacity + 1
+  // The index can always grow enough for a full table, so one of its buckets always has room.
+  claim @entries.size - 1 < @index.bucket_count() * nodes_per_bucket
+  claim @index.node_count == branch_count(@entries, @size)
+  claim has_branches(@index, @entries, @size)
 
 pub fn FrameTable.new(capacity: Capacity, seed: u64, spare_bytes: Size = 0) -> FrameTable {
+  claim result.size == 0 and result.capacity() == capacity
+
   index_bytes = capacity * index_bytes_per_node + spare_bytes
   FrameTable {
     entries: List.filled(capacity + 1, Entry {}),
@@ -56,9 +65,12 @@ pub fn FrameTable.tally(self, node: Node) -> u32 { @entries[node].tally }
 
 pub inline fn FrameTable.set_tally(edit self, node: Node, tally: u32) {
   @entries[node].tally = tally
+  proof branch_count_reads_callers(@entries, old @entries, @size)
 }
 
-pub inline fn FrameTable.is_branch(self, node: Node) -> Bool { @caller(node) + 1 != node }
+pub inline fn FrameTable.is_branch(self, node: Node) -> Bool { @entries[node].is_branch(node) }
+
+inline fn Entry.is_branch(self, node: Node) -> Bool { @caller + 1 != node }
 
 // Returns the handle of the stack that continues from start with these frames, and stores what's
 // new of it while there's room. It calls reached with the index and node of each frame that has
@@ -69,6 +81,8 @@ pub inline fn FrameTable.intern(
   frames: [Frame],
   reached: fn(Int, Node),
 ) -> Handle {
+  claim terminates
+
   var node = start, at: Size = 0
   while at < frames.size {
     node = @find(node, frames[at], frames.size - at - 1) else break
@@ -90,6 +104,8 @@ pub inline fn FrameTable.intern(
 // Returns the node of a pair. The stack has frames_left more frames, which are likely to be in that
 // node's run, so all that they'd read starts loading together with the node itself.
 inline fn FrameTable.find(self, caller: Node, frame: Frame, frames_left: Size) -> Node? {
+  claim terminates
+
   if caller == @size { return none }
   if @holds(caller + 1, caller, frame) { return caller + 1 }
 
@@ -121,33 +137,68 @@ pub inline fn FrameTable.prefetch(self, caller: Node, frame: Frame) {
 }
 
 inline fn FrameTable.add(edit self, caller: Node, frame: Frame) -> Node {
+  proved require @size < @capacity()
+  claim terminates
+
   node = @size + 1
   if caller != @size {
-    if @index.is_full() { @grow_index() }
+    if @index.is_full() { grow_index(edit @index, @entries, @size) }
     @index.add(@index.probe(caller, frame), node)
   }
 
   @entries[node] = Entry { frame, caller }
+  proof branch_count_reads_callers(@entries, old @entries, @size)
   @size = node
   node
 }
 
 // The oldest branches go in first, and so get their homes. They tend to be the busiest.
-simd fn FrameTable.grow_index(edit self) {
-  @index.clear_and_grow()
+simd fn grow_index(edit index: BranchIndex, entries: [Entry], last: Node) {
+  proved require last < entries.size and index.node_count == branch_count(entries, last)
+  proved require index.in_use < index.bucket_count()
+  claim terminates
+  claim index.node_count == old index.node_count and not index.is_full()
+  claim has_branches(index, entries, last) and index.bucket_count() == (old index).bucket_count()
+
+  index.clear_and_grow()
+  spec grown = index
   var batch = [u32(0); batch_size], next = 1
-  while next <= @size {
+  while next <= last {
+    invariant 1 <= next <= last + 1
+    invariant index.probes_like(grown) and index.bucket_count() == grown.bucket_count()
+    invariant index.node_count == branch_count(entries, next - 1)
+    invariant has_branches(index, entries, next - 1)
+    decreases last + 1 - next
+
+    spec first = next
     var count = 0
-    while count < batch_size and next <= @size {
+    while count < batch_size and next <= last {
+      invariant first <= next <= last + 1 and 0 <= count <= min(batch_size, next - first)
+      invariant index.node_count + count == branch_count(entries, next - 1)
+      invariant every node in batch[..count] { node <= last }
+      invariant every node in first..next {
+        if entries[node].is_branch(u32(node)) { batch[..count].has(u32(node)) }
+      }
+
       batch[count] = u32(next)
-      count += Int(@is_branch(u32(next)))
+      count += Int(entries[next].is_branch(u32(next)))
       next += 1
     }
 
-    for node in batch[..count] { @index.prefetch(@index.probe(@caller(node), @frame(node))) }
-    for node in batch[..count] { @index.add(@index.probe(@caller(node), @frame(node)), node) }
+    proof branch_count_rises(entries, next - 1, last)
+    for node in batch[..count] { index.prefetch(entries[node].probe(index)) }
+    for at, node in batch[..count] {
+      invariant index.probes_like(grown) and index.bucket_count() == grown.bucket_count()
+      invariant index.node_count == branch_count(entries, next - 1) - count + at
+      invariant has_branches(index, entries, first - 1)
+      invariant every added in batch[..at] { index.leads_to(entries[added].probe(index), added) }
+
+      index.add(entries[node].probe(index), node)
+    }
   }
 }
+
+inline fn Entry.probe(self, index: BranchIndex) -> Probe { index.probe(@caller, @frame) }
 
 // Appends a node's stack to frames, outermost first.
 pub simd fn FrameTable.expand(self, node: Node, edit frames: List<Frame>) {

@@ -51,6 +51,15 @@ test "every branch is still found each time that the index grows" {
   for n in 0..count { expect table.store([u64(n)]) == Handle.whole(u32(2 * n + 1)) }
 }
 
+// A table with no spare bytes has the smallest index, and these nodes but the first are branches.
+test "a search ends in a table that's full of branches, at every small capacity" {
+  for capacity in 0..=500 {
+    var table = FrameTable.new(capacity, 0)
+    for n in 0..capacity { expect table.store([u64(n)]) == Handle.whole(u32(n + 1)) }
+    expect table.store([u64(capacity)]) == Handle.shortened(root)
+  }
+}
+
 test "a stack expands whole, wherever its runs and the buffer end" {
   stack = List.filled_by(2 * buffer_size + 2, n => u64(n))
   run_size = each(1, 3, buffer_size - 1, buffer_size, buffer_size + 1, stack.size)
