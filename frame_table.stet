@@ -37,12 +37,52 @@ pub type FrameTable {
   index: BranchIndex,
   // How many frames are stored, which is also the last node's number.
   pub readonly size: Node,
+  // The stack that each node stands for.
+  pub readonly stacks: ProofOnly<List<List<Frame>>> = proof_only([[]]),
 }
   claim @size < @entries.size <= max_capacity + 1
   // The index can always grow enough for a full table, so one of its buckets always has room.
   claim @entries.size - 1 < @index.bucket_count() * nodes_per_bucket
   claim @index.node_count == branch_count(@entries, @size)
   claim has_branches(@index, @entries, @size)
+  // No stack is stored twice.
+  claim @stacks.size == @size + 1 and are_distinct(@stacks)
+  claim are_linked(@entries, @stacks)
+  claim every node in @size + 1..@entries.size { @entries[node].tally == 0 }
+
+// Whether a handle is the right one for a stack. It's whole if the table has that stack. Otherwise
+// the table is full, and the handle is marked and has the longest prefix that the table does have.
+pub spec fn FrameTable.is_handle_of(self, handle: Handle, stack: [Frame]) -> Bool {
+  handle.node() <= @size
+    and if handle.is_shortened() {
+      @size == @capacity() and is_longest_prefix(@stacks, handle.node(), stack)
+    } else {
+      @stacks[handle.node()] == stack
+    }
+}
+
+pub spec fn is_longest_prefix(stacks: [List<Frame>], node: Int, stack: [Frame]) -> Bool {
+  0 <= node < stacks.size
+    and stacks[node].is_prefix_of(stack)
+    and stacks[node].size < stack.size
+    and every other in stacks {
+      if other.is_prefix_of(stack) { other.size <= stacks[node].size }
+    }
+}
+
+// Whether this table has all of an earlier one's stacks, at the same nodes.
+pub spec fn FrameTable.extends(self, earlier: FrameTable) -> Bool {
+  @capacity() == earlier.capacity()
+    and earlier.size <= @size
+    and every node in 0..=earlier.size { @stacks[node] == earlier.stacks[node] }
+}
+
+pub spec fn FrameTable.tallies(self) -> [u32] {
+  claim result.size == @capacity() + 1
+  claim every node in 0..result.size { result[node] == @entries[node].tally }
+
+  @entries.map(entry => entry.tally)
+}
 
 pub fn FrameTable.new(capacity: Capacity, seed: u64, spare_bytes: Size = 0) -> FrameTable {
   claim result.size == 0 and result.capacity() == capacity
@@ -64,6 +104,10 @@ pub fn FrameTable.caller(self, node: Node) -> Node { @entries[node].caller }
 pub fn FrameTable.tally(self, node: Node) -> u32 { @entries[node].tally }
 
 pub inline fn FrameTable.set_tally(edit self, node: Node, tally: u32) {
+  proved require node <= @size
+  claim @size == old @size and @stacks == old @stacks
+  claim @tallies() == (old self).tallies().with_item_at(node, tally)
+
   @entries[node].tally = tally
   proof branch_count_reads_callers(@entries, old @entries, @size)
 }
@@ -81,10 +125,17 @@ pub inline fn FrameTable.intern(
   frames: [Frame],
   reached: fn(Int, Node),
 ) -> Handle {
+  proved require start <= @size
+  spec stack = (old @stacks)[start] + frames
   claim terminates
+  claim @is_handle_of(result, stack)
+  claim @extends(old self) and @tallies() == (old self).tallies()
+  claim every node in old @size + 1..=@size { @stacks[node].is_prefix_of(stack) }
 
   var node = start, at: Size = 0
   while at < frames.size {
+    invariant at <= frames.size and node <= @size and @stacks[node] == @stacks[start] + frames[..at]
+
     node = @find(node, frames[at], frames.size - at - 1) else break
     reached(at, node)
     at += 1
@@ -92,7 +143,17 @@ pub inline fn FrameTable.intern(
 
   // A new node has no callees, so the rest need no search.
   while at < frames.size {
-    if @size == @capacity() { return Handle.shortened(node) }
+    invariant @extends(old self) and @tallies() == (old self).tallies()
+    invariant at <= frames.size and node <= @size
+    invariant @stacks[node] == (old @stacks)[start] + frames[..at]
+    invariant at == frames.size or @lacks(node, frames[at])
+    invariant every added in old @size + 1..=@size { @stacks[added].is_prefix_of(stack) }
+
+    if @size == @capacity() {
+      proof has_no_longer_prefix(self, node, stack)
+      return Handle.shortened(node)
+    }
+
     node = @add(node, frames[at])
     reached(at, node)
     at += 1
@@ -104,7 +165,10 @@ pub inline fn FrameTable.intern(
 // Returns the node of a pair. The stack has frames_left more frames, which are likely to be in that
 // node's run, so all that they'd read starts loading together with the node itself.
 inline fn FrameTable.find(self, caller: Node, frame: Frame, frames_left: Size) -> Node? {
+  proved require caller <= @size
   claim terminates
+  claim if result is some(node) { node <= @size and @stacks[node] == @stacks[caller] + [frame] }
+  claim if result is none { @lacks(caller, frame) }
 
   if caller == @size { return none }
   if @holds(caller + 1, caller, frame) { return caller + 1 }
@@ -137,8 +201,10 @@ pub inline fn FrameTable.prefetch(self, caller: Node, frame: Frame) {
 }
 
 inline fn FrameTable.add(edit self, caller: Node, frame: Frame) -> Node {
-  proved require @size < @capacity()
+  proved require caller <= @size < @capacity() and @lacks(caller, frame)
   claim terminates
+  claim result == @size == old @size + 1 and @stacks[result] == (old @stacks)[caller] + [frame]
+  claim @extends(old self) and @tallies() == (old self).tallies()
 
   node = @size + 1
   if caller != @size {
@@ -149,6 +215,7 @@ inline fn FrameTable.add(edit self, caller: Node, frame: Frame) -> Node {
   @entries[node] = Entry { frame, caller }
   proof branch_count_reads_callers(@entries, old @entries, @size)
   @size = node
+  @stacks = proof_only(@stacks + [@stacks[caller] + [frame]])
   node
 }
 
@@ -202,6 +269,9 @@ inline fn Entry.probe(self, index: BranchIndex) -> Probe { index.probe(@caller, 
 
 // Appends a node's stack to frames, outermost first.
 pub simd fn FrameTable.expand(self, node: Node, edit frames: List<Frame>) {
+  proved require node <= @size
+  claim frames == old frames + @stacks[node]
+
   start = frames.size
   var at = node
   for _ in 0..max_shallow_depth { at = @caller(at) }
@@ -211,8 +281,14 @@ pub simd fn FrameTable.expand(self, node: Node, edit frames: List<Frame>) {
 
 // Appends a node's stack to frames, innermost first.
 fn FrameTable.climb(self, node: Node, edit frames: List<Frame>) {
+  proved require node <= @size
+  claim frames == old frames + @stacks[node].reversed()
+
   var at = node
   while at != root {
+    invariant at <= @size
+    invariant frames + @stacks[at].reversed() == old frames + @stacks[node].reversed()
+
     frames.push(@frame(at))
     at = @caller(at)
   }
@@ -220,10 +296,23 @@ fn FrameTable.climb(self, node: Node, edit frames: List<Frame>) {
 
 // Does the same as climb, and is faster on a deep stack.
 inline fn FrameTable.climb_by_runs(self, node: Node, edit frames: List<Frame>) {
+  proved require node <= @size
+  claim frames == old frames + @stacks[node].reversed()
+
   var buffer = [u64(0); buffer_size], at = node
   while at != root {
+    invariant at <= @size
+    invariant frames + @stacks[at].reversed() == old frames + @stacks[node].reversed()
+
+    spec from = at
     var count: Size = 0
-    while at != root and count < buffer_size { at = @climb_run(at, edit buffer, edit count) }
+    while at != root and count < buffer_size {
+      invariant at <= @size and count <= buffer_size
+      invariant buffer[..count] + @stacks[at].reversed() == @stacks[from].reversed()
+
+      at = @climb_run(at, edit buffer, edit count)
+    }
+
     frames.extend(buffer[..count])
   }
 }
@@ -232,6 +321,10 @@ inline fn FrameTable.climb_by_runs(self, node: Node, edit frames: List<Frame>) {
 // the caller of the last. It steps by position and not by caller, so no load waits for another.
 inline fn FrameTable.climb_run(self, node: Node, edit buffer: [Frame], edit count: Size) -> Node {
   require node != root, count < buffer.size
+  proved require node <= @size
+  spec climbed = (old buffer)[..old count] + @stacks[node].reversed()
+  claim result <= @size and count <= buffer.size
+  claim buffer[..count] + @stacks[result].reversed() == climbed
 
   @entries.prefetch(Int(node) - entries_per_line)
   @entries.prefetch(Int(node) - 2 * entries_per_line)
@@ -239,6 +332,9 @@ inline fn FrameTable.climb_run(self, node: Node, edit buffer: [Frame], edit coun
   before = Int(node) - entries.size
   var at = entries.size - 1
   loop {
+    invariant 0 <= at < entries.size and count + at < buffer.size
+    invariant buffer[..count] + @stacks[before + at + 1].reversed() == climbed
+
     buffer[count] = entries[at].frame
     count += 1
     if at == 0 or Int(entries[at].caller) != before + at { return entries[at].caller }

@@ -1,4 +1,4 @@
-// Why the index has every branch, and always has room for another.
+// Why the table stores each stack once, and its index always has room for another branch.
 
 part of frame_table
 
@@ -28,5 +28,59 @@ spec fn has_branches(index: BranchIndex, entries: [Entry], last: Int) -> Bool {
 
   every node in 1..=last {
     if entries[node].caller + 1 != node { index.leads_to(entries[node].probe(index), u32(node)) }
+  }
+}
+
+spec fn are_distinct(stacks: [List<Frame>]) -> Bool {
+  every a in 0..stacks.size {
+    every b in 0..a { stacks[a] != stacks[b] }
+  }
+}
+
+// Each node's stack is its caller's with one more frame.
+spec fn are_linked(entries: [Entry], stacks: [List<Frame>]) -> Bool {
+  1 <= stacks.size <= entries.size
+    and stacks[root].is_empty()
+    and entries[root].caller == root
+    and every node in 1..stacks.size {
+      entry = entries[node]
+      entry.caller < node and stacks[node] == stacks[entry.caller] + [entry.frame]
+    }
+}
+
+spec fn FrameTable.lacks(self, caller: Node, frame: Frame) -> Bool {
+  every node in 1..=@size {
+    @entries[node].caller != caller or @entries[node].frame != frame
+  }
+}
+
+// The table has each prefix of a stack that it has.
+proof fn has_prefix(table: FrameTable, node: Node, size: Int) {
+  require node <= table.size and 0 <= size <= table.stacks[node].size
+  claim any prefix in 0..=node { table.stacks[prefix] == table.stacks[node][..size] }
+  decreases node
+
+  if size < table.stacks[node].size {
+    caller = table.entries[node].caller
+    prove caller < node and table.stacks[node] == table.stacks[caller] + [table.entries[node].frame]
+    has_prefix(table, caller, size)
+  }
+}
+
+proof fn has_no_longer_prefix(table: FrameTable, node: Node, stack: [Frame]) {
+  require node <= table.size
+
+  spec depth = table.stacks[node].size
+
+  require table.stacks[node].is_prefix_of(stack) and depth < stack.size
+  require table.lacks(node, stack[depth])
+
+  claim is_longest_prefix(table.stacks, node, stack)
+
+  prove every other in 0..=table.size { table.stacks[other] != stack[..=depth] }
+  prove every other in 0..=table.size {
+    if table.stacks[other].is_prefix_of(stack) { table.stacks[other].size <= depth }
+  } by {
+    has_prefix(table, u32(other), depth + 1)
   }
 }
