@@ -4,6 +4,8 @@
 // A row holds frames and their nodes. Its frames are compared before its nodes are used, so any row
 // is right for any thread, and giving a thread the wrong one only costs time.
 
+part proofs/threads
+
 import ./frame_table { FrameTable }
 import ./handle { Frame, Handle, Node, root }
 import ./hashing
@@ -32,6 +34,25 @@ pub type Threads {
   // How many frames have needed no lookup.
   pub readonly reused: Int = 0,
 }
+  claim @frames.size == @rows.size * @max_depth and @nodes.size == @frames.size
+  claim every row in @rows { row.depth <= @max_depth }
+
+// Whether each remembered node is the table's node for its row's frames up to there.
+pub spec fn Threads.agrees_with(self, table: FrameTable) -> Bool {
+  every index, row in @rows {
+    is_path(
+      table.stacks,
+      row_items(@frames, index, @max_depth),
+      row_items(@nodes, index, @max_depth),
+      row.depth,
+    )
+  }
+}
+
+pub proof fn still_agrees(threads: Threads, earlier: FrameTable, table: FrameTable) {
+  require threads.agrees_with(earlier) and table.extends(earlier)
+  claim threads.agrees_with(table)
+}
 
 pub fn bytes_needed(count: ThreadCount, max_depth: Depth) -> Int {
   bucket = 8
@@ -41,6 +62,8 @@ pub fn bytes_needed(count: ThreadCount, max_depth: Depth) -> Int {
 }
 
 pub fn Threads.new(count: ThreadCount, max_depth: Depth) -> Threads {
+  claim every table: FrameTable { result.agrees_with(table) }
+
   Threads {
     buckets: List<u32?>.filled(count, none),
     rows: List.filled(count, Row {}),
@@ -58,26 +81,68 @@ pub simd fn Threads.intern(
   thread: ThreadId,
   stack: [Frame],
 ) -> Handle {
+  proved require @agrees_with(table)
+  claim @agrees_with(table) and table.is_handle_of(result, stack)
+  claim table.extends(old table) and table.tallies() == (old table).tallies()
+  claim every node in old table.size + 1..=table.size { table.stacks[node].is_prefix_of(stack) }
+
   index = @row_of(thread)
-  edit row = @rows[index]
-  edit frames = @frames.chunk(index, @max_depth)
-  edit nodes = @nodes.chunk(index, @max_depth)
+  spec before = self
+  handle = follow_row(
+    edit table,
+    edit @frames.chunk(index, @max_depth),
+    edit @nodes.chunk(index, @max_depth),
+    edit @rows[index].depth,
+    edit @reused,
+    stack,
+  )
+
+  prove every other in 0..@rows.size {
+    if other != index {
+      row_items(@frames, other, @max_depth) == row_items(before.frames, other, @max_depth)
+        and row_items(@nodes, other, @max_depth) == row_items(before.nodes, other, @max_depth)
+    }
+  } by {
+    rows_are_apart(index, other, @max_depth)
+  }
+
+  handle
+}
+
+// Interns a stack from where it leaves a row's, and then has the row remember it.
+inline fn follow_row(
+  edit table: FrameTable,
+  edit frames: [Frame],
+  edit nodes: [Node],
+  edit depth: Depth,
+  edit reused: Int,
+  stack: [Frame],
+) -> Handle {
+  proved require frames.size == nodes.size and is_path(table.stacks, frames, nodes, depth)
+  claim is_path(table.stacks, frames, nodes, depth) and table.is_handle_of(result, stack)
+  claim table.extends(old table) and table.tallies() == (old table).tallies()
+  claim every node in old table.size + 1..=table.size { table.stacks[node].is_prefix_of(stack) }
 
   // The stacks usually part near the top, so the nodes there load during the comparison.
-  nodes.prefetch(row.depth - nodes_per_line)
-  nodes.prefetch(row.depth - 1)
-  shared = shared_depth(stack, frames[..row.depth])
-  @reused += shared
+  nodes.prefetch(depth - nodes_per_line)
+  nodes.prefetch(depth - 1)
+  shared = shared_depth(stack, frames[..depth])
+  reused += shared
   start = if shared == 0 { root } else { nodes[shared - 1] }
   table.prefetch_homes(start)
+  prove start <= table.size and table.stacks[start] == stack[..shared]
 
   // If no frame is reached, the row keeps its longer stack, which is still right.
   table.intern(start, stack[shared..], (offset, node) => {
+    invariant every i in 0..min(shared + offset, frames.size) {
+      i < depth and frames[i] == stack[i]
+    }
+
     at = shared + offset
     if at < frames.size {
       frames[at] = stack[at]
       nodes[at] = node
-      row.depth = at + 1
+      depth = at + 1
     }
   })
 }
@@ -105,6 +170,8 @@ inline fn shared_depth(a: [Frame], b: [Frame]) -> Size {
 }
 
 inline fn Threads.row_of(edit self, thread: ThreadId) -> u32 {
+  claim @has_same_stacks(old self)
+
   var link = @buckets[@bucket_of(thread)]
   while link is some(index) {
     if @rows[index].thread == thread { return index }
@@ -117,6 +184,8 @@ inline fn Threads.row_of(edit self, thread: ThreadId) -> u32 {
 // Gives a new thread an unused row, or else another thread's. That one is chosen by a hash, since
 // taking the oldest would miss every time when threads take turns and there's one too many.
 fn Threads.admit(edit self, thread: ThreadId) -> u32 {
+  claim @has_same_stacks(old self)
+
   is_full = @arrivals >= @rows.size
   index = u32(if is_full { @bucket_of(u64(@arrivals)) } else { @arrivals })
   if is_full { @unlink(index) }
@@ -130,6 +199,8 @@ fn Threads.admit(edit self, thread: ThreadId) -> u32 {
 }
 
 fn Threads.unlink(edit self, index: u32) {
+  claim @has_same_stacks(old self)
+
   Row { thread, next, .. } = @rows[index]
   bucket = @bucket_of(thread)
   var link = @buckets[bucket]
