@@ -77,6 +77,10 @@ pub spec fn FrameTable.extends(self, earlier: FrameTable) -> Bool {
     and every node in 0..=earlier.size { @stacks[node] == earlier.stacks[node] }
 }
 
+pub spec fn FrameTable.has_same_stacks(self, other: FrameTable) -> Bool {
+  @capacity() == other.capacity() and @size == other.size and @stacks == other.stacks
+}
+
 pub spec fn FrameTable.tallies(self) -> [u32] {
   claim result.size == @capacity() + 1
   claim every node in 0..result.size { result[node] == @entries[node].tally }
@@ -86,6 +90,7 @@ pub spec fn FrameTable.tallies(self) -> [u32] {
 
 pub fn FrameTable.new(capacity: Capacity, seed: u64, spare_bytes: Size = 0) -> FrameTable {
   claim result.size == 0 and result.capacity() == capacity
+  claim result.tallies().all(tally => tally == 0)
 
   index_bytes = capacity * index_bytes_per_node + spare_bytes
   FrameTable {
@@ -105,7 +110,7 @@ pub fn FrameTable.tally(self, node: Node) -> u32 { @entries[node].tally }
 
 pub inline fn FrameTable.set_tally(edit self, node: Node, tally: u32) {
   proved require node <= @size
-  claim @size == old @size and @stacks == old @stacks
+  claim @has_same_stacks(old self)
   claim @tallies() == (old self).tallies().with_item_at(node, tally)
 
   @entries[node].tally = tally

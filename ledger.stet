@@ -34,23 +34,38 @@ pub type Ledger {
   waiting_time: Time = 0,
   pub readonly total: Time = 0,
   pub readonly shortened: Time = 0,
+  // All that has been charged to each node.
+  pub readonly charged: ProofOnly<List<NodeTimes>>,
 }
+  claim @charged.size == @carries.size == @shortened_times.size and @waiting_node < @charged.size
+  claim @total == @charged.sum(times => times.whole + times.shortened)
+  claim @shortened == @charged.sum(times => times.shortened)
+  claim every node, times in @charged {
+    times.shortened
+      == @shortened_times[node] + (if node == @waiting_node { @waiting_time } else { 0 })
+  }
 
-pub fn Ledger.new(capacity: Capacity) -> Ledger {
-  Ledger {
-    carries: List.filled(capacity + 1, u32(0)),
-    shortened_times: List<Time>.filled(capacity + 1, 0),
+// Whether each tally has the rest of its node's time, and has its flag set if the lists have any.
+pub spec fn Ledger.agrees_with(self, tallies: [u32]) -> Bool {
+  tallies.size == @charged.size and every node, times in @charged {
+    times.whole == @carries[node] * tally_limit + tallies[node] % has_more
+      and (tallies[node] >= has_more or (@carries[node] == 0 and times.shortened == 0))
   }
 }
 
-// Whether a node is in range, its shortened time fits, and its flag is set if it has more time than
-// its tally.
-spec fn Ledger.is_consistent(self, table: FrameTable, node: Node) -> Bool {
-  node <= table.capacity()
-    and node < min(@carries.size, @shortened_times.size)
-    and (node != @waiting_node or @shortened_times[node] + @waiting_time <= @total)
-    and @shortened_times[node] <= @total
-    and (table.tally(node) >= has_more or (@carries[node] == 0 and @shortened_time_at(node) == 0))
+pub fn Ledger.new(capacity: Capacity) -> Ledger {
+  claim result.total == 0 and result.charged.size == capacity + 1
+  claim every tallies: List<u32> {
+    if tallies.size == capacity + 1 and tallies.all(tally => tally == 0) {
+      result.agrees_with(tallies)
+    }
+  }
+
+  Ledger {
+    carries: List.filled(capacity + 1, u32(0)),
+    shortened_times: List<Time>.filled(capacity + 1, 0),
+    charged: proof_only(range_list(0, capacity + 1).map(_ => NodeTimes { whole: 0, shortened: 0 })),
+  }
 }
 
 inline fn Ledger.shortened_time_at(self, node: Node) -> Time {
@@ -61,7 +76,16 @@ pub data NodeTimes { whole: Time, shortened: Time }
 
 pub fn NodeTimes.sum(self) -> Time { @whole + @shortened }
 
+// What a handle of this node has been charged.
+pub spec fn NodeTimes.of(self, handle: Handle) -> Int {
+  if handle.is_shortened() { @shortened } else { @whole }
+}
+
 pub inline fn Ledger.times_at(self, table: FrameTable, node: Node) -> NodeTimes {
+  proved require @agrees_with(table.tallies()) and node <= table.size
+  claim never panics
+  claim result == @charged[node]
+
   tally = table.tally(node)
   if tally < has_more { return NodeTimes { whole: tally, shortened: 0 } }
   NodeTimes {
@@ -71,6 +95,10 @@ pub inline fn Ledger.times_at(self, table: FrameTable, node: Node) -> NodeTimes 
 }
 
 pub fn Ledger.time_of(self, table: FrameTable, handle: Handle) -> Time {
+  proved require @agrees_with(table.tallies()) and handle.node() <= table.size
+  claim never panics
+  claim result == @charged[handle.node()].of(handle)
+
   times = @times_at(table, handle.node())
   if handle.is_shortened() { times.shortened } else { times.whole }
 }
@@ -83,16 +111,31 @@ pub fn Ledger.check_room(self, time: Time) fails TimeOverflow {
 }
 
 pub inline fn Ledger.charge(edit self, edit table: FrameTable, handle: Handle, time: Time) {
+  proved require @agrees_with(table.tallies()) and handle.node() <= table.size
+  proved require @total + time <= Int.max_value()
+  claim never panics
+  claim @agrees_with(table.tallies()) and table.has_same_stacks(old table)
   claim @total == old @total + time
-  claim if (old self).is_consistent(old table, handle.node()) {
-    @is_consistent(table, handle.node())
-      and @time_of(table, handle) == (old self).time_of(old table, handle) + time
+  claim @time_of(table, handle) == (old self).time_of(old table, handle) + time
+  claim @shortened == old @shortened + (if handle.is_shortened() { time } else { 0 })
+
+  // No other handle's time changes.
+  claim every node, times in @charged {
+    is_charged = node == handle.node()
+    was = (old @charged)[node]
+    times.whole == was.whole + (if is_charged and not handle.is_shortened() { time } else { 0 })
+      and times.shortened
+        == was.shortened + (if is_charged and handle.is_shortened() { time } else { 0 })
   }
 
   node = handle.node()
   tally = table.tally(node)
+  spec was = @charged[node]
+  prove was.whole + was.shortened <= @total
   @total += time
   if handle.is_shortened() {
+    @charged =
+      proof_only(@charged.with_item_at(node, NodeTimes { ..was, shortened: was.shortened + time }))
     @shortened += time
     @shortened_times[@waiting_node] += @waiting_time
     @shortened_times.prefetch(node)
@@ -101,6 +144,7 @@ pub inline fn Ledger.charge(edit self, edit table: FrameTable, handle: Handle, t
     return
   }
 
+  @charged = proof_only(@charged.with_item_at(node, NodeTimes { ..was, whole: was.whole + time }))
   sum = Int(tally % has_more) + time
   if sum < tally_limit {
     table.set_tally(node, tally + u32(time))
