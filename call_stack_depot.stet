@@ -12,7 +12,7 @@ import ./allowance
 import ./frame_table { FrameTable }
 import ./handle as handles
 import ./ledger { Ledger }
-import ./merging { Incoming, Merge }
+import ./merging { Incoming, Merge, are_translated, total_of }
 import ./report as reports { Workspace }
 import ./saved
 import ./threads { Threads }
@@ -36,6 +36,24 @@ pub type TooManyFunctions = reports.TooManyFunctions
 pub type Unreadable = saved.Unreadable
 
 pub type Depot { table: FrameTable, ledger: Ledger, threads: Threads, workspace: Workspace }
+  claim @ledger.agrees_with(@table.tallies()) and @threads.agrees_with(@table)
+  // Nothing that's stored is ever moved or removed. A report says the same for itself.
+  claim every method except [report] { @extends(old self) }
+
+// The stack that each stored node stands for, starting with the empty one.
+pub spec fn Depot.stacks(self) -> [List<Frame>] { @table.stacks }
+
+// Whether this is the handle that a depot gives this stack. If the depot has the whole stack, it's
+// that stack's. Otherwise the depot is full, and it's marked and has the longest stored prefix.
+pub spec fn Depot.is_handle_of(self, handle: Handle, stack: [Frame]) -> Bool {
+  @table.is_handle_of(handle, stack)
+}
+
+// Whether a depot has an earlier one's capacity, and all of its stacks under the same handles.
+pub spec fn Depot.extends(self, earlier: Depot) -> Bool { @table.extends(earlier.table) }
+
+// What time_of returns, or 0 for a handle that the depot doesn't have yet.
+pub spec fn Depot.charged_to(self, handle: Handle) -> Int { @ledger.charged_to(handle) }
 
 // Returns the smallest allowance that has room for this many frames.
 pub fn allowance_for(capacity: Capacity, options: Options = Options {}) -> Int {
@@ -91,6 +109,23 @@ pub fn Depot.record(edit self, thread: ThreadId, stack: [Frame], time: Time = 1)
   claim fails == ((old self).total_time() + time > Int.max_value())
   claim if fails { identical(self, old self) }
   claim if succeeds { @total_time() == (old self).total_time() + time }
+  claim if succeeds { @is_handle_of(result, stack) }
+
+  // The time goes to that handle, and to no other.
+  claim if succeeds {
+    every handle: Handle {
+      @charged_to(handle)
+        == (old self).charged_to(handle) + (if handle == result { time } else { 0 })
+    }
+  }
+
+  claim if succeeds {
+    @shortened_time()
+      == (old self).shortened_time() + (if result.is_shortened() { time } else { 0 })
+  }
+
+  // No room goes to anything but this stack.
+  claim every added in @stacks()[(old self).stacks().size..] { added.is_prefix_of(stack) }
 
   @ledger.check_room(time)
   handle = @threads.intern(edit @table, thread, stack)
@@ -112,6 +147,7 @@ pub fn Depot.has(self, handle: Handle) -> Bool { handle.node() <= @table.size }
 // Returns a handle's stack, or for a shortened handle, the prefix that was stored.
 pub fn Depot.expand(self, handle: Handle) -> List<Frame> {
   require @has(handle)
+  claim result == @stacks()[handle.node()]
 
   var frames = List<Frame>()
   @expand_into(handle, edit frames)
@@ -121,6 +157,7 @@ pub fn Depot.expand(self, handle: Handle) -> List<Frame> {
 // Appends a handle's stack to a list, so that a loop can reuse one.
 pub fn Depot.expand_into(self, handle: Handle, edit frames: List<Frame>) {
   require @has(handle)
+  claim frames == old frames + @stacks()[handle.node()]
 
   @table.expand(handle.node(), edit frames)
 }
@@ -128,6 +165,7 @@ pub fn Depot.expand_into(self, handle: Handle, edit frames: List<Frame>) {
 // Returns the time of the samples that were given this very handle.
 pub fn Depot.time_of(self, handle: Handle) -> Time {
   require @has(handle)
+  claim result == @charged_to(handle)
 
   @ledger.time_of(@table, handle)
 }
@@ -155,6 +193,17 @@ pub fn Depot.report(
   @workspace.report()
 }
 
+// Each node's caller, frame and times, which is all that's merged or saved of a depot.
+internal spec fn Depot.nodes(self) -> [Incoming] { saved.nodes_of(@table, @ledger) }
+
+// Whether a depot is an earlier one with a map's nodes added. Each has the handle that recording
+// its stack would give, and each handle has gained just the time of those that became it.
+pub spec fn Depot.is_merged(self, earlier: Depot, map: HandleMap) -> Bool {
+  map.agrees_with(@table) and every handle: Handle {
+    @charged_to(handle) == earlier.charged_to(handle) + map.time_given_to(handle)
+  }
+}
+
 // Adds another depot's stacks and times to this one, whose own handles stay as they are. If the
 // runs numbered their frames differently, pass a translate that turns the other's frames into this
 // one's. Stacks that don't fit are shortened, with the space going to those that the other stored
@@ -166,8 +215,12 @@ pub fn Depot.merge(
 ) -> ignorable HandleMap fails TimeOverflow {
   claim fails == ((old self).total_time() + other.total_time() > Int.max_value())
   claim if fails { identical(self, old self) }
-  tested claim if succeeds {
+  claim if succeeds {
     @total_time() == (old self).total_time() + other.total_time()
+  }
+
+  claim if succeeds {
+    @is_merged(old self, result) and are_translated(result.merged, other.nodes(), translate)
   }
 
   @ledger.check_room(other.total_time())
@@ -177,7 +230,14 @@ pub fn Depot.merge(
     other.table.size,
     other.ledger.times_at(other.table, handles.root),
   )
-  for node in handles.root + 1..=other.table.size {
+  proof saved.nodes_have_total(other.table, other.ledger)
+  for node in handles.root + 1..other.table.size + 1 {
+    invariant merge.agrees_with(@table, @ledger) and @table.extends(old @table)
+    invariant identical(merge.before, old @ledger)
+    invariant merge.added.size == node and total_of(merge.added) == total_of(other.nodes()[..node])
+    invariant are_translated(merge.added, other.nodes()[..node], translate)
+
+    proof merging.total_rises(other.nodes(), node)
     caller = other.table.caller(node)
     frame = translate(other.table.frame(node))
     merge.add(edit @table, edit @ledger, Incoming {

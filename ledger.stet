@@ -76,9 +76,10 @@ pub data NodeTimes { whole: Time, shortened: Time }
 
 pub fn NodeTimes.sum(self) -> Time { @whole + @shortened }
 
-// What a handle of this node has been charged.
-pub spec fn NodeTimes.of(self, handle: Handle) -> Int {
-  if handle.is_shortened() { @shortened } else { @whole }
+// All that has been charged to this very handle, which is 0 if its node isn't stored yet.
+pub spec fn Ledger.charged_to(self, handle: Handle) -> Int {
+  times = @charged.get(handle.node()) else return 0
+  if handle.is_shortened() { times.shortened } else { times.whole }
 }
 
 pub inline fn Ledger.times_at(self, table: FrameTable, node: Node) -> NodeTimes {
@@ -97,7 +98,7 @@ pub inline fn Ledger.times_at(self, table: FrameTable, node: Node) -> NodeTimes 
 pub fn Ledger.time_of(self, table: FrameTable, handle: Handle) -> Time {
   proved require @agrees_with(table.tallies()) and handle.node() <= table.size
   claim never panics
-  claim result == @charged[handle.node()].of(handle)
+  claim result == @charged_to(handle)
 
   times = @times_at(table, handle.node())
   if handle.is_shortened() { times.shortened } else { times.whole }
@@ -120,12 +121,8 @@ pub inline fn Ledger.charge(edit self, edit table: FrameTable, handle: Handle, t
   claim @shortened == old @shortened + (if handle.is_shortened() { time } else { 0 })
 
   // No other handle's time changes.
-  claim every node, times in @charged {
-    is_charged = node == handle.node()
-    was = (old @charged)[node]
-    times.whole == was.whole + (if is_charged and not handle.is_shortened() { time } else { 0 })
-      and times.shortened
-        == was.shortened + (if is_charged and handle.is_shortened() { time } else { 0 })
+  claim every other: Handle {
+    other == handle or @charged_to(other) == (old self).charged_to(other)
   }
 
   node = handle.node()

@@ -1,5 +1,7 @@
 // Adds another depot's stacks and times to a table and a ledger, a batch of nodes at a time.
 
+part proofs/merging
+
 import ./frame_table { FrameTable }
 import ./handle { Frame, Handle, Node, root }
 import ./ledger { Ledger, NodeTimes }
@@ -8,6 +10,8 @@ import ./ledger { Ledger, NodeTimes }
 pub type HandleMap {
   // Indexed by the added depot's nodes.
   handles: List<Handle>,
+  // Those nodes, as they came in.
+  internal readonly merged: ProofOnly<List<Incoming>>,
 }
 
 // Returns the new handle. It's shortened if the old one was, or if the merge ran out of space.
@@ -19,13 +23,59 @@ pub fn HandleMap.get_by_number(self, number: u32) -> Handle? {
   if number % 2 == 0 { handle } else { Handle.shortened(handle.node()) }
 }
 
-// One of the other depot's nodes, apart from its root.
+// Whether each merged node has the handle that recording its stack would give.
+internal spec fn HandleMap.agrees_with(self, table: FrameTable) -> Bool {
+  @handles.size == @merged.size
+    and every node, handle in @handles { table.is_handle_of(handle, stack_in(@merged, node)) }
+}
+
+// The merged time of all the handles that became this one.
+internal spec fn HandleMap.time_given_to(self, handle: Handle) -> Int {
+  time_given(@handles, @merged, handle)
+}
+
+// One of the other depot's nodes. Only the times matter of its root.
 pub data Incoming { caller: Node, frame: Frame, times: NodeTimes }
+
+pub spec fn stack_in(nodes: [Incoming], node: Int) -> [Frame] {
+  decreases node
+
+  if not (0 < node < nodes.size and nodes[node].caller < node) { return [] }
+  stack_in(nodes, nodes[node].caller) + [nodes[node].frame]
+}
+
+pub spec fn are_translated(
+  nodes: [Incoming],
+  originals: [Incoming],
+  translate: fn(Frame) -> Frame,
+) -> Bool {
+  nodes.size == originals.size and every at, node in nodes {
+    node.caller == originals[at].caller
+      and node.times == originals[at].times
+      and (at == root or node.frame == translate(originals[at].frame))
+  }
+}
+
+pub spec fn total_of(nodes: [Incoming]) -> Int {
+  nodes.sum(node => node.times.whole + node.times.shortened)
+}
 
 const batch_size = 64
 
 // A merge that's in progress. Each of its calls has to be given the same table and ledger.
-pub type Merge { handles: List<Handle>, batch: [Incoming; batch_size], waiting: Size }
+pub type Merge {
+  handles: List<Handle>,
+  batch: [Incoming; batch_size],
+  waiting: Size,
+  // The nodes that have been added so far, and the ledger as it was before them.
+  pub readonly added: ProofOnly<List<Incoming>>,
+  pub readonly before: ProofOnly<Ledger>,
+}
+
+// Whether each node that was added is either waiting in the batch, or stored and charged.
+pub spec fn Merge.agrees_with(self, table: FrameTable, ledger: Ledger) -> Bool {
+  @waiting < batch_size and @is_pending() and is_stored(@handles, @added, @before, table, ledger)
+}
 
 // Begins with the time of the other depot's empty stack. The ledger has to have room for its total.
 pub fn Merge.begin(
@@ -34,29 +84,67 @@ pub fn Merge.begin(
   frame_count: Node,
   root_times: NodeTimes,
 ) -> Merge {
+  proved require ledger.agrees_with(table.tallies())
+  proved require ledger.total + root_times.whole + root_times.shortened <= Int.max_value()
+  claim result.agrees_with(table, ledger) and table.extends(old table)
+  claim result.added == [Incoming { caller: root, frame: 0, times: root_times }]
+  claim identical(result.before, old ledger)
+
   var handles = List<Handle>()
   handles.reserve_exact(Int(frame_count) + 1)
   handles.push(Handle.whole(root))
   charge(edit table, edit ledger, Handle.whole(root), root_times)
   unused = Incoming { caller: root, frame: 0, times: NodeTimes { whole: 0, shortened: 0 } }
-  Merge { handles, batch: [unused; batch_size], waiting: 0 }
+  Merge {
+    handles,
+    batch: [unused; batch_size],
+    waiting: 0,
+    added: proof_only([Incoming { ..unused, times: root_times }]),
+    before: proof_only(old ledger),
+  }
 }
 
 // Adds the other depot's next node.
 pub inline fn Merge.add(edit self, edit table: FrameTable, edit ledger: Ledger, node: Incoming) {
+  proved require @agrees_with(table, ledger) and node.caller < @added.size
+  proved require @before.total + total_of(@added + [node]) <= Int.max_value()
+  claim @agrees_with(table, ledger) and table.extends(old table)
+  claim @added == old @added + [node] and identical(@before, old @before)
+
+  proof later_nodes_are_ignored(@handles, @added, node, @before, table, ledger)
+  @added = proof_only(@added + [node])
   @batch[@waiting] = node
   @waiting += 1
   if @waiting == batch_size { @flush(edit table, edit ledger) }
 }
 
 pub fn Merge.finish(take self, edit table: FrameTable, edit ledger: Ledger) -> HandleMap {
+  proved require @agrees_with(table, ledger)
+  claim table.extends(old table) and ledger.agrees_with(table.tallies())
+  claim result.merged == @added and result.agrees_with(table)
+  claim ledger.total == @before.total + total_of(@added)
+  claim every handle: Handle {
+    ledger.charged_to(handle) == @before.charged_to(handle) + result.time_given_to(handle)
+  }
+
   @flush(edit table, edit ledger)
-  HandleMap { handles: @handles }
+  HandleMap { handles: @handles, merged: @added }
 }
 
 simd fn Merge.flush(edit self, edit table: FrameTable, edit ledger: Ledger) {
+  proved require @is_pending() and is_stored(@handles, @added, @before, table, ledger)
+  claim @waiting == 0 and @agrees_with(table, ledger) and table.extends(old table)
+  claim @added == old @added and identical(@before, old @before)
+
   @prefetch(table)
-  for node in @batch[..@waiting] {
+  for at, node in @batch[..@waiting] {
+    invariant @handles.size == old @handles.size + at and table.extends(old table)
+    invariant is_stored(@handles, @added, @before, table, ledger)
+
+    spec (handles_before, table_before, ledger_before) = (@handles, table, ledger)
+    prove node == @added[@handles.size]
+    proof total_rises(@added, @handles.size)
+
     // If the caller was cut off, a lookup might find this frame under a different stack.
     var handle = @handles[node.caller]
     if not handle.is_shortened() {
@@ -65,6 +153,8 @@ simd fn Merge.flush(edit self, edit table: FrameTable, edit ledger: Ledger) {
 
     @handles.push(handle)
     charge(edit table, edit ledger, handle, node.times)
+    proof next_is_placed(handles_before, @added, table_before, table, handle)
+    proof next_is_charged(handles_before, @added, handle)
   }
 
   @waiting = 0
@@ -78,6 +168,14 @@ inline fn Merge.prefetch(self, table: FrameTable) {
 }
 
 inline fn charge(edit table: FrameTable, edit ledger: Ledger, handle: Handle, times: NodeTimes) {
+  proved require ledger.agrees_with(table.tallies()) and handle.node() <= table.size
+  proved require ledger.total + times.whole + times.shortened <= Int.max_value()
+  claim ledger.agrees_with(table.tallies()) and table.has_same_stacks(old table)
+  claim ledger.total == old ledger.total + times.whole + times.shortened
+  claim every other: Handle {
+    ledger.charged_to(other) == (old ledger).charged_to(other) + share(handle, times, other)
+  }
+
   if times.whole > 0 { ledger.charge(edit table, handle, times.whole) }
   if times.shortened > 0 {
     ledger.charge(edit table, Handle.shortened(handle.node()), times.shortened)

@@ -14,7 +14,7 @@ import leb128
 import ./frame_table { FrameTable }
 import ./handle { Node, max_capacity, root }
 import ./ledger { Ledger, NodeTimes, Time }
-import ./merging { Incoming }
+import ./merging { Incoming, total_of }
 
 const magic = "CSD"
 const version: u8 = 1
@@ -33,6 +33,34 @@ Unreadable is Shown {
       :malformed(offset) => "the saved depot is malformed at byte {offset}"
     }
   }
+}
+
+// What's saved of each node.
+pub spec fn nodes_of(table: FrameTable, ledger: Ledger) -> [Incoming] {
+  require table.size < ledger.charged.size
+  claim result.size == table.size + 1
+  claim every node, saved in result {
+    saved.caller == table.caller(u32(node))
+      and saved.times == ledger.charged[node]
+      and saved.frame == (if node == root { 0 } else { table.frame(u32(node)) })
+  }
+
+  range_list(0, table.size + 1).map(node => Incoming {
+    caller: table.caller(u32(node)),
+    frame: if node == root { 0 } else { table.frame(u32(node)) },
+    times: ledger.charged[node],
+  })
+}
+
+pub proof fn nodes_have_total(table: FrameTable, ledger: Ledger) {
+  require ledger.agrees_with(table.tallies())
+  claim total_of(nodes_of(table, ledger)) == ledger.total
+
+  prove every node in table.size + 1..ledger.charged.size {
+    ledger.charged[node].whole + ledger.charged[node].shortened == 0
+  }
+
+  prove nodes_of(table, ledger).map(node => node.times) == ledger.charged[..=table.size]
 }
 
 pub fn write(table: FrameTable, ledger: Ledger) -> List<u8> {

@@ -84,3 +84,19 @@ proof fn has_no_longer_prefix(table: FrameTable, node: Node, stack: [Frame]) {
     has_prefix(table, u32(other), depth + 1)
   }
 }
+
+// A table that's full stays as it is, so even a shortened handle is for good.
+pub proof fn handle_lasts(earlier: FrameTable, table: FrameTable, handle: Handle, stack: [Frame]) {
+  require earlier.is_handle_of(handle, stack) and table.extends(earlier)
+  claim table.is_handle_of(handle, stack)
+}
+
+// A stack that goes on from one that was cut is cut in the same place.
+pub proof fn cut_stays(table: FrameTable, handle: Handle, stack: [Frame], frame: Frame) {
+  require table.is_handle_of(handle, stack) and handle.is_shortened()
+  claim table.is_handle_of(handle, stack + [frame])
+
+  prove every other in 0..=table.size { table.stacks[other] != stack + [frame] } by {
+    has_prefix(table, u32(other), stack.size)
+  }
+}
