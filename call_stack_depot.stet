@@ -260,14 +260,32 @@ pub fn Depot.merge_bytes(
   bytes: [u8],
   translate: fn(Frame) -> Frame = unchanged,
 ) -> ignorable HandleMap fails Unreadable | TimeOverflow {
-  tested claim if fails { identical(self, old self) }
+  spec nodes = saved.nodes_in(bytes)
+  claim succeeds
+    == (saved.is_readable(bytes) and (old self).total_time() + total_of(nodes) <= Int.max_value())
+  claim (fails Unreadable) == not saved.is_readable(bytes)
+  claim if fails { identical(self, old self) }
+  claim if succeeds { @total_time() == (old self).total_time() + total_of(nodes) }
+  claim if succeeds {
+    @is_merged(old self, result) and are_translated(result.merged, nodes, translate)
+  }
 
   summary = saved.check(bytes)
   @ledger.check_room(summary.total_time)
+  proof merging.total_rises(nodes, 0)
   var merge = Merge.begin(edit @table, edit @ledger, summary.frame_count, summary.root_times)
-  _ = saved.read(bytes, node => {
+  var reader = copy summary.reader
+  for number in handles.root + 1..summary.frame_count + 1 {
+    invariant merge.agrees_with(@table, @ledger) and @table.extends(old @table)
+    invariant identical(merge.before, old @ledger) and reader.is_before(bytes, number)
+    invariant merge.added.size == number and total_of(merge.added) == total_of(nodes[..number])
+    invariant are_translated(merge.added, nodes[..number], translate)
+
+    node = reader.read_node(bytes, number)
+    prove node == nodes[number]
+    proof merging.total_rises(nodes, number)
     merge.add(edit @table, edit @ledger, Incoming { ..node, frame: translate(node.frame) })
-  })
+  }
 
   merge.finish(edit @table, edit @ledger)
 }

@@ -9,6 +9,8 @@
 //
 // A varint is unsigned LEB128. Hashes aren't saved, so any depot can read any other's bytes.
 
+part proofs/saved
+
 import crc
 import leb128
 import ./frame_table { FrameTable }
@@ -52,18 +54,24 @@ pub spec fn nodes_of(table: FrameTable, ledger: Ledger) -> [Incoming] {
   })
 }
 
-pub proof fn nodes_have_total(table: FrameTable, ledger: Ledger) {
-  require ledger.agrees_with(table.tallies())
-  claim total_of(nodes_of(table, ledger)) == ledger.total
+// Whether these are bytes that check accepts.
+pub spec fn is_readable(bytes: [u8]) -> Bool {
+  end = bytes.size - checksum_size
+  end >= header_size
+    and bytes[..header_size] == magic.bytes + [version]
+    and bytes.le32(end) == crc.crc32_of(0, bytes[..end])
+    and is_well_formed(body_of(bytes))
+}
 
-  prove every node in table.size + 1..ledger.charged.size {
-    ledger.charged[node].whole + ledger.charged[node].shortened == 0
-  }
-
-  prove nodes_of(table, ledger).map(node => node.times) == ledger.charged[..=table.size]
+// The nodes that readable bytes have.
+pub spec fn nodes_in(bytes: [u8]) -> [Incoming] {
+  body = body_of(bytes)
+  range_list(0, number(body, 0) + 1).map(node => node_in(body, node))
 }
 
 pub fn write(table: FrameTable, ledger: Ledger) -> List<u8> {
+  proved require ledger.agrees_with(table.tallies())
+
   var out = copy magic.bytes
   out.push(version)
   leb128.put(edit out, table.size)
@@ -82,51 +90,95 @@ pub fn write(table: FrameTable, ledger: Ledger) -> List<u8> {
   out
 }
 
-pub data Summary { frame_count: Node, root_times: NodeTimes, total_time: Time }
+// Where reading has got to, and the sum of the times so far.
+pub type Reader { at: Int = header_size, total: Time = 0 }
+
+pub spec fn Reader.is_before(self, bytes: [u8], node: Int) -> Bool {
+  @at == start_of(body_of(bytes), 4 * node - 1) and @total == time_before(body_of(bytes), node)
+}
+
+// Its reader is at the first frame's node.
+pub data Summary { frame_count: Node, root_times: NodeTimes, total_time: Time, reader: Reader }
 
 // Checks all of the bytes, so that a merge can refuse them before it has changed anything.
 pub fn check(bytes: [u8]) -> Summary fails Unreadable {
+  spec nodes = nodes_in(bytes)
   claim never panics
+  claim succeeds == is_readable(bytes)
+  claim if succeeds {
+    nodes.size == result.frame_count + 1
+      and result.total_time == total_of(nodes)
+      and nodes[root] == Incoming { caller: root, frame: 0, times: result.root_times }
+      and result.reader.is_before(bytes, 1)
+  }
 
   if bytes.size < header_size or not bytes.starts_with(magic) { fail :not_a_depot }
   if bytes[3] != version { fail :unknown_version(bytes[3]) }
   end = bytes.size - checksum_size
   if end < header_size or bytes.load_le32(end) != crc.crc32(0, bytes[..end]) { fail :bad_checksum }
-  read(bytes, _ => {})
-}
 
-// Calls visit with each frame's node in order. This doesn't look at the header or the checksum.
-pub inline fn read(bytes: [u8], visit: fn(Incoming)) -> Summary fails Unreadable {
-  require bytes.size >= header_size + checksum_size
+  body = bytes[..end]
+  var reader = Reader {}
+  frame_count = Node(read_number(body, edit reader.at, 0, max_capacity))
+  root_times = reader.read_times(body, proof_only(root))
+  after_root = reader
+  for node in root + 1..frame_count + 1 {
+    invariant reader.is_before(bytes, node) and every earlier in 0..node { is_sound(body, earlier) }
 
-  body = bytes[..bytes.size - checksum_size]
-  var at = header_size, total: Time = 0
-  frame_count = Node(read_number(body, edit at, 0, max_capacity))
-  root_times = read_times(body, edit at, edit total)
-  for node in root + 1..=frame_count {
-    caller = node - u32(read_number(body, edit at, 1, node))
-    frame = read_number(body, edit at, 0, u64.max_value())
-    visit(Incoming { caller, frame, times: read_times(body, edit at, edit total) })
+    _ = reader.read_node(bytes, node)
   }
 
-  if at != body.size { fail :malformed(at) }
-  Summary { frame_count, root_times, total_time: total }
+  if reader.at != body.size { fail :malformed(reader.at) }
+  proof times_add_up(bytes, frame_count + 1)
+  Summary { frame_count, root_times, total_time: reader.total, reader: after_root }
 }
 
-inline fn read_times(body: [u8], edit at: Int, edit total: Time) -> NodeTimes fails Unreadable {
-  whole = read_time(body, edit at, edit total)
-  NodeTimes { whole, shortened: read_time(body, edit at, edit total) }
+// Reads the next node, which has this number. This doesn't look at the header or the checksum.
+pub inline fn Reader.read_node(edit self, bytes: [u8], node: Node) -> Incoming fails Unreadable {
+  require bytes.size >= header_size + checksum_size
+  proved require node != root and @is_before(bytes, node)
+  claim succeeds == is_sound(body_of(bytes), node)
+  claim if succeeds {
+    result == node_in(body_of(bytes), node) and result.caller < node
+  }
+
+  claim if succeeds { @is_before(bytes, node + 1) }
+
+  body = bytes[..bytes.size - checksum_size]
+  caller = node - u32(read_number(body, edit @at, 1, node))
+  prove @at == start_of(body, 4 * node)
+  frame = read_number(body, edit @at, 0, u64.max_value())
+  Incoming { caller, frame, times: @read_times(body, proof_only(node)) }
+}
+
+inline fn Reader.read_times(edit self, body: [u8], node: ProofOnly<Node>) -> NodeTimes
+    fails Unreadable {
+  proved require @at == start_of(body, 4 * node + 1) and @total == time_before(body, node)
+  claim succeeds == has_times(body, node)
+  claim if succeeds { result == node_in(body, node).times }
+  claim if succeeds {
+    @at == start_of(body, 4 * node + 3) and @total == time_before(body, node + 1)
+  }
+
+  whole = @read_time(body)
+  NodeTimes { whole, shortened: @read_time(body) }
 }
 
 // Reads a time and adds it to the total, which no depot could have let overflow.
-inline fn read_time(body: [u8], edit at: Int, edit total: Time) -> Time fails Unreadable {
-  time = Int(read_number(body, edit at, 0, u64(Int.max_value() - total)))
-  total += time
+inline fn Reader.read_time(edit self, body: [u8]) -> Time fails Unreadable {
+  time = Int(read_number(body, edit @at, 0, u64(Int.max_value() - @total)))
+  @total += time
   time
 }
 
 inline fn read_number(body: [u8], edit at: Int, low: u64, high: u64) -> u64 fails Unreadable {
+  proved require 0 <= at <= body.size
+  spec rest = body[old at..]
+  claim succeeds == (leb128.end(rest, 0) > 0 and low <= leb128.first(rest) <= high)
   claim if succeeds { low <= result <= high }
+  claim if succeeds {
+    result == leb128.first(rest) and at == old at + leb128.end(rest, 0)
+  }
 
   start = at
   number = leb128.read(body, edit at) else fail :malformed(start)

@@ -1,0 +1,94 @@
+// What saved bytes mean. A body is the bytes without their checksum, and its numbers are counted
+// from 0, so a node's are those from 4 * node - 1 to 4 * node + 2.
+
+part of saved
+
+spec fn body_of(bytes: [u8]) -> [u8] { bytes[..max(bytes.size - checksum_size, 0)] }
+
+spec fn start_of(body: [u8], index: Int) -> Int {
+  claim 0 <= result <= body.size
+
+  if index <= 0 { return min(header_size, body.size) }
+  before = start_of(body, index - 1)
+  before + leb128.end(body[before..], 0)
+}
+
+spec fn has_number(body: [u8], index: Int) -> Bool {
+  leb128.end(body[start_of(body, index)..], 0) > 0
+}
+
+spec fn number(body: [u8], index: Int) -> Int { leb128.first(body[start_of(body, index)..]) }
+
+// The time of the nodes that come before this one.
+spec fn time_before(body: [u8], node: Int) -> Int {
+  claim result >= 0
+
+  if node <= 0 { return 0 }
+  time_before(body, node - 1) + number(body, 4 * node - 3) + number(body, 4 * node - 2)
+}
+
+spec fn has_times(body: [u8], node: Int) -> Bool {
+  has_number(body, 4 * node + 1)
+    and has_number(body, 4 * node + 2)
+    and time_before(body, node + 1) <= Int.max_value()
+}
+
+spec fn is_sound(body: [u8], node: Int) -> Bool {
+  has_times(body, node)
+    and if node != root {
+      has_number(body, 4 * node - 1)
+        and has_number(body, 4 * node)
+        and 1 <= number(body, 4 * node - 1) <= node
+    }
+}
+
+spec fn is_well_formed(body: [u8]) -> Bool {
+  last = number(body, 0)
+  has_number(body, 0)
+    and last <= max_capacity
+    and start_of(body, 4 * last + 3) == body.size
+    and every node in 0..=last { is_sound(body, node) }
+}
+
+// The limits here change nothing of a node that's sound.
+spec fn node_in(body: [u8], node: Int) -> Incoming {
+  Incoming {
+    caller: if node <= 0 {
+      root
+    } else {
+      u32(min(max(node - number(body, 4 * node - 1), 0), max_capacity))
+    },
+    frame: if node <= 0 { 0 } else { u64(number(body, 4 * node)) },
+    times: NodeTimes {
+      whole: min(number(body, 4 * node + 1), Int.max_value()),
+      shortened: min(number(body, 4 * node + 2), Int.max_value()),
+    },
+  }
+}
+
+proof fn times_add_up(bytes: [u8], count: Int) {
+  require 0 <= count <= nodes_in(bytes).size
+
+  spec body = body_of(bytes)
+
+  require is_well_formed(body)
+
+  claim total_of(nodes_in(bytes)[..count]) == time_before(body, count)
+
+  if count > 0 {
+    times_add_up(bytes, count - 1)
+    prove is_sound(body, count - 1)
+    merging.total_rises(nodes_in(bytes), count - 1)
+  }
+}
+
+pub proof fn nodes_have_total(table: FrameTable, ledger: Ledger) {
+  require ledger.agrees_with(table.tallies())
+  claim total_of(nodes_of(table, ledger)) == ledger.total
+
+  prove every node in table.size + 1..ledger.charged.size {
+    ledger.charged[node].whole + ledger.charged[node].shortened == 0
+  }
+
+  prove nodes_of(table, ledger).map(node => node.times) == ledger.charged[..=table.size]
+}
