@@ -251,7 +251,11 @@ pub fn Depot.merge(
 }
 
 // Returns the stacks and times in a compact form, for another run to pass to merge_bytes.
-pub fn Depot.to_bytes(self) -> List<u8> { saved.write(@table, @ledger) }
+pub fn Depot.to_bytes(self) -> List<u8> {
+  claim saved.is_readable(result) and saved.nodes_in(result) == @nodes()
+
+  saved.write(@table, @ledger)
+}
 
 // Does what merge does, straight from a depot's bytes. An empty depot that has room for them gives
 // each stack the handle that it had before, unless translate makes two frames equal.

@@ -71,11 +71,15 @@ pub spec fn nodes_in(bytes: [u8]) -> [Incoming] {
 
 pub fn write(table: FrameTable, ledger: Ledger) -> List<u8> {
   proved require ledger.agrees_with(table.tallies())
+  spec nodes = nodes_of(table, ledger)
+  claim is_readable(result) and nodes_in(result) == nodes
 
   var out = copy magic.bytes
   out.push(version)
   leb128.put(edit out, table.size)
-  for node in root..=table.size {
+  for node in root..table.size + 1 {
+    invariant out == body_with(numbers_of(nodes, node))
+
     if node != root {
       leb128.put(edit out, node - table.caller(node))
       leb128.put(edit out, table.frame(node))
@@ -86,7 +90,11 @@ pub fn write(table: FrameTable, ledger: Ledger) -> List<u8> {
     leb128.put(edit out, u64(times.shortened))
   }
 
+  spec body = out
+  proof nodes_have_total(table, ledger)
   out.put_le32(crc.crc32(0, out))
+  prove body_of(out) == body
+  proof nodes_read_back(out, nodes)
   out
 }
 

@@ -92,3 +92,84 @@ pub proof fn nodes_have_total(table: FrameTable, ledger: Ledger) {
 
   prove nodes_of(table, ledger).map(node => node.times) == ledger.charged[..=table.size]
 }
+
+// The numbers that have been written once this many nodes have.
+spec fn numbers_of(nodes: [Incoming], count: Int) -> [Int] {
+  require nodes.size >= 1 and count <= nodes.size
+  claim result.size == max(4 * count - 1, 1) and result[0] == nodes.size - 1
+
+  if count <= 0 { return [nodes.size - 1] }
+  node = nodes[count - 1]
+  pair: [Int] = if count == 1 { [] } else { [count - 1 - node.caller, node.frame] }
+  numbers_of(nodes, count - 1) + pair + [node.times.whole, node.times.shortened]
+}
+
+spec fn body_with(numbers: [Int]) -> [u8] {
+  last = numbers.last() else return magic.bytes + [version]
+  body_with(numbers[..numbers.size - 1]) + leb128.encoding(max(last, 0))
+}
+
+proof fn numbers_read_back(body: [u8], numbers: [Int]) {
+  require body_with(numbers).is_prefix_of(body)
+  require every n in numbers { 0 <= n <= u64.max_value() }
+  claim start_of(body, numbers.size) == body_with(numbers).size
+  claim every index, n in numbers { has_number(body, index) and number(body, index) == n }
+
+  if numbers.last() is some(last) {
+    earlier = numbers[..numbers.size - 1]
+    prove body_with(numbers) == body_with(earlier) + leb128.encoding(last)
+    numbers_read_back(body, earlier)
+    leb128.reads_back(body[body_with(earlier).size..], u64(last))
+  }
+}
+
+proof fn numbers_are_in_order(nodes: [Incoming], count: Int) {
+  require nodes.size >= 1 and count <= nodes.size <= max_capacity + 1
+  require every node in 1..nodes.size { nodes[node].caller < node }
+
+  spec numbers = numbers_of(nodes, count)
+  claim every n in numbers { 0 <= n <= u64.max_value() }
+  claim every node in 0..count {
+    numbers[4 * node + 1] == nodes[node].times.whole
+      and numbers[4 * node + 2] == nodes[node].times.shortened
+  }
+
+  claim every node in 1..count {
+    numbers[4 * node - 1] == node - nodes[node].caller and numbers[4 * node] == nodes[node].frame
+  }
+
+  if count > 0 { numbers_are_in_order(nodes, count - 1) }
+}
+
+proof fn header_comes_first(numbers: [Int]) {
+  claim (magic.bytes + [version]).is_prefix_of(body_with(numbers))
+}
+
+proof fn nodes_read_back(bytes: [u8], nodes: [Incoming]) {
+  spec body = body_of(bytes)
+
+  require 1 <= nodes.size <= max_capacity + 1 and body == body_with(numbers_of(nodes, nodes.size))
+  require nodes[root].caller == root and nodes[root].frame == 0
+  require every node in 1..nodes.size { nodes[node].caller < node }
+  require total_of(nodes) <= Int.max_value()
+
+  claim (magic.bytes + [version]).is_prefix_of(body)
+    and is_well_formed(body)
+    and nodes_in(bytes) == nodes
+
+  numbers = numbers_of(nodes, nodes.size)
+  header_comes_first(numbers)
+  numbers_are_in_order(nodes, nodes.size)
+  numbers_read_back(body, numbers)
+  prove every node in 0..nodes.size { node_in(body, node) == nodes[node] }
+  prove every node in 0..nodes.size {
+    number(body, 4 * node + 1) == nodes[node].times.whole
+      and number(body, 4 * node + 2) == nodes[node].times.shortened
+  }
+
+  prove every count in 0..=nodes.size { time_before(body, count) == total_of(nodes[..count]) } by {
+    if count > 0 { merging.total_rises(nodes, count - 1) }
+  }
+
+  prove every node in 0..nodes.size { is_sound(body, node) } by { merging.total_rises(nodes, node) }
+}
