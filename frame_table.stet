@@ -81,6 +81,17 @@ pub spec fn FrameTable.has_same_stacks(self, other: FrameTable) -> Bool {
   @capacity() == other.capacity() and @size == other.size and @stacks == other.stacks
 }
 
+pub spec fn FrameTable.callers(self) -> [Node] {
+  claim result.size == @size + 1 and is_tree(result)
+  claim every node in 0..result.size { result[node] == @entries[node].caller }
+
+  @entries[..=@size].map(entry => entry.caller)
+}
+
+pub spec fn is_tree(callers: [Node]) -> Bool {
+  1 <= callers.size <= max_capacity + 1 and every node in 1..callers.size { callers[node] < node }
+}
+
 pub spec fn FrameTable.tallies(self) -> [u32] {
   claim result.size == @capacity() + 1
   claim every node in 0..result.size { result[node] == @entries[node].tally }

@@ -3,8 +3,9 @@
 // A run's nodes are read in order from the table, so only the branches have to be listed. They're
 // sorted by caller, which puts all that leave one run side by side, where they can be prefetched.
 
-import sorted
-import ./frame_table { Capacity, FrameTable }
+part proofs/branch_list
+
+import ./frame_table { Capacity, FrameTable, is_tree }
 import ./handle { Node, root }
 
 // While the walk is inside a branch, its link is the position of the branch that the walk was in
@@ -90,36 +91,120 @@ inline fn prefetch(table: FrameTable, branches: [Branch], starts: [u32], at: Int
   }
 }
 
-// Sorts the table's branches by a counting sort into groups, and returns how many there are.
+// Lists the table's branches in order of their callers, and returns how many there are.
 fn TreeWalk.list_branches(edit self, table: FrameTable) -> Int {
+  spec callers = table.callers()
+  claim 0 <= result < @branches.size and @branches[result].caller == no_caller
+  claim lists_branches(@branches[..result], callers) and is_in_order(@branches[..result])
+  claim are_early_enough(@starts, @branches[..result], callers)
+
   edit starts = @starts[..group_count(table.size)]
-  starts.fill(0)
-  for node in root + 1..=table.size {
-    starts[table.caller(node) / callers_per_group] += u32(table.is_branch(node))
+  count = find_group_ends(edit starts, table)
+  fill_groups(edit @branches[..count], edit starts, table)
+  sort_groups(edit @branches[..count], starts, proof_only(callers))
+  @branches[count] = Branch { caller: no_caller }
+  count
+}
+
+// The first half of a counting sort. It returns where the last group ends.
+inline fn find_group_ends(edit ends: [u32], table: FrameTable) -> u32 {
+  spec callers = table.callers()
+  claim result == group_start(callers, ends.size)
+  claim every group, end in ends { end == group_start(callers, group + 1) }
+
+  ends.fill(0)
+  for node in root + 1..table.size + 1 {
+    invariant every group, size in ends { size == group_size(callers, group, node) }
+
+    ends[table.caller(node) / callers_per_group] += u32(table.is_branch(node))
   }
 
-  // Each group is filled backward from its end.
   var count: u32 = 0
-  for edit start in starts {
-    count += start
-    start = count
+  for at in 0..ends.size {
+    invariant count == group_start(callers, at)
+    invariant every group in 0..at { ends[group] == group_start(callers, group + 1) }
+    invariant every group in at..ends.size {
+      ends[group] == group_size(callers, group, callers.size)
+    }
+
+    count += ends[at]
+    ends[at] = count
   }
+
+  count
+}
+
+// Each group is filled backward from its end, which leaves its start in that one's place.
+inline fn fill_groups(edit branches: [Branch], edit starts: [u32], table: FrameTable) {
+  spec callers = table.callers()
+  proved require starts.size == table.size / callers_per_group + 1
+  proved require branches.size == group_start(callers, starts.size)
+  proved require every group, end in starts { end == group_start(callers, group + 1) }
+  claim lists_branches(branches, callers) and are_grouped(branches, starts)
 
   for node in reverse u32(1)..table.size + 1 {
+    invariant every group, start in starts {
+      start == group_start(callers, group) + group_size(callers, group, node)
+    }
+
+    invariant are_placed(branches, callers, node)
+
     if not table.is_branch(node) { continue }
     caller = table.caller(node)
     edit start = starts[caller / callers_per_group]
     start -= 1
-    @branches[start] = Branch { caller, link: node }
+    prove start == place_of(callers, node)
+    prove every later in node + 1..callers.size {
+      if is_branch(callers, later) { place_of(callers, later) != start }
+    } by {
+      places_differ(callers, node, later)
+    }
+
+    branches[start] = Branch { caller, link: node }
   }
+
+  proof placing_lists_branches(branches, starts, callers)
+}
+
+inline fn sort_groups(edit branches: [Branch], starts: [u32], callers: ProofOnly<List<Node>>) {
+  proved require lists_branches(branches, callers) and are_grouped(branches, starts)
+  claim lists_branches(branches, callers)
+    and are_grouped(branches, starts)
+    and is_in_order(branches)
 
   for group, start in starts {
-    end = starts.get(group + 1) else count
-    if end - start > 1 {
-      sorted.sort_unstable(edit @branches[start..end], (a, b) => a.caller < b.caller)
+    invariant lists_branches(branches, callers) and are_grouped(branches, starts)
+    invariant is_in_order(branches[..bound(starts, group, branches.size)])
+
+    end = starts.get(group + 1) else u32(branches.size)
+    var done = Int(start)
+
+    // A group has few callers, so this takes each in turn, and brings its branches to the front.
+    while done + 1 < end {
+      invariant start <= done <= end
+      invariant lists_branches(branches, callers) and are_grouped(branches, starts)
+      invariant is_settled(branches, done)
+
+      var first = no_caller
+      for at in done..end {
+        invariant every earlier in done..at { first <= branches[earlier].caller }
+        invariant at == done or first / callers_per_group == group
+
+        first = min(first, branches[at].caller)
+      }
+
+      for at in done..end {
+        invariant start <= done <= at
+        invariant lists_branches(branches, callers) and are_grouped(branches, starts)
+        invariant is_settled(branches, done)
+        invariant every later in done..branches.size { first <= branches[later].caller }
+
+        if branches[at].caller == first {
+          proof swap_keeps_listing(branches, callers, done, at)
+          branches.swap(done, at)
+          done += 1
+        }
+      }
     }
   }
-
-  @branches[count] = Branch { caller: no_caller }
-  count
 }
