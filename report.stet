@@ -86,20 +86,20 @@ pub fn Workspace.add_up(
   ledger: Ledger,
   function_of: fn(Frame) -> Function,
 ) fails TooManyFunctions {
+  proved require ledger.agrees_with(table.tallies())
   claim never allocates
 
   @sums.clear()
-  @walk.run(
-    table,
-    edit @sums,
-    (edit sums, node) => sums.enter(
-      node,
-      function_of(table.frame(node)),
-      ledger.times_at(table, node),
-    ),
-    (edit sums, node) => sums.return_to(node),
-  )
+  var cursor = @walk.begin(table)
+  while @walk.advance(edit cursor, table) {
+    invariant @walk.is_at(cursor, table.callers())
 
+    node = cursor.node
+    @sums.return_to(table.caller(node))
+    @sums.enter(node, function_of(table.frame(node)), ledger.times_at(table, node))
+  }
+
+  @sums.return_to(root)
   sorted.sort_unstable(edit @sums.rows[..@sums.row_count], comes_before)
 }
 

@@ -3,7 +3,7 @@
 // A run's nodes are read in order from the table, so only the branches have to be listed. They're
 // sorted by caller, which puts all that leave one run side by side, where they can be prefetched.
 
-part proofs/branch_list
+part proofs/branch_list, proofs/tree_walk
 
 import ./frame_table { Capacity, FrameTable, is_tree }
 import ./handle { Node, root }
@@ -37,45 +37,122 @@ pub fn TreeWalk.new(capacity: Capacity) -> TreeWalk {
   }
 }
 
-// Calls enter with each node but the root, after its caller. Whenever the walk goes back to a node,
-// it calls return_to with that node, and has left all the nodes after it on the path. The last call
-// is return_to(root).
-pub inline fn TreeWalk.run<C: Any, E>(
-  edit self,
-  table: FrameTable,
-  edit context: C,
-  enter: fn(edit C, Node) fails E,
-  return_to: fn(edit C, Node),
-) fails E {
+// Where a walk has got to. Each of its steps has to be given the same table.
+pub type Cursor {
+  pub readonly node: Node = root,
+  // Positions in the list of branches: the next one that may leave this node, the one that began
+  // this node's run, and the end. The root's run is treated as the branch that ends the list.
+  next: Int = 0,
+  inside: Int,
+  count: Int,
+  // The branches as they were listed, and which nodes the walk has come to.
+  listed: ProofOnly<List<Branch>>,
+  pub readonly seen: ProofOnly<List<Bool>>,
+}
+
+pub spec fn TreeWalk.is_at(self, cursor: Cursor, callers: [Node]) -> Bool {
+  is_listed(cursor, @starts, callers)
+    and has_way_back(cursor, @branches, callers)
+    and is_depth_first(cursor, callers)
+}
+
+// Whether a node is on the path from the root to this last one.
+pub spec fn is_on_path(callers: [Node], node: Int, last: Int) -> Bool {
+  decreases last
+  claim if result { node <= last }
+
+  node == last
+    or (0 < last < callers.size
+      and callers[last] < last
+      and is_on_path(callers, node, callers[last]))
+}
+
+// Begins a walk at the root.
+pub fn TreeWalk.begin(edit self, table: FrameTable) -> Cursor {
+  claim @is_at(result, table.callers()) and result.node == root
+  claim result.seen == range_list(0, table.size + 1).map(node => node == root)
+
   count = @list_branches(table)
-  edit branches = @branches[..=count]
+  Cursor {
+    inside: count,
+    count,
+    listed: proof_only(@branches[..count]),
+    seen: proof_only(range_list(0, table.size + 1).map(node => node == root)),
+  }
+}
 
-  // The root's run is treated as the branch that ends the list.
-  var node = root, next = 0, inside = count
-  loop {
-    if branches[next].caller == node {
-      node = branches[next].link
-      branches[next].link = u32(inside)
-      inside = next
-      prefetch(table, branches, @starts, next)
-      next = @starts[node / callers_per_group]
-      while branches[next].caller < node { next += 1 }
-      for branch in branches[next..].first_items(2) { table.prefetch_node(branch.link) }
-    } else if node < table.size and not table.is_branch(node + 1) {
-      node += 1
-    } else if inside == count {
-      break
-    } else {
-      node = branches[inside].caller
-      (next, inside) = (inside + 1, branches[inside].link)
-      return_to(edit context, node)
-      continue
-    }
-
-    enter(edit context, node)
+// Moves to a new node, whose caller is on the path to the last one. Returns false once there's
+// none.
+pub inline fn TreeWalk.advance(edit self, edit cursor: Cursor, table: FrameTable) -> Bool {
+  spec callers = table.callers()
+  proved require @is_at(cursor, callers)
+  claim @is_at(cursor, callers) and cursor.node <= table.size
+  claim if result {
+    cursor.node != root
+      and is_on_path(callers, callers[cursor.node], old cursor.node)
+      and not (old cursor.seen)[cursor.node]
+      and cursor.seen == (old cursor.seen).with_item_at(cursor.node, true)
+  } else {
+    cursor.seen == old cursor.seen and cursor.seen.all(is_seen => is_seen)
   }
 
-  return_to(edit context, root)
+  loop {
+    invariant @is_at(cursor, callers) and cursor.seen == old cursor.seen
+    invariant is_on_path(callers, cursor.node, old cursor.node)
+
+    spec before = cursor
+    if @branches[cursor.next].caller == cursor.node {
+      @enter_branch(edit cursor, table)
+      return true
+    }
+
+    if cursor.node < table.size and not table.is_branch(cursor.node + 1) {
+      cursor.node += 1
+      cursor.seen = proof_only(cursor.seen.with_item_at(cursor.node, true))
+      proof following_is_depth_first(before, cursor, callers)
+      return true
+    }
+
+    if cursor.inside == cursor.count {
+      proof all_are_seen(cursor, callers)
+      return false
+    }
+
+    proof path_ends_in_run(callers, cursor.node)
+    prove cursor.seen[cursor.listed[cursor.inside].link]
+    branch = @branches[cursor.inside]
+    (cursor.node, cursor.next, cursor.inside) = (branch.caller, cursor.inside + 1, branch.link)
+    proof leaving_is_depth_first(before, cursor, callers)
+    proof paths_join(callers, cursor.node, before.node, old cursor.node)
+  }
+}
+
+inline fn TreeWalk.enter_branch(edit self, edit cursor: Cursor, table: FrameTable) {
+  spec callers = table.callers()
+  proved require @is_at(cursor, callers) and @branches[cursor.next].caller == cursor.node
+  claim @is_at(cursor, callers) and cursor.node != root and callers[cursor.node] == old cursor.node
+  claim not (old cursor.seen)[cursor.node]
+  claim cursor.seen == (old cursor.seen).with_item_at(cursor.node, true)
+
+  edit branches = @branches[..=cursor.count]
+  at = cursor.next
+  node = Node(branches[at].link)
+  prove at < cursor.count and node == cursor.listed[at].link and not cursor.seen[node]
+  branches[at].link = u32(cursor.inside)
+  prefetch(table, branches, @starts, at)
+
+  var next = Int(@starts[node / callers_per_group])
+  while branches[next].caller < node {
+    invariant 0 <= next <= cursor.count
+      and every earlier in 0..next { cursor.listed[earlier].caller < node }
+
+    next += 1
+  }
+
+  for branch in branches[next..].first_items(2) { table.prefetch_node(branch.link) }
+  (cursor.node, cursor.next, cursor.inside) = (node, next, at)
+  cursor.seen = proof_only(cursor.seen.with_item_at(node, true))
+  proof entering_is_depth_first(old cursor, cursor, callers)
 }
 
 // Entering a branch reads its entry, its group's start, and then the branches that are there.
