@@ -8,6 +8,8 @@
 
 pub module
 
+part proofs/call_stack_depot
+
 import ./allowance
 import ./frame_table { FrameTable }
 import ./handle as handles
@@ -124,7 +126,8 @@ pub fn Depot.record(edit self, thread: ThreadId, stack: [Frame], time: Time = 1)
       == (old self).shortened_time() + (if result.is_shortened() { time } else { 0 })
   }
 
-  // No room goes to anything but this stack.
+  // No room goes to anything but this stack, and there was too little if it's shortened.
+  claim if succeeds and result.is_shortened() { @capacity() < (old self).size() + stack.size }
   claim every added in @stacks()[(old self).stacks().size..] { added.is_prefix_of(stack) }
 
   @ledger.check_room(time)
@@ -178,6 +181,15 @@ pub fn Depot.each_stack<E>(self, visit: fn(Handle, Time) fails E) fails E {
       if time > 0 { visit(handle, time) }
     }
   }
+}
+
+// Each stored stack's functions and times, which are what a report adds up.
+internal spec fn Depot.samples(self, function_of: fn(Frame) -> Function) -> [reports.Sample] {
+  reports.samples_of(@table, @ledger, function_of)
+}
+
+internal spec fn Depot.has_same_samples(self, other: Depot) -> Bool {
+  identical(@table, other.table) and identical(@ledger, other.ledger)
 }
 
 // Returns the time in and beneath each function. If frames are addresses, pass a function_of that

@@ -145,6 +145,7 @@ pub inline fn FrameTable.intern(
   spec stack = (old @stacks)[start] + frames
   claim terminates
   claim @is_handle_of(result, stack)
+  claim if result.is_shortened() { @capacity() < old @size + frames.size }
   claim @extends(old self) and @tallies() == (old self).tallies()
   claim every node in old @size + 1..=@size { @stacks[node].is_prefix_of(stack) }
 
@@ -160,7 +161,7 @@ pub inline fn FrameTable.intern(
   // A new node has no callees, so the rest need no search.
   while at < frames.size {
     invariant @extends(old self) and @tallies() == (old self).tallies()
-    invariant at <= frames.size and node <= @size
+    invariant at <= frames.size and node <= @size <= old @size + at
     invariant @stacks[node] == (old @stacks)[start] + frames[..at]
     invariant at == frames.size or @lacks(node, frames[at])
     invariant every added in old @size + 1..=@size { @stacks[added].is_prefix_of(stack) }

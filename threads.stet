@@ -83,6 +83,7 @@ pub simd fn Threads.intern(
 ) -> Handle {
   proved require @agrees_with(table)
   claim @agrees_with(table) and table.is_handle_of(result, stack)
+  claim if result.is_shortened() { table.capacity() < old table.size + stack.size }
   claim table.extends(old table) and table.tallies() == (old table).tallies()
   claim every node in old table.size + 1..=table.size { table.stacks[node].is_prefix_of(stack) }
 
@@ -120,6 +121,7 @@ inline fn follow_row(
 ) -> Handle {
   proved require frames.size == nodes.size and is_path(table.stacks, frames, nodes, depth)
   claim is_path(table.stacks, frames, nodes, depth) and table.is_handle_of(result, stack)
+  claim if result.is_shortened() { table.capacity() < old table.size + stack.size }
   claim table.extends(old table) and table.tallies() == (old table).tallies()
   claim every node in old table.size + 1..=table.size { table.stacks[node].is_prefix_of(stack) }
 

@@ -1,0 +1,144 @@
+// The rules that take several calls to state. Each is a function that makes those calls, and is
+// only here for its proof.
+
+import ./call_stack_depot { Depot, Frame, Function, FunctionTime, Handle, ThreadId, Time }
+import ./report { inclusive_time, is_report_of }
+
+pub data Sample { thread: ThreadId, stack: List<Frame>, time: Time }
+
+// Anything that can be done to a depot, whether or not it's refused.
+pub type Change = record(Sample) | merge(Depot) | merge_bytes(List<u8>) | report
+
+fn apply(edit depot: Depot, changes: [Change]) {
+  claim depot.extends(old depot)
+
+  for change in changes {
+    invariant depot.extends(old depot)
+
+    match change {
+      :record(sample) => _ = depot.record(sample.thread, sample.stack, sample.time) catch _ {
+        continue
+      }
+      :merge(other) => _ = depot.merge(other) catch _ { continue }
+      :merge_bytes(bytes) => _ = depot.merge_bytes(bytes) catch _ { continue }
+      :report => _ = depot.report().size catch _ { continue }
+    }
+  }
+}
+
+pub fn record_twice(
+  edit depot: Depot,
+  first: Sample,
+  changes: [Change],
+  second: Sample,
+) -> (Handle, Handle) {
+  // Equal stacks get the same handle, whatever their threads and whatever comes in between.
+  claim if succeeds and first.stack == second.stack { result.0 == result.1 }
+
+  // Different stacks only share a handle that's marked as shortened.
+  claim if succeeds and first.stack != second.stack {
+    result.0 != result.1 or result.0.is_shortened()
+  }
+
+  earlier = depot.record(first.thread, first.stack, first.time)
+  spec recorded = depot
+  apply(edit depot, changes)
+  later = depot.record(second.thread, second.stack, second.time)
+  proof call_stack_depot.handle_lasts(recorded, depot, earlier, first.stack)
+  (earlier, later)
+}
+
+pub data Expansion { handle: Handle, frames: List<Frame> }
+
+pub fn record_and_expand(edit depot: Depot, sample: Sample, changes: [Change]) -> Expansion {
+  // A handle expands to its stack. Just if it's marked, that's only a prefix.
+  claim if succeeds { result.frames.is_prefix_of(sample.stack) }
+  claim if succeeds {
+    result.handle.is_shortened() == (result.frames != sample.stack)
+  }
+
+  // No other handle has a longer one.
+  claim if succeeds {
+    every other: Handle {
+      if depot.has(other) and depot.expand(other).is_prefix_of(sample.stack) {
+        depot.expand(other).size <= result.frames.size
+      }
+    }
+  }
+
+  // A stack is only shortened by a depot that's full, and that had less room than it has frames.
+  claim if succeeds and result.handle.is_shortened() {
+    depot.size() == depot.capacity()
+      and (old depot).capacity() - (old depot).size() < sample.stack.size
+  }
+
+  handle = depot.record(sample.thread, sample.stack, sample.time)
+  spec recorded = depot
+  apply(edit depot, changes)
+  proof call_stack_depot.handle_lasts(recorded, depot, handle, sample.stack)
+  Expansion { handle, frames: depot.expand(handle) }
+}
+
+// Depot.report returns a place, so it can't have claims of its own.
+pub fn report_rows(edit depot: Depot, function_of: fn(Frame) -> Function) -> List<FunctionTime> {
+  claim if succeeds { is_report_of(result, depot.samples(function_of)) }
+
+  // No function takes longer than the whole run, or has more time in it than in and beneath it.
+  claim if succeeds {
+    every row in result {
+      row.shortened <= row.own <= row.inclusive <= depot.total_time()
+    }
+  }
+
+  // Even a report that's refused changes no stack and no time.
+  claim depot.has_same_samples(old depot)
+
+  rows = copy depot.report(function_of)
+  prove every row in rows {
+    row.shortened <= row.own <= row.inclusive <= depot.total_time()
+  } by {
+    call_stack_depot.times_are_within_total(depot, function_of, row.function)
+  }
+
+  rows
+}
+
+pub data Growth { handle: Handle, before: Time, after: Time }
+
+pub fn record_between_reports(
+  edit depot: Depot,
+  sample: Sample,
+  function: Function,
+  function_of: fn(Frame) -> Function,
+) -> Growth {
+  claim if succeeds { depot.is_handle_of(result.handle, sample.stack) }
+
+  // A sample adds its time just once to a function's inclusive time, however often it recurses.
+  claim if succeeds {
+    is_on_stack = depot.expand(result.handle).any(frame => function_of(frame) == function)
+    result.after == result.before + (if is_on_stack { sample.time } else { 0 })
+  }
+
+  before = reported_time(edit depot, function, function_of)
+  spec earlier = depot
+  handle = depot.record(sample.thread, sample.stack, sample.time)
+  proof call_stack_depot.charge_counts_once(
+    earlier, depot, handle, sample.time, function_of, function,
+  )
+  Growth { handle, before, after: reported_time(edit depot, function, function_of) }
+}
+
+fn reported_time(
+  edit depot: Depot,
+  function: Function,
+  function_of: fn(Frame) -> Function,
+) -> Time {
+  claim if succeeds {
+    result == inclusive_time(depot.samples(function_of), function)
+  }
+
+  claim depot.has_same_samples(old depot)
+
+  rows = report_rows(edit depot, function_of)
+  rows.first_where(row => row.function == function)?.inclusive else 0
+}
