@@ -231,9 +231,8 @@ pub fn Depot.merge(
     @total_time() == (old self).total_time() + other.total_time()
   }
 
-  claim if succeeds {
-    @is_merged(old self, result) and are_translated(result.merged, other.nodes(), translate)
-  }
+  claim if succeeds { @is_merged(old self, result) }
+  claim if succeeds { are_translated(result.merged, other.nodes(), translate) }
 
   @ledger.check_room(other.total_time())
   var merge = Merge.begin(
@@ -265,7 +264,9 @@ pub fn Depot.merge(
 // Returns the stacks and times in a compact form, for another run to pass to merge_bytes.
 pub fn Depot.to_bytes(self) -> List<u8> {
   claim saved.is_readable(result) and saved.nodes_in(result) == @nodes()
+  claim total_of(saved.nodes_in(result)) == @total_time()
 
+  proof saved.nodes_have_total(@table, @ledger)
   saved.write(@table, @ledger)
 }
 
@@ -282,9 +283,8 @@ pub fn Depot.merge_bytes(
   claim (fails Unreadable) == not saved.is_readable(bytes)
   claim if fails { identical(self, old self) }
   claim if succeeds { @total_time() == (old self).total_time() + total_of(nodes) }
-  claim if succeeds {
-    @is_merged(old self, result) and are_translated(result.merged, nodes, translate)
-  }
+  claim if succeeds { @is_merged(old self, result) }
+  claim if succeeds { are_translated(result.merged, nodes, translate) }
 
   summary = saved.check(bytes)
   @ledger.check_room(summary.total_time)

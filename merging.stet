@@ -31,7 +31,12 @@ internal spec fn HandleMap.agrees_with(self, table: FrameTable) -> Bool {
 
 // The merged time of all the handles that became this one.
 internal spec fn HandleMap.time_given_to(self, handle: Handle) -> Int {
-  time_given(@handles, @merged, handle)
+  range_list(0, min(@handles.size, @merged.size)).sum(node => @time_given_by(node, handle))
+}
+
+internal spec fn HandleMap.time_given_by(self, node: Int, handle: Handle) -> Int {
+  if not 0 <= node < min(@handles.size, @merged.size) { return 0 }
+  share(@handles[node], @merged[node].times, handle)
 }
 
 // One of the other depot's nodes. Only the times matter of its root.
@@ -128,7 +133,12 @@ pub fn Merge.finish(take self, edit table: FrameTable, edit ledger: Ledger) -> H
   }
 
   @flush(edit table, edit ledger)
-  HandleMap { handles: @handles, merged: @added }
+  map = HandleMap { handles: @handles, merged: @added }
+  prove every handle: Handle {
+    map.time_given_to(handle) == time_given(map.handles, map.merged, handle)
+  }
+
+  map
 }
 
 simd fn Merge.flush(edit self, edit table: FrameTable, edit ledger: Ledger) {

@@ -1,7 +1,10 @@
 // The rules that take several calls to state. Each is a function that makes those calls, and is
 // only here for its proof.
 
-import ./call_stack_depot { Depot, Frame, Function, FunctionTime, Handle, ThreadId, Time }
+import ./call_stack_depot {
+  Depot, Frame, Function, FunctionTime, Handle, HandleMap, ThreadId, Time,
+}
+import ./merging { are_translated }
 import ./report { inclusive_time, is_report_of }
 
 pub data Sample { thread: ThreadId, stack: List<Frame>, time: Time }
@@ -141,4 +144,102 @@ fn reported_time(
 
   rows = report_rows(edit depot, function_of)
   rows.first_where(row => row.function == function)?.inclusive else 0
+}
+
+// Merges another depot, either directly or by way of its bytes.
+pub fn merge_either_way(
+  edit depot: Depot,
+  other: Depot,
+  translate: fn(Frame) -> Frame,
+  is_saved: Bool,
+) -> HandleMap {
+  // A depot's own bytes are never unreadable, and a merge adds exactly the other's total.
+  claim fails == ((old depot).total_time() + other.total_time() > Int.max_value())
+  claim if fails { identical(depot, old depot) }
+  claim if succeeds {
+    depot.total_time() == (old depot).total_time() + other.total_time()
+  }
+
+  // Each handle gains just the time of the other's handles that the map turns into it.
+  claim if succeeds {
+    every ours: Handle {
+      depot.charged_to(ours) == (old depot).charged_to(ours) + time_mapped_to(ours, result, other)
+    }
+  }
+
+  claim if succeeds {
+    depot.is_merged(old depot, result) and are_translated(result.merged, other.nodes(), translate)
+  }
+
+  map = if is_saved {
+    depot.merge_bytes(other.to_bytes(), translate)
+  } else {
+    depot.merge(other, translate)
+  }
+
+  prove every ours: Handle { map.time_given_to(ours) == time_mapped_to(ours, map, other) } by {
+    prove every node in 0..=other.size() {
+      map.time_given_by(node, ours) == node_time_mapped_to(ours, map, other, node)
+    }
+
+    sum_same(
+      range_list(0, other.size() + 1),
+      node => map.time_given_by(node, ours),
+      node => node_time_mapped_to(ours, map, other, node),
+    )
+  }
+
+  map
+}
+
+spec fn time_mapped_to(ours: Handle, map: HandleMap, other: Depot) -> Int {
+  range_list(0, other.size() + 1).sum(node => node_time_mapped_to(ours, map, other, node))
+}
+
+spec fn node_time_mapped_to(ours: Handle, map: HandleMap, other: Depot, node: Int) -> Int {
+  if not 0 <= node <= other.size() { return 0 }
+  whole = Handle.whole(u32(node))
+  shortened = Handle.shortened(u32(node))
+  (if map.get(whole) == ours { other.charged_to(whole) } else { 0 })
+    + (if map.get(shortened) == ours { other.charged_to(shortened) } else { 0 })
+}
+
+pub fn merge_and_expand(
+  edit depot: Depot,
+  other: Depot,
+  theirs: Handle,
+  translate: fn(Frame) -> Frame,
+  is_saved: Bool,
+) -> Expansion? {
+  require other.has(theirs)
+  spec stack = other.stacks()[theirs.node()].map(frame => translate(frame))
+
+  // A merged handle has the translated stack, unless the depot is full. It's marked if it was
+  // marked before, or if it has lost frames.
+  claim if succeeds {
+    result is some(ours)
+      and ours.frames.is_prefix_of(stack)
+      and (ours.frames == stack or depot.size() == depot.capacity())
+      and ours.handle.is_shortened() == (theirs.is_shortened() or ours.frames != stack)
+  }
+
+  map = merge_either_way(edit depot, other, translate, is_saved)
+  proof call_stack_depot.stack_is_translated(other, map.merged, translate, theirs.node())
+  handle = try map.get(theirs)
+  Expansion { handle, frames: depot.expand(handle) }
+}
+
+// A caller's closures may change things, and answer differently each time, and the depot still
+// keeps its claims.
+pub fn use_changing_closures(edit depot: Depot, other: Depot, bytes: [u8], edit calls: u64) {
+  claim depot.extends(old depot)
+
+  depot.merge(other, frame => number_of(edit calls, frame))
+  depot.merge_bytes(bytes, frame => number_of(edit calls, frame))
+  _ = depot.report(frame => number_of(edit calls, frame)).size
+}
+
+fn number_of(edit calls: u64, frame: Frame) -> u64 {
+  calls += 1
+  frame ^ calls
 }

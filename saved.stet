@@ -42,14 +42,14 @@ pub spec fn nodes_of(table: FrameTable, ledger: Ledger) -> [Incoming] {
   require table.size < ledger.charged.size
   claim result.size == table.size + 1
   claim every node, saved in result {
-    saved.caller == table.caller(u32(node))
+    saved.caller == table.callers()[node]
       and saved.times == ledger.charged[node]
-      and saved.frame == (if node == root { 0 } else { table.frame(u32(node)) })
+      and saved.frame == (table.stacks[node].last() else 0)
   }
 
   range_list(0, table.size + 1).map(node => Incoming {
-    caller: table.caller(u32(node)),
-    frame: if node == root { 0 } else { table.frame(u32(node)) },
+    caller: table.callers()[node],
+    frame: table.stacks[node].last() else 0,
     times: ledger.charged[node],
   })
 }
@@ -80,6 +80,8 @@ pub fn write(table: FrameTable, ledger: Ledger) -> List<u8> {
   for node in root..table.size + 1 {
     invariant out == body_with(numbers_of(nodes, node))
 
+    proof next_node_is_appended(nodes, node)
+    prove node == root or nodes[node].frame == table.frame(node)
     if node != root {
       leb128.put(edit out, node - table.caller(node))
       leb128.put(edit out, table.frame(node))

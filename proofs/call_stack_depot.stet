@@ -67,6 +67,21 @@ internal proof fn charge_counts_once(
   )
 }
 
+internal proof fn stack_is_translated(
+  other: Depot,
+  merged: [Incoming],
+  translate: fn(Frame) -> Frame,
+  node: handles.Node,
+) {
+  require node <= other.size() and are_translated(merged, other.nodes(), translate)
+  claim merging.stack_in(merged, node) == other.stacks()[node].map(frame => translate(frame))
+  decreases node
+
+  if node != handles.root {
+    stack_is_translated(other, merged, translate, merged[node].caller)
+  }
+}
+
 spec fn time_at(samples: [reports.Sample], node: Int) -> Int {
   sample = samples.get(node) else return 0
   sample.times.whole + sample.times.shortened

@@ -90,7 +90,14 @@ pub proof fn nodes_have_total(table: FrameTable, ledger: Ledger) {
     ledger.charged[node].whole + ledger.charged[node].shortened == 0
   }
 
-  prove nodes_of(table, ledger).map(node => node.times) == ledger.charged[..=table.size]
+  prove ledger.charged[table.size + 1..].sum(times => times.whole + times.shortened) == 0
+
+  totals_agree(nodes_of(table, ledger), ledger.charged[..=table.size])
+}
+
+proof fn totals_agree(nodes: [Incoming], charged: [NodeTimes]) {
+  require nodes.size == charged.size and every at, node in nodes { node.times == charged[at] }
+  claim total_of(nodes) == charged.sum(times => times.whole + times.shortened)
 }
 
 // The numbers that have been written once this many nodes have.
@@ -107,6 +114,20 @@ spec fn numbers_of(nodes: [Incoming], count: Int) -> [Int] {
 spec fn body_with(numbers: [Int]) -> [u8] {
   last = numbers.last() else return magic.bytes + [version]
   body_with(numbers[..numbers.size - 1]) + leb128.encoding(max(last, 0))
+}
+
+proof fn next_node_is_appended(nodes: [Incoming], node: Int) {
+  require 0 <= node < nodes.size and (node == root or nodes[node].caller < node)
+
+  spec next = nodes[node]
+  spec times = leb128.encoding(next.times.whole) + leb128.encoding(next.times.shortened)
+  spec before = body_with(numbers_of(nodes, node))
+  claim body_with(numbers_of(nodes, node + 1))
+    == if node == root {
+      before + times
+    } else {
+      before + leb128.encoding(node - next.caller) + leb128.encoding(next.frame) + times
+    }
 }
 
 proof fn numbers_read_back(body: [u8], numbers: [Int]) {
