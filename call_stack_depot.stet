@@ -67,6 +67,10 @@ pub fn allowance_for(capacity: Capacity, options: Options = Options {}) -> Int {
 pub fn Depot.new(bytes: Size, options: Options = Options {}) -> Depot fails AllowanceTooSmall {
   claim fails == (bytes < allowance_for(0, options))
   claim if succeeds { result.size() == 0 and result.total_time() == 0 }
+  claim if succeeds {
+    every handle: Handle { result.charged_to(handle) == 0 }
+  }
+
   claim if succeeds { allowance_for(result.capacity(), options) <= bytes }
   claim if succeeds and result.capacity() < handles.max_capacity {
     allowance_for(result.capacity() + 1, options) > bytes
@@ -98,7 +102,12 @@ pub fn Depot.total_time(self) -> Time { @ledger.total }
 pub fn Depot.shortened_time(self) -> Time { @ledger.shortened }
 
 // The time that belongs to no function, because a stack was empty or was shortened to nothing.
-pub fn Depot.unattributed_time(self) -> Time { @ledger.times_at(@table, handles.root).sum() }
+pub fn Depot.unattributed_time(self) -> Time {
+  claim result
+    == @charged_to(Handle.whole(handles.root)) + @charged_to(Handle.shortened(handles.root))
+
+  @ledger.times_at(@table, handles.root).sum()
+}
 
 // How many frames needed no lookup, because their thread's previous stack had them.
 pub fn Depot.reused_frames(self) -> Int { @threads.reused }
@@ -138,6 +147,10 @@ pub fn Depot.record(edit self, thread: ThreadId, stack: [Frame], time: Time = 1)
 
 // Returns the handle that has this number, for a program that has stored numbers.
 pub fn Depot.handle(self, number: u32) -> Handle? {
+  claim every handle: Handle {
+    (result == handle) == (handle.number == number and @has(handle))
+  }
+
   node = number / 2
   if node > @table.size { return none }
   if number % 2 == 0 { Handle.whole(node) } else { Handle.shortened(node) }

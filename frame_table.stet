@@ -184,6 +184,7 @@ pub inline fn FrameTable.intern(
 inline fn FrameTable.find(self, caller: Node, frame: Frame, frames_left: Size) -> Node? {
   proved require caller <= @size
   claim terminates
+  claim never panics
   claim if result is some(node) { node <= @size and @stacks[node] == @stacks[caller] + [frame] }
   claim if result is none { @lacks(caller, frame) }
 
@@ -220,6 +221,7 @@ pub inline fn FrameTable.prefetch(self, caller: Node, frame: Frame) {
 inline fn FrameTable.add(edit self, caller: Node, frame: Frame) -> Node {
   proved require caller <= @size < @capacity() and @lacks(caller, frame)
   claim terminates
+  claim never panics
   claim result == @size == old @size + 1 and @stacks[result] == (old @stacks)[caller] + [frame]
   claim @extends(old self) and @tallies() == (old self).tallies()
 
