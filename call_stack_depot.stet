@@ -301,10 +301,10 @@ pub fn Depot.merge_bytes(
 
   summary = saved.check(bytes)
   @ledger.check_room(summary.total_time)
-  proof merging.total_rises(nodes, 0)
   var merge = Merge.begin(edit @table, edit @ledger, summary.frame_count, summary.root_times)
   var reader = copy summary.reader
   for number in handles.root + 1..summary.frame_count + 1 {
+    // The merge has had the nodes before this one, and the reader is at it.
     invariant merge.agrees_with(@table, @ledger) and @table.extends(old @table)
     invariant identical(merge.before, old @ledger) and reader.is_before(bytes, number)
     invariant merge.added.size == number and total_of(merge.added) == total_of(nodes[..number])

@@ -125,7 +125,6 @@ pub inline fn FrameTable.set_tally(edit self, node: Node, tally: u32) {
   claim @tallies() == (old self).tallies().with_item_at(node, tally)
 
   @entries[node].tally = tally
-  proof branch_count_reads_callers(@entries, old @entries, @size)
 }
 
 pub inline fn FrameTable.is_branch(self, node: Node) -> Bool { @entries[node].is_branch(node) }
@@ -160,11 +159,9 @@ pub inline fn FrameTable.intern(
 
   // A new node has no callees, so the rest need no search.
   while at < frames.size {
-    invariant @extends(old self) and @tallies() == (old self).tallies()
     invariant at <= frames.size and node <= @size <= old @size + at
     invariant @stacks[node] == (old @stacks)[start] + frames[..at]
     invariant at == frames.size or @lacks(node, frames[at])
-    invariant every added in old @size + 1..=@size { @stacks[added].is_prefix_of(stack) }
 
     if @size == @capacity() {
       proof has_no_longer_prefix(self, node, stack)
@@ -320,13 +317,11 @@ inline fn FrameTable.climb_by_runs(self, node: Node, edit frames: List<Frame>) {
 
   var buffer = [u64(0); buffer_size], at = node
   while at != root {
-    invariant at <= @size
     invariant frames + @stacks[at].reversed() == old frames + @stacks[node].reversed()
 
     spec from = at
     var count: Size = 0
     while at != root and count < buffer_size {
-      invariant at <= @size and count <= buffer_size
       invariant buffer[..count] + @stacks[at].reversed() == @stacks[from].reversed()
 
       at = @climb_run(at, edit buffer, edit count)
@@ -351,6 +346,7 @@ inline fn FrameTable.climb_run(self, node: Node, edit buffer: [Frame], edit coun
   before = Int(node) - entries.size
   var at = entries.size - 1
   loop {
+    // Within a run, the entry before a node's is its caller's.
     invariant 0 <= at < entries.size and count + at < buffer.size
     invariant buffer[..count] + @stacks[before + at + 1].reversed() == climbed
 

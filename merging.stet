@@ -133,12 +133,7 @@ pub fn Merge.finish(take self, edit table: FrameTable, edit ledger: Ledger) -> H
   }
 
   @flush(edit table, edit ledger)
-  map = HandleMap { handles: @handles, merged: @added }
-  prove every handle: Handle {
-    map.time_given_to(handle) == time_given(map.handles, map.merged, handle)
-  }
-
-  map
+  HandleMap { handles: @handles, merged: @added }
 }
 
 simd fn Merge.flush(edit self, edit table: FrameTable, edit ledger: Ledger) {
@@ -151,9 +146,7 @@ simd fn Merge.flush(edit self, edit table: FrameTable, edit ledger: Ledger) {
     invariant @handles.size == old @handles.size + at and table.extends(old table)
     invariant is_stored(@handles, @added, @before, table, ledger)
 
-    spec (handles_before, table_before, ledger_before) = (@handles, table, ledger)
-    prove node == @added[@handles.size]
-    proof total_rises(@added, @handles.size)
+    spec (handles_before, table_before) = (@handles, table)
 
     // If the caller was cut off, a lookup might find this frame under a different stack.
     var handle = @handles[node.caller]

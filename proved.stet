@@ -16,8 +16,6 @@ fn apply(edit depot: Depot, changes: [Change]) {
   claim depot.extends(old depot)
 
   for change in changes {
-    invariant depot.extends(old depot)
-
     match change {
       :record(sample) => _ = depot.record(sample.thread, sample.stack, sample.time) catch _ {
         continue
@@ -44,10 +42,8 @@ pub fn record_twice(
   }
 
   earlier = depot.record(first.thread, first.stack, first.time)
-  spec recorded = depot
   apply(edit depot, changes)
   later = depot.record(second.thread, second.stack, second.time)
-  proof call_stack_depot.handle_lasts(recorded, depot, earlier, first.stack)
   (earlier, later)
 }
 
@@ -76,9 +72,7 @@ pub fn record_and_expand(edit depot: Depot, sample: Sample, changes: [Change]) -
   }
 
   handle = depot.record(sample.thread, sample.stack, sample.time)
-  spec recorded = depot
   apply(edit depot, changes)
-  proof call_stack_depot.handle_lasts(recorded, depot, handle, sample.stack)
   Expansion { handle, frames: depot.expand(handle) }
 }
 
@@ -178,10 +172,6 @@ pub fn merge_either_way(
   }
 
   prove every ours: Handle { map.time_given_to(ours) == time_mapped_to(ours, map, other) } by {
-    prove every node in 0..=other.size() {
-      map.time_given_by(node, ours) == node_time_mapped_to(ours, map, other, node)
-    }
-
     sum_same(
       range_list(0, other.size() + 1),
       node => map.time_given_by(node, ours),

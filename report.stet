@@ -165,6 +165,7 @@ pub fn Workspace.add_up(
   )
   var cursor = @walk.begin(table)
   loop {
+    // The sums are on the walk's path, and have the samples of the nodes that it has seen.
     invariant @walk.is_at(cursor, callers) and @sums.is_sound()
     invariant @sums.path.nodes == nodes_to(callers, cursor.node)
     invariant @sums.samples.size == callers.size and cursor.seen.size == callers.size
@@ -194,8 +195,6 @@ pub fn Workspace.add_up(
   prove every node, sample in @sums.samples {
     sample.functions == table.stacks[node].map(frame => function_of(frame))
   }
-
-  prove @sums.samples == samples_of(table, ledger, function_of)
 }
 
 pub fn Workspace.report(self) -> edit [FunctionTime] { @sums.rows[..@sums.row_count] }
@@ -275,7 +274,6 @@ inline fn Sums.return_to(edit self, node: Node, depth: ProofOnly<Int>) {
   claim @is_sound() and @path == (old @path).first_calls(depth) and @samples == old @samples
 
   while @innermost_node > node {
-    invariant @is_sound() and @samples == old @samples
     invariant depth <= @path.nodes.size and @path == (old @path).first_calls(@path.nodes.size)
 
     @close_call()

@@ -92,10 +92,8 @@ pub fn write(table: FrameTable, ledger: Ledger) -> List<u8> {
     leb128.put(edit out, u64(times.shortened))
   }
 
-  spec body = out
   proof nodes_have_total(table, ledger)
   out.put_le32(crc.crc32(0, out))
-  prove body_of(out) == body
   proof nodes_read_back(out, nodes)
   out
 }
@@ -156,7 +154,6 @@ pub inline fn Reader.read_node(edit self, bytes: [u8], node: Node) -> Incoming f
 
   body = bytes[..bytes.size - checksum_size]
   caller = node - u32(read_number(body, edit @at, 1, node))
-  prove @at == start_of(body, 4 * node)
   frame = read_number(body, edit @at, 0, u64.max_value())
   Incoming { caller, frame, times: @read_times(body, proof_only(node)) }
 }

@@ -98,7 +98,6 @@ pub inline fn TreeWalk.advance(edit self, edit cursor: Cursor, table: FrameTable
 
   loop {
     invariant @is_at(cursor, callers) and cursor.seen == old cursor.seen
-    invariant is_on_path(callers, cursor.node, old cursor.node)
 
     spec before = cursor
     if @branches[cursor.next].caller == cursor.node {
@@ -119,7 +118,6 @@ pub inline fn TreeWalk.advance(edit self, edit cursor: Cursor, table: FrameTable
     }
 
     proof path_ends_in_run(callers, cursor.node)
-    prove cursor.seen[cursor.listed[cursor.inside].link]
     branch = @branches[cursor.inside]
     (cursor.node, cursor.next, cursor.inside) = (branch.caller, cursor.inside + 1, branch.link)
     proof leaving_is_depth_first(before, cursor, callers)
@@ -137,17 +135,11 @@ inline fn TreeWalk.enter_branch(edit self, edit cursor: Cursor, table: FrameTabl
   edit branches = @branches[..=cursor.count]
   at = cursor.next
   node = Node(branches[at].link)
-  prove at < cursor.count and node == cursor.listed[at].link and not cursor.seen[node]
   branches[at].link = u32(cursor.inside)
   prefetch(table, branches, @starts, at)
 
   var next = Int(@starts[node / callers_per_group])
-  while branches[next].caller < node {
-    invariant 0 <= next <= cursor.count
-      and every earlier in 0..next { cursor.listed[earlier].caller < node }
-
-    next += 1
-  }
+  while branches[next].caller < node { next += 1 }
 
   for branch in branches[next..].first_items(2) { table.prefetch_node(branch.link) }
   (cursor.node, cursor.next, cursor.inside) = (node, next, at)
@@ -200,9 +192,6 @@ inline fn find_group_ends(edit ends: [u32], table: FrameTable) -> u32 {
   for at in 0..ends.size {
     invariant count == group_start(callers, at)
     invariant every group in 0..at { ends[group] == group_start(callers, group + 1) }
-    invariant every group in at..ends.size {
-      ends[group] == group_size(callers, group, callers.size)
-    }
 
     count += ends[at]
     ends[at] = count
@@ -224,13 +213,13 @@ inline fn fill_groups(edit branches: [Branch], edit starts: [u32], table: FrameT
       start == group_start(callers, group) + group_size(callers, group, node)
     }
 
+    // Each branch has a place of its own, so none is overwritten.
     invariant are_placed(branches, callers, node)
 
     if not table.is_branch(node) { continue }
     caller = table.caller(node)
     edit start = starts[caller / callers_per_group]
     start -= 1
-    prove start == place_of(callers, node)
     prove every later in node + 1..callers.size {
       if is_branch(callers, later) { place_of(callers, later) != start }
     } by {

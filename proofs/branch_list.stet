@@ -92,11 +92,6 @@ spec fn are_placed(branches: [Branch], callers: [Node], first: Int) -> Bool {
   }
 }
 
-proof fn group_size_rises(callers: [Node], group: Int, node: Int, later: Int) {
-  require node <= later
-  claim group_size(callers, group, node) <= group_size(callers, group, later)
-}
-
 proof fn group_start_rises(callers: [Node], group: Int, later: Int) {
   require group <= later
   claim group_start(callers, group) <= group_start(callers, later)
@@ -107,22 +102,13 @@ proof fn place_is_in_group(callers: [Node], node: Int) {
 
   spec group = callers[node] / callers_per_group
   claim group_start(callers, group) <= place_of(callers, node) < group_start(callers, group + 1)
-
-  group_size_rises(callers, group, node + 1, callers.size)
 }
 
 proof fn places_differ(callers: [Node], node: Int, later: Int) {
   require is_branch(callers, node) and is_branch(callers, later) and node < later
   claim place_of(callers, node) != place_of(callers, later)
 
-  group = callers[node] / callers_per_group
-  other = callers[later] / callers_per_group
   place_is_in_group(callers, node)
-  place_is_in_group(callers, later)
-  group_size_rises(callers, group, node + 1, later)
-  if group != other {
-    group_start_rises(callers, min(group, other) + 1, max(group, other))
-  }
 }
 
 // The branch that's put at a position of a group, found by going back from this node.
@@ -161,21 +147,12 @@ proof fn placing_lists_branches(branches: [Branch], starts: [u32], callers: [Nod
     prove branch.link == branch_at(callers, at, starts.size)
   }
 
-  prove lists_branches(branches, callers)
   prove every group, start in starts {
     every at, branch in branches { (at < start) == (branch.caller / callers_per_group < group) }
   } by {
     own = branch.caller / callers_per_group
     place_is_in_group(callers, branch.link)
-    if own < group {
-      group_start_rises(callers, own + 1, group)
-    } else {
-      group_start_rises(callers, group, own)
-    }
-  }
-
-  prove every group in 0..=starts.size { group_start(callers, group) <= branches.size } by {
-    group_start_rises(callers, group, starts.size)
+    if own >= group { group_start_rises(callers, group, own) }
   }
 }
 

@@ -2,17 +2,6 @@
 
 part of call_stack_depot
 
-// A stack has one handle, and has it for good.
-pub proof fn handle_lasts(earlier: Depot, depot: Depot, handle: Handle, stack: [Frame]) {
-  require earlier.is_handle_of(handle, stack) and depot.extends(earlier)
-  claim depot.is_handle_of(handle, stack)
-  claim every other: Handle {
-    if depot.is_handle_of(other, stack) { other == handle }
-  }
-
-  frame_table.handle_lasts(earlier.table, depot.table, handle, stack)
-}
-
 internal proof fn times_are_within_total(
   depot: Depot,
   function_of: fn(Frame) -> Function,
@@ -23,7 +12,6 @@ internal proof fn times_are_within_total(
   claim reports.own_time(samples, function) <= reports.inclusive_time(samples, function)
   claim reports.inclusive_time(samples, function) <= depot.total_time()
 
-  prove samples.map(sample => sample.times) == depot.ledger.charged[..samples.size]
   prove samples.sum(sample => sample.times.whole + sample.times.shortened)
     == depot.ledger.charged[..samples.size].sum(times => times.whole + times.shortened)
 }

@@ -62,7 +62,6 @@ proof fn has_prefix(table: FrameTable, node: Node, size: Int) {
 
   if size < table.stacks[node].size {
     caller = table.entries[node].caller
-    prove caller < node and table.stacks[node] == table.stacks[caller] + [table.entries[node].frame]
     has_prefix(table, caller, size)
   }
 }
@@ -77,26 +76,9 @@ proof fn has_no_longer_prefix(table: FrameTable, node: Node, stack: [Frame]) {
 
   claim is_longest_prefix(table.stacks, node, stack)
 
-  prove every other in 0..=table.size { table.stacks[other] != stack[..=depth] }
   prove every other in 0..=table.size {
     if table.stacks[other].is_prefix_of(stack) { table.stacks[other].size <= depth }
   } by {
     has_prefix(table, u32(other), depth + 1)
-  }
-}
-
-// A table that's full stays as it is, so even a shortened handle is for good.
-pub proof fn handle_lasts(earlier: FrameTable, table: FrameTable, handle: Handle, stack: [Frame]) {
-  require earlier.is_handle_of(handle, stack) and table.extends(earlier)
-  claim table.is_handle_of(handle, stack)
-}
-
-// A stack that goes on from one that was cut is cut in the same place.
-pub proof fn cut_stays(table: FrameTable, handle: Handle, stack: [Frame], frame: Frame) {
-  require table.is_handle_of(handle, stack) and handle.is_shortened()
-  claim table.is_handle_of(handle, stack + [frame])
-
-  prove every other in 0..=table.size { table.stacks[other] != stack + [frame] } by {
-    has_prefix(table, u32(other), stack.size)
   }
 }

@@ -50,11 +50,6 @@ pub proof fn total_rises(nodes: [Incoming], count: Int) {
   claim total_of(nodes[..=count]) <= total_of(nodes)
 }
 
-proof fn stack_ignores_later_nodes(nodes: [Incoming], later: Incoming, node: Int) {
-  require node < nodes.size
-  claim stack_in(nodes + [later], node) == stack_in(nodes, node)
-}
-
 proof fn later_nodes_are_ignored(
   handles: [Handle],
   added: [Incoming],
@@ -65,16 +60,6 @@ proof fn later_nodes_are_ignored(
 ) {
   require is_stored(handles, added, before, table, ledger)
   claim is_stored(handles, added + [later], before, table, ledger)
-
-  prove every node in 0..handles.size {
-    stack_in(added + [later], node) == stack_in(added, node)
-  } by {
-    stack_ignores_later_nodes(added, later, node)
-  }
-
-  prove every handle: Handle {
-    time_given(handles, added + [later], handle) == time_given(handles, added, handle)
-  }
 }
 
 proof fn next_is_placed(
@@ -98,13 +83,7 @@ proof fn next_is_placed(
 
   claim are_placed(handles + [handle], added, table)
 
-  prove every node, placed in handles { table.is_handle_of(placed, stack_in(added, node)) } by {
-    frame_table.handle_lasts(earlier, table, placed, stack_in(added, node))
-  }
-
-  if caller.is_shortened() {
-    frame_table.cut_stays(table, caller, stack_in(added, next.caller), next.frame)
-  }
+  prove every node, placed in handles { table.is_handle_of(placed, stack_in(added, node)) }
 }
 
 proof fn next_is_charged(handles: [Handle], added: [Incoming], placed: Handle) {

@@ -145,7 +145,6 @@ proof fn new_row_is_sound(before: Sums, sums: Sums, function: Function) {
   prove every row, earlier in before.functions { sums.functions[row] == earlier }
 
   if sums.row_count > before.row_count { absent_function_has_no_time(sums.samples, function) }
-  prove sums.has_path()
   prove sums.has_open_calls()
 }
 
@@ -187,14 +186,6 @@ spec fn nodes_to(callers: [Node], last: Int) -> [Int] {
   nodes_to(callers, callers[last]) + [last]
 }
 
-proof fn path_has_depth(table: FrameTable, last: Node) {
-  require last <= table.size
-  claim nodes_to(table.callers(), last).size == table.stacks[last].size
-  decreases last
-
-  if last != root { path_has_depth(table, table.callers()[last]) }
-}
-
 proof fn path_begins_with(table: FrameTable, node: Node, last: Node) {
   spec callers = table.callers()
 
@@ -207,13 +198,10 @@ proof fn path_begins_with(table: FrameTable, node: Node, last: Node) {
 
   decreases last
 
-  path_has_depth(table, node)
   if node != last { path_begins_with(table, node, callers[last]) }
 }
 
 proof fn order_is_ignored(rows: [FunctionTime], sorted_rows: [FunctionTime], samples: [Sample]) {
   require is_report_of(rows, samples) and is_permutation(sorted_rows, rows)
   claim is_report_of(sorted_rows, samples)
-
-  permutation_has_same_items(sorted_rows, rows)
 }

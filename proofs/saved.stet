@@ -75,29 +75,14 @@ proof fn times_add_up(bytes: [u8], count: Int) {
 
   claim total_of(nodes_in(bytes)[..count]) == time_before(body, count)
 
-  if count > 0 {
-    times_add_up(bytes, count - 1)
-    prove is_sound(body, count - 1)
-    merging.total_rises(nodes_in(bytes), count - 1)
-  }
+  if count > 0 { times_add_up(bytes, count - 1) }
 }
 
 pub proof fn nodes_have_total(table: FrameTable, ledger: Ledger) {
   require ledger.agrees_with(table.tallies())
   claim total_of(nodes_of(table, ledger)) == ledger.total
 
-  prove every node in table.size + 1..ledger.charged.size {
-    ledger.charged[node].whole + ledger.charged[node].shortened == 0
-  }
-
   prove ledger.charged[table.size + 1..].sum(times => times.whole + times.shortened) == 0
-
-  totals_agree(nodes_of(table, ledger), ledger.charged[..=table.size])
-}
-
-proof fn totals_agree(nodes: [Incoming], charged: [NodeTimes]) {
-  require nodes.size == charged.size and every at, node in nodes { node.times == charged[at] }
-  claim total_of(nodes) == charged.sum(times => times.whole + times.shortened)
 }
 
 // The numbers that have been written once this many nodes have.
@@ -138,9 +123,7 @@ proof fn numbers_read_back(body: [u8], numbers: [Int]) {
 
   if numbers.last() is some(last) {
     earlier = numbers[..numbers.size - 1]
-    prove body_with(numbers) == body_with(earlier) + leb128.encoding(last)
     numbers_read_back(body, earlier)
-    leb128.reads_back(body[body_with(earlier).size..], u64(last))
   }
 }
 
@@ -188,9 +171,5 @@ proof fn nodes_read_back(bytes: [u8], nodes: [Incoming]) {
       and number(body, 4 * node + 2) == nodes[node].times.shortened
   }
 
-  prove every count in 0..=nodes.size { time_before(body, count) == total_of(nodes[..count]) } by {
-    if count > 0 { merging.total_rises(nodes, count - 1) }
-  }
-
-  prove every node in 0..nodes.size { is_sound(body, node) } by { merging.total_rises(nodes, node) }
+  prove every count in 0..=nodes.size { time_before(body, count) == total_of(nodes[..count]) }
 }

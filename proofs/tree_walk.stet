@@ -110,33 +110,12 @@ pub proof fn paths_join(callers: [Node], first: Int, middle: Int, last: Int) {
   claim is_on_path(callers, first, last)
 }
 
-proof fn step_in_keeps_the_rest(before: Cursor, cursor: Cursor, callers: [Node]) {
-  require is_step_in(before, cursor, callers) and not before.seen[cursor.node]
-  claim is_done_off_path(cursor, callers)
-  claim every node in 1..callers.size {
-    if callers[node] == cursor.node { not cursor.seen[node] }
-  }
-
-  prove every node in 0..callers.size {
-    is_on_path(callers, node, cursor.node)
-      == (node == cursor.node or is_on_path(callers, node, before.node))
-  }
-}
-
 proof fn entering_is_depth_first(before: Cursor, cursor: Cursor, callers: [Node]) {
   require is_step_in(before, cursor, callers) and cursor.inside == before.next < before.count
   require cursor.node == before.listed[before.next].link
   require every at in 0..cursor.next { cursor.listed[at].caller < cursor.node }
   require cursor.next == cursor.count or cursor.listed[cursor.next].caller >= cursor.node
   claim is_depth_first(cursor, callers)
-
-  step_in_keeps_the_rest(before, cursor, callers)
-  prove every node in 0..callers.size {
-    is_on_path(callers, node, cursor.node)
-      == (node == cursor.node or is_on_path(callers, node, before.node))
-  }
-
-  prove can_resume(cursor, callers)
 }
 
 proof fn following_is_depth_first(before: Cursor, cursor: Cursor, callers: [Node]) {
@@ -144,14 +123,6 @@ proof fn following_is_depth_first(before: Cursor, cursor: Cursor, callers: [Node
   require cursor.inside == before.inside and cursor.next == before.next
   require before.next == before.count or before.listed[before.next].caller != before.node
   claim is_depth_first(cursor, callers) and not before.seen[cursor.node]
-
-  step_in_keeps_the_rest(before, cursor, callers)
-  prove every node in 0..callers.size {
-    is_on_path(callers, node, cursor.node)
-      == (node == cursor.node or is_on_path(callers, node, before.node))
-  }
-
-  prove can_resume(cursor, callers)
 }
 
 spec fn is_at_end_of_run(cursor: Cursor, callers: [Node]) -> Bool {
@@ -193,7 +164,6 @@ proof fn leaving_is_depth_first(before: Cursor, cursor: Cursor, callers: [Node])
   claim is_depth_first(cursor, callers) and is_on_path(callers, cursor.node, before.node)
 
   path_ends_in_run(callers, before.node)
-  run_is_done(before, callers)
 }
 
 proof fn all_are_seen(cursor: Cursor, callers: [Node]) {
@@ -201,5 +171,4 @@ proof fn all_are_seen(cursor: Cursor, callers: [Node]) {
   claim cursor.seen.all(is_seen => is_seen)
 
   run_is_done(cursor, callers)
-  prove every node in 0..callers.size { cursor.seen[node] }
 }
