@@ -39,7 +39,7 @@ pub type Unreadable = saved.Unreadable
 
 pub type Depot { table: FrameTable, ledger: Ledger, threads: Threads, workspace: Workspace }
   claim @ledger.agrees_with(@table.tallies()) and @threads.agrees_with(@table)
-  // Nothing that's stored is ever moved or removed. A report says the same for itself.
+  // Nothing that's stored is ever moved or removed. proved.stet says the same of a report.
   claim every method except [report] { @extends(old self) }
 
 // The stack that each stored node stands for, starting with the empty one.

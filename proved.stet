@@ -50,7 +50,7 @@ pub fn record_twice(
 pub data Expansion { handle: Handle, frames: List<Frame> }
 
 pub fn record_and_expand(edit depot: Depot, sample: Sample, changes: [Change]) -> Expansion {
-  // A handle expands to its stack. Just if it's marked, that's only a prefix.
+  // A handle expands to its stack. It's marked exactly when that's only a prefix.
   claim if succeeds { result.frames.is_prefix_of(sample.stack) }
   claim if succeeds {
     result.handle.is_shortened() == (result.frames != sample.stack)

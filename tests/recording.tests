@@ -1,4 +1,4 @@
-import call_stack_depot { AllowanceTooSmall, Depot, Handle, TimeOverflow, allowance_for }
+import call_stack_depot { AllowanceTooSmall, Depot, Handle, Options, TimeOverflow, allowance_for }
 import ./helpers { Setup, Step, depot_with_room, expect_same }
 import ./model { Model }
 
@@ -54,6 +54,23 @@ test "threads that take turns each reuse their own previous stack" (steps: List<
     _ = depot.record(step.thread << 40, stack)
     expect depot.reused_frames() - before >= min(stack.common_prefix(previous).size, 512)
   }
+}
+
+test "as many threads and frames are remembered as the options ask for" {
+  threads = each(1, 65, 100)
+  depth = each(0, 1, 512, 600)
+  var depot = depot_with_room(800, Options { threads, remembered_depth: depth })
+
+  // The stacks differ in their last remembered frame, so a thread can't use another's.
+  var stack = List.filled(max(depth, 1), u64(0))
+  for _ in 0..2 {
+    for thread in 0..threads {
+      stack[stack.size - 1] = u64(thread)
+      _ = depot.record(u64(thread) << 40, stack)
+    }
+  }
+
+  expect depot.reused_frames() == threads * depth
 }
 
 test "a large depot remembers more threads than it was asked to" {

@@ -34,6 +34,31 @@ test "shortened time shows on the last stored function, or as unattributed" {
   expect depot.unattributed_time() == 1100
 }
 
+test "function_of is called once for each stored frame" {
+  var depot = depot_with_room(9), asked = [0; 4]
+  _ = depot.record(0, [1, 2, 2])
+  _ = depot.record(0, [1, 3])
+  _ = depot.record(0, [1, 2, 2])
+  _ = depot.report(frame => {
+    asked[Int(frame)] += 1
+    frame
+  }).size
+
+  expect asked == [0, 1, 2, 1]
+}
+
+// These are all in one of the walk's groups, and in the opposite order to the one that it needs.
+test "a report is right when neighboring callers take turns to make thousands of calls" {
+  var depot = depot_with_room(20_000)
+  stack = List.filled_by(15, n => u64(n))
+  for turn in u64(0)..1000 {
+    for depth in reverse 0..=15 { _ = depot.record(0, stack[..depth] + [100 + turn]) }
+  }
+
+  report = depot.report(frame => min(frame, 100))
+  expect report.map(row => row.inclusive) == List.filled_by(16, n => 1000 * (16 - n))
+}
+
 test "a report can be made at any time, and recording goes on" {
   var depot = depot_with_room(9)
   expect depot.report().is_empty()
