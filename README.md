@@ -77,15 +77,39 @@ Recording mostly waits for memory, so it depends on how many samples leave the h
 The hash table's index doubles as it fills, inside the allowance. The `record` that sets that off takes a few milliseconds for each million frames that are stored.
 
 ## What's proved
-- Recording a sample and adding up a report never allocate, in a native build. What your `function_of` does is up to you.
-- `record` adds exactly its sample's time to the total. It's refused only if the total would pass 2^63 - 1, and then changes nothing.
-- A depot gets the most frames whose calculated size fits its allowance, up to 2^31 - 1. That the calculation matches the heap is only tested.
-- The vector comparison finds exactly how many frames two stacks begin with in common.
+These hold for every depot that a caller can make, with any options. The rules that take several calls are in proved.stet, and the lemmas are in proofs/.
+
+**Handles**
+- Equal stacks get the same handle, whichever threads they come from, and whatever is recorded, merged or reported in between. Different stacks only share a handle that's marked as shortened.
+- A handle always expands to its stack, unless it's marked. Then it expands to the longest prefix that the depot has, the depot is full, and it had room for fewer frames than the stack has.
+- A search of the index always ends without a panic, because the index has a bucket with room at every capacity.
+
+**Time**
+- `record` adds exactly its sample's time to the total and to the handle that it returns, and to no other handle. It's refused only if the total would pass 2^63 - 1, and then changes nothing.
+- A report has exactly one row for each function on a stored stack, with exactly its own, inclusive and shortened time. A sample counts once in a function's inclusive time, however often it recurses. A report changes no stack and no time, even if it's refused.
+
+**Merging and saving**
+- A merge adds exactly the other depot's total, whether directly or through `to_bytes` and `merge_bytes`. Each handle gains just the time of the handles that the map turns into it.
+- The map gives each of the other's handles its translated stack, or the longest stored prefix if the depot is full. A handle that was marked stays marked.
+- `merge` is refused only if the total would overflow. `merge_bytes` is refused only for that, or if the bytes don't follow the format or their checksum, which a depot's own always do. It adds exactly the times that the bytes have. A refused merge changes nothing.
 - No bytes can make the check that `merge_bytes` begins with panic.
 
+**Memory**
+- A depot gets the most frames whose calculated size fits its allowance, up to 2^31 - 1.
+- Recording a sample and adding up a report never allocate, in a native build. What your `function_of` does is up to you.
+
+### Where the proofs stop
+- They're about calls that return or are refused. Except where it says so above, they don't rule out a panic or a loop that never ends, and most indexes are checked at run time. So is that a handle is in the depot's range.
+- What's said of a report's rows and of translated stacks supposes that `function_of` and `translate` change nothing and use no ports.
+- They rely on the claims of Stet's own libraries, for varints, the CRC and sorting.
+- `stet prove` in a program that uses this package proves much of this again, which takes under a minute the first time.
+
 ## What's only tested
-The hash table, the remembered stacks, reports, merging and saving are not proved, and most of their indexes are checked at run time. They're compared with a plain model on generated samples, with a plain depot on a server's samples and generated ones, down to each handle's number and saved byte (tests/whole_job.tests), and with separate sums on two million samples (test/millions.stet). That's what stands behind these rules:
-- Equal stacks get the same handle, which expands to the stack or to its longest stored prefix.
-- A recursive function counts once for each sample.
-- No time is lost or counted twice in a merge or a save, and a refused merge changes nothing.
+The package is compared with a plain model on generated samples, with a plain depot on a server's samples and generated ones, down to each handle's number and saved byte (tests/whole_job.tests), and with separate sums on two million samples (test/millions.stet). Those and the other tests are all that stands behind these:
+- Finding a thread's remembered stack, making a report and merging come to an end, and don't panic.
 - The frames that a thread's stack shares with its previous one aren't looked up.
+- A report is only refused if it has more than `max_functions` functions. Its rows are in order, none is for a function that's on no stack, and it calls `function_of` once for each stored frame.
+- `each_stack` visits each handle that has time, once.
+- Which number a new stack's handle has, and which stacks a merge keeps when it runs out of room.
+- The calculated size of a depot matches the heap.
+- The option `seed` spreads frames that were crafted to collide without it, both in the index and in a report. The hash isn't a cryptographic one.
