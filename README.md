@@ -99,14 +99,14 @@ These hold for every depot that a caller can make, with any options. The rules t
 - Recording a sample and adding up a report never allocate, in a native build. What your `function_of` does is up to you.
 
 ### Where the proofs stop
-- They're about calls that return or are refused. Except where it says so above, they don't rule out a panic or a loop that never ends, and most indexes are checked at run time. So is that a handle is in the depot's range.
+- They're about calls that return or are refused. Except where it says so above, they don't rule out a panic or a loop that never ends, and most indexes are checked at run time. `expand` and `time_of` also check at run time that a handle is in the depot's range.
 - What's said of a report's rows and of translated stacks supposes that `function_of` and `translate` change nothing and use no ports.
 - They rely on the claims of Stet's own libraries, for varints, the CRC and sorting.
 - `stet prove` in a program that uses this package proves much of this again, which takes under a minute the first time.
 
 ## What's only tested
 The package is compared with a plain model on generated samples, with a plain depot on a server's samples and generated ones, down to each handle's number and saved byte (tests/whole_job.tests), and with separate sums on two million samples (test/millions.stet). Those and the other tests are all that stands behind these:
-- Finding a thread's remembered stack, making a report and merging come to an end, and don't panic.
+- Finding a thread's remembered stack, expanding, reporting, saving and merging come to an end, and don't panic.
 - The frames that a thread's stack shares with its previous one aren't looked up.
 - A report is only refused if it has more than `max_functions` functions. Its rows are in order, none is for a function that's on no stack, and it calls `function_of` once for each stored frame.
 - `each_stack` visits each handle that has time, once.
