@@ -47,6 +47,28 @@ fn BranchIndex.displacement(self, probe: Probe, node: Node) -> Int {
   1 + passed
 }
 
+data SearchCost { buckets_passed: F64, entries_read: F64 }
+
+// Puts these pairs in an index that's as full as one gets, and searches for each.
+fn mean_search_cost(pairs: [(Node, Frame)], seed: u64) -> SearchCost {
+  var index = BranchIndex.new(pairs.size / nodes_per_bucket + 1, seed)
+  while index.in_use < index.buckets.size { index.clear_and_grow() }
+  for n, (caller, frame) in pairs { index.add(index.probe(caller, frame), u32(n + 1)) }
+
+  var passed = 0, entries_read = 0
+  for n, (caller, frame) in pairs {
+    probe = index.probe(caller, frame)
+    passed += index.displacement(probe, u32(n + 1))
+    _ = index.find(probe, u32(pairs.size), found => {
+      entries_read += 1
+      found == u32(n + 1)
+    })
+  }
+
+  count = F64(pairs.size)
+  SearchCost { buckets_passed: F64(passed) / count, entries_read: F64(entries_read) / count }
+}
+
 // With random hashes, a search seldom passes more than the home, or reads another pair's entry.
 test "regular addresses and deep recursion don't make long probes" {
   count = 20_000
@@ -62,19 +84,11 @@ test "regular addresses and deep recursion don't make long probes" {
     else => List.filled_by(count, n => (Node(u32(n / 100)), u64(n % 100)))
   }
 
-  var index = BranchIndex.new(count / nodes_per_bucket + 1, 0)
-  while index.in_use < index.buckets.size { index.clear_and_grow() }
-  for n, (caller, frame) in pairs { index.add(index.probe(caller, frame), u32(n + 1)) }
+  cost = mean_search_cost(pairs, 0)
+  expect cost.buckets_passed < 1.1 and cost.entries_read < 1.01
+}
 
-  var passed = 0, entries_read = 0
-  for n, (caller, frame) in pairs {
-    probe = index.probe(caller, frame)
-    passed += index.displacement(probe, u32(n + 1))
-    _ = index.find(probe, u32(count), found => {
-      entries_read += 1
-      found == u32(n + 1)
-    })
-  }
-
-  expect F64(passed) < 1.1 * F64(count) and F64(entries_read) < 1.01 * F64(count)
+test "a seed doesn't crowd ordinary callers into one stretch of buckets" {
+  pairs = List.filled_by(20_000, n => (Node(u32(n)), u64(0x40_1000)))
+  expect mean_search_cost(pairs, 1068).buckets_passed < 1.1
 }
