@@ -1,3 +1,4 @@
+import random
 import ./handle { max_capacity }
 
 test "pairs with the same hash are kept apart, even where probing wraps around" {
@@ -91,4 +92,33 @@ test "regular addresses and deep recursion don't make long probes" {
 test "a seed doesn't crowd ordinary callers into one stretch of buckets" {
   pairs = List.filled_by(20_000, n => (Node(u32(n)), u64(0x40_1000)))
   expect mean_search_cost(pairs, 1068).buckets_passed < 1.1
+}
+
+type FanOut = Int where 1 <= it <= 40
+
+// Each caller calls the same few frames. An attacker would use only the callers whose homes, with
+// no seed, are in the first third of the index.
+fn calls_with(fan_out: FanOut, is_crafted: Bool) -> List<(Node, Frame)> {
+  unseeded = BranchIndex.new(3, 0)
+  var pairs = List<(Node, Frame)>(), caller: Node = 0
+  while pairs.size < 6000 {
+    if not is_crafted or unseeded.home_of(caller) == 0 {
+      for callee in 0..fan_out { pairs.push((caller, u64(0x40_1000 + 16 * callee))) }
+    }
+
+    caller += 1
+  }
+
+  pairs
+}
+
+// A poor hash may have only one bad seed in hundreds, so each case tries many.
+test "searches are short with any seed" (fan_out: FanOut, is_crafted: Bool, source: Int) {
+  set_time_limit(120s)
+
+  pairs = calls_with(fan_out, is_crafted)
+  var seeds = random.new(source)
+  for _ in 0..50 {
+    expect mean_search_cost(pairs, seeds.next()).buckets_passed < 3.0
+  }
 }
