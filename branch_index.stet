@@ -39,7 +39,6 @@ pub type BranchIndex {
   pub readonly in_use: BucketCount,
   pub readonly node_count: Int = 0,
   seed: u64,
-  home_multiplier: u32,
 }
   // The buckets in use are never all full.
   claim @in_use <= @buckets.size and @node_count <= @in_use * nodes_per_bucket
@@ -61,7 +60,7 @@ pub spec fn BranchIndex.accepts(self, probe: Probe) -> Bool {
 }
 
 pub spec fn BranchIndex.probes_like(self, other: BranchIndex) -> Bool {
-  @in_use == other.in_use and @seed == other.seed and @home_multiplier == other.home_multiplier
+  @in_use == other.in_use and @seed == other.seed
 }
 
 pub fn BranchIndex.new(bucket_count: Int, seed: u64) -> BranchIndex {
@@ -71,9 +70,6 @@ pub fn BranchIndex.new(bucket_count: Int, seed: u64) -> BranchIndex {
     buckets: List.filled(bucket_count, empty_bucket),
     in_use: min(bucket_count, first_bucket_count),
     seed,
-    // With no seed this is the golden ratio, which spreads consecutive callers most evenly. A seed
-    // changes it, or crafted stacks could fill a long stretch of neighboring homes.
-    home_multiplier: (0x9e37_79b1 ^ hashing.hash(seed, 0)) | 1,
   }
 }
 
@@ -89,8 +85,10 @@ pub inline fn BranchIndex.probe(self, caller: Node, frame: Frame) -> Probe {
   }
 }
 
+// One multiplication would be quicker than a hash, but some seeds would then put the homes in a
+// long stretch of full buckets, which each search that overflows there has to walk.
 inline fn BranchIndex.home_of(self, caller: u32) -> Int {
-  hashing.position((caller / callers_per_home) *% @home_multiplier, @in_use)
+  hashing.position(hashing.hash(caller / callers_per_home, @seed), @in_use)
 }
 
 // Starts loading the homes of this node's callees, and of the next few nodes' callees.
