@@ -27,7 +27,11 @@ pub data FunctionTime {
 }
 
 // The time of the samples that have this function on the stack, but not on top.
-pub fn FunctionTime.beneath(self) -> Time { @inclusive - @own }
+pub fn FunctionTime.beneath(self) -> Time {
+  claim @own + result == @inclusive
+
+  @inclusive - @own
+}
 
 // The samples that were charged to one node: the function of each frame on its stack, and their
 // time.
