@@ -36,7 +36,7 @@ A frame is any u64, and time is a whole number in a unit of your choice. If your
 
 | Call | What it does |
 |-|-|
-| `Depot.new(bytes, options)` | Reserves all of the depot's memory. `allowance_for(frames, options)` says how much to ask for. |
+| `Depot.new(bytes, options)` | Reserves all of the depot's memory, and the program stops if the system refuses it. `allowance_for(frames, options)` says how much to ask for. |
 | `record(thread, stack, time)` | Charges a sample, and returns its handle. |
 | `expand(handle)`, `expand_into(handle, edit list)` | Gives a handle's frames. Use a handle only with the depot that it came from. |
 | `time_of(handle)`, `each_stack(visit)` | Gives each stack's time, as for a flame graph. |
@@ -49,15 +49,15 @@ A frame is any u64, and time is a whole number in a unit of your choice. If your
 
 | Option | Default | What it sets |
 |-|-|-|
-| `threads` | 64 | How many threads' previous stacks are sure to be remembered. A large depot remembers more: about 660 with 64 MiB, and 1,024 with 128 MiB. Past that, threads work more slowly. |
+| `threads` | 64 | How many threads' previous stacks are sure to be remembered. A large depot remembers more: about 660 with 64 MiB, and 1,024 with 128 MiB. Past that, threads work more slowly. A thread that has ended still counts. |
 | `remembered_depth` | 512 | How many frames of each are remembered. Deeper ones are looked up every time. |
 | `max_functions` | No limit | The most functions in a report. A limit leaves more room for frames, but a report that passes it fails. |
-| `seed` | 0 | The hash's seed. Choose it at random if the frames could be crafted to collide. |
+| `seed` | 0 | The hash's seed. Choose it at random if someone you don't trust supplies frames or saved bytes. With a seed that they know, a few MB of crafted frames can take a minute. |
 
 ## Memory and speed
 A frame costs 48 bytes of the allowance, and space to report a function costs 56. Without `max_functions` there's space for a function for each frame. The remembered stacks cost 12 bytes a frame, or 0.4 MB by default. What a call returns is yours, and is outside the allowance: an expanded stack, saved bytes, or a merge's map, which has 4 bytes for each of the other depot's frames.
 
-That's the worst case, and a depot only touches the memory that it needs. A stored frame usually takes about 18 bytes, and 3 more once there's been a report. Shortened samples add up to 8.
+That's the worst case, and a depot of more than a few MiB only touches the memory that it needs. A stored frame usually takes about 18 bytes, and 3 more once there's been a report. Shortened samples add up to 8. The allowance counts the bytes that a depot asks for, and the allocator's rounding can add some 20 KB.
 
 bench/main.stet times a profiler's whole job. Two runs of a server record ten million samples each, of 40 to 200 frames, and have 3.1 million distinct frames each. The second is saved and merged into the first. These are medians from one core of a shared 2.7 GHz Xeon, and vary by about a quarter between runs.
 
@@ -74,19 +74,19 @@ bench/main.stet times a profiler's whole job. Two runs of a server record ten mi
 
 Recording mostly waits for memory, so it depends on how many samples leave the hot paths. bench/scattered.stet has none of those paths, and takes from 75 ns a sample with 57,000 frames stored to 580 ns with 21 million. bench/unusual.stet has tiny, very deep and very wide loads.
 
-The hash table's index doubles as it fills, inside the allowance. The `record` that sets that off takes a few milliseconds for each million frames that are stored.
+The hash table's index doubles as it fills, inside the allowance. The `record` that sets that off takes a few milliseconds for each million frames that are stored, or about 30 in a very large and bushy depot.
 
 ## What's proved
 These hold for every depot that a caller can make, with any options. The rules that take several calls are in proved.stet, and the lemmas are in proofs/.
 
 **Handles**
 - Equal stacks get the same handle, whichever threads they come from, and whatever is recorded, merged or reported in between. Different stacks only share a handle that's marked as shortened.
-- A handle always expands to its stack, unless it's marked. Then it expands to the longest prefix that the depot has, the depot is full, and it had room for fewer frames than the stack has.
+- A handle from `record` always expands to its stack, unless it's marked. Then it expands to the longest prefix that the depot has, the depot is full, and it had room for fewer frames than the stack has.
 - A search of the index always ends without a panic, because the index has a bucket with room at every capacity.
 
 **Time**
 - `record` adds exactly its sample's time to the total and to the handle that it returns, and to no other handle. It's refused only if the total would pass 2^63 - 1, and then changes nothing.
-- A report has exactly one row for each function on a stored stack, with exactly its own, inclusive and shortened time. A sample counts once in a function's inclusive time, however often it recurses. A report changes no stack and no time, even if it's refused.
+- A report has exactly one row for each function on a stored stack, with exactly its own, inclusive and shortened time, and the time beneath it. A sample counts once in a function's inclusive time, however often it recurses. A report changes no stack and no time, even if it's refused.
 
 **Merging and saving**
 - A merge adds exactly the other depot's total, whether directly or through `to_bytes` and `merge_bytes`. Each handle gains just the time of the handles that the map turns into it.
@@ -110,6 +110,8 @@ The package is compared with a plain model on generated samples, with a plain de
 - The frames that a thread's stack shares with its previous one aren't looked up.
 - A report is only refused if it has more than `max_functions` functions. Its rows are in order, none is for a function that's on no stack, and it calls `function_of` once for each stored frame.
 - `each_stack` visits each handle that has time, once.
-- Which number a new stack's handle has, and which stacks a merge keeps when it runs out of room.
+- Which number a new stack's handle has, that a merge stores only the other depot's stacks, and which of those it keeps when it runs out of room.
+- Frames are used as they are if you leave out `function_of` or `translate`.
 - The calculated size of a depot matches the heap.
+- Searches of the index are short, whichever seed you choose.
 - The option `seed` spreads frames that were crafted to collide without it, both in the index and in a report. The hash isn't a cryptographic one.
