@@ -319,5 +319,23 @@ pub fn Depot.merge_bytes(
   merge.finish(edit @table, edit @ledger)
 }
 
+// Sets every time to 0, so that the next report covers only what's recorded from now on. Stacks and
+// handles stay as they are.
+pub fn Depot.new_window(edit self) {
+  claim never allocates
+  claim never panics
+  claim terminates
+  claim @total_time() == 0 and @shortened_time() == 0 and @unattributed_time() == 0
+  claim every handle: Handle { @charged_to(handle) == 0 }
+  claim @stacks() == (old self).stacks() and @remembers_same_stacks(old self)
+
+  @ledger.clear(edit @table)
+}
+
+// Whether two depots remember the same of each thread, and have reused as many frames.
+pub spec fn Depot.remembers_same_stacks(self, other: Depot) -> Bool {
+  identical(@threads, other.threads)
+}
+
 // The default for a function that maps frames.
 pub fn unchanged(frame: Frame) -> Frame { frame }

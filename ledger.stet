@@ -74,6 +74,8 @@ inline fn Ledger.shortened_time_at(self, node: Node) -> Time {
 
 pub data NodeTimes { whole: Time, shortened: Time }
 
+const no_times = NodeTimes { whole: 0, shortened: 0 }
+
 pub fn NodeTimes.sum(self) -> Time { @whole + @shortened }
 
 // All that has been charged to this very handle, which is 0 if its node isn't stored yet.
@@ -148,5 +150,40 @@ pub inline fn Ledger.charge(edit self, edit table: FrameTable, handle: Handle, t
   } else {
     @carries[node] += u32(sum / tally_limit)
     table.set_tally(node, u32(sum % tally_limit) + has_more)
+  }
+}
+
+// Removes all that has been charged to a node, and returns it.
+pub inline fn Ledger.withdraw(edit self, edit table: FrameTable, node: Node) -> NodeTimes {
+  proved require @agrees_with(table.tallies()) and node <= table.size
+  claim never panics
+  claim @agrees_with(table.tallies()) and table.has_same_stacks(old table)
+  claim result == (old @charged)[node] and @charged == (old @charged).with_item_at(node, no_times)
+
+  times = @times_at(table, node)
+  if table.tally(node) >= has_more {
+    @carries[node] = 0
+    @shortened_times[node] = 0
+    if node == @waiting_node { @waiting_time = 0 }
+  }
+
+  table.set_tally(node, 0)
+  @total -= times.sum()
+  @shortened -= times.shortened
+  @charged = proof_only(@charged.with_item_at(node, no_times))
+  times
+}
+
+// Sets every time to 0.
+pub fn Ledger.clear(edit self, edit table: FrameTable) {
+  proved require @agrees_with(table.tallies())
+  claim @agrees_with(table.tallies()) and table.has_same_stacks(old table)
+  claim every times in @charged { times == no_times }
+
+  for node in root..table.size + 1 {
+    invariant @agrees_with(table.tallies()) and table.has_same_stacks(old table)
+    invariant every earlier in 0..node { @charged[earlier] == no_times }
+
+    _ = @withdraw(edit table, node)
   }
 }

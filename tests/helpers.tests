@@ -36,6 +36,15 @@ pub fn depot_with_room(capacity: Int, options: Options = Options {}) -> Depot {
   Depot.new(allowance_for(capacity, options), options)
 }
 
+// A full depot, whose three samples got the handles 6, 8 and 1.
+pub fn depot_a() -> Depot {
+  var depot = depot_with_room(4)
+  expect depot.record(0, [1, 2, 3], time: 5).number == 6
+  expect depot.record(0, [1, 4], time: 9).number == 8
+  expect depot.record(0, [7, 8], time: 2).number == 1
+  depot
+}
+
 // A depot and a model that have been given the same samples, and the handle of each sample.
 pub data Run { depot: Depot, model: Model, handles: List<Handle> = [] }
 

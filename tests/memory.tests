@@ -34,3 +34,9 @@ test "a merge only takes four bytes for each of the other's frames, for its map"
   expect sim.bytes_allocated(() => { depot.merge(other) }) < 4 * 10_000 + 1000
   expect sim.bytes_allocated(() => { depot.merge_bytes(bytes) }) < 4 * 10_000 + 1000
 }
+
+test "a new window takes no memory" {
+  var depot = Depot.new(1 << 20)
+  for n in 0..depot.capacity() + 100 { _ = depot.record(0, [u64(n)], time: 1 << 40) }
+  expect sim.bytes_allocated(() => depot.new_window()) == 0
+}

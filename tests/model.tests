@@ -27,6 +27,8 @@ pub fn Model.merge(edit self, other: Model, translate: fn(u64) -> u64) -> List<S
   )
 }
 
+pub fn Model.new_window(edit self) { @samples.clear() }
+
 pub fn Model.total_time(self) -> Int { @samples.sum(sample => sample.time) }
 
 pub fn Model.shortened_time(self) -> Int {

@@ -1,0 +1,45 @@
+import call_stack_depot { TimeOverflow }
+import ./helpers { Run, Setup, Step, depot_a, depot_with_room, expect_same, rows, stack_times }
+import ./model { Row }
+
+test "a new window has the same stacks, and no time" {
+  var depot = depot_a()
+  depot.new_window()
+  expect depot.size() == 4 and stack_times(depot).is_empty()
+  expect depot.total_time() == 0 and depot.shortened_time() == 0 and depot.unattributed_time() == 0
+  expect rows(depot.report())
+    == List.filled_by(4, n => Row { function: u64(n + 1), own: 0, inclusive: 0, shortened: 0 })
+  expect depot.record(0, [1, 2, 3], time: 1).number == 6 and depot.total_time() == 1
+}
+
+test "a new window remembers each thread's stack, and how many frames were reused" {
+  var depot = depot_with_room(9)
+  for _ in 0..2 { _ = depot.record(7, [1, 2, 3]) }
+  depot.new_window()
+  expect depot.reused_frames() == 3
+  _ = depot.record(7, [1, 2, 3])
+  expect depot.reused_frames() == 6
+}
+
+test "a new window leaves nothing of a long time, whole or shortened" {
+  var depot = depot_with_room(1)
+  stack = List.filled(each(0, 1, 2), u64(5))
+  handle = depot.record(0, stack, Int.max_value())
+  expect depot.record(0, stack, 1) fails TimeOverflow {}
+
+  depot.new_window()
+  _ = depot.record(0, [6], 1)
+  expect depot.record(0, stack, 1 << 40) == handle and depot.time_of(handle) == 1 << 40
+  expect depot.total_time() == (1 << 40) + 1
+}
+
+test "each window agrees with the model" (setup: Setup, windows: [List<Step>; 3]) {
+  var run = Run(setup, [])
+  for steps in windows {
+    run.record(steps)
+    expect_same(edit run.depot, run.model)
+    run.depot.new_window()
+    run.model.new_window()
+    expect_same(edit run.depot, run.model)
+  }
+}
