@@ -211,3 +211,15 @@ pub fn BranchIndex.clear_and_grow(edit self) {
   @in_use = min(2 * @in_use, @buckets.size)
   @node_count = 0
 }
+
+// Empties the index, and leaves just enough buckets in use for this many nodes.
+pub fn BranchIndex.clear_for(edit self, node_count: Int) {
+  proved require node_count < @bucket_count() * nodes_per_bucket
+  claim @node_count == 0 and @bucket_count() == (old self).bucket_count()
+  claim node_count < @in_use * nodes_per_bucket
+
+  @buckets[..@in_use].fill(empty_bucket)
+  @in_use = min(first_bucket_count, @buckets.size)
+  while node_count >= @in_use * nodes_per_bucket { @in_use = min(2 * @in_use, @buckets.size) }
+  @node_count = 0
+}

@@ -1,7 +1,7 @@
 // The flat hash table that stores each pair of caller and frame once.
 //
-// The pairs are in one list, in the order that they arrived. None is ever moved or removed, so a
-// node's number is good for the table's life, and a table that's full stays as it is.
+// The pairs are in one list, in the order that they arrived. Only renumber moves or removes any,
+// so until that's called a node's number stays good, and a table that's full stays as it is.
 //
 // A stack's new frames are stored one after another, so most nodes come just after their caller,
 // and are found there. The others are called branches, and only they need a slot in the index. A
@@ -224,7 +224,11 @@ inline fn FrameTable.add(edit self, caller: Node, frame: Frame) -> Node {
 
   node = @size + 1
   if caller != @size {
-    if @index.is_full() { grow_index(edit @index, @entries, @size) }
+    if @index.is_full() {
+      @index.clear_and_grow()
+      fill_index(edit @index, @entries, @size)
+    }
+
     @index.add(@index.probe(caller, frame), node)
   }
 
@@ -235,20 +239,37 @@ inline fn FrameTable.add(edit self, caller: Node, frame: Frame) -> Node {
   node
 }
 
+// Takes a new handle for each node, and keeps the nodes whose handles are whole. Those have to be
+// numbered in order from the root, and include their callers. Tallies aren't moved.
+pub fn FrameTable.renumber(edit self, handles: [Handle]) {
+  var last = root, branches = 0
+  for node in root + 1..@size + 1 {
+    if handles[node].is_shortened() { continue }
+    Entry { frame, caller, .. } = @entries[node]
+    last += 1
+    @entries[last].frame = frame
+    @entries[last].caller = handles[caller].node()
+    branches += Int(@entries[last].is_branch(last))
+  }
+
+  @entries[last + 1..@size + 1].fill(Entry {})
+  @size = last
+  @index.clear_for(branches)
+  fill_index(edit @index, @entries, @size)
+}
+
 // The oldest branches go in first, and so get their homes. They tend to be the busiest.
-simd fn grow_index(edit index: BranchIndex, entries: [Entry], last: Node) {
-  proved require last < entries.size and index.node_count == branch_count(entries, last)
-  proved require index.in_use < index.bucket_count()
+simd fn fill_index(edit index: BranchIndex, entries: [Entry], last: Node) {
+  proved require last < entries.size and index.node_count == 0
+  proved require branch_count(entries, last) < index.in_use * nodes_per_bucket
   claim terminates
-  claim index.node_count == old index.node_count and not index.is_full()
+  claim index.node_count == branch_count(entries, last) and not index.is_full()
   claim has_branches(index, entries, last) and index.bucket_count() == (old index).bucket_count()
 
-  index.clear_and_grow()
-  spec grown = index
   var batch = [u32(0); batch_size], next = 1
   while next <= last {
     invariant 1 <= next <= last + 1
-    invariant index.probes_like(grown) and index.bucket_count() == grown.bucket_count()
+    invariant index.probes_like(old index) and index.bucket_count() == (old index).bucket_count()
     invariant index.node_count == branch_count(entries, next - 1)
     invariant has_branches(index, entries, next - 1)
     decreases last + 1 - next
@@ -271,7 +292,7 @@ simd fn grow_index(edit index: BranchIndex, entries: [Entry], last: Node) {
     proof branch_count_rises(entries, next - 1, last)
     for node in batch[..count] { index.prefetch(entries[node].probe(index)) }
     for at, node in batch[..count] {
-      invariant index.probes_like(grown) and index.bucket_count() == grown.bucket_count()
+      invariant index.probes_like(old index) and index.bucket_count() == (old index).bucket_count()
       invariant index.node_count == branch_count(entries, next - 1) - count + at
       invariant has_branches(index, entries, first - 1)
       invariant every added in batch[..at] { index.leads_to(entries[added].probe(index), added) }

@@ -75,3 +75,38 @@ test "a stack expands whole, wherever its runs and the buffer end" {
     expect table.stack(table.store(stack[..size])) == stack[..size]
   }
 }
+
+test "a renumbered table finds the stacks that it kept, and stores the others anew" {
+  count = each(2, 200, 1000)
+  step = each(1, 2, 500)
+  var table = FrameTable.new(2 * count, 0), handles: List<Handle> = [Handle.whole(root)]
+
+  // The callees are stored last, so that they're all branches.
+  for n in 0..count { _ = table.store([u64(n)]) }
+  for n in 0..count { _ = table.store([u64(n), 5]) }
+  var last = root
+  for at in 0..2 * count {
+    is_kept = at % count % step == 0
+    last += u32(is_kept)
+    handles.push(if is_kept { Handle.whole(last) } else { Handle.shortened(root) })
+  }
+
+  table.renumber(handles)
+  expect table.size == last
+  for n in 0..count {
+    handle = table.store([u64(n), 5])
+    expect table.stack(handle) == [u64(n), 5]
+    expect if n % step == 0 { handle == handles[count + n + 1] } else { handle.node() > last }
+  }
+
+  expect table.size == u32(2 * count)
+}
+
+// Otherwise each later trim would have to clear them.
+test "a table that keeps few nodes goes back to using few buckets" {
+  var table = FrameTable.new(5000, 0), handles = List.filled(5001, Handle.shortened(root))
+  for n in 0..5000 { _ = table.store([u64(n)]) }
+  handles[root] = Handle.whole(root)
+  table.renumber(handles)
+  expect table.index.in_use == FrameTable.new(5000, 0).index.in_use
+}
