@@ -37,6 +37,21 @@ pub fn TreeWalk.new(capacity: Capacity) -> TreeWalk {
   }
 }
 
+// A walk starts by listing the branches afresh, so between walks, each one's place is free to hold
+// a number.
+pub type Scratch = Branch
+
+// Has a place for each node that the table has room for.
+pub fn TreeWalk.scratch(self) -> edit [Scratch] { @branches[..] }
+
+pub inline fn Branch.get(self) -> u64 { (u64(@link) << 32) + @caller }
+
+pub inline fn Branch.set(edit self, number: u64) {
+  claim @get() == number
+
+  self = Branch { caller: u32.wrap(number), link: u32(number >> 32) }
+}
+
 // Where a walk has got to. Each of its steps has to be given the same table.
 pub type Cursor {
   pub readonly node: Node = root,
