@@ -18,6 +18,7 @@ import ./merging { Incoming, Merge, are_translated, total_of }
 import ./report as reports { Workspace }
 import ./saved
 import ./threads { Threads }
+import ./trimming
 
 pub type Frame = handles.Frame
 pub type ThreadId = threads.ThreadId
@@ -31,16 +32,19 @@ pub type Options = allowance.Options
 pub type Capacity = frame_table.Capacity
 pub type ThreadCount = threads.ThreadCount
 pub type Depth = threads.Depth
+pub type FrameLimit = trimming.FrameLimit
 
 pub type AllowanceTooSmall = allowance.AllowanceTooSmall
+pub type HeldDontFit = trimming.HeldDontFit
+pub type HeldOutOfRange = trimming.HeldOutOfRange
 pub type TimeOverflow = ledger.TimeOverflow
 pub type TooManyFunctions = reports.TooManyFunctions
 pub type Unreadable = saved.Unreadable
 
 pub type Depot { table: FrameTable, ledger: Ledger, threads: Threads, workspace: Workspace }
   claim @ledger.agrees_with(@table.tallies()) and @threads.agrees_with(@table)
-  // Nothing that's stored is ever moved or removed. proved.stet says the same of a report.
-  claim every method except [report] { @extends(old self) }
+  // Only a trim moves or removes what's stored. proved.stet says that a report doesn't.
+  claim every method except [report, trim] { @extends(old self) }
 
 // The stack that each stored node stands for, starting with the empty one.
 pub spec fn Depot.stacks(self) -> [List<Frame>] { @table.stacks }
@@ -317,6 +321,20 @@ pub fn Depot.merge_bytes(
   }
 
   merge.finish(edit @table, edit @ledger)
+}
+
+// Makes room by keeping at most limit frames: those of the held handles' stacks, and then the
+// heaviest of the rest. A frame weighs the time of the stack that ends in it and of all that begin
+// with that, and a tie goes to the one stored first. A dropped stack's time goes to its longest
+// kept prefix, marked as shortened.
+//
+// The kept frames are numbered afresh, so every old handle has to go through the map, even if it
+// was held. Otherwise it may stand for a different stack.
+pub fn Depot.trim(edit self, limit: FrameLimit, held: [Handle] = []) -> HandleMap
+    fails HeldOutOfRange | HeldDontFit {
+  new_handles = trimming.choose(edit @workspace.walk.scratch(), @table, @ledger, limit, held)
+  @threads.forget_stacks()
+  trimming.apply(new_handles, edit @table, edit @ledger)
 }
 
 // Sets every time to 0, so that the next report covers only what's recorded from now on. Stacks and

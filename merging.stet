@@ -6,7 +6,8 @@ import ./frame_table { FrameTable }
 import ./handle { Frame, Handle, Node, root }
 import ./ledger { Ledger, NodeTimes }
 
-// Says which handle of a merged depot stands for each handle of the depot that was added to it.
+// Says which handle of a merged depot stands for each handle of the depot that was added to it. For
+// a trim, that's the same depot as it was before.
 pub type HandleMap {
   // Indexed by the added depot's nodes.
   handles: List<Handle>,
@@ -14,7 +15,15 @@ pub type HandleMap {
   internal readonly merged: ProofOnly<List<Incoming>>,
 }
 
-// Returns the new handle. It's shortened if the old one was, or if the merge ran out of space.
+internal fn HandleMap.new(
+  take handles: List<Handle>,
+  merged: ProofOnly<List<Incoming>>,
+) -> HandleMap {
+  HandleMap { handles, merged }
+}
+
+// Returns the new handle. It's shortened if the old one was, if a merge ran out of space, or if a
+// trim dropped its stack.
 pub fn HandleMap.get(self, old_handle: Handle) -> Handle? { @get_by_number(old_handle.number) }
 
 // The same, for a handle that was kept as its number.
@@ -170,7 +179,13 @@ inline fn Merge.prefetch(self, table: FrameTable) {
   }
 }
 
-inline fn charge(edit table: FrameTable, edit ledger: Ledger, handle: Handle, times: NodeTimes) {
+// Charges a node's times to the handle that it has become.
+pub inline fn charge(
+  edit table: FrameTable,
+  edit ledger: Ledger,
+  handle: Handle,
+  times: NodeTimes,
+) {
   proved require ledger.agrees_with(table.tallies()) and handle.node() <= table.size
   proved require ledger.total + times.whole + times.shortened <= Int.max_value()
   claim ledger.agrees_with(table.tallies()) and table.has_same_stacks(old table)

@@ -136,7 +136,8 @@ type Sums {
 }
   claim 1 <= @slots.size <= 1 << 32
 
-pub type Workspace { walk: TreeWalk, sums: Sums }
+// A trim borrows the walk's space.
+pub type Workspace { pub walk: TreeWalk, sums: Sums }
 
 pub fn Workspace.new(capacity: Capacity, functions: Capacity, seed: u64) -> Workspace {
   Workspace {

@@ -110,6 +110,15 @@ pub simd fn Threads.intern(
   handle
 }
 
+// Forgets every stack, for a table whose nodes have been renumbered. Threads keep their rows.
+pub fn Threads.forget_stacks(edit self) {
+  claim every table: FrameTable { @agrees_with(table) }
+  claim @reused == old @reused
+
+  // Rows are given out in order, so the rest have never had a stack.
+  for index in 0..min(@arrivals, @rows.size) { @rows[index].depth = 0 }
+}
+
 // Interns a stack from where it leaves a row's, and then has the row remember it.
 inline fn follow_row(
   edit table: FrameTable,
