@@ -1,4 +1,4 @@
-import call_stack_depot { Depot, Options, allowance_for }
+import call_stack_depot { Depot, Handle, Options, allowance_for }
 import sim
 
 // The allowance is divided by sizes that are written by hand, so this checks them against the heap.
@@ -39,4 +39,21 @@ test "a new window takes no memory" {
   var depot = Depot.new(1 << 20)
   for n in 0..depot.capacity() + 100 { _ = depot.record(0, [u64(n)], time: 1 << 40) }
   expect sim.bytes_allocated(() => depot.new_window()) == 0
+}
+
+test "a trim only takes four bytes for each frame, for its map, with any options" {
+  options = each(
+    Options {},
+    Options { max_functions: 0 },
+    Options { max_functions: 0, threads: 1, remembered_depth: 0 },
+  )
+
+  var depot = Depot.new(allowance_for(10_000, options), options), held = List<Handle>()
+  for n in 0..10_000 {
+    handle = depot.record(0, [u64(n)], time: n % 100)
+    if n % 3 == 0 { held.push(handle) }
+  }
+
+  expect sim.bytes_allocated(() => { _ = depot.trim(5000, held) }) < 4 * 10_000 + 1000
+  expect depot.size() == 5000
 }

@@ -1,5 +1,5 @@
-// A plain version of the depot, written from SPEC.md. It keeps whole stacks in lists, and calls
-// nothing of the package.
+// A plain version of the depot, written from SPEC.md and NOTES.md. It keeps whole stacks in lists,
+// and calls nothing of the package.
 
 // A sample as it was charged.
 pub data Sample { stack: List<u64>, is_shortened: Bool, time: Int }
@@ -13,11 +13,17 @@ pub fn Model.record(edit self, stack: [u64], time: Int, was_shortened: Bool = fa
     if @prefixes.size < @capacity { @prefixes.push_unique(copy stack[..size]) }
   }
 
-  longest = @prefixes.filter(prefix => stack.starts_with(prefix)).max_by(prefix => prefix.size)
-  stored = longest else List<u64>()
-  sample = Sample { stack: stored, is_shortened: was_shortened or stored.size < stack.size, time }
+  sample = @as_stored(Sample { stack: copy stack, is_shortened: was_shortened, time })
   @samples.push(sample)
   sample
+}
+
+// Cuts a sample to the longest prefix that's stored, and marks it if that loses frames.
+pub fn Model.as_stored(self, sample: Sample) -> Sample {
+  prefixes = @prefixes.filter(prefix => sample.stack.starts_with(prefix))
+  stored = prefixes.max_by(prefix => prefix.size) else List<u64>()
+  is_shortened = sample.is_shortened or stored.size < sample.stack.size
+  Sample { stack: stored, is_shortened, time: sample.time }
 }
 
 // Merging is recording the other's samples again.
@@ -25,6 +31,24 @@ pub fn Model.merge(edit self, other: Model, translate: fn(u64) -> u64) -> List<S
   other.samples.map(
     sample => @record(sample.stack.map(frame => translate(frame)), sample.time, sample.is_shortened)
   )
+}
+
+// Keeps the held stacks' prefixes and then the heaviest others, and charges each sample again. It
+// returns false if the held ones don't fit.
+pub fn Model.trim(edit self, limit: Int, held: [List<u64>]) -> Bool {
+  needed = @prefixes.filter(prefix => held.any(stack => stack.starts_with(prefix)))
+  if needed.size > limit { return false }
+
+  // The sort is stable, so a tie goes to the one stored first.
+  others = @prefixes.filter(prefix => not needed.has(prefix)).sorted_by(prefix => -@weight(prefix))
+  heaviest = others.first_items(limit - needed.size)
+  @prefixes.retain(prefix => needed.has(prefix) or heaviest.has(prefix))
+  @samples = @samples.map(sample => @as_stored(sample))
+  true
+}
+
+fn Model.weight(self, prefix: [u64]) -> Int {
+  @samples.sum(sample => if sample.stack.starts_with(prefix) { sample.time } else { 0 })
 }
 
 pub fn Model.new_window(edit self) { @samples.clear() }

@@ -42,13 +42,7 @@ pub fn PlainDepot.record(edit self, stack: [u64], time: Int) -> Int {
 }
 
 pub fn PlainDepot.expand(self, number: Int) -> List<u64> {
-  var frames = List<u64>(), node = number / 2
-  while node != 0 {
-    frames.push(@pairs[node].frame)
-    node = @pairs[node].caller
-  }
-
-  frames.reversed()
+  @path(number).map(node => @pairs[node].frame).reversed()
 }
 
 // Returns the new number of each of the other's handles.
@@ -62,6 +56,46 @@ pub fn PlainDepot.merge(edit self, other: PlainDepot) -> List<Int> {
   for old_number, number in numbers { @times[number] += other.times[old_number] }
   numbers
 }
+
+// The nodes of a handle's stack and of its prefixes, apart from the empty one.
+fn PlainDepot.path(self, number: Int) -> List<Int> {
+  var nodes = List<Int>(), node = number / 2
+  while node != 0 {
+    nodes.push(node)
+    node = @pairs[node].caller
+  }
+
+  nodes
+}
+
+// Builds another depot from the best frames, and returns each handle's new number. It returns none
+// if the held stacks don't fit.
+pub fn PlainDepot.trim(edit self, limit: Int, held: [Int]) -> List<Int>? {
+  needed = Set.of(held.flat_map(number => @path(number)))
+  if needed.size > limit { return none }
+
+  var weights = List.filled(@pairs.size, 0)
+  for number, time in @times {
+    if time == 0 { continue }
+    for node in @path(number) { weights[node] += time }
+  }
+
+  nodes = List.filled_by(@nodes.size, at => at + 1)
+  best_first = nodes.sorted_by(node => (not needed.has(node), -weights[node], node))
+  kept = Set.of(best_first.first_items(limit))
+  var trimmed = PlainDepot.new(@capacity), numbers: List<Int> = [0, 1]
+  for node in nodes {
+    caller = numbers[2 * @pairs[node].caller]
+    number = if kept.has(node) { trimmed.call(caller, @pairs[node].frame) } else { caller | 1 }
+    numbers.extend([number, number | 1])
+  }
+
+  for old_number, number in numbers { trimmed.times[number] += @times[old_number] }
+  self = trimmed
+  numbers
+}
+
+pub fn PlainDepot.new_window(edit self) { @times.fill(0) }
 
 pub fn PlainDepot.to_bytes(self) -> List<u8> {
   var bytes: List<u8> = ['C', 'S', 'D', 1]

@@ -1,6 +1,6 @@
 import call_stack_depot { Depot, Handle, HandleMap, HeldDontFit, HeldOutOfRange, TimeOverflow }
-import ./helpers { depot_a, depot_with_room, rows }
-import ./model { Row }
+import ./helpers { Room, Run, Setup, Step, depot_a, depot_with_room, expect_same, rows }
+import ./model { Row, Sample }
 
 fn handle_in(depot: Depot, number: u32) -> Handle {
   depot.handle(number) else panic("the depot has no handle {number}")
@@ -137,4 +137,41 @@ test "a held frame with no time beats one with all of the time" {
   _ = depot.record(0, [1], time: Int.max_value())
   _ = depot.trim(1, [depot.record(0, [2], time: 0)])
   expect stacks_of(depot) == [[2]] and depot.unattributed_time() == Int.max_value()
+}
+
+// Some samples, a trim that holds a few handles, and perhaps a new window.
+data Period { steps: List<Step>, limit: Room, held: List<u8>, is_new_window: Bool }
+
+fn sample_of(depot: Depot, handle: Handle) -> Sample {
+  Sample { stack: depot.expand(handle), is_shortened: handle.is_shortened(), time: 0 }
+}
+
+fn trim_both(edit run: Run, period: Period) {
+  before = copy run.depot
+  handles = List.filled_by(2 * before.size() + 2, number => handle_in(before, u32(number)))
+  held = period.held.first_items(3).map(pick => handles[Int(pick) % handles.size])
+  if not run.model.trim(period.limit, held.map(handle => before.expand(handle))) {
+    expect run.depot.trim(period.limit, held) fails HeldDontFit { .. }
+    return
+  }
+
+  map = run.depot.trim(period.limit, held)
+  expect stacks_of(run.depot) == run.model.prefixes and new_numbers(map).size == handles.size
+  for handle in handles {
+    moved = map.get(handle) else panic("the map has each old handle")
+    expect sample_of(run.depot, moved) == run.model.as_stored(sample_of(before, handle))
+  }
+}
+
+test "trims and windows agree with the model" (setup: Setup, periods: [Period; 3]) {
+  var run = Run(setup, [])
+  for period in periods {
+    run.record(period.steps)
+    trim_both(edit run, period)
+    expect_same(edit run.depot, run.model)
+    if period.is_new_window {
+      run.depot.new_window()
+      run.model.new_window()
+    }
+  }
 }

@@ -1,6 +1,6 @@
 // Compares every answer of a profiler's whole job with the plain depot's.
 
-import call_stack_depot { Depot, Handle }
+import call_stack_depot { Depot, Handle, HeldDontFit }
 import random
 import ../bench/server { Server, function_of }
 import ./helpers { depot_with_room, rows }
@@ -29,6 +29,22 @@ fn Both.merge(edit self, other: Both, is_saved: Bool) {
   for old_number, number in @plain.merge(other.plain) {
     expect map.get(other.handle(old_number)) == @handle(number)
   }
+}
+
+fn Both.trim(edit self, limit: Int, held: [Int]) {
+  handles = held.map(number => @handle(number))
+  numbers = @plain.trim(limit, held) else {
+    expect @depot.trim(limit, handles) fails HeldDontFit { .. }
+    return
+  }
+
+  map = @depot.trim(limit, handles)
+  for old_number, number in numbers { expect map.get_by_number(u32(old_number)) == @handle(number) }
+}
+
+fn Both.new_window(edit self) {
+  @depot.new_window()
+  @plain.new_window()
 }
 
 fn Both.expect_same(edit self, function_of: fn(u64) -> u64) {
@@ -98,4 +114,30 @@ test "generated runs agree with the plain depot" (ours: Shape, theirs: Shape, is
   // Recording goes on after a merge and a report, and finds what the merge stored.
   first.record_shape(Shape { ..theirs, frame_shift: ours.frame_shift })
   first.expect_same(frame => frame % 7)
+}
+
+data Period {
+  shape: Shape,
+  percent_kept: Int where 0 <= it <= 110,
+  held: List<u16>,
+  is_new_window: Bool,
+  is_saved: Bool,
+}
+
+test "generated periods agree with the plain depot" (ours: Shape, periods: [Period; 3]) {
+  var both = Both.new(ours.capacity), history = Both.new(2000)
+  for period in periods {
+    both.record_shape(Shape { ..period.shape, frame_shift: ours.frame_shift })
+    held = period.held.map(pick => Int(pick) % both.plain.handle_count())
+    both.trim(both.depot.size() * period.percent_kept / 100, held)
+    both.expect_same(frame => frame % 7)
+
+    // A trimmed depot is merged into another, and another is merged into the room that it has made.
+    history.merge(both, period.is_saved)
+    if period.is_new_window { both.new_window() }
+    both.merge(history, period.is_saved)
+    both.expect_same(frame => frame)
+    history.new_window()
+    both.trim(both.depot.size() / 2, [])
+  }
 }
