@@ -220,6 +220,11 @@ pub fn BranchIndex.clear_for(edit self, node_count: Int) {
 
   @buckets[..@in_use].fill(empty_bucket)
   @in_use = min(first_bucket_count, @buckets.size)
-  while node_count >= @in_use * nodes_per_bucket { @in_use = min(2 * @in_use, @buckets.size) }
+  while node_count >= @in_use * nodes_per_bucket {
+    decreases @buckets.size - @in_use
+
+    @in_use = min(2 * @in_use, @buckets.size)
+  }
+
   @node_count = 0
 }

@@ -332,9 +332,10 @@ pub fn Depot.merge_bytes(
 // was held. Otherwise it may stand for a different stack.
 pub fn Depot.trim(edit self, limit: FrameLimit, held: [Handle] = []) -> HandleMap
     fails HeldOutOfRange | HeldDontFit {
-  new_handles = trimming.choose(edit @workspace.walk.scratch(), @table, @ledger, limit, held)
+  map = trimming.choose(edit @workspace.walk.scratch(), @table, @ledger, limit, held)
   @threads.forget_stacks()
-  trimming.apply(new_handles, edit @table, edit @ledger)
+  trimming.apply(map, edit @table, edit @ledger)
+  map
 }
 
 // Sets every time to 0, so that the next report covers only what's recorded from now on. Stacks and

@@ -61,6 +61,16 @@ pub spec fn FrameTable.is_handle_of(self, handle: Handle, stack: [Frame]) -> Boo
     }
 }
 
+// The same, but in a table that may have room, as it does after a trim.
+pub spec fn FrameTable.stands_for(self, handle: Handle, stack: [Frame]) -> Bool {
+  handle.node() <= @size
+    and if handle.is_shortened() {
+      is_longest_prefix(@stacks, handle.node(), stack)
+    } else {
+      @stacks[handle.node()] == stack
+    }
+}
+
 pub spec fn is_longest_prefix(stacks: [List<Frame>], node: Int, stack: [Frame]) -> Bool {
   0 <= node < stacks.size
     and stacks[node].is_prefix_of(stack)
@@ -239,23 +249,97 @@ inline fn FrameTable.add(edit self, caller: Node, frame: Frame) -> Node {
   node
 }
 
-// Takes a new handle for each node, and keeps the nodes whose handles are whole. Those have to be
-// numbered in order from the root, and include their callers. Tallies aren't moved.
+// The nodes whose new handles are whole, in order.
+pub spec fn kept_nodes(handles: [Handle]) -> [Int] {
+  claim result.size <= handles.size
+  claim every at, node in result {
+    at <= node < handles.size and not handles[node].is_shortened()
+  }
+
+  claim every later in 0..result.size {
+    every at in 0..later { result[at] < result[later] }
+  }
+
+  last = handles.last() else return []
+  earlier = kept_nodes(handles[..handles.size - 1])
+  if last.is_shortened() { earlier } else { earlier + [handles.size - 1] }
+}
+
+// Whether these new handles suit a tree's first nodes. The whole ones are numbered in order from
+// the root, and include their callers. Each of the others has its caller's node.
+pub spec fn is_renumbering(handles: [Handle], callers: [Node]) -> Bool {
+  kept = kept_nodes(handles)
+  is_tree(callers)
+    and 1 <= handles.size <= callers.size
+    and handles[root] == Handle.whole(root)
+    and (every number, node in kept { handles[node].node() == number })
+    and (every node, handle in handles {
+      handle.node() < kept.size
+        and handle.node() <= node
+        and (handle.is_shortened() or kept[handle.node()] == node)
+    })
+    and every node in 1..handles.size {
+      caller = handles[callers[node]]
+      if handles[node].is_shortened() {
+        handles[node].node() == caller.node()
+      } else {
+        not caller.is_shortened()
+      }
+    }
+}
+
+// Takes a new handle for each node, and keeps the nodes whose handles are whole. Tallies aren't
+// moved.
 pub fn FrameTable.renumber(edit self, handles: [Handle]) {
+  proved require handles.size == @size + 1 and is_renumbering(handles, @callers())
+  spec kept = kept_nodes(handles)
+  claim @capacity() == (old self).capacity() and @size + 1 == kept.size
+  claim every node, handle in handles { @stands_for(handle, (old @stacks)[node]) }
+  claim every node, tally in @tallies() {
+    tally == if node <= @size { (old self).tallies()[node] } else { 0 }
+  }
+
   var last = root, branches = 0
   for node in root + 1..@size + 1 {
+    invariant last < kept.size and kept[last] < node
+    invariant last + 1 == kept.size or kept[last + 1] >= node
+    invariant branches == branch_count(@entries, last)
+    invariant every at, entry in @entries {
+      entry
+        == if 1 <= at <= last {
+          was = (old @entries)[kept[at]]
+          Entry {
+            frame: was.frame,
+            caller: handles[was.caller].node(),
+            tally: (old @entries)[at].tally,
+          }
+        } else {
+          (old @entries)[at]
+        }
+    }
+
     if handles[node].is_shortened() { continue }
+    prove handles[node].node() == last + 1
+    spec before = @entries
     Entry { frame, caller, .. } = @entries[node]
     last += 1
     @entries[last].frame = frame
     @entries[last].caller = handles[caller].node()
     branches += Int(@entries[last].is_branch(last))
+    proof branch_count_reads_callers(@entries, before, last - 1)
   }
 
+  prove last + 1 == kept.size
+  spec moved = @entries
   @entries[last + 1..@size + 1].fill(Entry {})
+  proof branch_count_reads_callers(@entries, moved, last)
   @size = last
+  @stacks = proof_only(kept.map(node => (old @stacks)[node]))
   @index.clear_for(branches)
   fill_index(edit @index, @entries, @size)
+  prove every node, handle in handles { @stands_for(handle, (old @stacks)[node]) } by {
+    new_handle_stands_for_stack(old self, self, handles, node)
+  }
 }
 
 // The oldest branches go in first, and so get their homes. They tend to be the busiest.

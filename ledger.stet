@@ -5,7 +5,7 @@
 // no resident memory.
 
 import ./frame_table { Capacity, FrameTable }
-import ./handle { Handle, Node, root }
+import ./handle { Handle, Node, max_capacity, root }
 
 // Time in a unit of the caller's choice, such as nanoseconds, cycles or samples.
 pub type Time = Int where it >= 0
@@ -172,6 +172,28 @@ pub inline fn Ledger.withdraw(edit self, edit table: FrameTable, node: Node) -> 
   @shortened -= times.shortened
   @charged = proof_only(@charged.with_item_at(node, no_times))
   times
+}
+
+pub proof fn unused_tallies_can_be_cleared(
+  ledger: Ledger,
+  tallies: [u32],
+  cleared: [u32],
+  last: Node,
+) {
+  require ledger.agrees_with(tallies)
+    and cleared.size == tallies.size
+    and tallies.size <= max_capacity + 1
+  require every handle: Handle { handle.node() <= last or ledger.charged_to(handle) == 0 }
+  require every node, tally in cleared {
+    tally == if node <= last { tallies[node] } else { 0 }
+  }
+
+  claim ledger.agrees_with(cleared)
+
+  prove every node in last + 1..tallies.size { ledger.charged[node] == no_times } by {
+    prove ledger.charged_to(Handle.whole(u32(node))) == 0
+    prove ledger.charged_to(Handle.shortened(u32(node))) == 0
+  }
 }
 
 // Sets every time to 0.

@@ -10,7 +10,7 @@ import ./ledger { Ledger, NodeTimes }
 // a trim, that's the same depot as it was before.
 pub type HandleMap {
   // Indexed by the added depot's nodes.
-  handles: List<Handle>,
+  internal readonly handles: List<Handle>,
   // Those nodes, as they came in.
   internal readonly merged: ProofOnly<List<Incoming>>,
 }

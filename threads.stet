@@ -36,6 +36,11 @@ pub type Threads {
 }
   claim @frames.size == @rows.size * @max_depth and @nodes.size == @frames.size
   claim every row in @rows { row.depth <= @max_depth }
+  // Rows are given out in order. The rest have no stack, and nothing leads to them.
+  claim @arrivals >= 0 and @buckets.all(link => is_given_out(link, @arrivals))
+  claim every index, row in @rows {
+    is_given_out(row.next, @arrivals) and (index < @arrivals or row.depth == 0)
+  }
 
 // Whether each remembered node is the table's node for its row's frames up to there.
 pub spec fn Threads.agrees_with(self, table: FrameTable) -> Bool {
@@ -115,7 +120,6 @@ pub fn Threads.forget_stacks(edit self) {
   claim every table: FrameTable { @agrees_with(table) }
   claim @reused == old @reused
 
-  // Rows are given out in order, so the rest have never had a stack.
   for index in 0..min(@arrivals, @rows.size) { @rows[index].depth = 0 }
 }
 
@@ -181,7 +185,7 @@ inline fn shared_depth(a: [Frame], b: [Frame]) -> Size {
 }
 
 inline fn Threads.row_of(edit self, thread: ThreadId) -> u32 {
-  claim @has_same_stacks(old self)
+  claim @has_same_stacks(old self) and result < @arrivals
 
   var link = @buckets[@bucket_of(thread)]
   while link is some(index) {
@@ -195,7 +199,7 @@ inline fn Threads.row_of(edit self, thread: ThreadId) -> u32 {
 // Gives a new thread an unused row, or else another thread's. That one is chosen by a hash, since
 // taking the oldest would miss every time when threads take turns and there's one too many.
 fn Threads.admit(edit self, thread: ThreadId) -> u32 {
-  claim @has_same_stacks(old self)
+  claim @has_same_stacks(old self) and result < @arrivals
 
   is_full = @arrivals >= @rows.size
   index = u32(if is_full { @bucket_of(u64(@arrivals)) } else { @arrivals })

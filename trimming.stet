@@ -1,8 +1,10 @@
 // Drops the lightest frames from a table, and gives their time to the stacks that are kept.
 
-import ./frame_table { FrameTable }
+part proofs/trimming
+
+import ./frame_table { FrameTable, is_renumbering, kept_nodes }
 import ./handle { Handle, root }
-import ./ledger { Ledger }
+import ./ledger { Ledger, unused_tallies_can_be_cleared }
 import ./merging { HandleMap }
 import ./ranking { Cutoff }
 import ./saved
@@ -35,7 +37,7 @@ pub fn choose(
   ledger: Ledger,
   limit: FrameLimit,
   held: [Handle],
-) -> List<Handle> fails HeldOutOfRange | HeldDontFit {
+) -> HandleMap fails HeldOutOfRange | HeldDontFit {
   for handle in held {
     if handle.node() > table.size { fail HeldOutOfRange { handle } }
   }
@@ -44,7 +46,8 @@ pub fn choose(
   ranking.weigh(edit ranks, table, ledger)
   needed = ranking.hold(edit ranks, table, held)
   if needed > limit { fail HeldDontFit { needed, limit } }
-  new_handles(ranks, table, ranking.find_cutoff(ranks, limit, ledger.total))
+  handles = new_handles(ranks, table, ranking.find_cutoff(ranks, limit, ledger.total))
+  HandleMap.new(handles, proof_only(saved.nodes_of(table, ledger)))
 }
 
 // A node that makes the cutoff gets the next number. Any other gets its caller's, with a mark.
@@ -67,16 +70,55 @@ fn new_handles(ranks: [Scratch], table: FrameTable, cutoff: Cutoff) -> List<Hand
   handles
 }
 
+// Whether each of an earlier table's stacks has its own handle in this one, or else the marked
+// handle of the longest prefix that was kept.
+pub spec fn are_moved(handles: [Handle], earlier: FrameTable, table: FrameTable) -> Bool {
+  handles.size == earlier.size + 1
+    and every node, handle in handles { table.stands_for(handle, earlier.stacks[node]) }
+}
+
 // Moves each node and its time to its new handle.
-pub fn apply(take handles: List<Handle>, edit table: FrameTable, edit ledger: Ledger) -> HandleMap {
-  spec nodes = saved.nodes_of(table, ledger)
+pub fn apply(map: HandleMap, edit table: FrameTable, edit ledger: Ledger) {
+  proved require ledger.agrees_with(table.tallies()) and map.merged == saved.nodes_of(table, ledger)
+  proved require map.handles.size == table.size + 1 and is_renumbering(map.handles, table.callers())
+  claim ledger.agrees_with(table.tallies()) and table.capacity() == (old table).capacity()
+  claim table.size + 1 == kept_nodes(map.handles).size and are_moved(map.handles, old table, table)
+  claim ledger.total == old ledger.total
+  claim every handle: Handle { ledger.charged_to(handle) == map.time_given_to(handle) }
 
-  // No node's number rises, so time only goes to a node whose own has already been moved.
+  move_times(map, edit table, edit ledger)
+  proof frame_table.stacks_decide_callers(table, old table)
+  proof nothing_is_given_past(map, map.handles.size, kept_nodes(map.handles).size)
+  spec tallies = table.tallies()
+  table.renumber(map.handles)
+  proof unused_tallies_can_be_cleared(ledger, tallies, table.tallies(), table.size)
+}
+
+// No node's number rises, so time only goes to a node whose own has already been moved.
+fn move_times(map: HandleMap, edit table: FrameTable, edit ledger: Ledger) {
+  proved require ledger.agrees_with(table.tallies()) and map.merged == saved.nodes_of(table, ledger)
+  proved require map.handles.size == table.size + 1
+  proved require every node, handle in map.handles { handle.node() <= node }
+  claim ledger.agrees_with(table.tallies()) and table.has_same_stacks(old table)
+  claim ledger.total == old ledger.total
+  claim every handle: Handle { ledger.charged_to(handle) == map.time_given_to(handle) }
+
   for node in root..table.size + 1 {
-    times = ledger.withdraw(edit table, node)
-    merging.charge(edit table, edit ledger, handles[node], times)
-  }
+    invariant ledger.agrees_with(table.tallies()) and table.has_same_stacks(old table)
+    invariant ledger.total == old ledger.total
+    invariant every handle: Handle {
+      ledger.charged_to(handle)
+        == time_given_before(map, node, handle)
+          + (if handle.node() >= node { (old ledger).charged_to(handle) } else { 0 })
+    }
 
-  table.renumber(handles)
-  HandleMap.new(handles, proof_only(nodes))
+    proof nothing_is_given_past(map, node, node)
+    times = ledger.withdraw(edit table, node)
+    prove times == map.merged[node].times by {
+      prove times.whole == (old ledger).charged_to(Handle.whole(node))
+      prove times.shortened == (old ledger).charged_to(Handle.shortened(node))
+    }
+
+    merging.charge(edit table, edit ledger, map.handles[node], times)
+  }
 }

@@ -82,3 +82,45 @@ proof fn has_no_longer_prefix(table: FrameTable, node: Node, stack: [Frame]) {
     has_prefix(table, u32(other), depth + 1)
   }
 }
+
+pub proof fn stacks_decide_callers(table: FrameTable, other: FrameTable) {
+  require table.has_same_stacks(other)
+  claim table.callers() == other.callers()
+
+  prove every node in 1..=table.size {
+    table.stacks[table.entries[node].caller] == table.stacks[other.entries[node].caller]
+  }
+}
+
+// A node's prefixes are itself and its caller's prefixes.
+pub proof fn prefix_is_on_path(table: FrameTable, prefix: Int, node: Int) {
+  require 0 <= prefix <= table.size and 1 <= node <= table.size
+  claim table.stacks[prefix].is_prefix_of(table.stacks[node])
+    == (prefix == node or table.stacks[prefix].is_prefix_of(table.stacks[table.callers()[node]]))
+}
+
+proof fn new_handle_stands_for_stack(
+  earlier: FrameTable,
+  table: FrameTable,
+  handles: [Handle],
+  node: Int,
+) {
+  spec kept = kept_nodes(handles)
+
+  require handles.size == earlier.size + 1 and is_renumbering(handles, earlier.callers())
+  require table.stacks == kept.map(at => earlier.stacks[at]) and 0 <= node < handles.size
+
+  claim table.stands_for(handles[node], earlier.stacks[node])
+
+  decreases node
+
+  if handles[node].is_shortened() {
+    caller = earlier.callers()[node]
+    new_handle_stands_for_stack(earlier, table, handles, caller)
+    prove every number, stack in table.stacks {
+      if stack.is_prefix_of(earlier.stacks[node]) { stack.is_prefix_of(earlier.stacks[caller]) }
+    } by {
+      prefix_is_on_path(earlier, kept[number], node)
+    }
+  }
+}

@@ -12,6 +12,10 @@ spec fn row_items<T: Exact>(items: [T], index: Int, size: Int) -> [T] {
   if 0 <= start <= start + size <= items.size { items[start..start + size] } else { [] }
 }
 
+spec fn is_given_out(link: u32?, arrivals: Int) -> Bool {
+  if link is some(index) { index < arrivals }
+}
+
 // Which thread has a row doesn't matter to a handle.
 spec fn Threads.has_same_stacks(self, other: Threads) -> Bool {
   @frames == other.frames
