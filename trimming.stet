@@ -3,10 +3,10 @@
 part proofs/trimming
 
 import ./frame_table { FrameTable, is_renumbering, kept_nodes }
-import ./handle { Handle, root }
+import ./handle { Handle, Node, root }
 import ./ledger { Ledger, unused_tallies_can_be_cleared }
 import ./merging { HandleMap }
-import ./ranking { Cutoff }
+import ./ranking { Cutoff, frames_above, frames_held, held_rank, is_held, weight }
 import ./saved
 import ./tree_walk { Scratch }
 
@@ -29,6 +29,26 @@ HeldOutOfRange is Shown {
   }
 }
 
+// Whether each held frame is kept, and each other kept frame is heavier than each dropped one, or
+// is as heavy and was stored first.
+pub spec fn keeps_best(
+  handles: [Handle],
+  table: FrameTable,
+  ledger: Ledger,
+  held: [Handle],
+) -> Bool {
+  handles.size == table.size + 1 and every dropped in 1..handles.size {
+    if handles[dropped].is_shortened() {
+      not is_held(table, held, dropped) and every kept in 1..handles.size {
+        if not handles[kept].is_shortened() and not is_held(table, held, kept) {
+          lead = weight(table, ledger, kept) - weight(table, ledger, dropped)
+          lead > 0 or (lead == 0 and kept < dropped)
+        }
+      }
+    }
+  }
+}
+
 // Returns each node's new handle. It changes only the scratch space, so a trim can still be
 // refused.
 pub fn choose(
@@ -38,24 +58,75 @@ pub fn choose(
   limit: FrameLimit,
   held: [Handle],
 ) -> HandleMap fails HeldOutOfRange | HeldDontFit {
+  proved require ledger.agrees_with(table.tallies())
+  spec are_in_range = held.all(handle => handle.node() <= table.size)
+  claim (fails HeldOutOfRange) == not are_in_range
+  claim (fails HeldDontFit) == (are_in_range and frames_held(table, held) > limit)
+  claim if succeeds {
+    result.merged == saved.nodes_of(table, ledger)
+      and is_renumbering(result.handles, table.callers())
+      and kept_nodes(result.handles).size == min(limit, table.size) + 1
+      and keeps_best(result.handles, table, ledger, held)
+  }
+
   for handle in held {
     if handle.node() > table.size { fail HeldOutOfRange { handle } }
   }
 
   edit ranks = scratch[..=table.size]
   ranking.weigh(edit ranks, table, ledger)
+  prove every node in 0..ranks.size { 0 <= weight(table, ledger, node) <= ledger.total } by {
+    ranking.weight_is_within_total(table, ledger, node)
+  }
+
   needed = ranking.hold(edit ranks, table, held)
   if needed > limit { fail HeldDontFit { needed, limit } }
-  handles = new_handles(ranks, table, ranking.find_cutoff(ranks, limit, ledger.total))
+  proof count_same(
+    range_list(1, ranks.size),
+    node => is_held(table, held, node),
+    node => ranks[node].get() > ledger.total,
+  )
+  cutoff = ranking.find_cutoff(ranks, limit, ledger.total)
+  prove are_highest_first(ranks, table.callers()) by {
+    prove every node in 1..ranks.size {
+      table.callers()[node] == root or ranks[table.callers()[node]].get() >= ranks[node].get()
+    } by {
+      ranking.caller_ranks_as_high(table, ledger, held, node)
+    }
+  }
+
+  handles = new_handles(ranks, table, cutoff)
+  proof ties_are_counted(ranks, cutoff.rank)
   HandleMap.new(handles, proof_only(saved.nodes_of(table, ledger)))
 }
 
 // A node that makes the cutoff gets the next number. Any other gets its caller's, with a mark.
 fn new_handles(ranks: [Scratch], table: FrameTable, cutoff: Cutoff) -> List<Handle> {
+  proved require ranks.size == table.size + 1 and are_highest_first(ranks, table.callers())
+  proved require cutoff.ties >= 0
+  claim result.size == ranks.size and is_renumbering(result, table.callers())
+  claim follows_cutoff(result, ranks, cutoff.rank)
+  claim kept_nodes(result).size - 1
+    == frames_above(ranks, cutoff.rank)
+      + min(cutoff.ties, ties_before(ranks, cutoff.rank, ranks.size))
+
   var handles = List<Handle>(), last = root, ties = cutoff.ties
   handles.reserve_exact(ranks.size)
   handles.push(Handle.whole(root))
   for node in root + 1..table.size + 1 {
+    invariant handles.size == node and last + 1 == kept_nodes(handles).size
+    invariant is_renumbering(handles, table.callers())
+      and follows_cutoff(handles, ranks, cutoff.rank)
+    invariant ties == max(cutoff.ties - ties_before(ranks, cutoff.rank, node), 0)
+    invariant last
+      == range_list(1, node).count(earlier => ranks[earlier].get() > cutoff.rank)
+        + cutoff.ties
+        - ties
+    invariant ties == 0 or every earlier in 1..node {
+      if handles[earlier].is_shortened() { ranks[earlier].get() < cutoff.rank }
+    }
+
+    spec before = handles
     rank = ranks[node].get()
     wins_tie = rank == cutoff.rank and ties > 0
     if wins_tie { ties -= 1 }
@@ -65,6 +136,8 @@ fn new_handles(ranks: [Scratch], table: FrameTable, cutoff: Cutoff) -> List<Hand
     } else {
       handles.push(Handle.shortened(handles[table.caller(node)].node()))
     }
+
+    proof frame_table.renumbering_grows(before, handles[node], table.callers())
   }
 
   handles

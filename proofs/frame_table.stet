@@ -124,3 +124,21 @@ proof fn new_handle_stands_for_stack(
     }
   }
 }
+
+pub proof fn renumbering_grows(handles: [Handle], next: Handle, callers: [Node]) {
+  require is_renumbering(handles, callers) and handles.size < callers.size
+
+  spec caller = handles[callers[handles.size]]
+  spec count = kept_nodes(handles).size
+
+  require if next.is_shortened() {
+    next.node() == caller.node()
+  } else {
+    next.node() == count and not caller.is_shortened()
+  }
+
+  claim is_renumbering(handles + [next], callers)
+  claim kept_nodes(handles + [next]).size == count + Int(not next.is_shortened())
+
+  prove (handles + [next])[..handles.size] == handles
+}

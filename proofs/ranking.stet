@@ -1,0 +1,147 @@
+// Why one pass finds every weight, and a climb can stop at a frame that's already held.
+
+part of ranking
+
+// Where a node's time has got to, once the nodes from first on have passed theirs to their callers.
+spec fn passed_to(callers: [Node], node: Int, first: Int) -> Int {
+  decreases node
+
+  if node < first or not (0 < node < callers.size and callers[node] < node) { return node }
+  passed_to(callers, callers[node], first)
+}
+
+// The time that has got to a node by then.
+spec fn gathered(callers: [Node], ledger: Ledger, node: Int, first: Int) -> Int {
+  range_list(0, callers.size).sum(other => {
+    if passed_to(callers, other, first) == node { time_at(ledger, other) } else { 0 }
+  })
+}
+
+proof fn nothing_is_gathered_at_first(callers: [Node], ledger: Ledger, node: Int) {
+  require 0 <= node < callers.size
+  claim gathered(callers, ledger, node, callers.size) == time_at(ledger, node)
+
+  sum_differs_at(
+    range_list(0, callers.size),
+    node,
+    other => if passed_to(callers, other, callers.size) == node {
+      time_at(ledger, other)
+    } else {
+      0
+    },
+    _ => 0,
+  )
+}
+
+proof fn one_more_is_passed(callers: [Node], other: Int, first: Int) {
+  require is_tree(callers) and 0 <= other < callers.size and 1 <= first < callers.size
+
+  spec before = passed_to(callers, other, first + 1)
+  claim passed_to(callers, other, first) == if before == first { callers[first] } else { before }
+
+  decreases other
+
+  if other >= first { one_more_is_passed(callers, callers[other], first) }
+}
+
+proof fn caller_gathers(callers: [Node], ledger: Ledger, node: Int, first: Int) {
+  require is_tree(callers) and 0 <= node < first < callers.size
+
+  spec passed = if callers[first] == node { gathered(callers, ledger, first, first + 1) } else { 0 }
+  claim gathered(callers, ledger, node, first)
+    == gathered(callers, ledger, node, first + 1) + passed
+
+  prove every other in 0..callers.size {
+    before = passed_to(callers, other, first + 1)
+    passed_to(callers, other, first) == if before == first { callers[first] } else { before }
+  } by {
+    one_more_is_passed(callers, other, first)
+  }
+
+  cases callers[first] == node
+}
+
+proof fn time_passes_through_prefixes(table: FrameTable, node: Int, other: Int) {
+  require 0 <= node <= table.size and 0 <= other <= table.size
+  claim (passed_to(table.callers(), other, node + 1) == node)
+    == table.stacks[node].is_prefix_of(table.stacks[other])
+  decreases other
+
+  if other != root {
+    prefix_is_on_path(table, node, other)
+    time_passes_through_prefixes(table, node, table.callers()[other])
+  }
+}
+
+proof fn all_is_gathered(table: FrameTable, ledger: Ledger, node: Int) {
+  require 0 <= node <= table.size
+  claim gathered(table.callers(), ledger, node, node + 1) == weight(table, ledger, node)
+
+  prove every other in 0..=table.size {
+    (passed_to(table.callers(), other, node + 1) == node)
+      == table.stacks[node].is_prefix_of(table.stacks[other])
+  } by {
+    time_passes_through_prefixes(table, node, other)
+  }
+}
+
+pub proof fn weight_is_within_total(table: FrameTable, ledger: Ledger, node: Int) {
+  require 0 <= node <= table.size < ledger.charged.size
+  claim 0 <= weight(table, ledger, node) <= ledger.total
+
+  prove weight(table, ledger, node)
+    <= range_list(0, table.size + 1).sum(other => time_at(ledger, other))
+  prove range_list(0, table.size + 1).sum(other => time_at(ledger, other))
+    == ledger.charged[..=table.size].sum(times => times.whole + times.shortened)
+}
+
+pub proof fn caller_ranks_as_high(table: FrameTable, ledger: Ledger, held: [Handle], node: Int) {
+  require 1 <= node <= table.size
+
+  spec caller = table.callers()[node]
+  claim weight(table, ledger, caller) >= weight(table, ledger, node)
+  claim if is_held(table, held, node) { is_held(table, held, caller) }
+
+  prove table.stacks[caller].is_prefix_of(table.stacks[node])
+}
+
+spec fn is_marked(ranks: [Scratch], node: Int) -> Bool {
+  node == root or (0 < node < ranks.size and ranks[node].get() == held_rank)
+}
+
+// Whether only held frames have been marked, and each one's caller has too, unless it's the next.
+spec fn are_partly_held(
+  ranks: [Scratch],
+  weights: [Scratch],
+  table: FrameTable,
+  held: [Handle],
+  next: Int,
+) -> Bool {
+  ranks.size == weights.size == table.size + 1 and every node in 1..ranks.size {
+    caller = table.callers()[node]
+    if ranks[node].get() == held_rank {
+      is_held(table, held, node) and (caller == next or is_marked(ranks, caller))
+    } else {
+      ranks[node].get() == weights[node].get()
+    }
+  }
+}
+
+proof fn prefix_is_marked(
+  ranks: [Scratch],
+  weights: [Scratch],
+  table: FrameTable,
+  held: [Handle],
+  prefix: Int,
+  node: Int,
+) {
+  require are_partly_held(ranks, weights, table, held, root) and is_marked(ranks, node)
+  require 0 <= prefix <= table.size and table.stacks[prefix].is_prefix_of(table.stacks[node])
+  claim is_marked(ranks, prefix)
+  decreases node
+
+  if node != root and node != prefix {
+    prefix_is_on_path(table, prefix, node)
+    prefix_is_marked(ranks, weights, table, held, prefix, table.callers()[node])
+  }
+}
