@@ -15,6 +15,7 @@ import ./frame_table { FrameTable }
 import ./handle as handles
 import ./ledger { Ledger }
 import ./merging { Incoming, Merge, are_translated, total_of }
+import ./ranking
 import ./report as reports { Workspace }
 import ./saved
 import ./threads { Threads }
@@ -323,6 +324,36 @@ pub fn Depot.merge_bytes(
   merge.finish(edit @table, edit @ledger)
 }
 
+// The time, whole or shortened, of a handle's stack and of every stored stack that begins with it.
+pub spec fn Depot.weight_of(self, handle: Handle) -> Int {
+  require @has(handle)
+
+  ranking.weight(@table, @ledger, handle.node())
+}
+
+// Whether a handle's stack is one of these handles', or a prefix of one.
+pub spec fn Depot.is_needed_by(self, held: [Handle], handle: Handle) -> Bool {
+  require @has(handle)
+
+  ranking.is_held(@table, held, handle.node())
+}
+
+// How many frames these handles' stacks have, if each one that they share counts once.
+pub spec fn Depot.frames_needed_by(self, held: [Handle]) -> Int {
+  ranking.frames_held(@table, held)
+}
+
+// Whether a depot is what a trim makes of an earlier one. It has the best frames, in their order,
+// and each handle has just the time of those that became it.
+pub spec fn Depot.is_trimmed(self, earlier: Depot, held: [Handle], map: HandleMap) -> Bool {
+  map.merged == earlier.nodes()
+    and trimming.keeps_best(map.handles, earlier.table, earlier.ledger, held)
+    and frame_table.is_renumbering(map.handles, earlier.table.callers())
+    and frame_table.kept_nodes(map.handles).size == @size() + 1
+    and trimming.are_moved(map.handles, earlier.table, @table)
+    and every handle: Handle { @charged_to(handle) == map.time_given_to(handle) }
+}
+
 // Makes room by keeping at most limit frames: those of the held handles' stacks, and then the
 // heaviest of the rest. A frame weighs the time of the stack that ends in it and of all that begin
 // with that, and a tie goes to the one stored first. A dropped stack's time goes to its longest
@@ -332,6 +363,18 @@ pub fn Depot.merge_bytes(
 // was held. Otherwise it may stand for a different stack.
 pub fn Depot.trim(edit self, limit: FrameLimit, held: [Handle] = []) -> HandleMap
     fails HeldOutOfRange | HeldDontFit {
+  spec are_in_range = held.all(handle => (old self).has(handle))
+  claim (fails HeldOutOfRange) == not are_in_range
+  claim (fails HeldDontFit) == (are_in_range and (old self).frames_needed_by(held) > limit)
+  claim if fails {
+    @has_same_samples(old self) and @remembers_same_stacks(old self)
+  }
+
+  claim @capacity() == (old self).capacity() and @total_time() == (old self).total_time()
+  claim @reused_frames() == (old self).reused_frames()
+  claim if succeeds { @size() == min(limit, (old self).size()) }
+  claim if succeeds { @is_trimmed(old self, held, result) }
+
   map = trimming.choose(edit @workspace.walk.scratch(), @table, @ledger, limit, held)
   @threads.forget_stacks()
   trimming.apply(map, edit @table, edit @ledger)

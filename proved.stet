@@ -2,15 +2,16 @@
 // only here for its proof.
 
 import ./call_stack_depot {
-  Depot, Frame, Function, FunctionTime, Handle, HandleMap, ThreadId, Time,
+  Depot, Frame, FrameLimit, Function, FunctionTime, Handle, HandleMap, ThreadId, Time,
 }
 import ./merging { are_translated }
 import ./report { inclusive_time, is_report_of }
 
 pub data Sample { thread: ThreadId, stack: List<Frame>, time: Time }
 
-// Anything that can be done to a depot, whether or not it's refused.
-pub type Change = record(Sample) | merge(Depot) | merge_bytes(List<u8>) | report
+// Anything but a trim that can be done to a depot, whether or not it's refused. The rules hold for
+// every depot, so they begin again with one that has been trimmed.
+pub type Change = record(Sample) | merge(Depot) | merge_bytes(List<u8>) | report | new_window
 
 fn apply(edit depot: Depot, changes: [Change]) {
   claim depot.extends(old depot)
@@ -23,6 +24,7 @@ fn apply(edit depot: Depot, changes: [Change]) {
       :merge(other) => _ = depot.merge(other) catch _ { continue }
       :merge_bytes(bytes) => _ = depot.merge_bytes(bytes) catch _ { continue }
       :report => _ = depot.report().size catch _ { continue }
+      :new_window => depot.new_window()
     }
   }
 }
@@ -171,15 +173,20 @@ pub fn merge_either_way(
     depot.merge(other, translate)
   }
 
-  prove every ours: Handle { map.time_given_to(ours) == time_mapped_to(ours, map, other) } by {
+  proof given_time_is_mapped(map, other)
+  map
+}
+
+proof fn given_time_is_mapped(map: HandleMap, other: Depot) {
+  require map.handles.size == map.merged.size == other.size() + 1
+  require every node, merged in map.merged { merged.times == other.nodes()[node].times }
+  claim every ours: Handle { map.time_given_to(ours) == time_mapped_to(ours, map, other) } by {
     sum_same(
       range_list(0, other.size() + 1),
       node => map.time_given_by(node, ours),
       node => node_time_mapped_to(ours, map, other, node),
     )
   }
-
-  map
 }
 
 spec fn time_mapped_to(ours: Handle, map: HandleMap, other: Depot) -> Int {
@@ -217,6 +224,84 @@ pub fn merge_and_expand(
   proof call_stack_depot.stack_is_translated(other, map.merged, translate, theirs.node())
   handle = try map.get(theirs)
   Expansion { handle, frames: depot.expand(handle) }
+}
+
+pub fn trim_and_count(edit depot: Depot, limit: FrameLimit, held: [Handle]) -> HandleMap {
+  // No time is lost or counted twice. Each handle has just the time of those that became it.
+  claim depot.total_time() == (old depot).total_time()
+  claim if succeeds {
+    every ours: Handle {
+      depot.charged_to(ours) == time_mapped_to(ours, result, old depot)
+    }
+  }
+
+  // The map answers for each old handle, and for no other.
+  claim if succeeds {
+    every handle: Handle { (result.get(handle) is not none) == (old depot).has(handle) }
+  }
+
+  map = depot.trim(limit, held)
+  proof given_time_is_mapped(map, old depot)
+  map
+}
+
+pub fn trim_and_expand(
+  edit depot: Depot,
+  limit: FrameLimit,
+  held: [Handle],
+  handle: Handle,
+) -> Expansion? {
+  require depot.has(handle)
+  spec stack = (old depot).stacks()[handle.node()]
+
+  // A mapped handle has its old stack or a prefix. It's marked if it was marked before, or if it
+  // has lost frames, and one that's held loses none.
+  claim if succeeds {
+    result is some(moved)
+      and moved.frames.is_prefix_of(stack)
+      and moved.handle.is_shortened() == (handle.is_shortened() or moved.frames != stack)
+      and (moved.frames == stack or not held.has(handle))
+  }
+
+  // No longer prefix was kept.
+  claim if succeeds and result is some(moved) {
+    every kept in depot.stacks() {
+      if kept.is_prefix_of(stack) { kept.size <= moved.frames.size }
+    }
+  }
+
+  moved = try depot.trim(limit, held).get(handle)
+  Expansion { handle: moved, frames: depot.expand(moved) }
+}
+
+// Maps two frames' whole handles, which stay whole if those frames are kept.
+pub fn trim_and_compare(
+  edit depot: Depot,
+  limit: FrameLimit,
+  held: [Handle],
+  first: Handle,
+  second: Handle,
+) -> (Handle, Handle) {
+  require depot.has(first) and depot.has(second) and 0 < first.number < second.number
+  require not first.is_shortened() and not second.is_shortened()
+  spec lead = (old depot).weight_of(first) - (old depot).weight_of(second)
+
+  // A frame is only kept in place of a heavier one, or an older one that ties, if it's held.
+  claim if succeeds and not result.0.is_shortened() and result.1.is_shortened() {
+    lead >= 0 or (old depot).is_needed_by(held, first)
+  }
+
+  claim if succeeds and result.0.is_shortened() and not result.1.is_shortened() {
+    lead < 0 or (old depot).is_needed_by(held, second)
+  }
+
+  // Frames that are kept stay in their order.
+  claim if succeeds and not result.0.is_shortened() and not result.1.is_shortened() {
+    result.0.number < result.1.number <= 2 * depot.size()
+  }
+
+  map = depot.trim(limit, held)
+  (map.get(first) else never, map.get(second) else never)
 }
 
 // A caller's closures may change things, and answer differently each time, and the depot still
