@@ -44,6 +44,7 @@ pub type Unreadable = saved.Unreadable
 
 pub type Depot { table: FrameTable, ledger: Ledger, threads: Threads, workspace: Workspace }
   claim @ledger.agrees_with(@table.tallies()) and @threads.agrees_with(@table)
+  claim @workspace.walk.scratch().size == @table.capacity() + 1
   // Only a trim moves or removes what's stored. proved.stet says that a report doesn't.
   claim every method except [report, trim] { @extends(old self) }
 
@@ -364,6 +365,8 @@ pub spec fn Depot.is_trimmed(self, earlier: Depot, held: [Handle], map: HandleMa
 pub fn Depot.trim(edit self, limit: FrameLimit, held: [Handle] = []) -> HandleMap
     fails HeldOutOfRange | HeldDontFit {
   spec are_in_range = held.all(handle => (old self).has(handle))
+  claim terminates
+  claim never panics
   claim (fails HeldOutOfRange) == not are_in_range
   claim (fails HeldDontFit) == (are_in_range and (old self).frames_needed_by(held) > limit)
   claim if fails {

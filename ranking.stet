@@ -51,6 +51,7 @@ pub spec fn frames_above(ranks: [Scratch], rank: Int) -> Int {
 // Ranks each node by its weight.
 pub fn weigh(edit ranks: [Scratch], table: FrameTable, ledger: Ledger) {
   proved require ranks.size == table.size + 1 and ledger.agrees_with(table.tallies())
+  claim never panics
   claim every node, rank in ranks { rank.get() == weight(table, ledger, node) }
 
   spec callers = table.callers()
@@ -70,6 +71,8 @@ pub fn weigh(edit ranks: [Scratch], table: FrameTable, ledger: Ledger) {
     invariant every at in node..ranks.size { ranks[at].get() == weight(table, ledger, at) }
 
     caller = table.caller(node)
+    proof gathered_is_within_total(callers, ledger, caller, node + 1)
+    proof gathered_is_within_total(callers, ledger, node, node + 1)
     ranks[caller].set(ranks[caller].get() + ranks[node].get())
     proof all_is_gathered(table, ledger, node)
     prove every at in 0..node { ranks[at].get() == gathered(callers, ledger, at, node) } by {

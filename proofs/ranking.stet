@@ -85,14 +85,21 @@ proof fn all_is_gathered(table: FrameTable, ledger: Ledger, node: Int) {
   }
 }
 
+proof fn gathered_is_within_total(callers: [Node], ledger: Ledger, node: Int, first: Int) {
+  require callers.size <= ledger.charged.size
+  claim 0 <= gathered(callers, ledger, node, first) <= ledger.total
+
+  spec all = range_list(0, callers.size).sum(other => time_at(ledger, other))
+  prove gathered(callers, ledger, node, first) <= all
+  prove all == ledger.charged[..callers.size].sum(times => times.whole + times.shortened)
+}
+
 pub proof fn weight_is_within_total(table: FrameTable, ledger: Ledger, node: Int) {
   require 0 <= node <= table.size < ledger.charged.size
   claim 0 <= weight(table, ledger, node) <= ledger.total
 
-  prove weight(table, ledger, node)
-    <= range_list(0, table.size + 1).sum(other => time_at(ledger, other))
-  prove range_list(0, table.size + 1).sum(other => time_at(ledger, other))
-    == ledger.charged[..=table.size].sum(times => times.whole + times.shortened)
+  all_is_gathered(table, ledger, node)
+  gathered_is_within_total(table.callers(), ledger, node, node + 1)
 }
 
 pub proof fn caller_ranks_as_high(table: FrameTable, ledger: Ledger, held: [Handle], node: Int) {
