@@ -203,7 +203,6 @@ pub fn Ledger.clear(edit self, edit table: FrameTable) {
   claim every times in @charged { times == no_times }
 
   for node in root..table.size + 1 {
-    invariant @agrees_with(table.tallies()) and table.has_same_stacks(old table)
     invariant every earlier in 0..node { @charged[earlier] == no_times }
 
     _ = @withdraw(edit table, node)

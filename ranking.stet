@@ -6,7 +6,7 @@
 
 part proofs/ranking
 
-import ./frame_table { FrameTable, is_tree, prefix_is_on_path }
+import ./frame_table { FrameTable, is_tree }
 import ./handle { Handle, Node, root }
 import ./ledger { Ledger, Time }
 import ./tree_walk { Scratch }
@@ -67,11 +67,11 @@ pub fn weigh(edit ranks: [Scratch], table: FrameTable, ledger: Ledger) {
 
   // Callees come after their callers, so a node's weight is complete before it's passed on.
   for node in reverse root + 1..table.size + 1 {
-    invariant every at in 0..node { ranks[at].get() == gathered(callers, ledger, at, node) }
+    // The nodes that are done have their weights, and the rest have what those have passed on.
     invariant every at in node..ranks.size { ranks[at].get() == weight(table, ledger, at) }
+    invariant every at in 0..node { ranks[at].get() == gathered(callers, ledger, at, node) }
 
     caller = table.caller(node)
-    proof gathered_is_within_total(callers, ledger, caller, node + 1)
     proof gathered_is_within_total(callers, ledger, node, node + 1)
     ranks[caller].set(ranks[caller].get() + ranks[node].get())
     proof all_is_gathered(table, ledger, node)
@@ -79,8 +79,6 @@ pub fn weigh(edit ranks: [Scratch], table: FrameTable, ledger: Ledger) {
       caller_gathers(callers, ledger, at, node)
     }
   }
-
-  proof all_is_gathered(table, ledger, root)
 }
 
 // Ranks the held stacks' frames above all others, and returns how many there are.
@@ -96,7 +94,6 @@ pub fn hold(edit ranks: [Scratch], table: FrameTable, held: [Handle]) -> Int {
   var count = 0
   for at, handle in held {
     invariant count == frames_above(ranks, held_rank - 1)
-    invariant are_partly_held(ranks, old ranks, table, held, root)
     invariant every earlier in held[..at] { is_marked(ranks, earlier.node()) }
 
     // Stopping at a frame that's already held means that none is climbed past twice.
@@ -151,6 +148,7 @@ pub fn find_cutoff(ranks: [Scratch], limit: Int, total_time: Time) -> Cutoff {
 
   var low: u64 = 0, high = u64(total_time)
   while low < high {
+    // Few enough frames are above high, and too many are above any rank below low.
     invariant low <= high <= total_time and frames_above(ranks, high) <= limit
     invariant low == 0 or frames_above(ranks, low - 1) > limit
 

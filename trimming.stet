@@ -160,7 +160,6 @@ pub fn apply(map: HandleMap, edit table: FrameTable, edit ledger: Ledger) {
   claim every handle: Handle { ledger.charged_to(handle) == map.time_given_to(handle) }
 
   move_times(map, edit table, edit ledger)
-  proof frame_table.stacks_decide_callers(table, old table)
   proof nothing_is_given_past(map, map.handles.size, kept_nodes(map.handles).size)
   spec tallies = table.tallies()
   table.renumber(map.handles)

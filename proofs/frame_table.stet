@@ -83,22 +83,6 @@ proof fn has_no_longer_prefix(table: FrameTable, node: Node, stack: [Frame]) {
   }
 }
 
-pub proof fn stacks_decide_callers(table: FrameTable, other: FrameTable) {
-  require table.has_same_stacks(other)
-  claim table.callers() == other.callers()
-
-  prove every node in 1..=table.size {
-    table.stacks[table.entries[node].caller] == table.stacks[other.entries[node].caller]
-  }
-}
-
-// A node's prefixes are itself and its caller's prefixes.
-pub proof fn prefix_is_on_path(table: FrameTable, prefix: Int, node: Int) {
-  require 0 <= prefix <= table.size and 1 <= node <= table.size
-  claim table.stacks[prefix].is_prefix_of(table.stacks[node])
-    == (prefix == node or table.stacks[prefix].is_prefix_of(table.stacks[table.callers()[node]]))
-}
-
 proof fn new_handle_stands_for_stack(
   earlier: FrameTable,
   table: FrameTable,
@@ -117,11 +101,6 @@ proof fn new_handle_stands_for_stack(
   if handles[node].is_shortened() {
     caller = earlier.callers()[node]
     new_handle_stands_for_stack(earlier, table, handles, caller)
-    prove every number, stack in table.stacks {
-      if stack.is_prefix_of(earlier.stacks[node]) { stack.is_prefix_of(earlier.stacks[caller]) }
-    } by {
-      prefix_is_on_path(earlier, kept[number], node)
-    }
   }
 }
 
@@ -139,6 +118,4 @@ pub proof fn renumbering_grows(handles: [Handle], next: Handle, callers: [Node])
 
   claim is_renumbering(handles + [next], callers)
   claim kept_nodes(handles + [next]).size == count + Int(not next.is_shortened())
-
-  prove (handles + [next])[..handles.size] == handles
 }

@@ -33,17 +33,6 @@ proof fn nothing_is_gathered_at_first(callers: [Node], ledger: Ledger, node: Int
   )
 }
 
-proof fn one_more_is_passed(callers: [Node], other: Int, first: Int) {
-  require is_tree(callers) and 0 <= other < callers.size and 1 <= first < callers.size
-
-  spec before = passed_to(callers, other, first + 1)
-  claim passed_to(callers, other, first) == if before == first { callers[first] } else { before }
-
-  decreases other
-
-  if other >= first { one_more_is_passed(callers, callers[other], first) }
-}
-
 proof fn caller_gathers(callers: [Node], ledger: Ledger, node: Int, first: Int) {
   require is_tree(callers) and 0 <= node < first < callers.size
 
@@ -54,11 +43,7 @@ proof fn caller_gathers(callers: [Node], ledger: Ledger, node: Int, first: Int) 
   prove every other in 0..callers.size {
     before = passed_to(callers, other, first + 1)
     passed_to(callers, other, first) == if before == first { callers[first] } else { before }
-  } by {
-    one_more_is_passed(callers, other, first)
   }
-
-  cases callers[first] == node
 }
 
 proof fn time_passes_through_prefixes(table: FrameTable, node: Int, other: Int) {
@@ -68,7 +53,6 @@ proof fn time_passes_through_prefixes(table: FrameTable, node: Int, other: Int) 
   decreases other
 
   if other != root {
-    prefix_is_on_path(table, node, other)
     time_passes_through_prefixes(table, node, table.callers()[other])
   }
 }
@@ -90,7 +74,6 @@ proof fn gathered_is_within_total(callers: [Node], ledger: Ledger, node: Int, fi
   claim 0 <= gathered(callers, ledger, node, first) <= ledger.total
 
   spec all = range_list(0, callers.size).sum(other => time_at(ledger, other))
-  prove gathered(callers, ledger, node, first) <= all
   prove all == ledger.charged[..callers.size].sum(times => times.whole + times.shortened)
 }
 
@@ -108,8 +91,6 @@ pub proof fn caller_ranks_as_high(table: FrameTable, ledger: Ledger, held: [Hand
   spec caller = table.callers()[node]
   claim weight(table, ledger, caller) >= weight(table, ledger, node)
   claim if is_held(table, held, node) { is_held(table, held, caller) }
-
-  prove table.stacks[caller].is_prefix_of(table.stacks[node])
 }
 
 spec fn is_marked(ranks: [Scratch], node: Int) -> Bool {
@@ -148,7 +129,6 @@ proof fn prefix_is_marked(
   decreases node
 
   if node != root and node != prefix {
-    prefix_is_on_path(table, prefix, node)
     prefix_is_marked(ranks, weights, table, held, prefix, table.callers()[node])
   }
 }
