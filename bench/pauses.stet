@@ -1,5 +1,5 @@
-// Times a trim to half of a full depot, and a new window. Its argument is the allowance in MiB,
-// which is 64 by default.
+// Times the end of a period in a full depot: a report, a trim to half, and a new window. Its
+// argument is the allowance in MiB, which is 64 by default.
 import call_stack_depot { Depot, Handle }
 import random
 import ./server { Server }
@@ -16,8 +16,8 @@ fn median(times: [Duration]) -> Text {
 
 // Each call of next makes a sample's stack, and returns its time.
 inline fn time_pauses(label: Str, allowance: Size, next: fn(edit List<u64>) -> Int) {
-  var depot = Depot.new(allowance), stack = List<u64>()
-  var trims = List<Duration>(), windows = List<Duration>()
+  var depot = Depot.new(allowance), stack = List<u64>(), row_count = 0
+  var reports = List<Duration>(), trims = List<Duration>(), windows = List<Duration>()
   for _ in 0..rounds {
     var held = List<Handle>(), count = 0
     while depot.size() < depot.capacity() {
@@ -28,19 +28,23 @@ inline fn time_pauses(label: Str, allowance: Size, next: fn(edit List<u64>) -> I
     }
 
     start = Clock.monotonic()
+    row_count = depot.report().size
+    reported = Clock.monotonic()
     _ = depot.trim(depot.capacity() / 2, held)
     trimmed = Clock.monotonic()
     depot.new_window()
-    trims.push(trimmed - start)
     windows.push(Clock.monotonic() - trimmed)
+    trims.push(trimmed - reported)
+    reports.push(reported - start)
   }
 
-  Console.print("{label.pad_end(32)}{median(trims)}{median(windows)}  {depot.capacity()} frames")
+  times = median(reports) + median(trims) + median(windows)
+  Console.print("{label.pad_end(32)}{times}  {depot.capacity()} frames, {row_count} rows")
 }
 
 fn main() {
   megabytes = (Env.args().first()?.to_int()) else 64
-  Console.print("{"ms".pad_end(32)}    trim  window")
+  Console.print("{"ms".pad_end(32)}  report    trim  window")
   var server = Server.new(32, seed: 1), rng = random.new(1)
   time_pauses("a server", megabytes << 20, (edit stack) => {
     stack.clear()

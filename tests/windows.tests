@@ -1,4 +1,4 @@
-import call_stack_depot { TimeOverflow }
+import call_stack_depot { Handle, TimeOverflow }
 import ./helpers { Run, Setup, Step, depot_a, depot_with_room, expect_same, rows, stack_times }
 import ./model { Row }
 
@@ -41,5 +41,26 @@ test "each window agrees with the model" (setup: Setup, windows: [List<Step>; 3]
     run.depot.new_window()
     run.model.new_window()
     expect_same(edit run.depot, run.model)
+  }
+}
+
+test "a depot that start-up has filled follows the next phase, with README.md's loop" {
+  var depot = depot_with_room(100)
+  var live: List<Handle> = [depot.record(0, [1, 2, 3], time: 0)]
+  for n in 0..200 { _ = depot.record(0, [1, u64(1000 + n)], time: 50) }
+
+  for period in 0..3 {
+    for n in 0..40 { _ = depot.record(u64(n % 4), [1, 7, u64(n)]) }
+    if period > 0 {
+      expect depot.total_time() == 40 and depot.shortened_time() == 0
+    }
+
+    map = depot.trim(depot.capacity() / 2, held: live)
+    for edit handle in live {
+      handle = map.get(handle) else panic("the map has each old handle")
+    }
+
+    depot.new_window()
+    expect depot.expand(live[0]) == [1, 2, 3] and not live[0].is_shortened()
   }
 }
