@@ -1,7 +1,7 @@
 # call_stack_depot
 Turns millions of sampled call stacks into four-byte handles, and reports the time spent in and beneath each function, within a fixed memory allowance. It's a Stet package for profilers.
 
-Each pair of caller and frame is stored once, in a flat hash table. Each thread's previous stack is remembered, so only the frames that differ are looked up. Once the depot is full, a sample is charged to its longest stored prefix, and its handle is marked as shortened.
+Each pair of caller and frame is stored once, in a flat hash table. Each thread's previous stack is remembered, so only the frames that differ are looked up. Once the depot is full, a sample is charged to its longest stored prefix, and its handle is marked as shortened. A profiler that runs for long can trim cold stacks to make room, and start a new window for each period.
 
 ## Using it
 Add the package with `stet add PATH/TO/THIS/FOLDER profiling/call_stack_depot`.
@@ -38,11 +38,13 @@ A frame is any u64, and time is a whole number in a unit of your choice. If your
 |-|-|
 | `Depot.new(bytes, options)` | Reserves all of the depot's memory, and the program stops if the system refuses it. `allowance_for(frames, options)` says how much to ask for. |
 | `record(thread, stack, time)` | Charges a sample, and returns its handle. |
-| `expand(handle)`, `expand_into(handle, edit list)` | Gives a handle's frames. Use a handle only with the depot that it came from. |
+| `expand(handle)`, `expand_into(handle, edit list)` | Gives a handle's frames. Use a handle only with the depot that it came from, and map it after each trim. |
 | `time_of(handle)`, `each_stack(visit)` | Gives each stack's time, as for a flame graph. |
 | `report(function_of)` | Gives each function's `own`, `inclusive` and `shortened` time, longest inclusive time first. If frames are addresses, `function_of` says which function each is in. |
 | `merge(other, translate)` | Adds another depot, and returns a map from its handles to this one's. If the runs had different addresses, `translate` converts the other's. |
 | `to_bytes()`, `merge_bytes(bytes, translate)` | Does the same between processes. The format is at the top of saved.stet. |
+| `trim(limit, held)` | Keeps at most `limit` frames, and returns a map from old handles to new ones. See below. |
+| `new_window()` | Sets every time to 0, including the totals. Stacks, handles, remembered stacks and `reused_frames()` stay. |
 | `handle(number)` | Turns a stored `handle.number` back into a handle. |
 | `size()`, `capacity()`, `reused_frames()` | Says how many frames are stored, would fit, and needed no lookup. |
 | `total_time()`, `shortened_time()`, `unattributed_time()` | Gives the time of all samples, the shortened ones, and those with no stored frame. |
@@ -54,10 +56,52 @@ A frame is any u64, and time is a whole number in a unit of your choice. If your
 | `max_functions` | No limit | The most functions in a report. A limit leaves more room for frames, but a report that passes it fails. |
 | `seed` | 0 | The hash's seed. Choose it at random if someone you don't trust supplies frames or saved bytes. With a seed that they know, a few MB of crafted frames can take a minute. |
 
-## Memory and speed
-A frame costs 48 bytes of the allowance, and space to report a function costs 56. Without `max_functions` there's space for a function for each frame. The remembered stacks cost 12 bytes a frame, or 0.4 MB by default. What a call returns is yours, and is outside the allowance: an expanded stack, saved bytes, or a merge's map, which has 4 bytes for each of the other depot's frames.
+## Running for a long time
+A full depot stays full until you trim it, and its times add up until you start a new window. This profiler reports each period separately, makes room for the next, and keeps the stacks of its live allocations.
 
-That's the worst case, and a depot of more than a few MiB only touches the memory that it needs. A stored frame usually takes about 18 bytes, and 3 more once there's been a report. Shortened samples add up to 8. The allowance counts the bytes that a depot asks for, and the allocator's rounding can add some 20 KB.
+```stet
+import profiling/call_stack_depot { Depot, Handle }
+
+fn main() {
+  var depot = Depot.new(64 << 20)
+  var live: List<Handle> = [depot.record(1, [10, 99], time: 0)]  // Where an allocation was made.
+  for period in 1..=3 {
+    for n in 0..400_000 { _ = depot.record(1, [10, u64(period), u64(n)]) }
+    for row in depot.report().first_items(1) {
+      Console.print("period {period}: {row.inclusive} under function {row.function}")
+    }
+
+    map = depot.trim(depot.capacity() / 4, held: live)
+    for edit handle in live {
+      handle = map.get(handle) else panic("the map has each old handle")
+    }
+
+    depot.new_window()
+  }
+
+  Console.print("{depot.expand(live[0])}")
+}
+```
+```text
+period 1: 400000 under function 1
+period 2: 400000 under function 2
+period 3: 400000 under function 3
+[10, 99]
+```
+
+**After a trim, an old handle is wrong without the map, even if it was held.** The kept frames are numbered afresh, so it may stand for a different stack, and the depot only notices if it's out of range. Put every handle that you keep through each trim's map, once.
+
+- A trim keeps the held handles' stacks, and gives the rest of the limit to the heaviest other frames. A frame weighs the time of the stack that ends in it, and of every stored stack that begins with that. In a tie, the one stored first wins.
+- A dropped stack's time goes to its longest kept prefix, marked as shortened, and the map gives that prefix's marked handle. So report before you trim. If the stack returns, it's stored anew, and its earlier time stays with the prefix.
+- Trim before you start a new window. Just after one, every frame weighs 0, so a trim keeps the oldest.
+- A trim fails with `HeldOutOfRange` if a held handle is out of the depot's range, and with `HeldDontFit` if the held stacks need more frames than the limit. Then nothing changes. `HeldDontFit` says how many are `needed`, so you can try again with that limit.
+
+**Trimming a full 64 MiB depot to half pauses for about 23 ms** with a server's stacks, and for 14 to 26 ms with very deep, bushy or wide ones. A new window takes about 1 ms. The pause grows with the stored frames and the held handles, and not with the stacks' depth. A full 1 GiB depot doesn't fit in the processor's cache, and takes 0.5 to 1 s. These are medians from bench/pauses.stet, on a shared Xeon where some runs took half as long again.
+
+## Memory and speed
+A frame costs 48 bytes of the allowance, and space to report a function costs 56. Without `max_functions` there's space for a function for each frame. The remembered stacks cost 12 bytes a frame, or 0.4 MB by default. What a call returns is yours, and is outside the allowance: an expanded stack, saved bytes, or a map, which has 4 bytes for each frame of the depot that was merged in or trimmed.
+
+That's the worst case, and a depot of more than a few MiB only touches the memory that it needs. A stored frame usually takes about 18 bytes, and 3 more once there's been a report, or 8 more after a trim. Shortened samples add up to 8. The allowance counts the bytes that a depot asks for, and the allocator's rounding can add some 20 KB.
 
 bench/main.stet times a profiler's whole job. Two runs of a server record ten million samples each, of 40 to 200 frames, and have 3.1 million distinct frames each. The second is saved and merged into the first. These are medians from one core of a shared 2.7 GHz Xeon, and vary by about a quarter between runs.
 
@@ -77,11 +121,11 @@ Recording mostly waits for memory, so it depends on how many samples leave the h
 The hash table's index doubles as it fills, inside the allowance. The `record` that sets that off takes a few milliseconds for each million frames that are stored, or about 30 in a very large and bushy depot.
 
 ## What's proved
-These hold for every depot that a caller can make, with any options. The rules that take several calls are in proved.stet, and the lemmas are in proofs/.
+These hold for every depot that a caller can make, with any options, including one that has been trimmed or has started a new window. The rules that take several calls are in proved.stet, and the lemmas are in proofs/.
 
 **Handles**
-- Equal stacks get the same handle, whichever threads they come from, and whatever is recorded, merged or reported in between. Different stacks only share a handle that's marked as shortened.
-- A handle from `record` always expands to its stack, unless it's marked. Then it expands to the longest prefix that the depot has, the depot is full, and it had room for fewer frames than the stack has.
+- Equal stacks get the same handle, whichever threads they come from, and whatever is recorded, merged or reported in between, even across windows. For handles, a trimmed depot counts as a new depot. Different stacks only share a handle that's marked as shortened.
+- Until the next trim, a handle from `record` always expands to its stack, unless it's marked. Then it expands to the longest prefix that the depot has, the depot is full, and it had room for fewer frames than the stack has.
 - A search of the index always ends without a panic, because the index has a bucket with room at every capacity.
 
 **Time**
@@ -94,9 +138,17 @@ These hold for every depot that a caller can make, with any options. The rules t
 - `merge` is refused only if the total would overflow. `merge_bytes` is refused only for that, or if the bytes don't follow the format or their checksum, which a depot's own always do. It adds exactly the times that the bytes have. A refused merge changes nothing.
 - No bytes can make the check that `merge_bytes` begins with panic.
 
+**Trims and windows**
+- A trim loses no time and counts none twice. Each new handle has exactly the time of the old handles that the map turns into it.
+- The map answers for each old handle, and for no other. A mapped handle expands to its old stack, or is marked and expands to the longest kept prefix. A held one keeps its stack, and a marked one stays marked.
+- A trim keeps exactly `limit` frames, or all of them if there are fewer, in their order and with no gaps. No dropped frame weighs more than a kept one that no held handle needs, or weighs the same and was stored before it.
+- A trim is refused just if a held handle is out of range or the held stacks don't fit, and its failure's type says which. Then it changes no stack, time or remembered stack. It never changes the capacity or the count of reused frames.
+- A new window sets every time to 0, and changes no stack, handle or remembered stack, nor the count of reused frames.
+- Both calls always end without a panic, as long as the system has memory for a trim's map.
+
 **Memory**
 - A depot gets the most frames whose calculated size fits its allowance, up to 2^31 - 1.
-- Recording a sample and adding up a report never allocate, in a native build. What your `function_of` does is up to you.
+- Recording a sample, adding up a report and starting a new window never allocate, in a native build. What your `function_of` does is up to you.
 
 ### Where the proofs stop
 - They're about calls that return or are refused. Except where it says so above, they don't rule out a panic or a loop that never ends, and most indexes are checked at run time. `expand` and `time_of` also check at run time that a handle is in the depot's range.
@@ -105,13 +157,14 @@ These hold for every depot that a caller can make, with any options. The rules t
 - `stet prove` in a program that uses this package proves much of this again, which takes under a minute the first time.
 
 ## What's only tested
-The package is compared with a plain model on generated samples, with a plain depot on a server's samples and generated ones, down to each handle's number and saved byte (tests/whole_job.tests), and with separate sums on two million samples (test/millions.stet). Those and the other tests are all that stands behind these:
+The package is compared with a plain model on generated samples, with a plain depot on a server's samples and generated ones, down to each handle's number and saved byte (tests/whole_job.tests), and with separate sums on two million samples (test/millions.stet). Trims and windows are compared with both, and test/large_trims.stet trims depots of up to three million frames. Those and the other tests are all that stands behind these:
 - Finding a thread's remembered stack, expanding, reporting, saving and merging come to an end, and don't panic.
 - The frames that a thread's stack shares with its previous one aren't looked up.
 - A report is only refused if it has more than `max_functions` functions. Its rows are in order, none is for a function that's on no stack, and it calls `function_of` once for each stored frame.
 - `each_stack` visits each handle that has time, once.
 - Which number a new stack's handle has, that a merge stores only the other depot's stacks, and which of those it keeps when it runs out of room.
 - Frames are used as they are if you leave out `function_of` or `translate`.
-- The calculated size of a depot matches the heap.
+- The calculated size of a depot matches the heap, and a trim allocates only its map.
+- A trim's pause doesn't grow with the stacks' depth, and a refusal has the right handle or count.
 - Searches of the index are short, whichever seed you choose.
 - The option `seed` spreads frames that were crafted to collide without it, both in the index and in a report. The hash isn't a cryptographic one.
