@@ -96,7 +96,7 @@ period 3: 400000 under function 3
 - Trim before you start a new window. Just after one, every frame weighs 0, so a trim keeps the oldest.
 - A trim fails with `HeldOutOfRange` if a held handle is out of the depot's range, and with `HeldDontFit` if the held stacks need more frames than the limit. Then nothing changes. `HeldDontFit` says how many are `needed`, so you can try again with that limit.
 
-**Trimming a full 64 MiB depot to half pauses for about 23 ms** with a server's stacks, and for 14 to 26 ms with very deep, bushy or wide ones. A new window takes about 1 ms. The pause grows with the stored frames and the held handles, and not with the stacks' depth. A full 1 GiB depot doesn't fit in the processor's cache, and takes 0.5 to 1 s. These are medians from bench/pauses.stet, on a shared Xeon where some runs took half as long again.
+**Trimming a full 64 MiB depot to half pauses for about 23 ms** with a server's stacks, and for about 15 to 30 ms with very deep, bushy or wide ones. A new window takes about 1 ms. The pause grows with the stored frames and the held handles, and not with the stacks' depth. A full 1 GiB depot doesn't fit in the processor's cache, and takes 0.5 to 1 s. These are medians from bench/pauses.stet, on a shared Xeon where some runs took half as long again.
 
 ## Memory and speed
 A frame costs 48 bytes of the allowance, and space to report a function costs 56. Without `max_functions` there's space for a function for each frame. The remembered stacks cost 12 bytes a frame, or 0.4 MB by default. What a call returns is yours, and is outside the allowance: an expanded stack, saved bytes, or a map, which has 4 bytes for each frame of the depot that was merged in or trimmed.

@@ -234,11 +234,7 @@ inline fn FrameTable.add(edit self, caller: Node, frame: Frame) -> Node {
 
   node = @size + 1
   if caller != @size {
-    if @index.is_full() {
-      @index.clear_and_grow()
-      fill_index(edit @index, @entries, @size)
-    }
-
+    if @index.is_full() { grow_index(edit @index, @entries, @size) }
     @index.add(@index.probe(caller, frame), node)
   }
 
@@ -290,7 +286,7 @@ pub spec fn is_renumbering(handles: [Handle], callers: [Node]) -> Bool {
 
 // Takes a new handle for each node, and keeps the nodes whose handles are whole. Tallies aren't
 // moved.
-pub fn FrameTable.renumber(edit self, handles: [Handle]) {
+pub simd fn FrameTable.renumber(edit self, handles: [Handle]) {
   proved require handles.size == @size + 1 and is_renumbering(handles, @callers())
   spec kept = kept_nodes(handles)
   claim @capacity() == (old self).capacity() and @size + 1 == kept.size
@@ -342,8 +338,19 @@ pub fn FrameTable.renumber(edit self, handles: [Handle]) {
   }
 }
 
+simd fn grow_index(edit index: BranchIndex, entries: [Entry], last: Node) {
+  proved require last < entries.size and index.node_count == branch_count(entries, last)
+  proved require index.in_use < index.bucket_count()
+  claim terminates
+  claim index.node_count == old index.node_count and not index.is_full()
+  claim has_branches(index, entries, last) and index.bucket_count() == (old index).bucket_count()
+
+  index.clear_and_grow()
+  fill_index(edit index, entries, last)
+}
+
 // The oldest branches go in first, and so get their homes. They tend to be the busiest.
-simd fn fill_index(edit index: BranchIndex, entries: [Entry], last: Node) {
+inline fn fill_index(edit index: BranchIndex, entries: [Entry], last: Node) {
   proved require last < entries.size and index.node_count == 0
   proved require branch_count(entries, last) < index.in_use * nodes_per_bucket
   claim terminates
