@@ -6,7 +6,7 @@ There are none.
 ## Rules that must always hold
 1. Equal stacks get the same handle from a depot, whichever thread they come from and whatever was recorded in between. For handles, a trimmed depot counts as a new depot. Nothing but a trim moves or removes a stack.
 2. A handle from `record` expands to the stack that was recorded, unless it's marked as shortened. Then it expands to the longest prefix that the depot has, and the depot is full.
-3. No time is lost or counted twice, even when the depot is full, merged, saved or trimmed. After a trim, each new handle has exactly the time of the old handles that the map turns into it. Only a new window discards time, and it sets every time to 0.
+3. No time is lost or counted twice, even when the depot is full, merged, saved or trimmed. A merge with a rate adds the other's converted total to the nearest whole unit, however many stacks share it. After a trim, each new handle has exactly the time of the old handles that the map turns into it. Only a new window discards time, and it sets every time to 0.
 4. A function counts once for each sample in its inclusive time, however often it's on the stack.
 5. A depot never grows past its allowance. A trim works inside it too, with any options, apart from the map that it returns.
 6. The frames that a stack shares with its thread's previous one aren't looked up, within the options `threads` and `remembered_depth`. A shortened stack's first missing frame is looked up each time, and a thread's first sample after a trim is looked up in full.
@@ -14,6 +14,9 @@ There are none.
 8. A handle that has gone through a trim's map expands to its old stack, or is marked and expands to the longest kept prefix. A held one always keeps its stack, and a marked one stays marked.
 9. No frame that a trim drops weighs more than a kept one that no held handle needs. In a tie, the one stored first is kept.
 10. A depot never trims itself or starts a new window by itself.
+11. In a merge, a time that converts exactly is added exactly, and any other becomes the number just below or just above. The times that the depot already has aren't converted.
+12. In a merge that's accepted, the stored stacks, their handles and marks, and the map are the same at every rate. Equal rates also give the same times.
+13. Merging a depot and merging its saved bytes give the same result.
 
 ## Other rules
 - A stack that only partly fits takes the room that's left, and recording evicts nothing to make more.
@@ -22,6 +25,8 @@ There are none.
 - A shortened sample's time counts as the own time of its last stored function, and that row's `shortened` says how much.
 - A shortened sample stays marked when it's merged into a depot that has room.
 - When a merge runs out of room, the stacks that the other depot stored first are the ones that are kept.
+- A merge with a rate takes the other's times in the order of their handles' numbers, and rounds their running total to the nearest unit, with a half going up. So two equal times may come out 1 apart.
+- The limit on total time applies to that rounded total.
 - An empty stack is a whole sample. Its time belongs to no function.
 - A sample with a time of 0 is stored and gets a handle. Its functions have rows in a report, but `each_stack` skips a stack with no time.
 - Saved bytes have stacks and times, and not the options or the remembered stacks. Damaged bytes are refused whole.
