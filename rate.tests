@@ -1,0 +1,60 @@
+const most_units = (1 << 32) - 1
+
+fn convert_all(rate: Rate, times: [Time]) -> List<Time> {
+  var converter = Converter(rate), converted = List<Time>()
+  for whole in times {
+    converted.push(converter.convert(NodeTimes { whole, shortened: 0 }).whole)
+  }
+
+  converted
+}
+
+test "a rate's numbers are from 1 to 2^32 - 1" {
+  expect UnitCount.of(each(1, most_units)) is not none
+  expect UnitCount.of(each(-1, 0, most_units + 1)) is none
+}
+
+test "a time goes to the nearest unit, and a half goes up" {
+  quarter = Rate { ours: 1, theirs: 4 }
+  expect [0, 1, 2, 3, 4, 5, 6].map(time => quarter.convert(time)) == [0, 0, 1, 1, 1, 1, 2]
+}
+
+test "a time is only refused if its rounded value is too large" {
+  largest = Int.max_value()
+  expect Rate { ours: most_units, theirs: most_units }.convert(largest) == largest
+  expect Rate { ours: most_units, theirs: most_units - 1 }.convert(largest) fails TimeOverflow {}
+
+  // The first comes to 1/3 more than the largest time, and the second to 1/2 more.
+  expect Rate { ours: 11, theirs: 3 }.convert(2_515_465_100_960_393_402) == largest
+  expect Rate { ours: 3, theirs: 2 }.convert(6_148_914_691_236_517_205) fails TimeOverflow {}
+}
+
+test "times that are each under a unit still add up" {
+  expect convert_all(Rate { ours: 1, theirs: 3 }, [1, 1, 1, 0, 1, 6, 1, 1])
+    == [0, 1, 0, 0, 0, 2, 1, 0]
+}
+
+test "a node's whole time comes before its shortened time" {
+  var converter = Converter(Rate { ours: 1, theirs: 2 })
+  expect converter.convert(NodeTimes { whole: 1, shortened: 1 })
+    == NodeTimes { whole: 1, shortened: 0 }
+}
+
+// How far a converted time is from the exact one, multiplied by the rate's second number.
+fn error_of(rate: Rate, time: Int, converted: Int) -> i128 {
+  i128(converted) * rate.theirs - i128(time) * rate.ours
+}
+
+type ShortTime = Int where 0 <= it < 1 << 24
+
+test "each time is under a unit from its exact value, and the total is within a half" (
+  rate: Rate,
+  times: List<ShortTime>,
+) {
+  converted = convert_all(rate, times.map(time => Time(time)))
+  for at, time in times {
+    expect error_of(rate, time, converted[at]).abs() < rate.theirs
+  }
+
+  expect 2 * error_of(rate, times.sum(time => Int(time)), converted.sum()).abs() <= rate.theirs
+}
