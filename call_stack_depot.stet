@@ -16,6 +16,7 @@ import ./handle as handles
 import ./ledger { Ledger }
 import ./merging { Incoming, Merge, are_translated, total_of }
 import ./ranking
+import ./rate as rates
 import ./report as reports { Workspace }
 import ./saved
 import ./threads { Threads }
@@ -26,6 +27,8 @@ pub type ThreadId = threads.ThreadId
 pub type Time = ledger.Time
 pub type Handle = handles.Handle
 pub type HandleMap = merging.HandleMap
+pub type Rate = rates.Rate
+pub type UnitCount = rates.UnitCount
 pub type Function = reports.Function
 pub type FunctionTime = reports.FunctionTime
 
@@ -239,10 +242,14 @@ pub spec fn Depot.is_merged(self, earlier: Depot, map: HandleMap) -> Bool {
 // runs numbered their frames differently, pass a translate that turns the other's frames into this
 // one's. Stacks that don't fit are shortened, with the space going to those that the other stored
 // first.
+//
+// If the runs were timed in different units, pass a rate. A time that doesn't convert exactly
+// becomes the number just below or just above, so that the total is rounded only once.
 pub fn Depot.merge(
   edit self,
   other: Depot,
   translate: fn(Frame) -> Frame = unchanged,
+  rate: Rate = rates.one_for_one,
 ) -> ignorable HandleMap fails TimeOverflow {
   claim fails == ((old self).total_time() + other.total_time() > Int.max_value())
   claim if fails { identical(self, old self) }
@@ -253,12 +260,13 @@ pub fn Depot.merge(
   claim if succeeds { @is_merged(old self, result) }
   claim if succeeds { are_translated(result.merged, other.nodes(), translate) }
 
-  @ledger.check_room(other.total_time())
+  @ledger.check_room(rate.convert(other.total_time()))
   var merge = Merge.begin(
     edit @table,
     edit @ledger,
     other.table.size,
     other.ledger.times_at(other.table, handles.root),
+    rate,
   )
   proof saved.nodes_have_total(other.table, other.ledger)
   for node in handles.root + 1..other.table.size + 1 {
@@ -295,6 +303,7 @@ pub fn Depot.merge_bytes(
   edit self,
   bytes: [u8],
   translate: fn(Frame) -> Frame = unchanged,
+  rate: Rate = rates.one_for_one,
 ) -> ignorable HandleMap fails Unreadable | TimeOverflow {
   spec nodes = saved.nodes_in(bytes)
   claim succeeds
@@ -306,8 +315,8 @@ pub fn Depot.merge_bytes(
   claim if succeeds { are_translated(result.merged, nodes, translate) }
 
   summary = saved.check(bytes)
-  @ledger.check_room(summary.total_time)
-  var merge = Merge.begin(edit @table, edit @ledger, summary.frame_count, summary.root_times)
+  @ledger.check_room(rate.convert(summary.total_time))
+  var merge = Merge.begin(edit @table, edit @ledger, summary.frame_count, summary.root_times, rate)
   var reader = copy summary.reader
   for number in handles.root + 1..summary.frame_count + 1 {
     // The merge has had the nodes before this one, and the reader is at it.

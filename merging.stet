@@ -5,6 +5,7 @@ part proofs/merging
 import ./frame_table { FrameTable }
 import ./handle { Frame, Handle, Node, root }
 import ./ledger { Ledger, NodeTimes }
+import ./rate { Converter, Rate }
 
 // Says which handle of a merged depot stands for each handle of the depot that was added to it. For
 // a trim, that's the same depot as it was before.
@@ -81,6 +82,7 @@ pub type Merge {
   handles: List<Handle>,
   batch: [Incoming; batch_size],
   waiting: Size,
+  converter: Converter,
   // The nodes that have been added so far, and the ledger as it was before them.
   pub readonly added: ProofOnly<List<Incoming>>,
   pub readonly before: ProofOnly<Ledger>,
@@ -91,12 +93,14 @@ pub spec fn Merge.agrees_with(self, table: FrameTable, ledger: Ledger) -> Bool {
   @waiting < batch_size and @is_pending() and is_stored(@handles, @added, @before, table, ledger)
 }
 
-// Begins with the time of the other depot's empty stack. The ledger has to have room for its total.
+// Begins with the time of the other depot's empty stack. The ledger has to have room for that
+// depot's converted total.
 pub fn Merge.begin(
   edit table: FrameTable,
   edit ledger: Ledger,
   frame_count: Node,
   root_times: NodeTimes,
+  rate: Rate,
 ) -> Merge {
   proved require ledger.agrees_with(table.tallies())
   proved require ledger.total + root_times.whole + root_times.shortened <= Int.max_value()
@@ -104,15 +108,16 @@ pub fn Merge.begin(
   claim result.added == [Incoming { caller: root, frame: 0, times: root_times }]
   claim identical(result.before, old ledger)
 
-  var handles = List<Handle>()
+  var handles = List<Handle>(), converter = Converter(rate)
   handles.reserve_exact(Int(frame_count) + 1)
   handles.push(Handle.whole(root))
-  charge(edit table, edit ledger, Handle.whole(root), root_times)
+  charge(edit table, edit ledger, Handle.whole(root), converter.convert(root_times))
   unused = Incoming { caller: root, frame: 0, times: NodeTimes { whole: 0, shortened: 0 } }
   Merge {
     handles,
     batch: [unused; batch_size],
     waiting: 0,
+    converter,
     added: proof_only([Incoming { ..unused, times: root_times }]),
     before: proof_only(old ledger),
   }
@@ -151,6 +156,10 @@ simd fn Merge.flush(edit self, edit table: FrameTable, edit ledger: Ledger) {
   claim @added == old @added and identical(@before, old @before)
 
   @prefetch(table)
+  if @converter.changes_times() {
+    for edit node in @batch[..@waiting] { node.times = @converter.convert(node.times) }
+  }
+
   for at, node in @batch[..@waiting] {
     invariant @handles.size == old @handles.size + at and table.extends(old table)
     invariant is_stored(@handles, @added, @before, table, ledger)

@@ -20,6 +20,8 @@ pub type Converter { rate: Rate, their_total: Time = 0, our_total: Time = 0 }
 
 pub fn Converter.new(rate: Rate) -> Converter { Converter { rate } }
 
+pub fn Converter.changes_times(self) -> Bool { @rate.ours != @rate.theirs }
+
 // The caller has to have checked that the run's total can be converted.
 pub inline fn Converter.convert(edit self, times: NodeTimes) -> NodeTimes {
   whole = @convert_time(times.whole)

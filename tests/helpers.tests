@@ -1,6 +1,6 @@
 // Generated samples, and the comparison of a depot with the model.
 
-import call_stack_depot { Depot, FunctionTime, Handle, Options, allowance_for }
+import call_stack_depot { Depot, FunctionTime, Handle, HandleMap, Options, allowance_for }
 import ./model { Model, Row }
 
 // With few frames, stacks often overlap and recurse. With little room, depots often fill up.
@@ -43,6 +43,24 @@ pub fn depot_a() -> Depot {
   expect depot.record(0, [1, 4], time: 9).number == 8
   expect depot.record(0, [7, 8], time: 2).number == 1
   depot
+}
+
+pub fn handle_in(depot: Depot, number: u32) -> Handle {
+  depot.handle(number) else panic("the depot has no handle {number}")
+}
+
+pub fn time_of(depot: Depot, number: u32) -> Int { depot.time_of(handle_in(depot, number)) }
+
+// The stored stacks, in the order of their handles.
+pub fn stacks_of(depot: Depot) -> List<List<u64>> {
+  List.filled_by(depot.size(), n => depot.expand(handle_in(depot, u32(2 * n + 2))))
+}
+
+// What the map gives for each old number that it has.
+pub fn new_numbers(map: HandleMap) -> List<u32> {
+  var numbers = List<u32>()
+  while map.get_by_number(u32(numbers.size)) is some(handle) { numbers.push(handle.number) }
+  numbers
 }
 
 // A depot and a model that have been given the same samples, and the handle of each sample.

@@ -1,24 +1,9 @@
-import call_stack_depot { Depot, Handle, HandleMap, HeldDontFit, HeldOutOfRange, TimeOverflow }
-import ./helpers { Room, Run, Setup, Step, depot_a, depot_with_room, expect_same, rows }
+import call_stack_depot { Depot, Handle, HeldDontFit, HeldOutOfRange, TimeOverflow }
+import ./helpers {
+  Room, Run, Setup, Step, depot_a, depot_with_room, expect_same, handle_in, new_numbers, rows,
+  stacks_of, time_of,
+}
 import ./model { Row, Sample }
-
-fn handle_in(depot: Depot, number: u32) -> Handle {
-  depot.handle(number) else panic("the depot has no handle {number}")
-}
-
-fn time_of(depot: Depot, number: u32) -> Int { depot.time_of(handle_in(depot, number)) }
-
-// The stored stacks, in the order of their handles.
-fn stacks_of(depot: Depot) -> List<List<u64>> {
-  List.filled_by(depot.size(), n => depot.expand(handle_in(depot, u32(2 * n + 2))))
-}
-
-// What the map gives for each old number that it has.
-fn new_numbers(map: HandleMap) -> List<u32> {
-  var numbers = List<u32>()
-  while map.get_by_number(u32(numbers.size)) is some(handle) { numbers.push(handle.number) }
-  numbers
-}
 
 test "a trim keeps the heaviest frames, and later samples use the room" {
   var depot = depot_a()
