@@ -1,6 +1,6 @@
 // Generated samples, and the comparison of a depot with the model.
 
-import call_stack_depot { Depot, FunctionTime, Handle, HandleMap, Options, allowance_for }
+import call_stack_depot { Depot, FunctionTime, Handle, HandleMap, Options, Rate, allowance_for }
 import ./model { Model, Row }
 
 // With few frames, stacks often overlap and recurse. With little room, depots often fill up.
@@ -31,6 +31,11 @@ pub fn Step.apply(self, edit stack: List<u64>) {
   stack.truncate(max(stack.size - @returns, 0))
   for frame in @calls.first_items(4) { stack.push(frame) }
 }
+
+// With small numbers, times often convert exactly or come to a half.
+pub data SmallRate { ours: Int where 1 <= it <= 12, theirs: Int where 1 <= it <= 12 }
+
+pub fn SmallRate.rate(self) -> Rate { Rate { ours: @ours, theirs: @theirs } }
 
 pub fn depot_with_room(capacity: Int, options: Options = Options {}) -> Depot {
   Depot.new(allowance_for(capacity, options), options)

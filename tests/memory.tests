@@ -1,4 +1,4 @@
-import call_stack_depot { Depot, Handle, Options, allowance_for }
+import call_stack_depot { Depot, Handle, Options, Rate, allowance_for }
 import sim
 
 // The allowance is divided by sizes that are written by hand, so this checks them against the heap.
@@ -33,6 +33,10 @@ test "a merge only takes four bytes for each of the other's frames, for its map"
   bytes = other.to_bytes()
   expect sim.bytes_allocated(() => { depot.merge(other) }) < 4 * 10_000 + 1000
   expect sim.bytes_allocated(() => { depot.merge_bytes(bytes) }) < 4 * 10_000 + 1000
+
+  rate = Rate { ours: 5, theirs: 12 }
+  expect sim.bytes_allocated(() => { depot.merge(other, rate: rate) }) < 4 * 10_000 + 1000
+  expect sim.bytes_allocated(() => { depot.merge_bytes(bytes, rate: rate) }) < 4 * 10_000 + 1000
 }
 
 test "a new window takes no memory" {

@@ -1,6 +1,6 @@
-import call_stack_depot { TimeOverflow }
+import call_stack_depot { Rate, TimeOverflow }
 import random
-import ./helpers { Run, Setup, Step, depot_with_room, expect_same }
+import ./helpers { Run, Setup, SmallRate, Step, depot_with_room, expect_same }
 import ./model { Model }
 
 test "runs that loaded the program at different addresses add up" {
@@ -49,17 +49,20 @@ test "merging agrees with recording the other's samples" (
   setups: [Setup; 2],
   steps: [List<Step>; 3],
   divisor: Divisor,
+  given: SmallRate?,
   is_saved: Bool,
 ) {
   var ours = Run(setups[0], steps[0])
   theirs = Run(setups[1], steps[1])
+  rate = given?.rate() else Rate { ours: 1, theirs: 1 }
   map = if is_saved {
-    ours.depot.merge_bytes(theirs.depot.to_bytes(), frame => frame / divisor)
+    ours.depot.merge_bytes(theirs.depot.to_bytes(), frame => frame / divisor, rate)
   } else {
-    ours.depot.merge(theirs.depot, frame => frame / divisor)
+    ours.depot.merge(theirs.depot, frame => frame / divisor, rate)
   }
 
-  for index, sample in ours.model.merge(theirs.model, frame => frame / divisor) {
+  converted = theirs.model.converted(rate.ours, rate.theirs)
+  for index, sample in ours.model.merge(converted, frame => frame / divisor) {
     handle = try map.get(theirs.handles[index])
     expect ours.depot.expand(handle) == sample.stack
     expect handle.is_shortened() == sample.is_shortened
@@ -90,12 +93,13 @@ test "merges that end around a batch's edge agree with the model" {
   frame_count = each(63, 64, 65, 128, 150)
   theirs = random_run(frame_count, frame_count, 1)
   var ours = random_run(each(100, 300), 30, 2)
+  rate = each(Rate { ours: 1, theirs: 1 }, Rate { ours: 2, theirs: 7 })
   if each(false, true) {
-    ours.depot.merge_bytes(theirs.depot.to_bytes())
+    ours.depot.merge_bytes(theirs.depot.to_bytes(), rate: rate)
   } else {
-    ours.depot.merge(theirs.depot)
+    ours.depot.merge(theirs.depot, rate: rate)
   }
 
-  _ = ours.model.merge(theirs.model, frame => frame)
+  _ = ours.model.merge(theirs.model.converted(rate.ours, rate.theirs), frame => frame)
   expect_same(edit ours.depot, ours.model)
 }

@@ -33,6 +33,23 @@ pub fn Model.merge(edit self, other: Model, translate: fn(u64) -> u64) -> List<S
   )
 }
 
+// The same samples in another unit. Each handle, in order, gets what its time adds to the rounded
+// running total, and its first sample carries all of that.
+pub fn Model.converted(self, ours: Int, theirs: Int) -> Model {
+  var model = Model { ..self, samples: @samples.map(sample => Sample { ..sample, time: 0 }) }
+  var running_total = 0
+  for stack in [List<u64>()] + @prefixes {
+    for is_shortened in [false, true] {
+      at = model.samples.find(Sample { stack, is_shortened, time: 0 }) else continue
+      running_total += @stack_times().get((stack, is_shortened)) else 0
+      rounded = (2 * running_total * ours + theirs) / (2 * theirs)
+      model.samples[at].time = rounded - model.total_time()
+    }
+  }
+
+  model
+}
+
 // Keeps the held stacks' prefixes and then the heaviest others, and charges each sample again. It
 // returns false if the held ones don't fit.
 pub fn Model.trim(edit self, limit: Int, held: [List<u64>]) -> Bool {

@@ -57,6 +57,21 @@ pub fn PlainDepot.merge(edit self, other: PlainDepot) -> List<Int> {
   numbers
 }
 
+// The same depot in another unit, or none if its total would be over the limit. What's left of each
+// time is carried to the next, starting with half a unit.
+pub fn PlainDepot.converted(self, ours: Int, theirs: Int, limit: Int) -> PlainDepot? {
+  var converted = copy self, carry = i128(theirs / 2), total = i128(0)
+  for edit time in converted.times {
+    due = i128(time) * ours + carry
+    carry = due % theirs
+    total += due / theirs
+    if total > limit { return none }
+    time = Int(due / theirs)
+  }
+
+  converted
+}
+
 // The nodes of a handle's stack and of its prefixes, apart from the empty one.
 fn PlainDepot.path(self, number: Int) -> List<Int> {
   var nodes = List<Int>(), node = number / 2

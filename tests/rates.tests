@@ -1,5 +1,5 @@
 import call_stack_depot { Depot, Frame, HandleMap, Rate, TimeOverflow, unchanged }
-import ./helpers { depot_with_room, new_numbers, stacks_of, time_of }
+import ./helpers { Run, Setup, SmallRate, Step, depot_with_room, new_numbers, stacks_of, time_of }
 
 const most_units = (1 << 32) - 1
 
@@ -137,4 +137,26 @@ test "a rounded total can just reach the limit" {
   expect depot.to_bytes() == before
   way.merge(edit depot, other, Rate { ours: 4, theirs: 5 })
   expect depot.total_time() == Int.max_value()
+}
+
+type Factor = Int where 1 <= it <= most_units / 12
+
+test "both ways and equal rates give one result, and any other rate has the same stacks and map" (
+  setups: [Setup; 2],
+  steps: [List<Step>; 2],
+  small: SmallRate,
+  factor: Factor,
+  another: Rate,
+) {
+  ours = Run(setups[0], steps[0]).depot
+  theirs = Run(setups[1], steps[1]).depot
+  var direct = copy ours, saved = copy ours, different = copy ours
+  numbers = new_numbers(direct.merge(theirs, rate: small.rate()))
+
+  equal = Rate { ours: small.ours * factor, theirs: small.theirs * factor }
+  expect new_numbers(saved.merge_bytes(theirs.to_bytes(), rate: equal)) == numbers
+  expect saved.to_bytes() == direct.to_bytes()
+
+  expect new_numbers(different.merge(theirs, rate: another)) == numbers
+  expect stacks_of(different) == stacks_of(direct)
 }

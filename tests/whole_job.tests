@@ -1,6 +1,6 @@
 // Compares every answer of a profiler's whole job with the plain depot's.
 
-import call_stack_depot { Depot, Handle, HeldDontFit }
+import call_stack_depot { Depot, Handle, HeldDontFit, Rate, TimeOverflow }
 import random
 import ../bench/server { Server, function_of }
 import ./helpers { depot_with_room, rows }
@@ -27,6 +27,25 @@ fn Both.merge(edit self, other: Both, is_saved: Bool) {
   expect bytes == other.plain.to_bytes()
   map = if is_saved { @depot.merge_bytes(bytes) } else { @depot.merge(other.depot) }
   for old_number, number in @plain.merge(other.plain) {
+    expect map.get(other.handle(old_number)) == @handle(number)
+  }
+}
+
+fn Both.merge_at(edit self, other: Both, is_saved: Bool, rate: Rate) {
+  room = Int.max_value() - @depot.total_time()
+  converted = other.plain.converted(rate.ours, rate.theirs, room) else {
+    expect @depot.merge(other.depot, rate: rate) fails TimeOverflow {}
+    expect @depot.merge_bytes(other.depot.to_bytes(), rate: rate) fails TimeOverflow {}
+    return
+  }
+
+  map = if is_saved {
+    @depot.merge_bytes(other.depot.to_bytes(), rate: rate)
+  } else {
+    @depot.merge(other.depot, rate: rate)
+  }
+
+  for old_number, number in @plain.merge(converted) {
     expect map.get(other.handle(old_number)) == @handle(number)
   }
 }
@@ -114,6 +133,23 @@ test "generated runs agree with the plain depot" (ours: Shape, theirs: Shape, is
   // Recording goes on after a merge and a report, and finds what the merge stored.
   first.record_shape(Shape { ..theirs, frame_shift: ours.frame_shift })
   first.expect_same(frame => frame % 7)
+}
+
+test "generated runs at any rates agree with the plain depot" (
+  ours: Shape,
+  theirs: Shape,
+  merges: [(Rate, Bool); 2],
+) {
+  var first = Both.new(ours.capacity), second = Both.new(theirs.capacity)
+  first.record_shape(ours)
+  second.record_shape(Shape { ..theirs, frame_shift: ours.frame_shift })
+  for (rate, is_saved) in merges {
+    first.merge_at(second, is_saved, rate)
+    first.expect_same(frame => frame)
+
+    // A trim leaves stacks that have both whole and shortened time.
+    second.trim(second.depot.size() / 2, [])
+  }
 }
 
 data Period {
