@@ -150,16 +150,21 @@ pub fn Merge.finish(take self, edit table: FrameTable, edit ledger: Ledger) -> H
   HandleMap { handles: @handles, merged: @added }
 }
 
-simd fn Merge.flush(edit self, edit table: FrameTable, edit ledger: Ledger) {
+inline fn Merge.flush(edit self, edit table: FrameTable, edit ledger: Ledger) {
+  if @converter.changes_times() { @convert_batch() }
+  @store_batch(edit table, edit ledger)
+}
+
+fn Merge.convert_batch(edit self) {
+  for edit node in @batch[..@waiting] { node.times = @converter.convert(node.times) }
+}
+
+simd fn Merge.store_batch(edit self, edit table: FrameTable, edit ledger: Ledger) {
   proved require @is_pending() and is_stored(@handles, @added, @before, table, ledger)
   claim @waiting == 0 and @agrees_with(table, ledger) and table.extends(old table)
   claim @added == old @added and identical(@before, old @before)
 
   @prefetch(table)
-  if @converter.changes_times() {
-    for edit node in @batch[..@waiting] { node.times = @converter.convert(node.times) }
-  }
-
   for at, node in @batch[..@waiting] {
     invariant @handles.size == old @handles.size + at and table.extends(old table)
     invariant is_stored(@handles, @added, @before, table, ledger)

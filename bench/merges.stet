@@ -1,0 +1,39 @@
+// Times merges of a full depot of a server's stacks, with and without a rate. Its argument is the
+// allowance in MiB, which is 64 by default.
+import call_stack_depot { Depot, Rate }
+import ./server { Server }
+
+const rounds = 9
+
+// Each round merges into an empty depot.
+inline fn time_merge<E>(label: Str, allowance: Size, merge: fn(edit Depot) fails E) {
+  var micros = List<Int>(), total = 0
+  for _ in 0..rounds {
+    var depot = Depot.new(allowance)
+    start = Clock.monotonic()
+    merge(edit depot)
+    micros.push((Clock.monotonic() - start).micros())
+    total = depot.total_time()
+  }
+
+  median = F64(micros.sorted()[rounds / 2]) / 1000.0
+  Console.print("{label.pad_end(24)}{median.to_fixed(1).pad_start(8)} ms  total {total}")
+}
+
+fn main() {
+  allowance = ((Env.args().first()?.to_int()) else 64) << 20
+  var other = Depot.new(allowance), server = Server.new(32, seed: 1)
+  while other.size() < other.capacity() {
+    _ = other.record(0, server.stack(server.advance()), time: 2_400_001)
+  }
+
+  bytes = other.to_bytes()
+  time_merge("merge", allowance, (edit depot) => { depot.merge(other) })
+  time_merge("merge_bytes", allowance, (edit depot) => { depot.merge_bytes(bytes) })
+
+  rate = Rate { ours: 5, theirs: 12 }
+  time_merge("merge, 5 for 12", allowance, (edit depot) => { depot.merge(other, rate: rate) })
+  time_merge("merge_bytes, 5 for 12", allowance, (edit depot) => {
+    depot.merge_bytes(bytes, rate: rate)
+  })
+}
