@@ -14,7 +14,7 @@ import ./allowance
 import ./frame_table { FrameTable }
 import ./handle as handles
 import ./ledger { Ledger }
-import ./merging { Incoming, Merge, are_translated, total_of }
+import ./merging { Incoming, Merge, are_translated, at_rate, total_of }
 import ./ranking
 import ./rate as rates
 import ./report as reports { Workspace }
@@ -251,16 +251,18 @@ pub fn Depot.merge(
   translate: fn(Frame) -> Frame = unchanged,
   rate: Rate = rates.one_for_one,
 ) -> ignorable HandleMap fails TimeOverflow {
-  claim fails == ((old self).total_time() + other.total_time() > Int.max_value())
+  spec total = (old self).total_time() + rate.nearest(other.total_time())
+  claim fails == (total > Int.max_value())
   claim if fails { identical(self, old self) }
+  claim if succeeds { @total_time() == total }
+  claim if succeeds { @is_merged(old self, result) }
   claim if succeeds {
-    @total_time() == (old self).total_time() + other.total_time()
+    are_translated(result.merged, at_rate(other.nodes(), rate), translate)
   }
 
-  claim if succeeds { @is_merged(old self, result) }
-  claim if succeeds { are_translated(result.merged, other.nodes(), translate) }
-
   @ledger.check_room(rate.convert(other.total_time()))
+  proof saved.nodes_have_total(other.table, other.ledger)
+  proof merging.total_rises(other.nodes(), handles.root, rate)
   var merge = Merge.begin(
     edit @table,
     edit @ledger,
@@ -268,14 +270,13 @@ pub fn Depot.merge(
     other.ledger.times_at(other.table, handles.root),
     rate,
   )
-  proof saved.nodes_have_total(other.table, other.ledger)
   for node in handles.root + 1..other.table.size + 1 {
     invariant merge.agrees_with(@table, @ledger) and @table.extends(old @table)
-    invariant identical(merge.before, old @ledger)
+    invariant identical(merge.before, old @ledger) and merge.rate() == rate
     invariant merge.added.size == node and total_of(merge.added) == total_of(other.nodes()[..node])
     invariant are_translated(merge.added, other.nodes()[..node], translate)
 
-    proof merging.total_rises(other.nodes(), node)
+    proof merging.total_rises(other.nodes(), node, rate)
     caller = other.table.caller(node)
     frame = translate(other.table.frame(node))
     merge.add(edit @table, edit @ledger, Incoming {
@@ -285,6 +286,7 @@ pub fn Depot.merge(
     })
   }
 
+  proof merging.rate_ignores_frames(merge.added, other.nodes(), translate, rate)
   merge.finish(edit @table, edit @ledger)
 }
 
@@ -306,31 +308,36 @@ pub fn Depot.merge_bytes(
   rate: Rate = rates.one_for_one,
 ) -> ignorable HandleMap fails Unreadable | TimeOverflow {
   spec nodes = saved.nodes_in(bytes)
-  claim succeeds
-    == (saved.is_readable(bytes) and (old self).total_time() + total_of(nodes) <= Int.max_value())
+  spec total = (old self).total_time() + rate.nearest(total_of(nodes))
+  claim succeeds == (saved.is_readable(bytes) and total <= Int.max_value())
   claim (fails Unreadable) == not saved.is_readable(bytes)
   claim if fails { identical(self, old self) }
-  claim if succeeds { @total_time() == (old self).total_time() + total_of(nodes) }
+  claim if succeeds { @total_time() == total }
   claim if succeeds { @is_merged(old self, result) }
-  claim if succeeds { are_translated(result.merged, nodes, translate) }
+  claim if succeeds {
+    are_translated(result.merged, at_rate(nodes, rate), translate)
+  }
 
   summary = saved.check(bytes)
   @ledger.check_room(rate.convert(summary.total_time))
+  proof merging.total_rises(nodes, handles.root, rate)
   var merge = Merge.begin(edit @table, edit @ledger, summary.frame_count, summary.root_times, rate)
   var reader = copy summary.reader
   for number in handles.root + 1..summary.frame_count + 1 {
     // The merge has had the nodes before this one, and the reader is at it.
     invariant merge.agrees_with(@table, @ledger) and @table.extends(old @table)
-    invariant identical(merge.before, old @ledger) and reader.is_before(bytes, number)
+    invariant identical(merge.before, old @ledger) and merge.rate() == rate
+    invariant reader.is_before(bytes, number)
     invariant merge.added.size == number and total_of(merge.added) == total_of(nodes[..number])
     invariant are_translated(merge.added, nodes[..number], translate)
 
     node = reader.read_node(bytes, number)
     prove node == nodes[number]
-    proof merging.total_rises(nodes, number)
+    proof merging.total_rises(nodes, number, rate)
     merge.add(edit @table, edit @ledger, Incoming { ..node, frame: translate(node.frame) })
   }
 
+  proof merging.rate_ignores_frames(merge.added, nodes, translate, rate)
   merge.finish(edit @table, edit @ledger)
 }
 

@@ -5,14 +5,14 @@ part proofs/merging
 import ./frame_table { FrameTable }
 import ./handle { Frame, Handle, Node, root }
 import ./ledger { Ledger, NodeTimes }
-import ./rate { Converter, Rate }
+import ./rate as rates { Converter, Rate }
 
 // Says which handle of a merged depot stands for each handle of the depot that was added to it. For
 // a trim, that's the same depot as it was before.
 pub type HandleMap {
   // Indexed by the added depot's nodes.
   internal readonly handles: List<Handle>,
-  // Those nodes, as they came in.
+  // Those nodes, once they were translated and converted.
   internal readonly merged: ProofOnly<List<Incoming>>,
 }
 
@@ -75,6 +75,19 @@ pub spec fn total_of(nodes: [Incoming]) -> Int {
   nodes.sum(node => node.times.whole + node.times.shortened)
 }
 
+// The same nodes, with the times that a merge at this rate gives them.
+pub spec fn at_rate(nodes: [Incoming], rate: Rate) -> [Incoming] {
+  claim result.size == nodes.size
+  claim every at, node in result {
+    node.caller == nodes[at].caller and node.frame == nodes[at].frame
+  }
+
+  last = nodes.last() else return []
+  earlier = nodes[..nodes.size - 1]
+  at_rate(earlier, rate)
+    + [Incoming { ..last, times: rate.times_after(total_of(earlier), last.times) }]
+}
+
 const batch_size = 64
 
 // A merge that's in progress. Each of its calls has to be given the same table and ledger.
@@ -88,9 +101,16 @@ pub type Merge {
   pub readonly before: ProofOnly<Ledger>,
 }
 
+pub spec fn Merge.rate(self) -> Rate { @converter.rate }
+
 // Whether each node that was added is either waiting in the batch, or stored and charged.
 pub spec fn Merge.agrees_with(self, table: FrameTable, ledger: Ledger) -> Bool {
-  @waiting < batch_size and @is_pending() and is_stored(@handles, @added, @before, table, ledger)
+  @waiting < batch_size and @is_under_way(table, ledger)
+}
+
+// Whether a total can be converted, and then added to a ledger's.
+pub spec fn has_room(ledger: Ledger, total: Int, rate: Rate) -> Bool {
+  total <= Int.max_value() and ledger.total + rate.nearest(total) <= Int.max_value()
 }
 
 // Begins with the time of the other depot's empty stack. The ledger has to have room for that
@@ -103,10 +123,10 @@ pub fn Merge.begin(
   rate: Rate,
 ) -> Merge {
   proved require ledger.agrees_with(table.tallies())
-  proved require ledger.total + root_times.whole + root_times.shortened <= Int.max_value()
+  proved require has_room(ledger, root_times.whole + root_times.shortened, rate)
   claim result.agrees_with(table, ledger) and table.extends(old table)
   claim result.added == [Incoming { caller: root, frame: 0, times: root_times }]
-  claim identical(result.before, old ledger)
+  claim identical(result.before, old ledger) and result.rate() == rate
 
   var handles = List<Handle>(), converter = Converter(rate)
   handles.reserve_exact(Int(frame_count) + 1)
@@ -126,11 +146,19 @@ pub fn Merge.begin(
 // Adds the other depot's next node.
 pub inline fn Merge.add(edit self, edit table: FrameTable, edit ledger: Ledger, node: Incoming) {
   proved require @agrees_with(table, ledger) and node.caller < @added.size
-  proved require @before.total + total_of(@added + [node]) <= Int.max_value()
+  proved require has_room(@before, total_of(@added + [node]), @rate())
   claim @agrees_with(table, ledger) and table.extends(old table)
   claim @added == old @added + [node] and identical(@before, old @before)
+  claim @rate() == (old self).rate()
 
-  proof later_nodes_are_ignored(@handles, @added, node, @before, table, ledger)
+  proof later_nodes_are_ignored(
+    @handles,
+    @converted(),
+    at_rate(@added + [node], @rate())[@added.size],
+    @before,
+    table,
+    ledger,
+  )
   @added = proof_only(@added + [node])
   @batch[@waiting] = node
   @waiting += 1
@@ -140,34 +168,61 @@ pub inline fn Merge.add(edit self, edit table: FrameTable, edit ledger: Ledger, 
 pub fn Merge.finish(take self, edit table: FrameTable, edit ledger: Ledger) -> HandleMap {
   proved require @agrees_with(table, ledger)
   claim table.extends(old table) and ledger.agrees_with(table.tallies())
-  claim result.merged == @added and result.agrees_with(table)
-  claim ledger.total == @before.total + total_of(@added)
+  claim result.merged == at_rate(@added, @rate()) and result.agrees_with(table)
+  claim ledger.total == @before.total + @rate().nearest(total_of(@added))
   claim every handle: Handle {
     ledger.charged_to(handle) == @before.charged_to(handle) + result.time_given_to(handle)
   }
 
   @flush(edit table, edit ledger)
-  HandleMap { handles: @handles, merged: @added }
+  proof total_is_rounded_once(@added, @rate())
+  HandleMap { handles: @handles, merged: proof_only(@converted()) }
 }
 
 inline fn Merge.flush(edit self, edit table: FrameTable, edit ledger: Ledger) {
+  proved require @is_under_way(table, ledger)
+  claim @waiting == 0 and @agrees_with(table, ledger) and table.extends(old table)
+  claim @added == old @added and identical(@before, old @before) and @rate() == (old self).rate()
+
+  proof total_is_rounded_once(@added, @rate())
+  proof times_are_unchanged(@added, @rate())
   if @converter.changes_times() { @convert_batch() }
   @store_batch(edit table, edit ledger)
 }
 
 fn Merge.convert_batch(edit self) {
-  for edit node in @batch[..@waiting] { node.times = @converter.convert(node.times) }
+  proved require @has_waiting(@added) and has_room(@before, total_of(@added), @rate())
+  proved require @converter.their_total == total_of(@added[..@handles.size])
+  claim @has_waiting(@converted()) and @converter.their_total == total_of(@added)
+  claim identical(self, Merge { ..old self, batch: @batch, converter: @converter })
+  claim @rate() == (old self).rate()
+
+  for at in 0..@waiting {
+    invariant @converter.their_total == total_of(@added[..@handles.size + at])
+      and @rate() == (old self).rate()
+    invariant every place in 0..@waiting {
+      @batch[place] == (if place < at { @converted() } else { @added })[@handles.size + place]
+    }
+
+    spec node = @handles.size + at
+    proof total_rises(@added, node, @rate())
+    proof node_is_converted(@added, @rate(), node)
+    @batch[at].times = @converter.convert(@batch[at].times)
+  }
 }
 
 simd fn Merge.store_batch(edit self, edit table: FrameTable, edit ledger: Ledger) {
-  proved require @is_pending() and is_stored(@handles, @added, @before, table, ledger)
-  claim @waiting == 0 and @agrees_with(table, ledger) and table.extends(old table)
-  claim @added == old @added and identical(@before, old @before)
+  spec nodes = (old self).converted()
+  proved require @has_waiting(nodes) and is_stored(@handles, nodes, @before, table, ledger)
+  proved require are_in_order(nodes) and @before.total + total_of(nodes) <= Int.max_value()
+  claim @handles.size == nodes.size and is_stored(@handles, nodes, @before, table, ledger)
+  claim identical(self, Merge { ..old self, handles: @handles, waiting: 0 })
+  claim table.extends(old table)
 
   @prefetch(table)
   for at, node in @batch[..@waiting] {
     invariant @handles.size == old @handles.size + at and table.extends(old table)
-    invariant is_stored(@handles, @added, @before, table, ledger)
+    invariant is_stored(@handles, nodes, @before, table, ledger)
 
     spec (handles_before, table_before) = (@handles, table)
 
@@ -179,8 +234,8 @@ simd fn Merge.store_batch(edit self, edit table: FrameTable, edit ledger: Ledger
 
     @handles.push(handle)
     charge(edit table, edit ledger, handle, node.times)
-    proof next_is_placed(handles_before, @added, table_before, table, handle)
-    proof next_is_charged(handles_before, @added, handle)
+    proof next_is_placed(handles_before, nodes, table_before, table, handle)
+    proof next_is_charged(handles_before, nodes, handle)
   }
 
   @waiting = 0

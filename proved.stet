@@ -4,7 +4,8 @@
 import ./call_stack_depot {
   Depot, Frame, FrameLimit, Function, FunctionTime, Handle, HandleMap, ThreadId, Time,
 }
-import ./merging { are_translated }
+import ./merging { are_translated, times_are_unchanged }
+import ./rate { one_for_one }
 import ./report { inclusive_time, is_report_of }
 
 pub data Sample { thread: ThreadId, stack: List<Frame>, time: Time }
@@ -173,6 +174,7 @@ pub fn merge_either_way(
     depot.merge(other, translate)
   }
 
+  proof times_are_unchanged(other.nodes(), one_for_one)
   proof given_time_is_mapped(map, other)
   map
 }

@@ -7,17 +7,17 @@ const rounds = 9
 
 // Each round merges into an empty depot.
 inline fn time_merge<E>(label: Str, allowance: Size, merge: fn(edit Depot) fails E) {
-  var micros = List<Int>(), total = 0
+  var micros = List<Int>(), longest = 0
   for _ in 0..rounds {
     var depot = Depot.new(allowance)
     start = Clock.monotonic()
     merge(edit depot)
     micros.push((Clock.monotonic() - start).micros())
-    total = depot.total_time()
+    longest = depot.report()[0].inclusive
   }
 
   median = F64(micros.sorted()[rounds / 2]) / 1000.0
-  Console.print("{label.pad_end(24)}{median.to_fixed(1).pad_start(8)} ms  total {total}")
+  Console.print("{label.pad_end(24)}{median.to_fixed(1).pad_start(8)} ms  longest {longest}")
 }
 
 fn main() {

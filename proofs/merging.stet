@@ -2,12 +2,27 @@
 
 part of merging
 
-spec fn Merge.is_pending(self) -> Bool {
+spec fn Merge.converted(self) -> [Incoming] { at_rate(@added, @rate()) }
+
+// A batch is converted just before it's stored, and only if that would change its times.
+spec fn Merge.is_under_way(self, table: FrameTable, ledger: Ledger) -> Bool {
+  @has_waiting(@added)
+    and are_in_order(@added)
+    and has_room(@before, total_of(@added), @rate())
+    and (not @converter.changes_times()
+      or @converter.their_total == total_of(@added[..@handles.size]))
+    and is_stored(@handles, @converted(), @before, table, ledger)
+}
+
+// Whether the batch has those of these nodes that have no handle yet.
+spec fn Merge.has_waiting(self, nodes: [Incoming]) -> Bool {
   @waiting <= batch_size
-    and @added.size == @handles.size + @waiting
-    and (every at in 0..@waiting { @batch[at] == @added[@handles.size + at] })
-    and (every node in 1..@added.size { @added[node].caller < node })
-    and @before.total + total_of(@added) <= Int.max_value()
+    and nodes.size == @handles.size + @waiting
+    and every at in 0..@waiting { @batch[at] == nodes[@handles.size + at] }
+}
+
+spec fn are_in_order(nodes: [Incoming]) -> Bool {
+  every node in 1..nodes.size { nodes[node].caller < node }
 }
 
 // Whether the nodes that have handles are in the table, and their times are in the ledger.
@@ -42,12 +57,56 @@ spec fn share(placed: Handle, times: NodeTimes, handle: Handle) -> Int {
     + (if handle.is_shortened() and handle.node() == placed.node() { times.shortened } else { 0 })
 }
 
-pub proof fn total_rises(nodes: [Incoming], count: Int) {
+pub proof fn total_rises(nodes: [Incoming], count: Int, rate: Rate) {
   require 0 <= count < nodes.size
 
   spec times = nodes[count].times
   claim total_of(nodes[..=count]) == total_of(nodes[..count]) + times.whole + times.shortened
   claim total_of(nodes[..=count]) <= total_of(nodes)
+  claim rate.nearest(total_of(nodes[..=count])) <= rate.nearest(total_of(nodes))
+
+  rates.nearest_rises(rate, total_of(nodes[..=count]), total_of(nodes))
+}
+
+pub proof fn node_is_converted(nodes: [Incoming], rate: Rate, node: Int) {
+  require 0 <= node < nodes.size
+  claim at_rate(nodes, rate)[node].times
+    == rate.times_after(total_of(nodes[..node]), nodes[node].times)
+
+  if node < nodes.size - 1 { node_is_converted(nodes[..nodes.size - 1], rate, node) }
+}
+
+pub proof fn total_is_rounded_once(nodes: [Incoming], rate: Rate) {
+  require rate.nearest(total_of(nodes)) <= Int.max_value()
+  claim total_of(at_rate(nodes, rate)) == rate.nearest(total_of(nodes))
+
+  if nodes.last() is some(last) {
+    earlier = nodes[..nodes.size - 1]
+    rates.nearest_rises(rate, total_of(earlier), total_of(earlier) + last.times.whole)
+    rates.nearest_rises(rate, total_of(earlier) + last.times.whole, total_of(nodes))
+    total_is_rounded_once(earlier, rate)
+  }
+}
+
+pub proof fn times_are_unchanged(nodes: [Incoming], rate: Rate) {
+  claim if rate.ours == rate.theirs { at_rate(nodes, rate) == nodes }
+
+  if nodes.size > 0 { times_are_unchanged(nodes[..nodes.size - 1], rate) }
+}
+
+pub proof fn rate_ignores_frames(
+  nodes: [Incoming],
+  originals: [Incoming],
+  translate: fn(Frame) -> Frame,
+  rate: Rate,
+) {
+  require are_translated(nodes, originals, translate)
+  claim total_of(nodes) == total_of(originals)
+  claim are_translated(at_rate(nodes, rate), at_rate(originals, rate), translate)
+
+  if nodes.size > 0 {
+    rate_ignores_frames(nodes[..nodes.size - 1], originals[..nodes.size - 1], translate, rate)
+  }
 }
 
 proof fn later_nodes_are_ignored(

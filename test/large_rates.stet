@@ -23,6 +23,7 @@ fn merge_both_ways(longest: Int, rate: Rate) {
 
   error = error_of(rate, other.total_time(), direct.total_time())
   ensure(2 * error <= rate.theirs, "the total is the nearest whole number")
+  ensure(direct.report().sum(row => row.own) == direct.total_time(), "a report has all of it")
   other.each_stack((handle, time) => {
     converted = direct.time_of(map.get(handle) else panic("the map has each handle"))
     ensure(error_of(rate, time, converted) < rate.theirs, "each time is under a unit out")

@@ -1,0 +1,40 @@
+// Why rounding a running total keeps each time near its exact value.
+
+part of rate
+
+pub proof fn nearest_is_within_half(rate: Rate, time: Int) {
+  require time >= 0
+  claim -rate.theirs < 2 * (rate.nearest(time) * rate.theirs - time * rate.ours) <= rate.theirs
+}
+
+pub proof fn nearest_rises(rate: Rate, less: Int, more: Int) {
+  require less <= more
+  claim rate.nearest(less) <= rate.nearest(more)
+}
+
+pub proof fn step_is_near(rate: Rate, before: Int, time: Int) {
+  require before >= 0 and time >= 0
+  claim rate.is_near(time, rate.nearest(before + time) - rate.nearest(before))
+
+  nearest_is_within_half(rate, before)
+  nearest_is_within_half(rate, before + time)
+}
+
+pub proof fn exact_time_is_kept(rate: Rate, time: Int, exact: Int, converted: Int) {
+  require time * rate.ours == exact * rate.theirs and rate.is_near(time, converted)
+  claim converted == exact
+}
+
+pub proof fn equal_rates_round_alike(first: Rate, second: Rate, time: Int) {
+  require first.ours * second.theirs == second.ours * first.theirs and time >= 0
+  claim first.nearest(time) == second.nearest(time)
+
+  // Over one denominator, both are within half a unit of the same number.
+  unit = first.theirs * second.theirs
+  exact = time * first.ours * second.theirs
+  prove exact == time * second.ours * first.theirs
+  nearest_is_within_half(first, time)
+  nearest_is_within_half(second, time)
+  prove -unit < 2 * (first.nearest(time) * unit - exact) <= unit
+  prove -unit < 2 * (second.nearest(time) * unit - exact) <= unit
+}
