@@ -2,17 +2,22 @@
 // only here for its proof.
 
 import ./call_stack_depot {
-  Depot, Frame, FrameLimit, Function, FunctionTime, Handle, HandleMap, ThreadId, Time,
+  Depot, Frame, FrameLimit, Function, FunctionTime, Handle, HandleMap, Rate, ThreadId, Time,
 }
-import ./merging { are_translated, times_are_unchanged }
-import ./rate { one_for_one }
+import ./merging { are_translated, at_rate, times_are_unchanged }
+import ./rate { nearest_is_within_half, one_for_one }
 import ./report { inclusive_time, is_report_of }
 
 pub data Sample { thread: ThreadId, stack: List<Frame>, time: Time }
 
 // Anything but a trim that can be done to a depot, whether or not it's refused. The rules hold for
 // every depot, so they begin again with one that has been trimmed.
-pub type Change = record(Sample) | merge(Depot) | merge_bytes(List<u8>) | report | new_window
+pub type Change =
+  | record(Sample)
+  | merge(Depot, Rate)
+  | merge_bytes(List<u8>, Rate)
+  | report
+  | new_window
 
 fn apply(edit depot: Depot, changes: [Change]) {
   claim depot.extends(old depot)
@@ -22,8 +27,8 @@ fn apply(edit depot: Depot, changes: [Change]) {
       :record(sample) => _ = depot.record(sample.thread, sample.stack, sample.time) catch _ {
         continue
       }
-      :merge(other) => _ = depot.merge(other) catch _ { continue }
-      :merge_bytes(bytes) => _ = depot.merge_bytes(bytes) catch _ { continue }
+      :merge(other, rate) => _ = depot.merge(other, rate: rate) catch _ { continue }
+      :merge_bytes(bytes, rate) => _ = depot.merge_bytes(bytes, rate: rate) catch _ { continue }
       :report => _ = depot.report().size catch _ { continue }
       :new_window => depot.new_window()
     }
@@ -203,11 +208,77 @@ spec fn node_time_mapped_to(ours: Handle, map: HandleMap, other: Depot, node: In
     + (if map.get(shortened) == ours { other.charged_to(shortened) } else { 0 })
 }
 
+// The same, with a rate.
+pub fn merge_at_rate(
+  edit depot: Depot,
+  other: Depot,
+  translate: fn(Frame) -> Frame,
+  rate: Rate,
+  is_saved: Bool,
+) -> HandleMap {
+  // These are in our units, multiplied by the rate's second number so that they're whole.
+  spec exact = other.total_time() * rate.ours
+  spec room = (Int.max_value() - (old depot).total_time()) * rate.theirs
+
+  // A run is refused just if its converted time is over the limit by half a unit or more.
+  claim fails == (2 * (exact - room) >= rate.theirs)
+  claim if fails { identical(depot, old depot) }
+
+  // However many stacks share the time, at most half a unit is lost or gained.
+  claim if succeeds {
+    added = (depot.total_time() - (old depot).total_time()) * rate.theirs
+    2 * (added - exact) <= rate.theirs and 2 * (exact - added) < rate.theirs
+  }
+
+  // Each handle keeps its own time, and gains what was added for the handles that became it.
+  claim if succeeds { depot.is_merged(old depot, result) }
+  claim if succeeds {
+    are_translated(result.merged, at_rate(other.nodes(), rate), translate)
+  }
+
+  proof nearest_is_within_half(rate, other.total_time())
+  if is_saved {
+    depot.merge_bytes(other.to_bytes(), translate, rate)
+  } else {
+    depot.merge(other, translate, rate)
+  }
+}
+
+// What a merge added for one of the other's handles.
+spec fn time_added_for(theirs: Handle, map: HandleMap) -> Int {
+  merged = map.merged.get(theirs.node()) else return 0
+  if theirs.is_shortened() { merged.times.shortened } else { merged.times.whole }
+}
+
+pub fn merge_and_convert(
+  edit depot: Depot,
+  other: Depot,
+  theirs: Handle,
+  translate: fn(Frame) -> Frame,
+  rate: Rate,
+  is_saved: Bool,
+) -> HandleMap {
+  require other.has(theirs)
+  spec time = other.charged_to(theirs)
+
+  // A time that converts exactly is added exactly, and any other is just below or just above.
+  claim if succeeds and time * rate.ours % rate.theirs == 0 {
+    time_added_for(theirs, result) == time * rate.ours / rate.theirs
+  }
+
+  claim if succeeds { rate.is_near(time, time_added_for(theirs, result)) }
+
+  map = merge_at_rate(edit depot, other, translate, rate, is_saved)
+  proof call_stack_depot.time_is_near(other, rate, theirs.node())
+  map
+}
+
 pub fn merge_and_expand(
   edit depot: Depot,
   other: Depot,
   theirs: Handle,
   translate: fn(Frame) -> Frame,
+  rate: Rate,
   is_saved: Bool,
 ) -> Expansion? {
   require other.has(theirs)
@@ -222,8 +293,8 @@ pub fn merge_and_expand(
       and ours.handle.is_shortened() == (theirs.is_shortened() or ours.frames != stack)
   }
 
-  map = merge_either_way(edit depot, other, translate, is_saved)
-  proof call_stack_depot.stack_is_translated(other, map.merged, translate, theirs.node())
+  map = merge_at_rate(edit depot, other, translate, rate, is_saved)
+  proof call_stack_depot.stack_is_translated(other, map.merged, translate, rate, theirs.node())
   handle = try map.get(theirs)
   Expansion { handle, frames: depot.expand(handle) }
 }
@@ -308,11 +379,17 @@ pub fn trim_and_compare(
 
 // A caller's closures may change things, and answer differently each time, and the depot still
 // keeps its claims.
-pub fn use_changing_closures(edit depot: Depot, other: Depot, bytes: [u8], edit calls: u64) {
+pub fn use_changing_closures(
+  edit depot: Depot,
+  other: Depot,
+  bytes: [u8],
+  rate: Rate,
+  edit calls: u64,
+) {
   claim depot.extends(old depot)
 
-  depot.merge(other, frame => number_of(edit calls, frame))
-  depot.merge_bytes(bytes, frame => number_of(edit calls, frame))
+  depot.merge(other, frame => number_of(edit calls, frame), rate)
+  depot.merge_bytes(bytes, frame => number_of(edit calls, frame), rate)
   _ = depot.report(frame => number_of(edit calls, frame)).size
 }
 

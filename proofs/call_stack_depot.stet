@@ -59,15 +59,30 @@ internal proof fn stack_is_translated(
   other: Depot,
   merged: [Incoming],
   translate: fn(Frame) -> Frame,
+  rate: Rate,
   node: handles.Node,
 ) {
-  require node <= other.size() and are_translated(merged, other.nodes(), translate)
+  require node <= other.size() and are_translated(merged, at_rate(other.nodes(), rate), translate)
   claim merging.stack_in(merged, node) == other.stacks()[node].map(frame => translate(frame))
   decreases node
 
   if node != handles.root {
-    stack_is_translated(other, merged, translate, merged[node].caller)
+    stack_is_translated(other, merged, translate, rate, merged[node].caller)
   }
+}
+
+internal proof fn time_is_near(other: Depot, rate: Rate, node: handles.Node) {
+  require node <= other.size() and rate.nearest(other.total_time()) <= Int.max_value()
+
+  spec times = other.nodes()[node].times
+  spec converted = at_rate(other.nodes(), rate)[node].times
+  claim rate.is_near(times.whole, converted.whole)
+  claim rate.is_near(times.shortened, converted.shortened)
+
+  saved.nodes_have_total(other.table, other.ledger)
+  merging.total_rises(other.nodes(), node, rate)
+  merging.node_is_converted(other.nodes(), rate, node)
+  rates.times_are_near(rate, total_of(other.nodes()[..node]), times)
 }
 
 spec fn time_at(samples: [reports.Sample], node: Int) -> Int {

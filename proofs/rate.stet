@@ -12,7 +12,7 @@ pub proof fn nearest_rises(rate: Rate, less: Int, more: Int) {
   claim rate.nearest(less) <= rate.nearest(more)
 }
 
-pub proof fn step_is_near(rate: Rate, before: Int, time: Int) {
+proof fn step_is_near(rate: Rate, before: Int, time: Int) {
   require before >= 0 and time >= 0
   claim rate.is_near(time, rate.nearest(before + time) - rate.nearest(before))
 
@@ -20,9 +20,18 @@ pub proof fn step_is_near(rate: Rate, before: Int, time: Int) {
   nearest_is_within_half(rate, before + time)
 }
 
-pub proof fn exact_time_is_kept(rate: Rate, time: Int, exact: Int, converted: Int) {
-  require time * rate.ours == exact * rate.theirs and rate.is_near(time, converted)
-  claim converted == exact
+pub proof fn times_are_near(rate: Rate, before: Int, times: NodeTimes) {
+  spec after = before + times.whole + times.shortened
+
+  require before >= 0 and rate.nearest(after) <= Int.max_value()
+
+  claim rate.is_near(times.whole, rate.times_after(before, times).whole)
+  claim rate.is_near(times.shortened, rate.times_after(before, times).shortened)
+
+  nearest_rises(rate, before, before + times.whole)
+  nearest_rises(rate, before + times.whole, after)
+  step_is_near(rate, before, times.whole)
+  step_is_near(rate, before + times.whole, times.shortened)
 }
 
 pub proof fn equal_rates_round_alike(first: Rate, second: Rate, time: Int) {
