@@ -14,7 +14,7 @@ import ./allowance
 import ./frame_table { FrameTable }
 import ./handle as handles
 import ./ledger { Ledger }
-import ./merging { Incoming, Merge, are_translated, at_rate, total_of }
+import ./merging { Incoming, Merge, are_translated, at_rate, stacks_after, total_of }
 import ./ranking
 import ./rate as rates
 import ./report as reports { Workspace }
@@ -230,12 +230,14 @@ pub fn Depot.report(
 // Each node's caller, frame and times, which is all that's merged or saved of a depot.
 internal spec fn Depot.nodes(self) -> [Incoming] { saved.nodes_of(@table, @ledger) }
 
-// Whether a depot is an earlier one with a map's nodes added. Each has the handle that recording
-// its stack would give, and each handle has gained just the time of those that became it.
+// Whether a depot is an earlier one with a map's nodes added in order. Each has the handle that
+// recording its stack would give, and each handle has gained just the time of those that became it.
 pub spec fn Depot.is_merged(self, earlier: Depot, map: HandleMap) -> Bool {
-  map.agrees_with(@table) and every handle: Handle {
-    @charged_to(handle) == earlier.charged_to(handle) + map.time_given_to(handle)
-  }
+  map.agrees_with(@table)
+    and @stacks() == stacks_after(earlier.stacks(), @capacity(), map.merged, map.merged.size)
+    and every handle: Handle {
+      @charged_to(handle) == earlier.charged_to(handle) + map.time_given_to(handle)
+    }
 }
 
 // Adds another depot's stacks and times to this one, whose own handles stay as they are. If the
@@ -273,6 +275,7 @@ pub fn Depot.merge(
   for node in handles.root + 1..other.table.size + 1 {
     invariant merge.agrees_with(@table, @ledger) and @table.extends(old @table)
     invariant identical(merge.before, old @ledger) and merge.rate() == rate
+    invariant merge.stacks_before == (old self).stacks()
     invariant merge.added.size == node and total_of(merge.added) == total_of(other.nodes()[..node])
     invariant are_translated(merge.added, other.nodes()[..node], translate)
 
@@ -327,6 +330,7 @@ pub fn Depot.merge_bytes(
     // The merge has had the nodes before this one, and the reader is at it.
     invariant merge.agrees_with(@table, @ledger) and @table.extends(old @table)
     invariant identical(merge.before, old @ledger) and merge.rate() == rate
+    invariant merge.stacks_before == (old self).stacks()
     invariant reader.is_before(bytes, number)
     invariant merge.added.size == number and total_of(merge.added) == total_of(nodes[..number])
     invariant are_translated(merge.added, nodes[..number], translate)

@@ -157,6 +157,7 @@ pub inline fn FrameTable.intern(
   claim if result.is_shortened() { @capacity() < old @size + frames.size }
   claim @extends(old self) and @tallies() == (old self).tallies()
   claim every node in old @size + 1..=@size { @stacks[node].is_prefix_of(stack) }
+  claim @size == old @size or (result.node() == @size <= old @size + frames.size)
 
   var node = start, at: Size = 0
   while at < frames.size {

@@ -88,6 +88,19 @@ pub spec fn at_rate(nodes: [Incoming], rate: Rate) -> [Incoming] {
     + [Incoming { ..last, times: rate.times_after(total_of(earlier), last.times) }]
 }
 
+// A table's stacks, once it has had this many nodes. Each new one is stored if there's room.
+pub spec fn stacks_after(
+  stacks: [List<Frame>],
+  capacity: Int,
+  nodes: [Incoming],
+  count: Int,
+) -> [List<Frame>] {
+  if count <= 1 { return stacks }
+  earlier = stacks_after(stacks, capacity, nodes, count - 1)
+  stack = stack_in(nodes, count - 1)
+  if earlier.size > capacity or earlier.has(stack) { earlier } else { earlier + [stack] }
+}
+
 const batch_size = 64
 
 // A merge that's in progress. Each of its calls has to be given the same table and ledger.
@@ -96,12 +109,19 @@ pub type Merge {
   batch: [Incoming; batch_size],
   waiting: Size,
   converter: Converter,
-  // The nodes that have been added so far, and the ledger as it was before them.
+  // The nodes that have been added so far, and the ledger and the stacks as they were before them.
   pub readonly added: ProofOnly<List<Incoming>>,
   pub readonly before: ProofOnly<Ledger>,
+  pub readonly stacks_before: ProofOnly<List<List<Frame>>>,
 }
 
 pub spec fn Merge.rate(self) -> Rate { @converter.rate }
+
+spec fn Merge.began_like(self, other: Merge) -> Bool {
+  identical(@before, other.before)
+    and @stacks_before == other.stacks_before
+    and @rate() == other.rate()
+}
 
 // Whether each node that was added is either waiting in the batch, or stored and charged.
 pub spec fn Merge.agrees_with(self, table: FrameTable, ledger: Ledger) -> Bool {
@@ -127,6 +147,7 @@ pub fn Merge.begin(
   claim result.agrees_with(table, ledger) and table.extends(old table)
   claim result.added == [Incoming { caller: root, frame: 0, times: root_times }]
   claim identical(result.before, old ledger) and result.rate() == rate
+  claim result.stacks_before == old table.stacks
 
   var handles = List<Handle>(), converter = Converter(rate)
   handles.reserve_exact(Int(frame_count) + 1)
@@ -140,6 +161,7 @@ pub fn Merge.begin(
     converter,
     added: proof_only([Incoming { ..unused, times: root_times }]),
     before: proof_only(old ledger),
+    stacks_before: table.stacks,
   }
 }
 
@@ -148,8 +170,7 @@ pub inline fn Merge.add(edit self, edit table: FrameTable, edit ledger: Ledger, 
   proved require @agrees_with(table, ledger) and node.caller < @added.size
   proved require has_room(@before, total_of(@added + [node]), @rate())
   claim @agrees_with(table, ledger) and table.extends(old table)
-  claim @added == old @added + [node] and identical(@before, old @before)
-  claim @rate() == (old self).rate()
+  claim @added == old @added + [node] and @began_like(old self)
 
   proof later_nodes_are_ignored(
     @handles,
@@ -158,6 +179,13 @@ pub inline fn Merge.add(edit self, edit table: FrameTable, edit ledger: Ledger, 
     @before,
     table,
     ledger,
+  )
+  proof same_stacks_are_stored(
+    @stacks_before,
+    table.capacity(),
+    @converted(),
+    at_rate(@added + [node], @rate()),
+    @handles.size,
   )
   @added = proof_only(@added + [node])
   @batch[@waiting] = node
@@ -169,6 +197,7 @@ pub fn Merge.finish(take self, edit table: FrameTable, edit ledger: Ledger) -> H
   proved require @agrees_with(table, ledger)
   claim table.extends(old table) and ledger.agrees_with(table.tallies())
   claim result.merged == at_rate(@added, @rate()) and result.agrees_with(table)
+  claim table.stacks == stacks_after(@stacks_before, table.capacity(), result.merged, @added.size)
   claim ledger.total == @before.total + @rate().nearest(total_of(@added))
   claim every handle: Handle {
     ledger.charged_to(handle) == @before.charged_to(handle) + result.time_given_to(handle)
@@ -182,7 +211,7 @@ pub fn Merge.finish(take self, edit table: FrameTable, edit ledger: Ledger) -> H
 inline fn Merge.flush(edit self, edit table: FrameTable, edit ledger: Ledger) {
   proved require @is_under_way(table, ledger)
   claim @waiting == 0 and @agrees_with(table, ledger) and table.extends(old table)
-  claim @added == old @added and identical(@before, old @before) and @rate() == (old self).rate()
+  claim @added == old @added and @began_like(old self)
 
   proof total_is_rounded_once(@added, @rate())
   proof times_are_unchanged(@added, @rate())
@@ -213,16 +242,16 @@ fn Merge.convert_batch(edit self) {
 
 simd fn Merge.store_batch(edit self, edit table: FrameTable, edit ledger: Ledger) {
   spec nodes = (old self).converted()
-  proved require @has_waiting(nodes) and is_stored(@handles, nodes, @before, table, ledger)
+  proved require @has_waiting(nodes) and @has_stored(nodes, table, ledger)
   proved require are_in_order(nodes) and @before.total + total_of(nodes) <= Int.max_value()
-  claim @handles.size == nodes.size and is_stored(@handles, nodes, @before, table, ledger)
+  claim @handles.size == nodes.size and @has_stored(nodes, table, ledger)
   claim identical(self, Merge { ..old self, handles: @handles, waiting: 0 })
   claim table.extends(old table)
 
   @prefetch(table)
   for at, node in @batch[..@waiting] {
     invariant @handles.size == old @handles.size + at and table.extends(old table)
-    invariant is_stored(@handles, nodes, @before, table, ledger)
+    invariant @has_stored(nodes, table, ledger)
 
     spec (handles_before, table_before) = (@handles, table)
 
@@ -235,6 +264,7 @@ simd fn Merge.store_batch(edit self, edit table: FrameTable, edit ledger: Ledger
     @handles.push(handle)
     charge(edit table, edit ledger, handle, node.times)
     proof next_is_placed(handles_before, nodes, table_before, table, handle)
+    proof next_is_stored(table_before, table, handle, stack_in(nodes, handles_before.size))
     proof next_is_charged(handles_before, nodes, handle)
   }
 

@@ -231,7 +231,10 @@ pub fn merge_at_rate(
   }
 
   // Each handle keeps its own time, and gains what was added for the handles that became it.
-  claim if succeeds { depot.is_merged(old depot, result) }
+  claim if succeeds {
+    depot.is_merged(old depot, result) and depot.extends(old depot)
+  }
+
   claim if succeeds {
     are_translated(result.merged, at_rate(other.nodes(), rate), translate)
   }
@@ -271,6 +274,58 @@ pub fn merge_and_convert(
   map = merge_at_rate(edit depot, other, translate, rate, is_saved)
   proof call_stack_depot.time_is_near(other, rate, theirs.node())
   map
+}
+
+pub data Merged { depot: Depot, map: HandleMap }
+
+// Merges a run into two copies of a depot, each at its own rate and in either way.
+pub fn merge_twice(
+  depot: Depot,
+  other: Depot,
+  translate: fn(Frame) -> Frame,
+  rates: (Rate, Rate),
+  are_saved: (Bool, Bool),
+) -> (Merged, Merged) {
+  // The stacks, their handles and marks, and the map are the same at every rate.
+  claim if succeeds { result.0.depot.stacks() == result.1.depot.stacks() }
+  claim if succeeds {
+    every theirs: Handle { result.0.map.get(theirs) == result.1.map.get(theirs) }
+  }
+
+  // At equal rates, so are the times.
+  claim if succeeds and rates.0.ours * rates.1.theirs == rates.1.ours * rates.0.theirs {
+    every ours: Handle {
+      result.0.depot.charged_to(ours) == result.1.depot.charged_to(ours)
+    }
+  }
+
+  var first = copy depot, second = copy depot
+  first_map = merge_at_rate(edit first, other, translate, rates.0, are_saved.0)
+  second_map = merge_at_rate(edit second, other, translate, rates.1, are_saved.1)
+  prove every node in 0..=other.size() {
+    merging.stack_in(first_map.merged, node) == merging.stack_in(second_map.merged, node)
+  } by {
+    call_stack_depot.stack_is_translated(other, first_map.merged, translate, rates.0, u32(node))
+    call_stack_depot.stack_is_translated(other, second_map.merged, translate, rates.1, u32(node))
+  }
+
+  proof merging.same_stacks_are_stored(
+    depot.stacks(),
+    depot.capacity(),
+    first_map.merged,
+    second_map.merged,
+    other.size() + 1,
+  )
+  prove first_map.handles == second_map.handles
+  prove if rates.0.ours * rates.1.theirs == rates.1.ours * rates.0.theirs {
+    every ours: Handle {
+      first_map.time_given_to(ours) == second_map.time_given_to(ours)
+    }
+  } by {
+    merging.equal_rates_convert_alike(other.nodes(), rates.0, rates.1)
+  }
+
+  (Merged { depot: first, map: first_map }, Merged { depot: second, map: second_map })
 }
 
 pub fn merge_and_expand(

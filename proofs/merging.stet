@@ -11,7 +11,12 @@ spec fn Merge.is_under_way(self, table: FrameTable, ledger: Ledger) -> Bool {
     and has_room(@before, total_of(@added), @rate())
     and (not @converter.changes_times()
       or @converter.their_total == total_of(@added[..@handles.size]))
-    and is_stored(@handles, @converted(), @before, table, ledger)
+    and @has_stored(@converted(), table, ledger)
+}
+
+spec fn Merge.has_stored(self, nodes: [Incoming], table: FrameTable, ledger: Ledger) -> Bool {
+  is_stored(@handles, nodes, @before, table, ledger)
+    and table.stacks == stacks_after(@stacks_before, table.capacity(), nodes, @handles.size)
 }
 
 // Whether the batch has those of these nodes that have no handle yet.
@@ -143,6 +148,47 @@ proof fn next_is_placed(
   claim are_placed(handles + [handle], added, table)
 
   prove every node, placed in handles { table.is_handle_of(placed, stack_in(added, node)) }
+}
+
+proof fn next_is_stored(earlier: FrameTable, table: FrameTable, handle: Handle, stack: [Frame]) {
+  require table.extends(earlier) and table.is_handle_of(handle, stack)
+  require table.size == earlier.size
+    or (table.size == earlier.size + 1 and handle == Handle.whole(table.size))
+  claim table.stacks
+    == if earlier.size == earlier.capacity() or earlier.stacks.has(stack) {
+      earlier.stacks
+    } else {
+      earlier.stacks + [stack]
+    }
+}
+
+pub proof fn same_stacks_are_stored(
+  stacks: [List<Frame>],
+  capacity: Int,
+  first: [Incoming],
+  second: [Incoming],
+  count: Int,
+) {
+  require every node in 0..count { stack_in(first, node) == stack_in(second, node) }
+  claim stacks_after(stacks, capacity, first, count)
+    == stacks_after(stacks, capacity, second, count)
+
+  if count > 1 {
+    same_stacks_are_stored(stacks, capacity, first, second, count - 1)
+  }
+}
+
+pub proof fn equal_rates_convert_alike(nodes: [Incoming], first: Rate, second: Rate) {
+  require first.ours * second.theirs == second.ours * first.theirs
+  claim at_rate(nodes, first) == at_rate(nodes, second)
+
+  if nodes.last() is some(last) {
+    earlier = nodes[..nodes.size - 1]
+    equal_rates_convert_alike(earlier, first, second)
+    rates.equal_rates_round_alike(first, second, total_of(earlier))
+    rates.equal_rates_round_alike(first, second, total_of(earlier) + last.times.whole)
+    rates.equal_rates_round_alike(first, second, total_of(nodes))
+  }
 }
 
 proof fn next_is_charged(handles: [Handle], added: [Incoming], placed: Handle) {
