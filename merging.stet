@@ -229,6 +229,8 @@ fn Merge.convert_batch(edit self) {
   for at in 0..@waiting {
     invariant @converter.their_total == total_of(@added[..@handles.size + at])
       and @rate() == (old self).rate()
+
+    // The nodes before this one are converted, and the rest are as they came.
     invariant every place in 0..@waiting {
       @batch[place] == (if place < at { @converted() } else { @added })[@handles.size + place]
     }

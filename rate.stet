@@ -65,7 +65,6 @@ pub inline fn Converter.convert(edit self, times: NodeTimes) -> NodeTimes {
   claim result == @rate.times_after(old @their_total, times)
   claim @their_total == total and @rate == old @rate
 
-  proof nearest_rises(@rate, @their_total + times.whole, total)
   whole = @convert_time(times.whole)
   NodeTimes { whole, shortened: @convert_time(times.shortened) }
 }
@@ -77,7 +76,6 @@ inline fn Converter.convert_time(edit self, time: Time) -> Time {
   claim @their_total == old @their_total + time and @rate == old @rate
 
   if time == 0 { return 0 }
-  proof nearest_rises(@rate, @their_total, @their_total + time)
   before = @our_total
   @their_total += time
   @our_total = @rate.convert(@their_total) catch _ { never }

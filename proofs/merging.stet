@@ -69,8 +69,6 @@ pub proof fn total_rises(nodes: [Incoming], count: Int, rate: Rate) {
   claim total_of(nodes[..=count]) == total_of(nodes[..count]) + times.whole + times.shortened
   claim total_of(nodes[..=count]) <= total_of(nodes)
   claim rate.nearest(total_of(nodes[..=count])) <= rate.nearest(total_of(nodes))
-
-  rates.nearest_rises(rate, total_of(nodes[..=count]), total_of(nodes))
 }
 
 pub proof fn node_is_converted(nodes: [Incoming], rate: Rate, node: Int) {

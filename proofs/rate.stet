@@ -16,6 +16,7 @@ proof fn step_is_near(rate: Rate, before: Int, time: Int) {
   require before >= 0 and time >= 0
   claim rate.is_near(time, rate.nearest(before + time) - rate.nearest(before))
 
+  // Each end of the step is at most half a unit out, and only upward by a full half.
   nearest_is_within_half(rate, before)
   nearest_is_within_half(rate, before + time)
 }
@@ -38,12 +39,7 @@ pub proof fn equal_rates_round_alike(first: Rate, second: Rate, time: Int) {
   require first.ours * second.theirs == second.ours * first.theirs and time >= 0
   claim first.nearest(time) == second.nearest(time)
 
-  // Over one denominator, both are within half a unit of the same number.
-  unit = first.theirs * second.theirs
-  exact = time * first.ours * second.theirs
-  prove exact == time * second.ours * first.theirs
+  // Both are within half a unit of the same number.
   nearest_is_within_half(first, time)
   nearest_is_within_half(second, time)
-  prove -unit < 2 * (first.nearest(time) * unit - exact) <= unit
-  prove -unit < 2 * (second.nearest(time) * unit - exact) <= unit
 }
