@@ -41,8 +41,8 @@ A frame is any u64, and time is a whole number in a unit of your choice. If your
 | `expand(handle)`, `expand_into(handle, edit list)` | Gives a handle's frames. Use a handle only with the depot that it came from, and map it after each trim. |
 | `time_of(handle)`, `each_stack(visit)` | Gives each stack's time, as for a flame graph. |
 | `report(function_of)` | Gives each function's `own`, `inclusive` and `shortened` time, longest inclusive time first. If frames are addresses, `function_of` says which function each is in. |
-| `merge(other, translate)` | Adds another depot, and returns a map from its handles to this one's. If the runs had different addresses, `translate` converts the other's. |
-| `to_bytes()`, `merge_bytes(bytes, translate)` | Does the same between processes. The format is at the top of saved.stet. |
+| `merge(other, translate, rate)` | Adds another depot, and returns a map from its handles to this one's. If the runs had different addresses, `translate` converts the other's. If they had different units, `rate` converts its times. |
+| `to_bytes()`, `merge_bytes(bytes, translate, rate)` | Does the same between processes. The format is at the top of saved.stet. |
 | `trim(limit, held)` | Keeps at most `limit` frames, and returns a map from old handles to new ones. See below. |
 | `new_window()` | Sets every time to 0, including the totals. Stacks, handles, remembered stacks and `reused_frames()` stay. |
 | `handle(number)` | Turns a stored `handle.number` back into a handle. |
@@ -55,6 +55,37 @@ A frame is any u64, and time is a whole number in a unit of your choice. If your
 | `remembered_depth` | 512 | How many frames of each are remembered. Deeper ones are looked up every time. |
 | `max_functions` | No limit | The most functions in a report. A limit leaves more room for frames, but a report that passes it fails. |
 | `seed` | 0 | The hash's seed. Choose it at random if someone you don't trust supplies frames or saved bytes. With a seed that they know, a few MB of crafted frames can take a minute. |
+
+## Merging a run that was timed in another unit
+A depot doesn't know its unit, and nor do saved bytes. So give the merge a rate: so many of this depot's units for so many of the other's.
+
+```stet
+import profiling/call_stack_depot { Depot, Rate }
+
+fn main() {
+  var micros = Depot.new(1 << 20), ticks = Depot.new(1 << 20)
+  _ = micros.record(1, [10, 20], time: 3)
+  _ = ticks.record(1, [10, 30], time: 2400)  // Of a 2.4 GHz clock.
+
+  var nanos = Depot.new(1 << 20)
+  nanos.merge(micros, rate: Rate { ours: 1000, theirs: 1 })
+  nanos.merge_bytes(ticks.to_bytes(), rate: Rate { ours: 5, theirs: 12 })
+  for row in nanos.report() { Console.print("function {row.function}: {row.inclusive} ns") }
+}
+```
+```text
+function 10: 4000 ns
+function 20: 3000 ns
+function 30: 1000 ns
+```
+
+- Without a rate, it's 1 for 1. To average three runs, merge each at 1 for 3.
+- Both numbers have the type `UnitCount`, which is from 1 to 2^32 - 1. Building a `Rate` from any other number panics, so check one that comes from outside with `UnitCount.of(n)`, which returns none for it.
+- A time that doesn't convert exactly becomes the number just below or just above. What's left over is carried to the next, so a run's total is only rounded once, to the nearest unit, even if each of its stacks has less than one.
+- A sum of some of the stacks, such as a function's time or the shortened time, can be out by up to a unit for each time in it. Each merge also rounds by itself, so three runs with a total of 1 average to 0. Where that matters, merge into a finer unit, as with 1,000 for 3.
+- A merge fails with `TimeOverflow` if the converted total doesn't fit, and then changes nothing.
+
+A rate adds about 4 ms to the merge of a full 64 MiB depot, which is 15 to 25% (bench/merges.stet).
 
 ## Running for a long time
 A full depot stays full until you trim it, and its times add up until you start a new window. This profiler reports each period separately, makes room for the next, and keeps the stacks of its live allocations.
@@ -133,9 +164,11 @@ These hold for every depot that a caller can make, with any options, including o
 - A report has exactly one row for each function on a stored stack, with exactly its own, inclusive and shortened time, and the time beneath it. A sample counts once in a function's inclusive time, however often it recurses. A report changes no stack and no time, even if it's refused.
 
 **Merging and saving**
-- A merge adds exactly the other depot's total, whether directly or through `to_bytes` and `merge_bytes`. Each handle gains just the time of the handles that the map turns into it.
+- Without a rate, a merge adds exactly the other depot's total, whether directly or through `to_bytes` and `merge_bytes`. Each handle gains just the time of the handles that the map turns into it.
+- With a rate, each of the other's times is added exactly if it converts exactly, and otherwise as the number just below or just above. The total gains the other's converted total, to the nearest unit. The times that the depot already has aren't converted.
+- A merge stores the other's new stacks in their order while there's room, and no others. So the stacks, their handles and marks, and the map are the same at every rate, whether directly or from bytes. At equal rates, so is each handle's time.
 - The map gives each of the other's handles its translated stack, or the longest stored prefix if the depot is full. A handle that was marked stays marked.
-- `merge` is refused only if the total would overflow. `merge_bytes` is refused only for that, or if the bytes don't follow the format or their checksum, which a depot's own always do. It adds exactly the times that the bytes have. A refused merge changes nothing.
+- `merge` is refused only if the total, with the other's converted and rounded, would overflow. `merge_bytes` is refused only for that, or if the bytes don't follow the format or their checksum, which a depot's own always do. It adds exactly the times that the bytes have, converted in the same way. A refused merge changes nothing.
 - No bytes can make the check that `merge_bytes` begins with panic.
 
 **Trims and windows**
@@ -152,19 +185,19 @@ These hold for every depot that a caller can make, with any options, including o
 
 ### Where the proofs stop
 - They're about calls that return or are refused. Except where it says so above, they don't rule out a panic or a loop that never ends, and most indexes are checked at run time. `expand` and `time_of` also check at run time that a handle is in the depot's range.
-- What's said of a report's rows and of translated stacks supposes that `function_of` and `translate` change nothing and use no ports.
+- What's said of a report's rows, of translated stacks and of a merge's times supposes that `function_of` and `translate` change nothing and use no ports.
 - They rely on the claims of Stet's own libraries, for varints, the CRC and sorting.
 - `stet prove` in a program that uses this package proves much of this again, which takes under a minute the first time.
 
 ## What's only tested
-The package is compared with a plain model on generated samples, with a plain depot on a server's samples and generated ones, down to each handle's number and saved byte (tests/whole_job.tests), and with separate sums on two million samples (test/millions.stet). Trims and windows are compared with both, and test/large_trims.stet trims depots of up to three million frames. Those and the other tests are all that stands behind these:
+The package is compared with a plain model on generated samples, with a plain depot on a server's samples and generated ones, down to each handle's number and saved byte (tests/whole_job.tests), and with separate sums on two million samples (test/millions.stet). Trims, windows and rates are compared with both, and test/large_trims.stet and test/large_rates.stet trim and merge depots of up to three million frames. Those and the other tests are all that stands behind these:
 - Finding a thread's remembered stack, expanding, reporting, saving and merging come to an end, and don't panic.
 - The frames that a thread's stack shares with its previous one aren't looked up.
 - A report is only refused if it has more than `max_functions` functions. Its rows are in order, none is for a function that's on no stack, and it calls `function_of` once for each stored frame.
 - `each_stack` visits each handle that has time, once.
-- Which number a new stack's handle has, that a merge stores only the other depot's stacks, and which of those it keeps when it runs out of room.
+- Which number `record` gives a new stack's handle.
 - Frames are used as they are if you leave out `function_of` or `translate`.
-- The calculated size of a depot matches the heap, and a trim allocates only its map.
+- The calculated size of a depot matches the heap, and a merge or a trim allocates only its map.
 - A trim's pause doesn't grow with the stacks' depth, and a refusal has the right handle or count.
 - Searches of the index are short, whichever seed you choose.
 - The option `seed` spreads frames that were crafted to collide without it, both in the index and in a report. The hash isn't a cryptographic one.
