@@ -82,7 +82,7 @@ function 30: 1000 ns
 - Without a rate, it's 1 for 1. To average three runs, merge each at 1 for 3.
 - Both numbers have the type `UnitCount`, which is from 1 to 2^32 - 1. Building a `Rate` from any other number panics, so check one that comes from outside with `UnitCount.of(n)`, which returns none for it.
 - A time that doesn't convert exactly becomes the number just below or just above. What's left over is carried to the next, so a run's total is only rounded once, to the nearest unit, even if each of its stacks has less than one.
-- A sum of some of the stacks, such as a function's time or the shortened time, can be out by up to a unit for each time in it. Each merge also rounds by itself, so three runs with a total of 1 average to 0. Where that matters, merge into a finer unit, as with 1,000 for 3.
+- A sum of some of the stacks, such as a function's time or the shortened time, can be out by up to a unit for each time in it. So if stacks have less than a unit each, one function can get all of their time and another none, and `each_stack` skips the stacks that round to 0. Each merge also rounds by itself, so three runs with a total of 1 average to 0. If your times are small, as counts of samples are, merge into a finer unit, as with 1,000 for 3.
 - A merge fails with `TimeOverflow` if the converted total doesn't fit, and then changes nothing.
 
 A rate adds about 4 ms to the merge of a full 64 MiB depot, which is 15 to 25% (bench/merges.stet).
@@ -156,35 +156,38 @@ These hold for every depot that a caller can make, with any options, including o
 
 **Handles**
 - Equal stacks get the same handle, whichever threads they come from, and whatever is recorded, merged or reported in between, even across windows. For handles, a trimmed depot counts as a new depot. Different stacks only share a handle that's marked as shortened.
-- Until the next trim, a handle from `record` always expands to its stack, unless it's marked. Then it expands to the longest prefix that the depot has, the depot is full, and it had room for fewer frames than the stack has.
-- A search of the index always ends without a panic, because the index has a bucket with room at every capacity.
+- Until the next trim, a handle from `record` expands to its stack, or is marked and expands to the longest prefix that the depot has. It's only marked if the stack didn't fit and the depot is now full.
+- Looking up a frame in the hash table always ends without a panic, however full the depot is.
 
 **Time**
 - `record` adds exactly its sample's time to the total and to the handle that it returns, and to no other handle. It's refused only if the total would pass 2^63 - 1, and then changes nothing.
 - A report has exactly one row for each function on a stored stack, with exactly its own, inclusive and shortened time, and the time beneath it. A sample counts once in a function's inclusive time, however often it recurses. A report changes no stack and no time, even if it's refused.
 
 **Merging and saving**
-- Without a rate, a merge adds exactly the other depot's total, whether directly or through `to_bytes` and `merge_bytes`. Each handle gains just the time of the handles that the map turns into it.
-- With a rate, each of the other's times is added exactly if it converts exactly, and otherwise as the number just below or just above. The total gains the other's converted total, to the nearest unit. The times that the depot already has aren't converted.
-- A merge stores the other's new stacks in their order while there's room, and no others. So the stacks, their handles and marks, and the map are the same at every rate, whether directly or from bytes. At equal rates, so is each handle's time.
+- Merging a depot and merging its saved bytes give the same stacks, times and map.
+- Each handle keeps its own time, unconverted, and gains just the time of the other's handles that the map turns into it. Without a rate, those times and the other's total are added exactly.
+- With a rate, each of the other's times is added exactly if it converts exactly, and otherwise as the number just below or just above. The total gains the other's converted total, to the nearest unit. Equal rates, such as 5 for 12 and 10 for 24, give the same times.
+- A merge stores the other's new stacks in the order that the other stored them, while there's room, and stores nothing else. If it's accepted, the stored stacks, their handles and marks, and the map are the same at every rate.
 - The map gives each of the other's handles its translated stack, or the longest stored prefix if the depot is full. A handle that was marked stays marked.
-- `merge` is refused only if the total, with the other's converted and rounded, would overflow. `merge_bytes` is refused only for that, or if the bytes don't follow the format or their checksum, which a depot's own always do. It adds exactly the times that the bytes have, converted in the same way. A refused merge changes nothing.
-- No bytes can make the check that `merge_bytes` begins with panic.
+- A merge is refused just if the new total would pass 2^63 - 1, or if it's given bytes with a wrong format or checksum. A refused merge changes nothing.
+- Bytes from `to_bytes` always have the right format and checksum. `merge_bytes` checks both first, and no bytes can make that check panic. If the bytes pass, it adds the times that they have, by the rules above.
 
 **Trims and windows**
 - A trim loses no time and counts none twice. Each new handle has exactly the time of the old handles that the map turns into it.
 - The map answers for each old handle, and for no other. A mapped handle expands to its old stack, or is marked and expands to the longest kept prefix. A held one keeps its stack, and a marked one stays marked.
-- A trim keeps exactly `limit` frames, or all of them if there are fewer, in their order and with no gaps. No dropped frame weighs more than a kept one that no held handle needs, or weighs the same and was stored before it.
+- A trim keeps exactly `limit` frames, or all of them if there are fewer, and numbers them in their old order with no gaps. It keeps the held stacks' frames, and then the heaviest of the rest. In a tie, it keeps the one stored first.
 - A trim is refused just if a held handle is out of range or the held stacks don't fit, and its failure's type says which. Then it changes no stack, time or remembered stack. It never changes the capacity or the count of reused frames.
 - A new window sets every time to 0, and changes no stack, handle or remembered stack, nor the count of reused frames.
-- Both calls always end without a panic, as long as the system has memory for a trim's map.
+- A trim and a new window always end without a panic, as long as the system has memory for a trim's map.
 
 **Memory**
-- A depot gets the most frames whose calculated size fits its allowance, up to 2^31 - 1.
+- A depot gets room for as many frames as `allowance_for` says will fit, up to 2^31 - 1. That its real memory stays within the allowance is only tested.
 - Recording a sample, adding up a report and starting a new window never allocate, in a native build. What your `function_of` does is up to you.
 
 ### Where the proofs stop
 - They're about calls that return or are refused. Except where it says so above, they don't rule out a panic or a loop that never ends, and most indexes are checked at run time. `expand` and `time_of` also check at run time that a handle is in the depot's range.
+- They're about arguments that are in range. A negative time for `record`, or a negative limit for `trim`, panics at the call.
+- With a rate, they keep each stack's time and the total near their exact values. A function's time adds up its stacks' rounding errors, so it can be far out, as the section on rates says.
 - What's said of a report's rows, of translated stacks and of a merge's times supposes that `function_of` and `translate` change nothing and use no ports.
 - They rely on the claims of Stet's own libraries, for varints, the CRC and sorting.
 - `stet prove` in a program that uses this package proves much of this again, which takes under a minute the first time.
