@@ -20,5 +20,11 @@ needs_copy() {
 }
 
 needs_copy 'edit depots: List<Depot>' 'for i in 1..depots.size { depots[0].merge(copy depots[i]) }'
+needs_copy 'edit depots: List<Depot>, i: Int' 'other = copy depots[i]; depots[0].merge(other)'
+needs_copy 'edit depots: Map<Int, Depot>, a: Int, b: Int' 'depots[a].merge(copy depots[b])'
+needs_copy 'edit runs: List<(Text, Depot)>, i: Int' 'runs[0].1.merge(copy runs[i].1)'
+needs_copy 'edit depot: Depot' 'depot.merge(copy depot)'
+needs_copy 'edit depots: List<Depot>, depot: Depot' 'depots.push(copy depot)'
+needs_copy 'edit depots: List<Depot>, take depot: Depot' 'depots.push(copy depot); depots.push(depot)'
 
 [ -z "$failed" ]
