@@ -17,6 +17,7 @@ There are none.
 11. In a merge, a time that converts exactly is added exactly, and any other becomes the number just below or just above. The times that the depot already has aren't converted.
 12. In a merge that's accepted, the stored stacks, their handles and marks, and the map are the same at every rate. Equal rates also give the same times.
 13. Merging a depot and merging its saved bytes give the same result.
+14. A merge, direct or from bytes, allocates only its map. A call that would have to copy a depot is refused when it's built, unless it says `copy`.
 
 ## Other rules
 - A stack that only partly fits takes the room that's left, and recording evicts nothing to make more.
@@ -33,3 +34,4 @@ There are none.
 - A handle from another depot, or from before a trim, is only noticed if it's out of range. Then `expand` and `time_of` panic, and a trim that holds it is refused.
 - A trim that could be refused for both reasons is refused for the first held handle that's out of range.
 - `reused_frames()` also counts what's saved for the threads that a large depot remembers beyond the option `threads`.
+- A depot can't be part of a constant, or an argument that a stored function keeps.

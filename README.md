@@ -56,6 +56,29 @@ A frame is any u64, and time is a whole number in a unit of your choice. If your
 | `max_functions` | No limit | The most functions in a report. A limit leaves more room for frames, but a report that passes it fails. |
 | `seed` | 0 | The hash's seed. Choose it at random if someone you don't trust supplies frames or saved bytes. With a seed that they know, a few MB of crafted frames can take a minute. |
 
+## Merging a list of depots
+Take one depot out of the list, and merge the others into it. With 20 nearly empty depots of 1 GiB, that takes about 1 ms.
+
+```stet
+import profiling/call_stack_depot { Depot }
+
+fn main() {
+  var depots = List.filled_by(20, _ => Depot.new(1 << 30))
+  for edit depot in depots { _ = depot.record(1, [1, 2, 3]) }
+
+  var all = depots.remove(0)
+  for other in depots { all.merge(other) }
+  Console.print("{all.total_time()}")
+}
+```
+```text
+20
+```
+
+`depots[0].merge(depots[i])` is refused when it's built, since Stet would have to copy `depots[i]`. To leave them all in the list, write `depots[..i][0].merge(depots[i])`, which copies nothing.
+
+A copy takes a whole allowance of resident memory, so your code only makes one where it says `copy depot`. Generic code that copies its items, as `List.filled` and `filter` do, still copies depots.
+
 ## Merging a run that was timed in another unit
 A depot doesn't know its unit, and nor do saved bytes. So give the merge a rate: so many of this depot's units for so many of the other's.
 

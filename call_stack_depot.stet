@@ -45,7 +45,18 @@ pub type TimeOverflow = ledger.TimeOverflow
 pub type TooManyFunctions = reports.TooManyFunctions
 pub type Unreadable = saved.Unreadable
 
-pub type Depot { table: FrameTable, ledger: Ledger, threads: Threads, workspace: Workspace }
+// A copy of a depot takes a whole allowance. Stet only copies a value that holds a locked type with
+// an array where the program says `copy`. Nothing takes this lock. EditedInPlace has the same
+// effect, but it would give callers false warnings that edits of their local depots are lost.
+locked type CopyGuard { nothing: [u8; 0] = [] }
+
+pub type Depot {
+  table: FrameTable,
+  ledger: Ledger,
+  threads: Threads,
+  workspace: Workspace,
+  guard: CopyGuard = CopyGuard {},
+}
   claim @ledger.agrees_with(@table.tallies()) and @threads.agrees_with(@table)
   claim @workspace.walk.scratch().size == @table.capacity() + 1
   // Only a trim moves or removes what's stored. proved.stet says that a report doesn't.

@@ -39,6 +39,30 @@ test "a merge only takes four bytes for each of the other's frames, for its map"
   expect sim.bytes_allocated(() => { depot.merge_bytes(bytes, rate: rate) }) < 4 * 10_000 + 1000
 }
 
+test "a list of depots is merged with no copies, in both of README.md's ways" {
+  var depots = List.filled_by(20, _ => Depot.new(1 << 20))
+  for edit depot in depots { _ = depot.record(1, [1, 2, 3]) }
+  expect sim.bytes_allocated(() => {
+    for i in 1..depots.size { depots[..i][0].merge(depots[i]) }
+  }) < 1000
+
+  expect sim.bytes_allocated(() => {
+    var all = depots.remove(0)
+    for other in depots { all.merge(other) }
+    expect all.total_time() == 20 + 19
+  }) < 1000
+}
+
+test "an explicit copy is a depot of its own" {
+  var depot = Depot.new(1 << 20)
+  handle = depot.record(1, [1, 2, 3])
+  var second = copy depot
+  second.merge(copy second)
+  expect sim.bytes_allocated(() => { _ = second.record(2, [4, 5]) }) == 0
+  expect depot.time_of(handle) == 1 and second.time_of(handle) == 2
+  expect depot.size() == 3 and second.size() == 5 and second.capacity() == depot.capacity()
+}
+
 test "a new window takes no memory" {
   var depot = Depot.new(1 << 20)
   for n in 0..depot.capacity() + 100 { _ = depot.record(0, [u64(n)], time: 1 << 40) }
