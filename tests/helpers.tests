@@ -1,6 +1,8 @@
 // Generated samples, and the comparison of a depot with the model.
 
-import call_stack_depot { Depot, FunctionTime, Handle, HandleMap, Options, Rate, allowance_for }
+import call_stack_depot {
+  Depot, Frame, FunctionTime, Handle, HandleMap, Options, Rate, allowance_for, unchanged,
+}
 import ./model { Model, Row }
 
 // With few frames, stacks often overlap and recurse. With little room, depots often fill up.
@@ -37,6 +39,35 @@ pub data SmallRate { ours: Int where 1 <= it <= 12, theirs: Int where 1 <= it <=
 
 pub fn SmallRate.rate(self) -> Rate { Rate { ours: @ours, theirs: @theirs } }
 
+// A test can run once with direct merges, and once with merges from bytes.
+pub type Way = direct | from_bytes
+
+pub fn Way.merge(
+  self,
+  edit depot: Depot,
+  other: Depot,
+  rate: Rate = Rate { ours: 1, theirs: 1 },
+  translate: fn(Frame) -> Frame = unchanged,
+) -> ignorable HandleMap {
+  match self {
+    :direct => depot.merge(other, translate, rate)
+    :from_bytes => depot.merge_bytes(other.to_bytes(), translate, rate)
+  }
+}
+
+// Merges a run into a depot in both ways, which have to agree. It returns the map's new numbers.
+pub fn merge_both_ways(
+  edit depot: Depot,
+  other: Depot,
+  rate: Rate = Rate { ours: 1, theirs: 1 },
+) -> ignorable List<u32> {
+  var second = copy depot
+  numbers = new_numbers(depot.merge(other, rate: rate))
+  expect new_numbers(second.merge_bytes(other.to_bytes(), rate: rate)) == numbers
+  expect second.to_bytes() == depot.to_bytes()
+  numbers
+}
+
 pub fn depot_with_room(capacity: Int, options: Options = Options {}) -> Depot {
   Depot.new(allowance_for(capacity, options), options)
 }
@@ -59,6 +90,11 @@ pub fn time_of(depot: Depot, number: u32) -> Int { depot.time_of(handle_in(depot
 // The stored stacks, in the order of their handles.
 pub fn stacks_of(depot: Depot) -> List<List<u64>> {
   List.filled_by(depot.size(), n => depot.expand(handle_in(depot, u32(2 * n + 2))))
+}
+
+// Each function, with its own and inclusive time.
+pub fn report_of(edit depot: Depot) -> List<(u64, Int, Int)> {
+  depot.report().map(row => (row.function, Int(row.own), Int(row.inclusive)))
 }
 
 // What the map gives for each old number that it has.

@@ -1,23 +1,9 @@
-import call_stack_depot { Depot, Frame, HandleMap, Rate, TimeOverflow, unchanged }
-import ./helpers { Run, Setup, SmallRate, Step, depot_with_room, new_numbers, stacks_of, time_of }
+import call_stack_depot { Depot, Frame, Rate, TimeOverflow }
+import ./helpers {
+  Run, Setup, SmallRate, Step, Way, depot_with_room, new_numbers, report_of, stacks_of, time_of,
+}
 
 const most_units = (1 << 32) - 1
-
-// Each test runs once with direct merges, and once with merges from bytes.
-type Way = direct | from_bytes
-
-fn Way.merge(
-  self,
-  edit depot: Depot,
-  other: Depot,
-  rate: Rate,
-  translate: fn(Frame) -> Frame = unchanged,
-) -> ignorable HandleMap {
-  match self {
-    :direct => depot.merge(other, translate, rate)
-    :from_bytes => depot.merge_bytes(other.to_bytes(), translate, rate)
-  }
-}
 
 fn run_b() -> Depot {
   var depot = depot_with_room(4)
@@ -35,11 +21,6 @@ fn run_of(stack: [Frame], time: Int) -> Depot {
 
 fn times_of(depot: Depot, numbers: [u32]) -> List<Int> {
   numbers.map(number => time_of(depot, number))
-}
-
-// Each function, with its own and inclusive time.
-fn report_of(edit depot: Depot) -> List<(u64, Int, Int)> {
-  depot.report().map(row => (row.function, Int(row.own), Int(row.inclusive)))
 }
 
 test "microseconds become nanoseconds" {
