@@ -354,6 +354,30 @@ pub fn merge_and_expand(
   Expansion { handle, frames: depot.expand(handle) }
 }
 
+pub fn merge_and_leave_out(
+  edit depot: Depot,
+  other: Depot,
+  theirs: Handle,
+  translate: fn(Frame) -> Frame,
+  rate: Rate,
+  is_saved: Bool,
+) -> HandleMap {
+  require other.has(theirs) and not theirs.is_shortened()
+  spec has_time = other.weight_of(theirs) > 0
+
+  // If a frame that has time is left out, then all of the room went to others that have time.
+  claim if succeeds and has_time and result.get(theirs) is some(ours) and ours.is_shortened() {
+    every added in depot.stacks()[(old depot).stacks().size..] {
+      any node in 0..=other.size() {
+        other.weight_of(Handle.whole(u32(node))) > 0
+          and added == other.stacks()[node].map(frame => translate(frame))
+      }
+    }
+  }
+
+  merge_at_rate(edit depot, other, translate, rate, is_saved)
+}
+
 pub fn trim_and_count(edit depot: Depot, limit: FrameLimit, held: [Handle]) -> HandleMap {
   // No time is lost or counted twice. Each handle has just the time of those that became it.
   claim depot.total_time() == (old depot).total_time()

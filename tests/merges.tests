@@ -1,7 +1,7 @@
 import call_stack_depot { Rate, TimeOverflow }
 import random
-import ./helpers { Run, Setup, SmallRate, Step, depot_with_room, expect_same }
-import ./model { Model }
+import ./helpers { Run, Setup, SmallRate, Step, depot_with_room, expect_same, stacks_of }
+import ./model { Model, Sample }
 
 test "runs that loaded the program at different addresses add up" {
   var first = depot_with_room(9), second = depot_with_room(9)
@@ -48,12 +48,18 @@ type Divisor = u64 where 1 <= it <= 2
 test "merging agrees with recording the other's samples" (
   setups: [Setup; 2],
   steps: [List<Step>; 3],
+  next_window: List<Step>?,
   divisor: Divisor,
   given: SmallRate?,
   is_saved: Bool,
 ) {
-  var ours = Run(setups[0], steps[0])
-  theirs = Run(setups[1], steps[1])
+  var ours = Run(setups[0], steps[0]), theirs = Run(setups[1], steps[1])
+  if next_window is some(later_steps) {
+    theirs.depot.new_window()
+    theirs.model.new_window()
+    theirs.record(later_steps)
+  }
+
   rate = given?.rate() else Rate { ours: 1, theirs: 1 }
   map = if is_saved {
     ours.depot.merge_bytes(theirs.depot.to_bytes(), frame => frame / divisor, rate)
@@ -61,9 +67,13 @@ test "merging agrees with recording the other's samples" (
     ours.depot.merge(theirs.depot, frame => frame / divisor, rate)
   }
 
-  converted = theirs.model.converted(rate.ours, rate.theirs)
-  for index, sample in ours.model.merge(converted, frame => frame / divisor) {
-    handle = try map.get(theirs.handles[index])
+  ours.model.merge(theirs.model, frame => frame / divisor, rate.ours, rate.theirs)
+  expect stacks_of(ours.depot) == ours.model.prefixes
+  for old_handle in theirs.handles {
+    stack = theirs.depot.expand(old_handle).map(frame => frame / divisor)
+    sample =
+      ours.model.as_stored(Sample { stack, is_shortened: old_handle.is_shortened(), time: 0 })
+    handle = try map.get(old_handle)
     expect ours.depot.expand(handle) == sample.stack
     expect handle.is_shortened() == sample.is_shortened
   }
@@ -100,6 +110,6 @@ test "merges that end around a batch's edge agree with the model" {
     ours.depot.merge(theirs.depot, rate: rate)
   }
 
-  _ = ours.model.merge(theirs.model.converted(rate.ours, rate.theirs), frame => frame)
+  ours.model.merge(theirs.model, frame => frame, rate.ours, rate.theirs)
   expect_same(edit ours.depot, ours.model)
 }

@@ -26,16 +26,23 @@ pub fn Model.as_stored(self, sample: Sample) -> Sample {
   Sample { stack: stored, is_shortened, time: sample.time }
 }
 
-// Merging is recording the other's samples again.
-pub fn Model.merge(edit self, other: Model, translate: fn(u64) -> u64) -> List<Sample> {
-  other.samples.map(
-    sample => @record(sample.stack.map(frame => translate(frame)), sample.time, sample.is_shortened)
-  )
+// Merging is storing the other's prefixes, and then recording its samples again. If they might not
+// all fit, those that have time before any rate go first.
+pub fn Model.merge(edit self, other: Model, translate: fn(u64) -> u64, ours: Int, theirs: Int) {
+  is_tight = @capacity - @prefixes.size < other.prefixes.size
+  first = other.prefixes.filter(prefix => is_tight and other.weight(prefix) > 0)
+  for prefix in first + other.prefixes {
+    if @prefixes.size < @capacity { @prefixes.push_unique(prefix.map(frame => translate(frame))) }
+  }
+
+  for sample in other.converted(ours, theirs).samples {
+    _ = @record(sample.stack.map(frame => translate(frame)), sample.time, sample.is_shortened)
+  }
 }
 
 // The same samples in another unit. Each handle, in order, gets what its time adds to the rounded
 // running total, and its first sample carries all of that.
-pub fn Model.converted(self, ours: Int, theirs: Int) -> Model {
+fn Model.converted(self, ours: Int, theirs: Int) -> Model {
   var model = Model { ..self, samples: @samples.map(sample => Sample { ..sample, time: 0 }) }
   var running_total = 0
   for stack in [List<u64>()] + @prefixes {

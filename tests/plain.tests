@@ -13,7 +13,7 @@ pub type PlainDepot {
   pairs: List<Pair> = [Pair { caller: 0, frame: 0 }],
   nodes: Map<Pair, Int> = Map(),
   // Indexed by a handle's number.
-  times: List<Int> = [0, 0],
+  pub readonly times: List<Int> = [0, 0],
 }
 
 pub fn PlainDepot.new(capacity: Int) -> PlainDepot { PlainDepot { capacity } }
@@ -45,23 +45,29 @@ pub fn PlainDepot.expand(self, number: Int) -> List<u64> {
   @path(number).map(node => @pairs[node].frame).reversed()
 }
 
-// Returns the new number of each of the other's handles.
-pub fn PlainDepot.merge(edit self, other: PlainDepot) -> List<Int> {
-  var numbers: List<Int> = [0, 1]
-  for pair in other.pairs[1..] {
-    number = @call(numbers[2 * pair.caller], pair.frame)
-    numbers.extend([number, number | 1])
+// Adds the other's stacks with these times, and returns the new number of each of its handles.
+pub fn PlainDepot.merge(edit self, other: PlainDepot, times: [Int]) -> List<Int> {
+  var nodes = List.filled_by(other.nodes.size, at => at + 1)
+  if @capacity - @nodes.size < nodes.size {
+    weights = other.weights()
+    nodes.sort_by(node => weights[node] == 0)
   }
 
-  for old_number, number in numbers { @times[number] += other.times[old_number] }
+  var numbers = List.filled_by(times.size, number => number)
+  for node in nodes {
+    number = @call(numbers[2 * other.pairs[node].caller], other.pairs[node].frame)
+    (numbers[2 * node], numbers[2 * node + 1]) = (number, number | 1)
+  }
+
+  for old_number, number in numbers { @times[number] += times[old_number] }
   numbers
 }
 
-// The same depot in another unit, or none if its total would be over the limit. What's left of each
-// time is carried to the next, starting with half a unit.
-pub fn PlainDepot.converted(self, ours: Int, theirs: Int, limit: Int) -> PlainDepot? {
-  var converted = copy self, carry = i128(theirs / 2), total = i128(0)
-  for edit time in converted.times {
+// Each handle's time in another unit, or none if the total would be over the limit. What's left of
+// each time is carried to the next, starting with half a unit.
+pub fn PlainDepot.converted(self, ours: Int, theirs: Int, limit: Int) -> List<Int>? {
+  var times = copy @times, carry = i128(theirs / 2), total = i128(0)
+  for edit time in times {
     due = i128(time) * ours + carry
     carry = due % theirs
     total += due / theirs
@@ -69,7 +75,7 @@ pub fn PlainDepot.converted(self, ours: Int, theirs: Int, limit: Int) -> PlainDe
     time = Int(due / theirs)
   }
 
-  converted
+  times
 }
 
 // The nodes of a handle's stack and of its prefixes, apart from the empty one.
@@ -83,18 +89,23 @@ fn PlainDepot.path(self, number: Int) -> List<Int> {
   nodes
 }
 
-// Builds another depot from the best frames, and returns each handle's new number. It returns none
-// if the held stacks don't fit.
-pub fn PlainDepot.trim(edit self, limit: Int, held: [Int]) -> List<Int>? {
-  needed = Set.of(held.flat_map(number => @path(number)))
-  if needed.size > limit { return none }
-
+fn PlainDepot.weights(self) -> List<Int> {
   var weights = List.filled(@pairs.size, 0)
   for number, time in @times {
     if time == 0 { continue }
     for node in @path(number) { weights[node] += time }
   }
 
+  weights
+}
+
+// Builds another depot from the best frames, and returns each handle's new number. It returns none
+// if the held stacks don't fit.
+pub fn PlainDepot.trim(edit self, limit: Int, held: [Int]) -> List<Int>? {
+  needed = Set.of(held.flat_map(number => @path(number)))
+  if needed.size > limit { return none }
+
+  weights = @weights()
   nodes = List.filled_by(@nodes.size, at => at + 1)
   best_first = nodes.sorted_by(node => (not needed.has(node), -weights[node], node))
   kept = Set.of(best_first.first_items(limit))

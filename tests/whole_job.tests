@@ -26,7 +26,7 @@ fn Both.merge(edit self, other: Both, is_saved: Bool) {
   bytes = other.depot.to_bytes()
   expect bytes == other.plain.to_bytes()
   map = if is_saved { @depot.merge_bytes(bytes) } else { @depot.merge(other.depot) }
-  for old_number, number in @plain.merge(other.plain) {
+  for old_number, number in @plain.merge(other.plain, other.plain.times) {
     expect map.get(other.handle(old_number)) == @handle(number)
   }
 }
@@ -45,7 +45,7 @@ fn Both.merge_at(edit self, other: Both, is_saved: Bool, rate: Rate) {
     @depot.merge(other.depot, rate: rate)
   }
 
-  for old_number, number in @plain.merge(converted) {
+  for old_number, number in @plain.merge(other.plain, converted) {
     expect map.get(other.handle(old_number)) == @handle(number)
   }
 }
