@@ -18,6 +18,7 @@ There are none.
 12. In a merge that's accepted, the stored stacks, their handles and marks, and the map are the same at every rate. Equal rates also give the same times.
 13. Merging a depot and merging its saved bytes give the same result.
 14. A merge, direct or from bytes, allocates only its map. A call that would have to copy a depot is refused when it's built, unless it says `copy`.
+15. A merge never stores a frame with no time while leaving out one that has time. A frame of the other depot has time if it weighs more than 0, as in a trim, before any rate is applied.
 
 ## Other rules
 - A stack that only partly fits takes the room that's left, and recording evicts nothing to make more.
@@ -25,7 +26,8 @@ There are none.
 - Different stacks that are cut at the same prefix share one shortened handle.
 - A shortened sample's time counts as the own time of its last stored function, and that row's `shortened` says how much.
 - A shortened sample stays marked when it's merged into a depot that has room.
-- When a merge runs out of room, the stacks that the other depot stored first are the ones that are kept.
+- If a merge's free room is less than the other's count of frames, the new stacks that have time are numbered first and then the rest, even if they all turn out to fit.
+- A merge calls `translate` once for each of the other's frames, in the order that they get the room.
 - A merge with a rate takes the other's times in the order of their handles' numbers, and rounds their running total to the nearest unit, with a half going up. So two equal times may come out 1 apart.
 - The limit on total time applies to that rounded total.
 - An empty stack is a whole sample. Its time belongs to no function.

@@ -56,6 +56,11 @@ A frame is any u64, and time is a whole number in a unit of your choice. If your
 | `max_functions` | No limit | The most functions in a report. A limit leaves more room for frames, but a report that passes it fails. |
 | `seed` | 0 | The hash's seed. Choose it at random if someone you don't trust supplies frames or saved bytes. With a seed that they know, a few MB of crafted frames can take a minute. |
 
+## Merging into a depot that fills
+If the new stacks don't all fit, the room goes first to the frames that have time, and then to the rest, such as those of an earlier window. A frame has time if it weighs more than 0 in the other depot, as in a trim, before any rate is applied. In each group, the one that the other stored first wins, however little time it has. To keep the heaviest instead, trim the other before you merge it.
+
+A merge that has some room, but less than the other's `size()`, reads the other three times. That takes about 1.6 times as long as one pass (bench/merges.stet), and no more memory.
+
 ## Merging a list of depots
 Take one depot out of the list, and merge the others into it. With 20 nearly empty depots of 1 GiB, that takes about 1 ms.
 
@@ -190,7 +195,7 @@ These hold for every depot that a caller can make, with any options, including o
 - Merging a depot and merging its saved bytes give the same stacks, times and map.
 - Each handle keeps its own time, unconverted, and gains just the time of the other's handles that the map turns into it. Without a rate, those times and the other's total are added exactly.
 - With a rate, each of the other's times is added exactly if it converts exactly, and otherwise as the number just below or just above. The total gains the other's converted total, to the nearest unit. Equal rates, such as 5 for 12 and 10 for 24, give the same times.
-- A merge stores the other's new stacks in the order that the other stored them, while there's room, and stores nothing else. If it's accepted, the stored stacks, their handles and marks, and the map are the same at every rate.
+- A merge stores the other's new stacks while there's room, and stores nothing else. They go in the order that the other stored them, but those that have time go first if there's less room than the other has frames. So a merge never stores a frame with no time while leaving out one that has time. If it's accepted, the stored stacks, their handles and marks, and the map are the same at every rate.
 - The map gives each of the other's handles its translated stack, or the longest stored prefix if the depot is full. A handle that was marked stays marked.
 - A merge is refused just if the new total would pass 2^63 - 1, or if it's given bytes with a wrong format or checksum. A refused merge changes nothing.
 - Bytes from `to_bytes` always have the right format and checksum. `merge_bytes` checks both first, and no bytes can make that check panic. If the bytes pass, it adds the times that they have, by the rules above.
@@ -222,7 +227,7 @@ The package is compared with a plain model on generated samples, with a plain de
 - A report is only refused if it has more than `max_functions` functions. Its rows are in order, none is for a function that's on no stack, and it calls `function_of` once for each stored frame.
 - `each_stack` visits each handle that has time, once.
 - Which number `record` gives a new stack's handle.
-- Frames are used as they are if you leave out `function_of` or `translate`.
+- Frames are used as they are if you leave out `function_of` or `translate`, and a merge calls `translate` once for each frame.
 - The calculated size of a depot matches the heap, and a merge or a trim allocates only its map.
 - A trim's pause doesn't grow with the stacks' depth, and a refusal has the right handle or count.
 - Searches of the index are short, whichever seed you choose.

@@ -14,7 +14,9 @@ import ./allowance
 import ./frame_table { FrameTable }
 import ./handle as handles
 import ./ledger { Ledger }
-import ./merging { Incoming, Merge, are_translated, at_rate, stacks_after, total_of }
+import ./merging {
+  Incoming, Outline, Source, are_translated, at_rate, stacks_after, storing_order, total_of,
+}
 import ./ranking
 import ./rate as rates
 import ./report as reports { Workspace }
@@ -238,23 +240,43 @@ pub fn Depot.report(
   @workspace.report()
 }
 
+// How many more frames would fit.
+internal spec fn Depot.room(self) -> Int { @capacity() - @size() }
+
 // Each node's caller, frame and times, which is all that's merged or saved of a depot.
 internal spec fn Depot.nodes(self) -> [Incoming] { saved.nodes_of(@table, @ledger) }
 
-// Whether a depot is an earlier one with a map's nodes added in order. Each has the handle that
+// Whether a depot is an earlier one with a map's nodes added in its order. Each has the handle that
 // recording its stack would give, and each handle has gained just the time of those that became it.
 pub spec fn Depot.is_merged(self, earlier: Depot, map: HandleMap) -> Bool {
   map.agrees_with(@table)
-    and @stacks() == stacks_after(earlier.stacks(), @capacity(), map.merged, map.merged.size)
+    and @stacks() == stacks_after(earlier.stacks(), @capacity(), map.merged, map.order)
     and every handle: Handle {
       @charged_to(handle) == earlier.charged_to(handle) + map.time_given_to(handle)
     }
 }
 
+// Reads a depot's nodes for a merge.
+type DepotSource { depot: read Depot }
+
+DepotSource is Source {
+  spec fn nodes(self) -> [Incoming] { @depot.nodes() }
+
+  spec fn is_before(self, _node: Int) -> Bool { true }
+
+  inline fn read_node(edit self, node: handles.Node) -> Incoming {
+    Incoming {
+      caller: @depot.table.caller(node),
+      frame: @depot.table.frame(node),
+      times: @depot.ledger.times_at(@depot.table, node),
+    }
+  }
+}
+
 // Adds another depot's stacks and times to this one, whose own handles stay as they are. If the
 // runs numbered their frames differently, pass a translate that turns the other's frames into this
-// one's. Stacks that don't fit are shortened, with the space going to those that the other stored
-// first.
+// one's. Stacks that don't fit are shortened, with the room going first to the frames that have
+// time, and in a tie, to those that the other stored first.
 //
 // If the runs were timed in different units, pass a rate. A time that doesn't convert exactly
 // becomes the number just below or just above, so that the total is rounded only once.
@@ -270,38 +292,21 @@ pub fn Depot.merge(
   claim if succeeds { @total_time() == total }
   claim if succeeds { @is_merged(old self, result) }
   claim if succeeds {
+    result.order == storing_order(other.nodes(), (old self).room())
+  }
+
+  claim if succeeds {
     are_translated(result.merged, at_rate(other.nodes(), rate), translate)
   }
 
-  @ledger.check_room(rate.convert(other.total_time()))
   proof saved.nodes_have_total(other.table, other.ledger)
-  proof merging.total_rises(other.nodes(), handles.root, rate)
-  var merge = Merge.begin(
-    edit @table,
-    edit @ledger,
-    other.table.size,
-    other.ledger.times_at(other.table, handles.root),
-    rate,
-  )
-  for node in handles.root + 1..other.table.size + 1 {
-    invariant merge.agrees_with(@table, @ledger) and @table.extends(old @table)
-    invariant identical(merge.before, old @ledger) and merge.rate() == rate
-    invariant merge.stacks_before == (old self).stacks()
-    invariant merge.added.size == node and total_of(merge.added) == total_of(other.nodes()[..node])
-    invariant are_translated(merge.added, other.nodes()[..node], translate)
-
-    proof merging.total_rises(other.nodes(), node, rate)
-    caller = other.table.caller(node)
-    frame = translate(other.table.frame(node))
-    merge.add(edit @table, edit @ledger, Incoming {
-      caller,
-      frame,
-      times: other.ledger.times_at(other.table, node),
-    })
+  outline = Outline {
+    frame_count: other.table.size,
+    root_times: other.ledger.times_at(other.table, handles.root),
+    total_time: other.total_time(),
   }
 
-  proof merging.rate_ignores_frames(merge.added, other.nodes(), translate, rate)
-  merge.finish(edit @table, edit @ledger)
+  merging.merge(edit @table, edit @ledger, outline, DepotSource { depot: other }, translate, rate)
 }
 
 // Returns the stacks and times in a compact form, for another run to pass to merge_bytes.
@@ -328,32 +333,13 @@ pub fn Depot.merge_bytes(
   claim if fails { identical(self, old self) }
   claim if succeeds { @total_time() == total }
   claim if succeeds { @is_merged(old self, result) }
+  claim if succeeds { result.order == storing_order(nodes, (old self).room()) }
   claim if succeeds {
     are_translated(result.merged, at_rate(nodes, rate), translate)
   }
 
-  summary = saved.check(bytes)
-  @ledger.check_room(rate.convert(summary.total_time))
-  proof merging.total_rises(nodes, handles.root, rate)
-  var merge = Merge.begin(edit @table, edit @ledger, summary.frame_count, summary.root_times, rate)
-  var reader = copy summary.reader
-  for number in handles.root + 1..summary.frame_count + 1 {
-    // The merge has had the nodes before this one, and the reader is at it.
-    invariant merge.agrees_with(@table, @ledger) and @table.extends(old @table)
-    invariant identical(merge.before, old @ledger) and merge.rate() == rate
-    invariant merge.stacks_before == (old self).stacks()
-    invariant reader.is_before(bytes, number)
-    invariant merge.added.size == number and total_of(merge.added) == total_of(nodes[..number])
-    invariant are_translated(merge.added, nodes[..number], translate)
-
-    node = reader.read_node(bytes, number)
-    prove node == nodes[number]
-    proof merging.total_rises(nodes, number, rate)
-    merge.add(edit @table, edit @ledger, Incoming { ..node, frame: translate(node.frame) })
-  }
-
-  proof merging.rate_ignores_frames(merge.added, nodes, translate, rate)
-  merge.finish(edit @table, edit @ledger)
+  (outline, source) = saved.check(bytes)
+  merging.merge(edit @table, edit @ledger, outline, source, translate, rate)
 }
 
 // The time, whole or shortened, of a handle's stack and of every stored stack that begins with it.

@@ -74,7 +74,7 @@ inline fn Ledger.shortened_time_at(self, node: Node) -> Time {
 
 pub data NodeTimes { whole: Time, shortened: Time }
 
-const no_times = NodeTimes { whole: 0, shortened: 0 }
+pub const no_times = NodeTimes { whole: 0, shortened: 0 }
 
 pub fn NodeTimes.sum(self) -> Time { @whole + @shortened }
 

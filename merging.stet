@@ -4,7 +4,7 @@ part proofs/merging
 
 import ./frame_table { FrameTable }
 import ./handle { Frame, Handle, Node, root }
-import ./ledger { Ledger, NodeTimes }
+import ./ledger { Ledger, NodeTimes, Time, TimeOverflow, no_times }
 import ./rate as rates { Converter, Rate }
 
 // Says which handle of a merged depot stands for each handle of the depot that was added to it. For
@@ -14,6 +14,8 @@ pub type HandleMap {
   internal readonly handles: List<Handle>,
   // Those nodes, once they were translated and converted.
   internal readonly merged: ProofOnly<List<Incoming>>,
+  // The order in which a merge stored them.
+  internal readonly order: ProofOnly<List<Int>> = proof_only([]),
 }
 
 internal fn HandleMap.new(
@@ -88,174 +90,198 @@ pub spec fn at_rate(nodes: [Incoming], rate: Rate) -> [Incoming] {
     + [Incoming { ..last, times: rate.times_after(total_of(earlier), last.times) }]
 }
 
-// A table's stacks, once it has had this many nodes. Each new one is stored if there's room.
+// Whether a node weighs more than 0, which is if it or a node beneath it has been charged any time.
+pub spec fn has_time(nodes: [Incoming], node: Int) -> Bool { has_time_from(nodes, node, node + 1) }
+
+// The same, leaving out its callees that come before first.
+pub spec fn has_time_from(nodes: [Incoming], node: Int, first: Int) -> Bool {
+  decreases nodes.size - first
+
+  if not 0 <= node < min(first, nodes.size) { return false }
+  if first >= nodes.size {
+    return nodes[node].times.whole + nodes[node].times.shortened > 0
+  }
+
+  has_time_from(nodes, node, first + 1)
+    or (nodes[first].caller == node and has_time_from(nodes, first, first + 1))
+}
+
+// The order in which the nodes get a table's room. If they might compete for it, those that have
+// time go first.
+pub spec fn storing_order(nodes: [Incoming], room: Int) -> [Int] {
+  all = range_list(1, nodes.size)
+  if not 0 < room < all.size { return all }
+  all.filter(node => has_time(nodes, node)) + all.filter(node => not has_time(nodes, node))
+}
+
+// A table's stacks, once it has had these nodes in turn. Each new one is stored if there's room.
 pub spec fn stacks_after(
   stacks: [List<Frame>],
   capacity: Int,
   nodes: [Incoming],
-  count: Int,
+  order: [Int],
 ) -> [List<Frame>] {
-  if count <= 1 { return stacks }
-  earlier = stacks_after(stacks, capacity, nodes, count - 1)
-  stack = stack_in(nodes, count - 1)
+  last = order.last() else return stacks
+  earlier = stacks_after(stacks, capacity, nodes, order[..order.size - 1])
+  stack = stack_in(nodes, last)
   if earlier.size > capacity or earlier.has(stack) { earlier } else { earlier + [stack] }
 }
 
+// Reads the other depot's nodes in order, after its root. A merge copies one for each pass.
+pub trait Source: Copy {
+  spec nodes(self) -> [Incoming]
+  spec is_before(self, node: Int) -> Bool
+
+  read_node(edit self, node: Node) -> Incoming
+    proved require @is_before(node) and root < node < @nodes().size
+    claim @nodes() == (old self).nodes() and @is_before(node + 1)
+    claim result == @nodes()[node] and result.caller < node
+}
+
+// What a merge has to know of the other depot before it reads any frames.
+pub data Outline { frame_count: Node, root_times: NodeTimes, total_time: Time }
+
+pub spec fn Outline.describes(self, nodes: [Incoming]) -> Bool {
+  nodes.size == @frame_count + 1
+    and nodes[root].times == @root_times
+    and total_of(nodes) == @total_time
+    and are_in_order(nodes)
+}
+
+pub spec fn are_in_order(nodes: [Incoming]) -> Bool {
+  every node in 1..nodes.size { nodes[node].caller < node }
+}
+
+// No frame's handle is the empty stack's whole one, so in a map it means that there's none yet.
+const unplaced = Handle.whole(root)
+
 const batch_size = 64
 
-// A merge that's in progress. Each of its calls has to be given the same table and ledger.
-pub type Merge {
-  handles: List<Handle>,
-  batch: [Incoming; batch_size],
-  waiting: Size,
-  converter: Converter,
-  // The nodes that have been added so far, and the ledger and the stacks as they were before them.
-  pub readonly added: ProofOnly<List<Incoming>>,
-  pub readonly before: ProofOnly<Ledger>,
-  pub readonly stacks_before: ProofOnly<List<List<Frame>>>,
+// Which of the other's nodes a pass stores: all, those that are marked in the map, or the rest.
+type Turn = all | marked | rest
+
+inline fn Turn.takes(self, entries: [Handle], node: Int) -> Bool {
+  self == :all or (entries[node] == unplaced) == (self == :rest)
 }
 
-pub spec fn Merge.rate(self) -> Rate { @converter.rate }
-
-spec fn Merge.began_like(self, other: Merge) -> Bool {
-  identical(@before, other.before)
-    and @stacks_before == other.stacks_before
-    and @rate() == other.rate()
-}
-
-// Whether each node that was added is either waiting in the batch, or stored and charged.
-pub spec fn Merge.agrees_with(self, table: FrameTable, ledger: Ledger) -> Bool {
-  @waiting < batch_size and @is_under_way(table, ledger)
-}
-
-// Whether a total can be converted, and then added to a ledger's.
-pub spec fn has_room(ledger: Ledger, total: Int, rate: Rate) -> Bool {
-  total <= Int.max_value() and ledger.total + rate.nearest(total) <= Int.max_value()
-}
-
-// Begins with the time of the other depot's empty stack. The ledger has to have room for that
-// depot's converted total.
-pub fn Merge.begin(
+// Adds all of a source's nodes, or else fails and changes nothing.
+pub simd fn merge<S: Source>(
   edit table: FrameTable,
   edit ledger: Ledger,
-  frame_count: Node,
-  root_times: NodeTimes,
+  outline: Outline,
+  source: S,
+  translate: fn(Frame) -> Frame,
   rate: Rate,
-) -> Merge {
+) -> HandleMap fails TimeOverflow {
+  spec nodes = source.nodes()
+  spec total = old ledger.total + rate.nearest(outline.total_time)
   proved require ledger.agrees_with(table.tallies())
-  proved require has_room(ledger, root_times.whole + root_times.shortened, rate)
-  claim result.agrees_with(table, ledger) and table.extends(old table)
-  claim result.added == [Incoming { caller: root, frame: 0, times: root_times }]
-  claim identical(result.before, old ledger) and result.rate() == rate
-  claim result.stacks_before == old table.stacks
-
-  var handles = List<Handle>(), converter = Converter(rate)
-  handles.reserve_exact(Int(frame_count) + 1)
-  handles.push(Handle.whole(root))
-  charge(edit table, edit ledger, Handle.whole(root), converter.convert(root_times))
-  unused = Incoming { caller: root, frame: 0, times: NodeTimes { whole: 0, shortened: 0 } }
-  Merge {
-    handles,
-    batch: [unused; batch_size],
-    waiting: 0,
-    converter,
-    added: proof_only([Incoming { ..unused, times: root_times }]),
-    before: proof_only(old ledger),
-    stacks_before: table.stacks,
+  proved require outline.describes(nodes) and source.is_before(root + 1)
+  claim fails == (total > Int.max_value())
+  claim if fails {
+    identical(table, old table) and identical(ledger, old ledger)
   }
-}
 
-// Adds the other depot's next node.
-pub inline fn Merge.add(edit self, edit table: FrameTable, edit ledger: Ledger, node: Incoming) {
-  proved require @agrees_with(table, ledger) and node.caller < @added.size
-  proved require has_room(@before, total_of(@added + [node]), @rate())
-  claim @agrees_with(table, ledger) and table.extends(old table)
-  claim @added == old @added + [node] and @began_like(old self)
-
-  proof later_nodes_are_ignored(
-    @handles,
-    @converted(),
-    at_rate(@added + [node], @rate())[@added.size],
-    @before,
-    table,
-    ledger,
-  )
-  proof same_stacks_are_stored(
-    @stacks_before,
-    table.capacity(),
-    @converted(),
-    at_rate(@added + [node], @rate()),
-    @handles.size,
-  )
-  @added = proof_only(@added + [node])
-  @batch[@waiting] = node
-  @waiting += 1
-  if @waiting == batch_size { @flush(edit table, edit ledger) }
-}
-
-pub fn Merge.finish(take self, edit table: FrameTable, edit ledger: Ledger) -> HandleMap {
-  proved require @agrees_with(table, ledger)
   claim table.extends(old table) and ledger.agrees_with(table.tallies())
-  claim result.merged == at_rate(@added, @rate()) and result.agrees_with(table)
-  claim table.stacks == stacks_after(@stacks_before, table.capacity(), result.merged, @added.size)
-  claim ledger.total == @before.total + @rate().nearest(total_of(@added))
-  claim every handle: Handle {
-    ledger.charged_to(handle) == @before.charged_to(handle) + result.time_given_to(handle)
+  claim if succeeds { ledger.total == total and result.agrees_with(table) }
+  claim if succeeds {
+    table.stacks == stacks_after(old table.stacks, table.capacity(), result.merged, result.order)
+      and result.order == storing_order(nodes, table.capacity() - old table.size)
   }
 
-  @flush(edit table, edit ledger)
-  proof total_is_rounded_once(@added, @rate())
-  HandleMap { handles: @handles, merged: proof_only(@converted()) }
+  claim if succeeds {
+    every handle: Handle {
+      ledger.charged_to(handle) == (old ledger).charged_to(handle) + result.time_given_to(handle)
+    }
+  }
+
+  claim if succeeds {
+    are_translated(result.merged, at_rate(nodes, rate), translate)
+  }
+
+  ledger.check_room(rate.convert(outline.total_time))
+  var converter = Converter(rate)
+  charge(edit table, edit ledger, Handle.whole(root), converter.convert(outline.root_times))
+
+  var map = HandleMap {
+    handles: List.filled(Int(outline.frame_count) + 1, unplaced),
+    merged: proof_only(at_rate(nodes, rate)),
+  }
+
+  // With room for all or for none, the order doesn't matter.
+  if 0 < table.capacity() - table.size < outline.frame_count {
+    mark_frames_with_time(edit map.handles, source)
+    map.take_turn(:marked, edit table, edit ledger, source, translate, converter)
+    map.take_turn(:rest, edit table, edit ledger, source, translate, converter)
+  } else {
+    map.take_turn(:all, edit table, edit ledger, source, translate, converter)
+  }
+
+  map
 }
 
-inline fn Merge.flush(edit self, edit table: FrameTable, edit ledger: Ledger) {
-  proved require @is_under_way(table, ledger)
-  claim @waiting == 0 and @agrees_with(table, ledger) and table.extends(old table)
-  claim @added == old @added and @began_like(old self)
+// Leaves something other than unplaced in the entries of just the nodes that have time. A merge
+// has no other space, so meanwhile each entry has its node's caller, and is marked if it has time.
+fn mark_frames_with_time<S: Source>(edit entries: [Handle], source: S) {
+  var reader = copy source
+  for node in root + 1..u32(entries.size) {
+    Incoming { caller, times, .. } = reader.read_node(node)
+    entries[node] = if times == no_times { Handle.whole(caller) } else { Handle.shortened(caller) }
+  }
 
-  proof total_is_rounded_once(@added, @rate())
-  proof times_are_unchanged(@added, @rate())
-  if @converter.changes_times() { @convert_batch() }
-  @store_batch(edit table, edit ledger)
+  // Callees come after their callers, so a node's mark is settled before it's passed on.
+  for node in reverse 1..entries.size {
+    caller = entries[node].node()
+    if not entries[node].is_shortened() {
+      entries[node] = unplaced
+    } else if caller != root {
+      entries[caller] = Handle.shortened(entries[caller].node())
+    }
+  }
 }
 
-fn Merge.convert_batch(edit self) {
-  proved require @has_waiting(@added) and has_room(@before, total_of(@added), @rate())
-  proved require @converter.their_total == total_of(@added[..@handles.size])
-  claim @has_waiting(@converted()) and @converter.their_total == total_of(@added)
-  claim identical(self, Merge { ..old self, batch: @batch, converter: @converter })
-  claim @rate() == (old self).rate()
+// Only one turn takes each node, so each frame is translated once. Every turn converts all of the
+// times, since each one's rounding depends on those before it.
+inline fn HandleMap.take_turn<S: Source>(
+  edit self,
+  turn: Turn,
+  edit table: FrameTable,
+  edit ledger: Ledger,
+  source: S,
+  translate: fn(Frame) -> Frame,
+  start: Converter,
+) {
+  var reader = copy source, converter = start
+  var batch = [Incoming { caller: root, frame: 0, times: no_times }; batch_size]
+  for first in 1..@handles.size by batch_size {
+    edit nodes = batch[..min(batch_size, @handles.size - first)]
+    for at, edit node in nodes {
+      node = reader.read_node(u32(first + at))
+      if not turn.takes(@handles, first + at) { continue }
+      node.frame = translate(node.frame)
 
-  for at in 0..@waiting {
-    invariant @converter.their_total == total_of(@added[..@handles.size + at])
-      and @rate() == (old self).rate()
-
-    // The nodes before this one are converted, and the rest are as they came.
-    invariant every place in 0..@waiting {
-      @batch[place] == (if place < at { @converted() } else { @added })[@handles.size + place]
+      // The searches whose callers are known start now, so that their cache misses overlap.
+      if node.caller < first { table.prefetch(@handles[node.caller].node(), node.frame) }
     }
 
-    spec node = @handles.size + at
-    proof total_rises(@added, node, @rate())
-    proof node_is_converted(@added, @rate(), node)
-    @batch[at].times = @converter.convert(@batch[at].times)
+    if converter.changes_times() {
+      for edit node in nodes { node.times = converter.convert(node.times) }
+    }
+
+    @store_batch(turn, edit table, edit ledger, first, nodes)
   }
 }
 
-simd fn Merge.store_batch(edit self, edit table: FrameTable, edit ledger: Ledger) {
-  spec nodes = (old self).converted()
-  proved require @has_waiting(nodes) and @has_stored(nodes, table, ledger)
-  proved require are_in_order(nodes) and @before.total + total_of(nodes) <= Int.max_value()
-  claim @handles.size == nodes.size and @has_stored(nodes, table, ledger)
-  claim identical(self, Merge { ..old self, handles: @handles, waiting: 0 })
-  claim table.extends(old table)
-
-  @prefetch(table)
-  for at, node in @batch[..@waiting] {
-    invariant @handles.size == old @handles.size + at and table.extends(old table)
-    invariant @has_stored(nodes, table, ledger)
-
-    spec (handles_before, table_before) = (@handles, table)
+inline fn HandleMap.store_batch(
+  edit self,
+  turn: Turn,
+  edit table: FrameTable,
+  edit ledger: Ledger,
+  first: Int,
+  batch: [Incoming],
+) {
+  for at, node in batch {
+    if not turn.takes(@handles, first + at) { continue }
 
     // If the caller was cut off, a lookup might find this frame under a different stack.
     var handle = @handles[node.caller]
@@ -263,20 +289,8 @@ simd fn Merge.store_batch(edit self, edit table: FrameTable, edit ledger: Ledger
       handle = table.intern(handle.node(), [node.frame], (_, _) => {})
     }
 
-    @handles.push(handle)
+    @handles[first + at] = handle
     charge(edit table, edit ledger, handle, node.times)
-    proof next_is_placed(handles_before, nodes, table_before, table, handle)
-    proof next_is_stored(table_before, table, handle, stack_in(nodes, handles_before.size))
-    proof next_is_charged(handles_before, nodes, handle)
-  }
-
-  @waiting = 0
-}
-
-// Starts the searches whose callers are known, so that their cache misses overlap.
-inline fn Merge.prefetch(self, table: FrameTable) {
-  for node in @batch[..@waiting] {
-    if @handles.get(node.caller) is some(caller) { table.prefetch(caller.node(), node.frame) }
   }
 }
 

@@ -4,7 +4,7 @@
 import ./call_stack_depot {
   Depot, Frame, FrameLimit, Function, FunctionTime, Handle, HandleMap, Rate, ThreadId, Time,
 }
-import ./merging { are_translated, at_rate, times_are_unchanged }
+import ./merging { are_translated, at_rate, storing_order, times_are_unchanged }
 import ./rate { nearest_is_within_half, one_for_one }
 import ./report { inclusive_time, is_report_of }
 
@@ -239,6 +239,11 @@ pub fn merge_at_rate(
     are_translated(result.merged, at_rate(other.nodes(), rate), translate)
   }
 
+  // The order in which the stacks get the room doesn't depend on the rate.
+  claim if succeeds {
+    result.order == storing_order(other.nodes(), (old depot).room())
+  }
+
   proof nearest_is_within_half(rate, other.total_time())
   if is_saved {
     depot.merge_bytes(other.to_bytes(), translate, rate)
@@ -314,7 +319,7 @@ pub fn merge_twice(
     depot.capacity(),
     first_map.merged,
     second_map.merged,
-    other.size() + 1,
+    first_map.order,
   )
   prove first_map.handles == second_map.handles
   prove if rates.0.ours * rates.1.theirs == rates.1.ours * rates.0.theirs {

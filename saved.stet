@@ -16,7 +16,7 @@ import leb128
 import ./frame_table { FrameTable }
 import ./handle { Node, max_capacity, root }
 import ./ledger { Ledger, NodeTimes, Time }
-import ./merging { Incoming, total_of }
+import ./merging { Incoming, Outline, Source, total_of }
 
 const magic = "CSD"
 const version: u8 = 1
@@ -99,25 +99,34 @@ pub fn write(table: FrameTable, ledger: Ledger) -> List<u8> {
 }
 
 // Where reading has got to, and the sum of the times so far.
-pub type Reader { at: Int = header_size, total: Time = 0 }
+type Reader { at: Int = header_size, total: Time = 0 }
 
-pub spec fn Reader.is_before(self, bytes: [u8], node: Int) -> Bool {
+spec fn Reader.is_before(self, bytes: [u8], node: Int) -> Bool {
   @at == start_of(body_of(bytes), 4 * node - 1) and @total == time_before(body_of(bytes), node)
 }
 
-// Its reader is at the first frame's node.
-pub data Summary { frame_count: Node, root_times: NodeTimes, total_time: Time, reader: Reader }
+// Bytes that check has accepted.
+pub type Checked { bytes: [u8], reader: Reader }
+
+pub Checked is Source {
+  spec fn nodes(self) -> [Incoming] { nodes_in(@bytes) }
+
+  spec fn is_before(self, node: Int) -> Bool {
+    is_readable(@bytes) and @reader.is_before(@bytes, node)
+  }
+
+  inline fn read_node(edit self, node: Node) -> Incoming {
+    @reader.read_node(@bytes, node) catch _ { never }
+  }
+}
 
 // Checks all of the bytes, so that a merge can refuse them before it has changed anything.
-pub fn check(bytes: [u8]) -> Summary fails Unreadable {
+pub fn check(bytes: [u8]) -> (Outline, Checked) fails Unreadable {
   spec nodes = nodes_in(bytes)
   claim never panics
   claim succeeds == is_readable(bytes)
   claim if succeeds {
-    nodes.size == result.frame_count + 1
-      and result.total_time == total_of(nodes)
-      and nodes[root] == Incoming { caller: root, frame: 0, times: result.root_times }
-      and result.reader.is_before(bytes, 1)
+    result.0.describes(nodes) and result.1.nodes() == nodes and result.1.is_before(root + 1)
   }
 
   if bytes.size < header_size or not bytes.starts_with(magic) { fail :not_a_depot }
@@ -138,11 +147,12 @@ pub fn check(bytes: [u8]) -> Summary fails Unreadable {
 
   if reader.at != body.size { fail :malformed(reader.at) }
   proof times_add_up(bytes, frame_count + 1)
-  Summary { frame_count, root_times, total_time: reader.total, reader: after_root }
+  outline = Outline { frame_count, root_times, total_time: reader.total }
+  (outline, Checked { bytes, reader: after_root })
 }
 
 // Reads the next node, which has this number. This doesn't look at the header or the checksum.
-pub inline fn Reader.read_node(edit self, bytes: [u8], node: Node) -> Incoming fails Unreadable {
+inline fn Reader.read_node(edit self, bytes: [u8], node: Node) -> Incoming fails Unreadable {
   require bytes.size >= header_size + checksum_size
   proved require node != root and @is_before(bytes, node)
   claim succeeds == is_sound(body_of(bytes), node)

@@ -1,5 +1,5 @@
-// Times merges of a full depot of a server's stacks, with and without a rate. Its argument is the
-// allowance in MiB, which is 64 by default.
+// Times merges of a full depot of a server's stacks, with and without a rate, and with too little
+// room. Its argument is the allowance in MiB, which is 64 by default.
 import call_stack_depot { Depot, Rate }
 import ./server { Server }
 
@@ -36,4 +36,7 @@ fn main() {
   time_merge("merge_bytes, 5 for 12", allowance, (edit depot) => {
     depot.merge_bytes(bytes, rate: rate)
   })
+
+  time_merge("merge, half fits", allowance / 2, (edit depot) => { depot.merge(other) })
+  time_merge("merge_bytes, half fits", allowance / 2, (edit depot) => { depot.merge_bytes(bytes) })
 }

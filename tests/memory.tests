@@ -39,6 +39,17 @@ test "a merge only takes four bytes for each of the other's frames, for its map"
   expect sim.bytes_allocated(() => { depot.merge_bytes(bytes, rate: rate) }) < 4 * 10_000 + 1000
 }
 
+test "a merge that has to choose among frames takes no more, whatever the options" {
+  options = each(Options {}, Options { max_functions: 0, threads: 1, remembered_depth: 0 })
+  var depot = Depot.new(allowance_for(each(1, 6000), options), options), other = Depot.new(2 << 20)
+  for n in 0..10_000 { _ = other.record(0, [u64(n)], time: n % 2) }
+  bytes = other.to_bytes()
+  is_saved = each(false, true)
+  expect sim.bytes_allocated(() => {
+    if is_saved { depot.merge_bytes(bytes) } else { depot.merge(other) }
+  }) < 4 * 10_000 + 1000
+}
+
 test "a list of depots is merged with no copies, in both of README.md's ways" {
   var depots = List.filled_by(20, _ => Depot.new(1 << 20))
   for edit depot in depots { _ = depot.record(1, [1, 2, 3]) }

@@ -1,7 +1,7 @@
 // Which stacks get the room, when a merge has too little for all of them.
 
 import call_stack_depot { Depot, Rate }
-import ./helpers { depot_with_room, handle_in, merge_both_ways, report_of, stacks_of, time_of }
+import ./helpers { Way, depot_with_room, handle_in, merge_both_ways, report_of, stacks_of, time_of }
 
 test "a stack from an earlier window doesn't take the room of one that has time" {
   var run = depot_with_room(10), depot = depot_with_room(2)
@@ -64,6 +64,23 @@ test "shortened time counts as time, and the room that's left goes to the oldest
   expect stacks_of(one) == [[3]] and time_of(one, 3) == 6
   numbers = merge_both_ways(edit two, run)
   expect stacks_of(two) == [[3], [1]] and numbers[4] == 5
+}
+
+test "each frame is translated once, however much room there is" {
+  var depot = depot_with_room(each(0..7)), seen = List<u64>()
+  each(Way.all).merge(edit depot, run_of_two_windows(), translate: frame => {
+    seen.push(frame)
+    frame
+  })
+
+  expect seen.sorted() == [1, 2, 3, 4, 5]
+}
+
+test "a stack that the depot already has is found even if it has no time and there's no room" {
+  var depot = depot_with_room(4)
+  ours = depot.record(0, [1, 2])
+  numbers = merge_both_ways(edit depot, run_of_two_windows())
+  expect stacks_of(depot) == [[1], [1, 2], [1, 5], [3]] and numbers[4] == ours.number
 }
 
 test "a collector stores all of a small window that follows a large one" {
