@@ -1,0 +1,51 @@
+// Stacks in a regular pattern have to share a rate's rounding, or a report points at the wrong
+// code.
+
+import call_stack_depot { Depot, Options, Rate }
+import ./helpers { depot_with_room, merge_both_ways, time_of }
+
+// Each site in turn calls the functions from 1 to function_count, for one unit each.
+fn run_of_sites(site_count: Int, function_count: u64) -> Depot {
+  var run = depot_with_room(site_count * (Int(function_count) + 1))
+  for site in 0..u64(site_count) {
+    for function in 1..=function_count { _ = run.record(0, [1000 + site, function], time: 1) }
+  }
+
+  run
+}
+
+fn own_times(edit depot: Depot) -> List<Int> {
+  depot.report().filter(row => row.function < 1000).map(row => Int(row.own))
+}
+
+test "an average of three runs gives each function about its own time, whatever the seed" {
+  run = run_of_sites(10_000, 3)
+  var depot = depot_with_room(40_000), seeded = depot_with_room(40_000, Options { seed: 99 })
+  for _ in 0..3 {
+    merge_both_ways(edit depot, run, Rate { ours: 1, theirs: 3 })
+    merge_both_ways(edit seeded, run, Rate { ours: 2, theirs: 6 })
+  }
+
+  times = own_times(edit depot)
+  expect depot.total_time() == 30_000
+  expect times.size == 3 and times.all(time => 9500 <= time <= 10_500)
+  expect seeded.to_bytes() == depot.to_bytes()
+}
+
+test "twelve functions share a rate of 5 for 12" {
+  set_time_limit(120s)
+
+  var depot = depot_with_room(400_000)
+  numbers = merge_both_ways(edit depot, run_of_sites(30_000, 12), Rate { ours: 5, theirs: 12 })
+  times = own_times(edit depot)
+  expect depot.total_time() == 150_000 and numbers.all(number => time_of(depot, number) <= 1)
+  expect times.size == 12 and times.all(time => 11_875 <= time <= 13_125)
+}
+
+test "two functions share a rate of 1 for 2" {
+  var depot = depot_with_room(400_000)
+  numbers = merge_both_ways(edit depot, run_of_sites(30_000, 2), Rate { ours: 1, theirs: 2 })
+  times = own_times(edit depot)
+  expect depot.total_time() == 30_000 and numbers.all(number => time_of(depot, number) <= 1)
+  expect times.size == 2 and times.all(time => 14_250 <= time <= 15_750)
+}
