@@ -2,7 +2,7 @@
 // code.
 
 import call_stack_depot { Depot, Options, Rate }
-import ./helpers { depot_with_room, merge_both_ways, time_of }
+import ./helpers { SmallRate, Way, depot_with_room, merge_both_ways, time_of }
 
 // Each site in turn calls the functions from 1 to function_count, for one unit each.
 fn run_of_sites(site_count: Int, function_count: u64) -> Depot {
@@ -48,4 +48,36 @@ test "two functions share a rate of 1 for 2" {
   times = own_times(edit depot)
   expect depot.total_time() == 30_000 and numbers.all(number => time_of(depot, number) <= 1)
   expect times.size == 2 and times.all(time => 14_250 <= time <= 15_750)
+}
+
+// What a site's call of one function takes, and how many frames with no time lead up to it.
+data Call { time: Int where 0 <= it <= 30, depth: Int where 0 <= it <= 2 }
+
+const repeats = 900
+
+// If each of n times goes up or down by a fair draw, their sum is over 3 * sqrt(n) out less than
+// once in 30 million tries. A rule that favors some places in a pattern is out in proportion to n.
+const max_error = 3 * 30
+
+test "each function of any repeating pattern gets about its exact time" (
+  calls: List<Call>,
+  small: SmallRate,
+  way: Way,
+) {
+  pattern = calls.first_items(12)
+  var run = depot_with_room(repeats * (3 * pattern.size + 1))
+  for site in 0..u64(repeats) {
+    for function, call in pattern {
+      callers = List.filled(call.depth, 500 + u64(function))
+      _ = run.record(0, [1000 + site].list() + callers + [u64(function)].list(), call.time)
+    }
+  }
+
+  var depot = depot_with_room(run.size())
+  way.merge(edit depot, run, small.rate())
+  for row in depot.report() {
+    call = pattern.get(Int(row.function)) else continue
+    error = row.own * small.theirs - repeats * call.time * small.ours
+    expect error.abs() <= max_error * small.theirs
+  }
 }
