@@ -15,7 +15,7 @@ There are none.
 9. No frame that a trim drops weighs more than a kept one that no held handle needs. In a tie, the one stored first is kept.
 10. A depot never trims itself or starts a new window by itself.
 11. In a merge, a time that converts exactly is added exactly, and any other becomes the number just below or just above. The times that the depot already has aren't converted.
-12. In a merge that's accepted, the stored stacks, their handles and marks, and the map are the same at every rate. Equal rates also give the same times.
+12. In a merge that's accepted, the stored stacks, their handles and marks, and the map are the same at every rate. The same run at equal rates always gives the same times, whatever the seed.
 13. Merging a depot and merging its saved bytes give the same result.
 14. A merge, direct or from bytes, allocates only its map. A call that would have to copy a depot is refused when it's built, unless it says `copy`.
 15. A merge never stores a frame with no time while leaving out one that has time. A frame of the other depot has time if it weighs more than 0, as in a trim, before any rate is applied.
@@ -28,7 +28,7 @@ There are none.
 - A shortened sample stays marked when it's merged into a depot that has room.
 - If a merge's free room is less than the other's count of frames, the new stacks that have time are numbered first and then the rest, even if they all turn out to fit.
 - A merge calls `translate` once for each of the other's frames, in the order that they get the room.
-- A merge with a rate takes the other's times in the order of their handles' numbers, and rounds their running total to the nearest unit, with a half going up. So two equal times may come out 1 apart.
+- A merge with a rate rounds the other's total to the nearest unit, with a half going up. It takes the other's times in the order of their handles' numbers, and each draw comes from a fixed hash of how much of the run's time is left. So two equal times may come out 1 apart, and a change to one time can change how the others round.
 - The limit on total time applies to that rounded total.
 - An empty stack is a whole sample. Its time belongs to no function.
 - A sample with a time of 0 is stored and gets a handle. Its functions have rows in a report, but `each_stack` skips a stack with no time.

@@ -109,8 +109,9 @@ function 30: 1000 ns
 
 - Without a rate, it's 1 for 1. To average three runs, merge each at 1 for 3.
 - Both numbers have the type `UnitCount`, which is from 1 to 2^32 - 1. Building a `Rate` from any other number panics, so check one that comes from outside with `UnitCount.of(n)`, which returns none for it.
-- A time that doesn't convert exactly becomes the number just below or just above. What's left over is carried to the next, so a run's total is only rounded once, to the nearest unit, even if each of its stacks has less than one.
-- A sum of some of the stacks, such as a function's time or the shortened time, can be out by up to a unit for each time in it. So if stacks have less than a unit each, one function can get all of their time and another none, and `each_stack` skips the stacks that round to 0. Each merge also rounds by itself, so three runs with a total of 1 average to 0. If your times are small, as counts of samples are, merge into a finer unit, as with 1,000 for 3.
+- A time that doesn't convert exactly becomes the number just below or just above, by a fair draw: one that's 0.3 past a whole number goes up about 3 times in 10, wherever it is in a pattern. Each draw makes up for those before it, so a run's total is only rounded once, to the nearest unit. The draws depend only on the run's times and their order, so the same run at the same rate always gives the same times, whatever the seed.
+- **A function's time is only near its exact value on average.** If it adds up n inexact times, it's usually within √n units, and very seldom more than 2√n out. For 10,000 stacks those are 100 and 200. The same goes for any other sum, such as the shortened time. That isn't a bound: a run that's crafted against the draws can be out by nearly n.
+- So a function with a few stacks of less than a unit each can get nothing, or several times its due, and `each_stack` skips the stacks that round to 0. Each merge also rounds by itself, so equal runs repeat one error, and three runs with a total of 1 average to 0. If your times are small, as counts of samples are, merge into a finer unit, as with 1,000 for 3.
 - A merge fails with `TimeOverflow` if the converted total doesn't fit, and then changes nothing.
 
 A rate adds about 4 ms to the merge of a full 64 MiB depot, which is 15 to 25% (bench/merges.stet).
@@ -215,7 +216,7 @@ These hold for every depot that a caller can make, with any options, including o
 ### Where the proofs stop
 - They're about calls that return or are refused. Except where it says so above, they don't rule out a panic or a loop that never ends, and most indexes are checked at run time. `expand` and `time_of` also check at run time that a handle is in the depot's range.
 - They're about arguments that are in range. A negative time for `record`, or a negative limit for `trim`, panics at the call.
-- With a rate, they keep each stack's time and the total near their exact values. A function's time adds up its stacks' rounding errors, so it can be far out, as the section on rates says.
+- With a rate, they keep each stack's time and the total near their exact values. A function's time adds up its stacks' rounding errors, and that those mostly cancel is only tested.
 - What's said of a report's rows, of translated stacks and of a merge's times supposes that `function_of` and `translate` change nothing and use no ports.
 - They rely on the claims of Stet's own libraries, for varints, the CRC and sorting.
 - `stet prove` in a program that uses this package proves much of this again, which takes under a minute the first time.
@@ -226,6 +227,7 @@ The package is compared with a plain model on generated samples, with a plain de
 - The frames that a thread's stack shares with its previous one aren't looked up.
 - A report is only refused if it has more than `max_functions` functions. Its rows are in order, none is for a function that's on no stack, and it calls `function_of` once for each stored frame.
 - `each_stack` visits each handle that has time, once.
+- Stacks in a regular pattern share a rate's rounding fairly (tests/fair_rounding.tests).
 - Which number `record` gives a new stack's handle.
 - Frames are used as they are if you leave out `function_of` or `translate`, and a merge calls `translate` once for each frame.
 - The calculated size of a depot matches the heap, and a merge or a trim allocates only its map.

@@ -279,7 +279,8 @@ DepotSource is Source {
 // time, and in a tie, to those that the other stored first.
 //
 // If the runs were timed in different units, pass a rate. A time that doesn't convert exactly
-// becomes the number just below or just above, so that the total is rounded only once.
+// becomes the number just below or just above, by a draw that's the same each time for the same run
+// and rate. The total is rounded only once.
 pub fn Depot.merge(
   edit self,
   other: Depot,

@@ -84,10 +84,18 @@ pub spec fn at_rate(nodes: [Incoming], rate: Rate) -> [Incoming] {
     node.caller == nodes[at].caller and node.frame == nodes[at].frame
   }
 
-  last = nodes.last() else return []
-  earlier = nodes[..nodes.size - 1]
-  at_rate(earlier, rate)
-    + [Incoming { ..last, times: rate.times_after(total_of(earlier), last.times) }]
+  range_list(0, nodes.size).map(node => Incoming {
+    ..nodes[node],
+    times: rate.times_from(total_of(nodes[node..]), our_rest(nodes, rate, node), nodes[node].times),
+  })
+}
+
+// What's left of the converted total, once the nodes before this one have had theirs.
+pub spec fn our_rest(nodes: [Incoming], rate: Rate, node: Int) -> Int {
+  if not 0 < node <= nodes.size { return rate.nearest(total_of(nodes)) }
+  before = our_rest(nodes, rate, node - 1)
+  times = rate.times_from(total_of(nodes[node - 1..]), before, nodes[node - 1].times)
+  before - times.whole - times.shortened
 }
 
 // Whether a node weighs more than 0, which is if it or a node beneath it has been charged any time.
@@ -199,8 +207,8 @@ pub simd fn merge<S: Source>(
     are_translated(result.merged, at_rate(nodes, rate), translate)
   }
 
-  ledger.check_room(rate.convert(outline.total_time))
-  var converter = Converter(rate)
+  var converter = Converter(rate, outline.total_time)
+  ledger.check_room(converter.our_rest)
   charge(edit table, edit ledger, Handle.whole(root), converter.convert(outline.root_times))
 
   var map = HandleMap {

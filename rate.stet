@@ -2,6 +2,7 @@
 
 part proofs/rate
 
+import ./hashing
 import ./ledger { NodeTimes, Time, TimeOverflow }
 
 pub type UnitCount = Int where 1 <= it < 1 << 32
@@ -26,18 +27,7 @@ pub spec fn Rate.is_near(self, time: Int, converted: Int) -> Bool {
   (converted - 1) * @theirs < time * @ours < (converted + 1) * @theirs
 }
 
-// What a node's times add to the rounded total of the time before them. The limits here change
-// nothing in a run whose converted total fits.
-internal spec fn Rate.times_after(self, before: Int, times: NodeTimes) -> NodeTimes {
-  middle = @nearest(before + times.whole)
-  end = @nearest(before + times.whole + times.shortened)
-  NodeTimes {
-    whole: min(max(middle - @nearest(before), 0), Int.max_value()),
-    shortened: min(max(end - middle, 0), Int.max_value()),
-  }
-}
-
-internal fn Rate.convert(self, time: Time) -> Time fails TimeOverflow {
+fn Rate.convert(self, time: Time) -> Time fails TimeOverflow {
   claim never panics
   claim fails == (@nearest(time) > Int.max_value())
   claim if succeeds { result == @nearest(time) }
@@ -45,39 +35,97 @@ internal fn Rate.convert(self, time: Time) -> Time fails TimeOverflow {
   time.mul_div(@ours, @theirs, :half_up) else fail TimeOverflow {}
 }
 
+// Converts the next time of a run, given the rest of the run in both units, which includes that
+// time. The two rests stay less than a unit apart, so they reach 0 together and the total is kept.
+//
+// Within that limit a draw decides, so that no place in a pattern is favored. Its odds make up for
+// the lag, and over many draws a time that's 0.3 past a whole number goes up 3 times in 10. This is
+// Chromy's sequential rounding.
+inline fn Rate.round(self, their_rest: Time, our_rest: Time, time: Time) -> Time {
+  proved require time <= their_rest and @is_near(their_rest, our_rest)
+  claim never panics
+  claim @is_near(time, result) and @is_near(their_rest - time, our_rest - result)
+
+  if time == 0 { return 0 }
+
+  // These are in our units, multiplied by the rate's second number so that they're whole.
+  exact = i128(time) * @ours
+  fraction = Int(exact % @theirs)
+  lag = Int(i128(our_rest) * @theirs - i128(their_rest) * @ours)
+
+  draw = hashing.position(scramble(u64(their_rest)), @theirs - lag.abs())
+  Int(exact / @theirs) + Int(draw < fraction + min(lag, 0))
+}
+
+// SplitMix64's mixer. With the tables' quicker hash, times that are powers of two keep a pattern.
+inline fn scramble(key: u64) -> u32 {
+  var bits = key *% 0x9e37_79b9_7f4a_7c15
+  bits = (bits ^ (bits >> 30)) *% 0xbf58_476d_1ce4_e5b9
+  bits = (bits ^ (bits >> 27)) *% 0x94d0_49bb_1331_11eb
+  u32(bits >> 32)
+}
+
+// The same as round, for any numbers. It only leaves a time as it is in a run whose total doesn't
+// fit.
+internal spec fn Rate.rounded(self, their_rest: Int, our_rest: Int, time: Time) -> Time {
+  opaque
+
+  fits = time <= their_rest <= Int.max_value() and 0 <= our_rest <= Int.max_value()
+  if fits and @is_near(their_rest, our_rest) { @round(their_rest, our_rest, time) } else { time }
+}
+
+internal spec fn Rate.times_from(
+  self,
+  their_rest: Int,
+  our_rest: Int,
+  times: NodeTimes,
+) -> NodeTimes {
+  whole = @rounded(their_rest, our_rest, times.whole)
+  shortened = @rounded(their_rest - times.whole, our_rest - whole, times.shortened)
+  NodeTimes { whole, shortened }
+}
+
 // Converts a run's times, one after another. If each were rounded alone, a run of many short times
-// could lose all of them. So this rounds their running total, and each gets what it adds to that.
+// could lose all of them. So this rounds their total, and shares that out.
 pub type Converter {
   pub readonly rate: Rate,
-  pub readonly their_total: Time = 0,
-  our_total: Time = 0,
+  // What's left of the run, in each unit.
+  pub readonly their_rest: Time,
+  pub readonly our_rest: Time,
 }
-  claim @our_total == @rate.nearest(@their_total)
+  claim @rate.is_near(@their_rest, @our_rest)
 
-pub fn Converter.new(rate: Rate) -> Converter { Converter { rate } }
+pub fn Converter.new(rate: Rate, total: Time) -> Converter fails TimeOverflow {
+  claim fails == (rate.nearest(total) > Int.max_value())
+  claim if succeeds {
+    result.rate == rate and result.their_rest == total and result.our_rest == rate.nearest(total)
+  }
+
+  proof nearest_is_within_half(rate, total)
+  Converter { rate, their_rest: total, our_rest: rate.convert(total) }
+}
 
 pub fn Converter.changes_times(self) -> Bool { @rate.ours != @rate.theirs }
 
 pub inline fn Converter.convert(edit self, times: NodeTimes) -> NodeTimes {
-  spec total = old @their_total + times.whole + times.shortened
-  proved require max(total, @rate.nearest(total)) <= Int.max_value()
+  proved require times.whole + times.shortened <= @their_rest
   claim never panics
-  claim result == @rate.times_after(old @their_total, times)
-  claim @their_total == total and @rate == old @rate
+  claim result == @rate.times_from(old @their_rest, old @our_rest, times) and @rate == old @rate
+  claim @their_rest == old @their_rest - times.whole - times.shortened
+  claim @our_rest == old @our_rest - result.whole - result.shortened
 
   whole = @convert_time(times.whole)
   NodeTimes { whole, shortened: @convert_time(times.shortened) }
 }
 
 inline fn Converter.convert_time(edit self, time: Time) -> Time {
-  proved require max(@their_total + time, @rate.nearest(@their_total + time)) <= Int.max_value()
+  proved require time <= @their_rest
   claim never panics
-  claim result == @our_total - old @our_total
-  claim @their_total == old @their_total + time and @rate == old @rate
+  claim result == @rate.rounded(old @their_rest, old @our_rest, time) and @rate == old @rate
+  claim @their_rest == old @their_rest - time and @our_rest == old @our_rest - result
 
-  if time == 0 { return 0 }
-  before = @our_total
-  @their_total += time
-  @our_total = @rate.convert(@their_total) catch _ { never }
-  @our_total - before
+  converted = @rate.round(@their_rest, @our_rest, time)
+  @their_rest -= time
+  @our_rest -= converted
+  converted
 }

@@ -1,7 +1,7 @@
 const most_units = (1 << 32) - 1
 
 fn convert_all(rate: Rate, times: [Time]) -> List<Time> {
-  var converter = Converter(rate), converted = List<Time>()
+  var converter = Converter(rate, times.sum(time => Int(time))), converted = List<Time>()
   for whole in times {
     converted.push(converter.convert(NodeTimes { whole, shortened: 0 }).whole)
   }
@@ -30,14 +30,18 @@ test "a time is only refused if its rounded value is too large" {
 }
 
 test "times that are each under a unit still add up" {
-  expect convert_all(Rate { ours: 1, theirs: 3 }, [1, 1, 1, 0, 1, 6, 1, 1])
-    == [0, 1, 0, 0, 0, 2, 1, 0]
+  converted = convert_all(Rate { ours: 1, theirs: 3 }, [1, 1, 1, 0, 1, 6, 1, 1])
+  expect converted[..3].sum() == 1 and converted[3] == 0 and converted[5] == 2
+  expect converted.sum() == 4
 }
 
 test "a node's whole time comes before its shortened time" {
-  var converter = Converter(Rate { ours: 1, theirs: 2 })
-  expect converter.convert(NodeTimes { whole: 1, shortened: 1 })
-    == NodeTimes { whole: 1, shortened: 0 }
+  rate = Rate { ours: 1, theirs: 2 }
+  rest = each(2..20)
+  var together = Converter(rate, rest), apart = Converter(rate, rest)
+  whole = apart.convert(NodeTimes { whole: 1, shortened: 0 }).whole
+  shortened = apart.convert(NodeTimes { whole: 0, shortened: 1 }).shortened
+  expect together.convert(NodeTimes { whole: 1, shortened: 1 }) == NodeTimes { whole, shortened }
 }
 
 // How far a converted time is from the exact one, multiplied by the rate's second number.

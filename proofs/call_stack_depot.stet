@@ -80,9 +80,7 @@ internal proof fn time_is_near(other: Depot, rate: Rate, node: handles.Node) {
   claim rate.is_near(times.shortened, converted.shortened)
 
   saved.nodes_have_total(other.table, other.ledger)
-  merging.total_rises(other.nodes(), node, rate)
-  merging.node_is_converted(other.nodes(), rate, node)
-  rates.times_are_near(rate, total_of(other.nodes()[..node]), times)
+  merging.times_are_near(other.nodes(), rate, node)
 }
 
 spec fn time_at(samples: [reports.Sample], node: Int) -> Int {

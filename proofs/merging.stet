@@ -8,39 +8,35 @@ spec fn share(placed: Handle, times: NodeTimes, handle: Handle) -> Int {
     + (if handle.is_shortened() and handle.node() == placed.node() { times.shortened } else { 0 })
 }
 
-pub proof fn total_rises(nodes: [Incoming], count: Int, rate: Rate) {
-  require 0 <= count < nodes.size
-
-  spec times = nodes[count].times
-  claim total_of(nodes[..=count]) == total_of(nodes[..count]) + times.whole + times.shortened
-  claim total_of(nodes[..=count]) <= total_of(nodes)
-  claim rate.nearest(total_of(nodes[..=count])) <= rate.nearest(total_of(nodes))
+pub spec fn fits_at(nodes: [Incoming], rate: Rate) -> Bool {
+  max(total_of(nodes), rate.nearest(total_of(nodes))) <= Int.max_value()
 }
 
-pub proof fn node_is_converted(nodes: [Incoming], rate: Rate, node: Int) {
-  require 0 <= node < nodes.size
-  claim at_rate(nodes, rate)[node].times
-    == rate.times_after(total_of(nodes[..node]), nodes[node].times)
+proof fn rests_stay_near(nodes: [Incoming], rate: Rate, node: Int) {
+  require 0 <= node <= nodes.size and fits_at(nodes, rate)
 
-  if node < nodes.size - 1 { node_is_converted(nodes[..nodes.size - 1], rate, node) }
+  spec rest = our_rest(nodes, rate, node)
+  claim rate.is_near(total_of(nodes[node..]), rest)
+  claim rest == rate.nearest(total_of(nodes)) - total_of(at_rate(nodes, rate)[..node])
 }
 
-pub proof fn total_is_rounded_once(nodes: [Incoming], rate: Rate) {
-  require rate.nearest(total_of(nodes)) <= Int.max_value()
+pub proof fn times_are_near(nodes: [Incoming], rate: Rate, node: Int) {
+  require 0 <= node < nodes.size and fits_at(nodes, rate)
+
+  spec converted = at_rate(nodes, rate)[node].times
+  claim rate.is_near(nodes[node].times.whole, converted.whole)
+  claim rate.is_near(nodes[node].times.shortened, converted.shortened)
+}
+
+proof fn total_is_rounded_once(nodes: [Incoming], rate: Rate) {
+  require fits_at(nodes, rate)
   claim total_of(at_rate(nodes, rate)) == rate.nearest(total_of(nodes))
 
-  if nodes.last() is some(last) {
-    earlier = nodes[..nodes.size - 1]
-    rates.nearest_rises(rate, total_of(earlier), total_of(earlier) + last.times.whole)
-    rates.nearest_rises(rate, total_of(earlier) + last.times.whole, total_of(nodes))
-    total_is_rounded_once(earlier, rate)
-  }
+  rests_stay_near(nodes, rate, nodes.size)
 }
 
 pub proof fn times_are_unchanged(nodes: [Incoming], rate: Rate) {
   claim if rate.ours == rate.theirs { at_rate(nodes, rate) == nodes }
-
-  if nodes.size > 0 { times_are_unchanged(nodes[..nodes.size - 1], rate) }
 }
 
 proof fn next_is_stored(earlier: FrameTable, table: FrameTable, handle: Handle, stack: [Frame]) {
@@ -74,12 +70,4 @@ pub proof fn same_stacks_are_stored(
 pub proof fn equal_rates_convert_alike(nodes: [Incoming], first: Rate, second: Rate) {
   require first.ours * second.theirs == second.ours * first.theirs
   claim at_rate(nodes, first) == at_rate(nodes, second)
-
-  if nodes.last() is some(last) {
-    earlier = nodes[..nodes.size - 1]
-    equal_rates_convert_alike(earlier, first, second)
-    rates.equal_rates_round_alike(first, second, total_of(earlier))
-    rates.equal_rates_round_alike(first, second, total_of(earlier) + last.times.whole)
-    rates.equal_rates_round_alike(first, second, total_of(nodes))
-  }
 }

@@ -53,31 +53,54 @@ test "two functions share a rate of 1 for 2" {
 // What a site's call of one function takes, and how many frames with no time lead up to it.
 data Call { time: Int where 0 <= it <= 30, depth: Int where 0 <= it <= 2 }
 
+type Shift = Int where 0 <= it <= 36
+
 const repeats = 900
 
 // If each of n times goes up or down by a fair draw, their sum is over 3 * sqrt(n) out less than
 // once in 30 million tries. A rule that favors some places in a pattern is out in proportion to n.
 const max_error = 3 * 30
 
-test "each function of any repeating pattern gets about its exact time" (
-  calls: List<Call>,
-  small: SmallRate,
-  way: Way,
-) {
-  pattern = calls.first_items(12)
+fn expect_fair(pattern: [Call], unit: Int, rate: Rate, way: Way) {
   var run = depot_with_room(repeats * (3 * pattern.size + 1))
   for site in 0..u64(repeats) {
     for function, call in pattern {
       callers = List.filled(call.depth, 500 + u64(function))
-      _ = run.record(0, [1000 + site].list() + callers + [u64(function)].list(), call.time)
+      _ = run.record(0, [1000 + site].list() + callers + [u64(function)].list(), call.time * unit)
     }
   }
 
   var depot = depot_with_room(run.size())
-  way.merge(edit depot, run, small.rate())
+  way.merge(edit depot, run, rate)
   for row in depot.report() {
     call = pattern.get(Int(row.function)) else continue
-    error = row.own * small.theirs - repeats * call.time * small.ours
-    expect error.abs() <= max_error * small.theirs
+    error = row.own * rate.theirs - repeats * call.time * unit * rate.ours
+    expect error.abs() <= max_error * rate.theirs
   }
+}
+
+test "each function of any repeating pattern gets about its exact time" (
+  calls: List<Call>,
+  scale: Shift,
+  small: SmallRate,
+  way: Way,
+) {
+  expect_fair(calls.first_items(12), 1 << scale, small.rate(), way)
+}
+
+test "a short call and a long one share their halves" {
+  pattern = [Call { time: 1, depth: 0 }, Call { time: 9, depth: 0 }]
+  expect_fair(pattern, 1, Rate { ours: 1, theirs: 2 }, each(Way.all))
+}
+
+// The hash tables' quicker hash would favor some of these functions.
+test "times that are powers of two share the rounding too" {
+  var run = depot_with_room(7 * 4000), depot = depot_with_room(7 * 4000)
+  time = 1 << each(30, 33, 38)
+  for site in 0..u64(4000) {
+    for function in 0..u64(6) { _ = run.record(0, [1000 + site, function], time) }
+  }
+
+  depot.merge(run, rate: Rate { ours: 1, theirs: 6 })
+  expect own_times(edit depot).all(own => (own - 4000 * time / 6).abs() <= 2 * 63)
 }

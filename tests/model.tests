@@ -40,21 +40,54 @@ pub fn Model.merge(edit self, other: Model, translate: fn(u64) -> u64, ours: Int
   }
 }
 
-// The same samples in another unit. Each handle, in order, gets what its time adds to the rounded
-// running total, and its first sample carries all of that.
+// The same samples in another unit. Each handle's first sample carries all of its time.
 fn Model.converted(self, ours: Int, theirs: Int) -> Model {
   var model = Model { ..self, samples: @samples.map(sample => Sample { ..sample, time: 0 }) }
-  var running_total = 0
-  for stack in [List<u64>()] + @prefixes {
-    for is_shortened in [false, true] {
-      at = model.samples.find(Sample { stack, is_shortened, time: 0 }) else continue
-      running_total += @stack_times().get((stack, is_shortened)) else 0
-      rounded = (2 * running_total * ours + theirs) / (2 * theirs)
-      model.samples[at].time = rounded - model.total_time()
-    }
+  var handles = List<(List<u64>, Bool)>()
+  for stack in [List<u64>()] + @prefixes { handles.extend([(stack, false), (stack, true)]) }
+
+  times = @stack_times()
+  for index, time in convert(handles.map(handle => times.get(handle) else 0), ours, theirs) {
+    (stack, is_shortened) = handles[index]
+    at = model.samples.find(Sample { stack, is_shortened, time: 0 }) else continue
+    model.samples[at].time = time
   }
 
   model
+}
+
+pub fn nearest(time: Int, ours: Int, theirs: Int) -> i128 {
+  (2 * i128(time) * ours + theirs) / (2 * theirs)
+}
+
+// Converts times in the order of their handles. What's owed is carried from each to the next, in
+// parts of a unit. It starts as the total's rounding, so it ends at 0.
+pub fn convert(times: [Int], ours: Int, theirs: Int) -> List<Int> {
+  var rest = times.sum(), converted = List<Int>()
+  var owed = nearest(rest, ours, theirs) * theirs - i128(rest) * ours
+  for time in times {
+    exact = i128(time) * ours
+    fraction = exact % theirs
+    (chances, out_of) = if owed >= 0 {
+      (fraction, theirs - owed)
+    } else {
+      (owed + fraction, theirs + owed)
+    }
+
+    goes_up = draw(rest) * out_of < chances * (1 << 32)
+    converted.push(Int(exact / theirs) + Int(goes_up))
+    owed += if goes_up { fraction - theirs } else { fraction }
+    rest -= time
+  }
+
+  converted
+}
+
+// A number below 2^32, which depends only on how much of the run is left.
+fn draw(rest: Int) -> i128 {
+  first = u64(rest) *% 0x9e37_79b9_7f4a_7c15
+  second = (first ^ (first >> 30)) *% 0xbf58_476d_1ce4_e5b9
+  i128(((second ^ (second >> 27)) *% 0x94d0_49bb_1331_11eb) >> 32)
 }
 
 // Keeps the held stacks' prefixes and then the heaviest others, and charges each sample again. It

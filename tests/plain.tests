@@ -63,19 +63,10 @@ pub fn PlainDepot.merge(edit self, other: PlainDepot, times: [Int]) -> List<Int>
   numbers
 }
 
-// Each handle's time in another unit, or none if the total would be over the limit. What's left of
-// each time is carried to the next, starting with half a unit.
+// Each handle's time in another unit, or none if the total would be over the limit.
 pub fn PlainDepot.converted(self, ours: Int, theirs: Int, limit: Int) -> List<Int>? {
-  var times = copy @times, carry = i128(theirs / 2), total = i128(0)
-  for edit time in times {
-    due = i128(time) * ours + carry
-    carry = due % theirs
-    total += due / theirs
-    if total > limit { return none }
-    time = Int(due / theirs)
-  }
-
-  times
+  if model.nearest(@times.sum(), ours, theirs) > limit { return none }
+  model.convert(@times, ours, theirs)
 }
 
 // The nodes of a handle's stack and of its prefixes, apart from the empty one.
