@@ -17,6 +17,14 @@ test "a depot takes nearly all of its allowance, and no more" {
   expect depot is not none and allowance - 1200 < taken <= allowance
 }
 
+// test/resident.sh measures their resident memory.
+test "each of a hundred large depots has the usual capacity and handles" {
+  var depots = List.filled_by(100, _ => Depot.new(64 << 20))
+  for edit depot in depots {
+    expect depot.record(1, [1, 2, 3]).number == 6 and depot.capacity() == 641_466
+  }
+}
+
 test "filling a depot and reporting on it take no more memory" {
   var depot = Depot.new(1 << 20)
   taken = sim.bytes_allocated(() => {

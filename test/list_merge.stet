@@ -1,16 +1,9 @@
-// Checks the resident memory of a program that has many large depots, against README.md.
+// Checks the time and the resident memory of README.md's way to merge a list of large depots.
 import call_stack_depot { Depot }
-import io
+import ../bench/many { peak_mib }
 
 fn ensure(holds: Bool, rule: Str) {
   if not holds { panic("broken: {rule}") }
-}
-
-// The most that this process has had resident so far, as Linux reports it.
-fn peak_mib() -> Int {
-  status = io.read_text("/proc/self/status")
-  line = status.lines().first_where(line => line.starts_with("VmHWM")) else panic("it has a peak")
-  (line.words().get(1)?.to_int() else panic("the peak is in KiB")) / 1024
 }
 
 fn merge_a_list() {
