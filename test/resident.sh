@@ -14,6 +14,12 @@ stays_under() {
   fi
 }
 
-stays_under 64 100 100
+# What a depot takes mustn't depend on how many there are.
+for count in 10 100 200; do
+  for allowance in 32 64 128 256 1024; do
+    stays_under $allowance $count $((count < 15 ? 15 : count))
+  done
+  for allowance in 8 16; do stays_under $allowance $count $((count * 5)); done
+done
 
 [ -z "$failed" ]
