@@ -53,7 +53,7 @@ A frame is any u64, and time is a whole number in a unit of your choice. If your
 |-|-|-|
 | `threads` | 64 | How many threads' previous stacks are sure to be remembered. A large depot remembers more: about 660 with 64 MiB, and 1,024 with 128 MiB. Past that, threads work more slowly. A thread that has ended still counts. |
 | `remembered_depth` | 512 | How many frames of each are remembered. Deeper ones are looked up every time. |
-| `max_functions` | No limit | The most functions in a report. A limit leaves more room for frames, but a report that passes it fails. |
+| `max_functions` | No limit | The most functions in a report. A limit leaves more room for frames, but a report that passes it fails. Functions with no time count too, so a new window doesn't help, and only a trim removes any. |
 | `seed` | 0 | The hash's seed. Choose it at random if someone you don't trust supplies frames or saved bytes. With a seed that they know, a few MB of crafted frames can take a minute. |
 
 ## Merging into a depot that fills
@@ -161,7 +161,11 @@ period 3: 400000 under function 3
 ## Memory and speed
 A frame costs 48 bytes of the allowance, and space to report a function costs 56. Without `max_functions` there's space for a function for each frame. The remembered stacks cost 12 bytes a frame, or 0.4 MB by default. What a call returns is yours, and is outside the allowance: an expanded stack, saved bytes, or a map, which has 4 bytes for each frame of the depot that was merged in or trimmed.
 
-That's the worst case, and a depot of more than a few MiB only touches the memory that it needs. A stored frame usually takes about 18 bytes, and 3 more once there's been a report, or 8 more after a trim. Shortened samples add up to 8. The allowance counts the bytes that a depot asks for, and the allocator's rounding can add some 20 KB.
+That's the worst case, and a large depot only touches the memory that it needs. A stored frame usually takes about 18 bytes, and 3 more once there's been a report, or 8 more after a trim. Shortened samples add up to 8. The allowance counts the bytes that a depot asks for, and the allocator's rounding can add some 20 KB.
+
+An empty depot of 32 MiB or more takes at most about 1 MiB of resident memory, and a smaller one up to 5 MiB. A hundred of 64 MiB take 23 MiB in all (bench/many.stet). Two things come with that:
+- **A depot that's made after another was dropped can take its whole allowance,** because Stet reuses that memory and has to clear it. If processes come and go, reuse their depots: `trim(0)` and then `new_window()` empties one.
+- It takes Stet's full runtime, so a program that makes a depot gets that one, as it would by using tasks. That adds about 1.4 MB to a program on Linux, and its release checks less of its machine code. The package starts no threads.
 
 bench/main.stet times a profiler's whole job. Two runs of a server record ten million samples each, of 40 to 200 frames, and have 3.1 million distinct frames each. The second is saved and merged into the first. These are medians from one core of a shared 2.7 GHz Xeon, and vary by about a quarter between runs.
 
@@ -230,7 +234,7 @@ The package is compared with a plain model on generated samples, with a plain de
 - Stacks in a regular pattern share a rate's rounding fairly (tests/fair_rounding.tests).
 - Which number `record` gives a new stack's handle.
 - Frames are used as they are if you leave out `function_of` or `translate`, and a merge calls `translate` once for each frame.
-- The calculated size of a depot matches the heap, and a merge or a trim allocates only its map.
+- The calculated size of a depot matches the heap, and a merge or a trim allocates only its map. Empty depots take little resident memory (test/resident.sh), and a program can't copy one without saying so (test/copies.sh).
 - A trim's pause doesn't grow with the stacks' depth, and a refusal has the right handle or count.
 - Searches of the index are short, whichever seed you choose.
 - The option `seed` spreads frames that were crafted to collide without it, both in the index and in a report. The hash isn't a cryptographic one.

@@ -78,3 +78,11 @@ pub fn capacity_within(allowance: Size, options: Options) -> Capacity fails Allo
   past_limit = (spare - options.max_functions * report.bytes_per_function) / bytes_per_node
   min(max(below_limit, past_limit), max_capacity)
 }
+
+// A depot's lists start as zeros, which take no resident memory until they're written. But Stet's
+// small runtime writes them itself once a program has about 300 large lists, or 25 depots. Its full
+// runtime doesn't, and any parallel loop makes a build use that one. This one starts no thread.
+pub fn keep_zeros_untouched() {
+  var nothing = List<u8>()
+  nothing.parallel_each((_, edit _) => {})
+}

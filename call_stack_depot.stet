@@ -98,6 +98,7 @@ pub fn Depot.new(bytes: Size, options: Options = Options {}) -> Depot fails Allo
     allowance_for(result.capacity() + 1, options) > bytes
   }
 
+  allowance.keep_zeros_untouched()
   capacity = allowance.capacity_within(bytes, options)
   spare = allowance.spend_spare(capacity, options)
   Depot {
