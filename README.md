@@ -59,7 +59,7 @@ A frame is any u64, and time is a whole number in a unit of your choice. If your
 ## Merging into a depot that fills
 If the new stacks don't all fit, the room goes first to the frames that have time, and then to the rest, such as those of an earlier window. A frame has time if it weighs more than 0 in the other depot, as in a trim, before any rate is applied. In each group, the one that the other stored first wins, however little time it has. To keep the heaviest instead, trim the other before you merge it.
 
-A merge that has some room, but less than the other's `size()`, reads the other three times. That takes about 1.6 times as long as one pass (bench/merges.stet), and no more memory.
+A merge that has some room, but less than the other's `size()`, reads the other three times. That takes about 1.7 times as long as one pass (bench/merges.stet), and no more memory.
 
 ## Merging a list of depots
 Take one depot out of the list, and merge the others into it. With 20 nearly empty depots of 1 GiB, that takes about 1 ms.
@@ -114,7 +114,7 @@ function 30: 1000 ns
 - So a function with a few stacks of less than a unit each can get nothing, or several times its due, and `each_stack` skips the stacks that round to 0. Each merge also rounds by itself, so equal runs repeat one error, and three runs with a total of 1 average to 0. If your times are small, as counts of samples are, merge into a finer unit, as with 1,000 for 3.
 - A merge fails with `TimeOverflow` if the converted total doesn't fit, and then changes nothing.
 
-A rate adds about 4 ms to the merge of a full 64 MiB depot, which is 15 to 25% (bench/merges.stet).
+A rate adds about 5 ms to the merge of a full 64 MiB depot, which is 20 to 30% (bench/merges.stet).
 
 ## Running for a long time
 A full depot stays full until you trim it, and its times add up until you start a new window. This profiler reports each period separately, makes room for the next, and keeps the stacks of its live allocations.

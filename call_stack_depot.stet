@@ -10,6 +10,7 @@ pub module
 
 part proofs/call_stack_depot
 
+import cost
 import ./allowance
 import ./frame_table { FrameTable }
 import ./handle as handles
@@ -385,6 +386,7 @@ pub fn Depot.trim(edit self, limit: FrameLimit, held: [Handle] = []) -> HandleMa
     fails HeldOutOfRange | HeldDontFit {
   spec are_in_range = held.all(handle => (old self).has(handle))
   claim terminates
+  claim cost.wait_time() <= 0s
   claim never panics
   claim (fails HeldOutOfRange) == not are_in_range
   claim (fails HeldDontFit) == (are_in_range and (old self).frames_needed_by(held) > limit)
@@ -409,6 +411,7 @@ pub fn Depot.new_window(edit self) {
   claim never allocates
   claim never panics
   claim terminates
+  claim cost.wait_time() <= 0s
   claim @total_time() == 0 and @shortened_time() == 0 and @unattributed_time() == 0
   claim every handle: Handle { @charged_to(handle) == 0 }
   claim @stacks() == (old self).stacks() and @remembers_same_stacks(old self)

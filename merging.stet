@@ -3,7 +3,7 @@
 part proofs/merging
 
 import ./frame_table { FrameTable }
-import ./handle { Frame, Handle, Node, root }
+import ./handle { Frame, Handle, Node, max_capacity, root }
 import ./ledger { Ledger, NodeTimes, Time, TimeOverflow, no_times }
 import ./rate as rates { Converter, Rate }
 
@@ -117,9 +117,18 @@ pub spec fn has_time_from(nodes: [Incoming], node: Int, first: Int) -> Bool {
 // The order in which the nodes get a table's room. If they might compete for it, those that have
 // time go first.
 pub spec fn storing_order(nodes: [Incoming], room: Int) -> [Int] {
-  all = range_list(1, nodes.size)
-  if not 0 < room < all.size { return all }
-  all.filter(node => has_time(nodes, node)) + all.filter(node => not has_time(nodes, node))
+  if not 0 < room < nodes.size - 1 { return range_list(1, nodes.size) }
+  group_of(nodes, true, nodes.size) + group_of(nodes, false, nodes.size)
+}
+
+// The frames before end that have time, or those that have none, in their order.
+pub spec fn group_of(nodes: [Incoming], with_time: Bool, end: Int) -> [Int] {
+  claim every node in result { 1 <= node < end and has_time(nodes, node) == with_time }
+  claim every node in 1..end { has_time(nodes, node) != with_time or result.has(node) }
+
+  if end <= 1 { return [] }
+  earlier = group_of(nodes, with_time, end - 1)
+  if has_time(nodes, end - 1) == with_time { earlier + [end - 1] } else { earlier }
 }
 
 // A table's stacks, once it has had these nodes in turn. Each new one is stored if there's room.
@@ -172,8 +181,15 @@ inline fn Turn.takes(self, entries: [Handle], node: Int) -> Bool {
   self == :all or (entries[node] == unplaced) == (self == :rest)
 }
 
+// The ledger and the stacks before a merge, and the nodes that it's to add, with converted times.
+type Plan {
+  ledger: ProofOnly<Ledger>,
+  stacks: ProofOnly<List<List<Frame>>>,
+  nodes: ProofOnly<List<Incoming>>,
+}
+
 // Adds all of a source's nodes, or else fails and changes nothing.
-pub simd fn merge<S: Source>(
+pub fn merge<S: Source>(
   edit table: FrameTable,
   edit ledger: Ledger,
   outline: Outline,
@@ -209,36 +225,119 @@ pub simd fn merge<S: Source>(
 
   var converter = Converter(rate, outline.total_time)
   ledger.check_room(converter.our_rest)
-  charge(edit table, edit ledger, Handle.whole(root), converter.convert(outline.root_times))
 
-  var map = HandleMap {
-    handles: List.filled(Int(outline.frame_count) + 1, unplaced),
-    merged: proof_only(at_rate(nodes, rate)),
+  plan = Plan {
+    ledger: proof_only(ledger),
+    stacks: table.stacks,
+    nodes: proof_only(at_rate(nodes, rate)),
   }
+
+  proof total_is_rounded_once(nodes, rate)
+  proof rest_falls(nodes, root)
+  root_times = converter.convert(outline.root_times)
+  var map = begin(edit table, edit ledger, outline.frame_count, root_times, plan)
 
   // With room for all or for none, the order doesn't matter.
   if 0 < table.capacity() - table.size < outline.frame_count {
-    mark_frames_with_time(edit map.handles, source)
-    map.take_turn(:marked, edit table, edit ledger, source, translate, converter)
-    map.take_turn(:rest, edit table, edit ledger, source, translate, converter)
+    map.take_time_first(edit table, edit ledger, source, translate, converter, plan)
   } else {
-    map.take_turn(:all, edit table, edit ledger, source, translate, converter)
+    proof turn_takes_all(map.handles, nodes.size)
+    map.take_turn(:all, edit table, edit ledger, source, translate, converter, plan)
   }
 
+  prove every node in 0..nodes.size { map.is_done(node) }
+  proof total_is_at_most(map.merged, plan.nodes)
+  proof total_is_at_most(plan.nodes, map.merged)
   map
+}
+
+// Charges the time of the other's empty stack, and returns a map that has only its handle so far.
+fn begin(
+  edit table: FrameTable,
+  edit ledger: Ledger,
+  frame_count: Node,
+  root_times: NodeTimes,
+  plan: Plan,
+) -> HandleMap {
+  proved require ledger.agrees_with(table.tallies()) and identical(plan.ledger, proof_only(ledger))
+  proved require plan.stacks == table.stacks
+    and ledger.total + total_of(plan.nodes) <= Int.max_value()
+  proved require plan.nodes.size == frame_count + 1 and plan.nodes[root].times == root_times
+  proved require are_in_order(plan.nodes)
+  claim result.follows(plan, table, ledger) and result.order.is_empty()
+  claim table.has_same_stacks(old table)
+
+  map = HandleMap {
+    handles: List.filled(Int(frame_count) + 1, unplaced),
+    merged: proof_only(only_root_of(plan.nodes)),
+  }
+
+  proof root_is_charged(map, plan.nodes)
+  charge(edit table, edit ledger, Handle.whole(root), root_times)
+  map
+}
+
+fn HandleMap.take_time_first<S: Source>(
+  edit self,
+  edit table: FrameTable,
+  edit ledger: Ledger,
+  source: S,
+  translate: fn(Frame) -> Frame,
+  converter: Converter,
+  plan: Plan,
+) {
+  spec nodes = source.nodes()
+  proved require @follows(plan, table, ledger) and @order.is_empty()
+  proved require source.is_before(root + 1) and plan.nodes == at_rate(nodes, converter.rate)
+  proved require is_converted_before(converter, nodes, root + 1)
+  claim @follows(plan, table, ledger) and table.extends(old table)
+  claim @order == group_of(nodes, true, nodes.size) + group_of(nodes, false, nodes.size)
+  claim every node in 1..nodes.size { @is_done(node) }
+  claim every node in 1..nodes.size { @merged[node].frame == translate(nodes[node].frame) }
+
+  mark_frames_with_time(edit @handles, source)
+  proof marks_are_ignored(old self, self, plan, table, ledger)
+  proof callers_have_time(nodes)
+  proof turn_takes_group(:marked, @handles, nodes, nodes.size)
+  @take_turn(:marked, edit table, edit ledger, source, translate, converter, plan)
+
+  proof done_nodes_are_placed(self, table)
+  prove every node in 1..nodes.size {
+    @is_done(node) == has_time(nodes, node)
+      and (@handles[node] != unplaced) == has_time(nodes, node)
+  }
+
+  proof turn_takes_group(:rest, @handles, nodes, nodes.size)
+  @take_turn(:rest, edit table, edit ledger, source, translate, converter, plan)
 }
 
 // Leaves something other than unplaced in the entries of just the nodes that have time. A merge
 // has no other space, so meanwhile each entry has its node's caller, and is marked if it has time.
 fn mark_frames_with_time<S: Source>(edit entries: [Handle], source: S) {
+  spec nodes = source.nodes()
+  proved require source.is_before(root + 1) and are_in_order(nodes)
+  proved require entries.size == nodes.size and 1 <= nodes.size <= max_capacity + 1
+  claim entries[root] == (old entries)[root]
+  claim every node in 1..entries.size { (entries[node] != unplaced) == has_time(nodes, node) }
+
   var reader = copy source
   for node in root + 1..u32(entries.size) {
+    invariant reader.nodes() == nodes and reader.is_before(node)
+    invariant entries[root] == (old entries)[root]
+    invariant are_marked_from(entries[..node], nodes, nodes.size)
+
     Incoming { caller, times, .. } = reader.read_node(node)
     entries[node] = if times == no_times { Handle.whole(caller) } else { Handle.shortened(caller) }
   }
 
   // Callees come after their callers, so a node's mark is settled before it's passed on.
   for node in reverse 1..entries.size {
+    invariant entries[root] == (old entries)[root]
+    invariant are_marked_from(entries[..node], nodes, node)
+    invariant every done in node..entries.size {
+      (entries[done] != unplaced) == has_time(nodes, done)
+    }
+
     caller = entries[node].node()
     if not entries[node].is_shortened() {
       entries[node] = unplaced
@@ -250,7 +349,7 @@ fn mark_frames_with_time<S: Source>(edit entries: [Handle], source: S) {
 
 // Only one turn takes each node, so each frame is translated once. Every turn converts all of the
 // times, since each one's rounding depends on those before it.
-inline fn HandleMap.take_turn<S: Source>(
+simd fn HandleMap.take_turn<S: Source>(
   edit self,
   turn: Turn,
   edit table: FrameTable,
@@ -258,25 +357,112 @@ inline fn HandleMap.take_turn<S: Source>(
   source: S,
   translate: fn(Frame) -> Frame,
   start: Converter,
+  plan: Plan,
 ) {
-  var reader = copy source, converter = start
-  var batch = [Incoming { caller: root, frame: 0, times: no_times }; batch_size]
-  for first in 1..@handles.size by batch_size {
-    edit nodes = batch[..min(batch_size, @handles.size - first)]
-    for at, edit node in nodes {
-      node = reader.read_node(u32(first + at))
-      if not turn.takes(@handles, first + at) { continue }
-      node.frame = translate(node.frame)
+  spec nodes = source.nodes()
+  proved require @follows(plan, table, ledger) and @is_ready_for(turn)
+  proved require source.is_before(root + 1) and plan.nodes == at_rate(nodes, start.rate)
+  proved require is_converted_before(start, nodes, root + 1)
+  claim @follows(plan, table, ledger) and table.extends(old table)
+  claim @has_taken(old self, turn, @handles.size)
+  claim every node in 1..nodes.size {
+    if turn.takes((old self).handles, node) { @merged[node].frame == translate(nodes[node].frame) }
+  }
 
-      // The searches whose callers are known start now, so that their cache misses overlap.
-      if node.caller < first { table.prefetch(@handles[node.caller].node(), node.frame) }
+  var reader = copy source, converter = start, first = 1
+  var buffer = [Incoming { caller: root, frame: 0, times: no_times }; batch_size]
+  while first < @handles.size {
+    invariant 1 <= first <= nodes.size and reader.nodes() == nodes and reader.is_before(first)
+    invariant converter.rate == start.rate
+    invariant not converter.changes_times() or is_converted_before(converter, nodes, first)
+    invariant @follows(plan, table, ledger) and table.extends(old table)
+    invariant @has_taken(old self, turn, first)
+    invariant every node in 1..first {
+      if turn.takes((old self).handles, node) {
+        @merged[node].frame == translate(nodes[node].frame)
+      }
     }
 
+    edit batch = buffer[..min(batch_size, @handles.size - first)]
+    @read_batch(turn, table, edit reader, translate, first, edit batch)
+    proof times_are_unchanged(nodes, start.rate)
     if converter.changes_times() {
-      for edit node in nodes { node.times = converter.convert(node.times) }
+      convert_batch(edit converter, edit batch, proof_only(nodes), proof_only(first))
     }
 
-    @store_batch(turn, edit table, edit ledger, first, nodes)
+    @store_batch(turn, edit table, edit ledger, first, batch, plan, proof_only(old self))
+    first += batch.size
+  }
+}
+
+inline fn HandleMap.read_batch<S: Source>(
+  self,
+  turn: Turn,
+  table: FrameTable,
+  edit reader: S,
+  translate: fn(Frame) -> Frame,
+  first: Int,
+  edit batch: [Incoming],
+) {
+  spec nodes = (old reader).nodes()
+  proved require reader.is_before(first) and @handles.size == nodes.size <= max_capacity + 1
+  proved require 1 <= first <= nodes.size - batch.size
+  claim reader.nodes() == nodes and reader.is_before(first + batch.size)
+  claim every at, node in batch {
+    node.caller == nodes[first + at].caller and node.times == nodes[first + at].times
+  }
+
+  claim every at, node in batch {
+    if turn.takes(@handles, first + at) { node.frame == translate(nodes[first + at].frame) }
+  }
+
+  for at in 0..batch.size {
+    invariant reader.nodes() == nodes and reader.is_before(first + at)
+    invariant every place, node in batch[..at] {
+      node.caller == nodes[first + place].caller and node.times == nodes[first + place].times
+    }
+
+    invariant every place, node in batch[..at] {
+      if turn.takes(@handles, first + place) { node.frame == translate(nodes[first + place].frame) }
+    }
+
+    edit node = batch[at]
+    node = reader.read_node(u32(first + at))
+    if not turn.takes(@handles, first + at) { continue }
+    node.frame = translate(node.frame)
+
+    // The searches whose callers are known start now, so that their cache misses overlap.
+    if node.caller < first { table.prefetch(@handles[node.caller].node(), node.frame) }
+  }
+}
+
+fn convert_batch(
+  edit converter: Converter,
+  edit batch: [Incoming],
+  nodes: ProofOnly<List<Incoming>>,
+  first: ProofOnly<Int>,
+) {
+  spec converted = at_rate(nodes, (old converter).rate)
+  proved require 0 <= first <= nodes.size - batch.size
+    and is_converted_before(converter, nodes, first)
+  proved require every at, node in batch { node.times == nodes[first + at].times }
+  claim converter.rate == old converter.rate
+    and is_converted_before(converter, nodes, first + batch.size)
+  claim every at, node in batch {
+    node == Incoming { ..(old batch)[at], times: converted[first + at].times }
+  }
+
+  for at in 0..batch.size {
+    invariant converter.rate == old converter.rate
+      and is_converted_before(converter, nodes, first + at)
+    invariant every place, node in batch {
+      was = (old batch)[place]
+      node
+        == if place < at { Incoming { ..was, times: converted[first + place].times } } else { was }
+    }
+
+    proof rest_falls(nodes, first + at)
+    batch[at].times = converter.convert(batch[at].times)
   }
 }
 
@@ -287,19 +473,65 @@ inline fn HandleMap.store_batch(
   edit ledger: Ledger,
   first: Int,
   batch: [Incoming],
+  plan: Plan,
+  start: ProofOnly<HandleMap>,
 ) {
-  for at, node in batch {
-    if not turn.takes(@handles, first + at) { continue }
+  proved require @follows(plan, table, ledger) and 1 <= first <= @handles.size - batch.size
+  proved require start.is_ready_for(turn) and @has_taken(start, turn, first)
+  proved require every at, node in batch {
+    node.caller == plan.nodes[first + at].caller and node.times == plan.nodes[first + at].times
+  }
 
-    // If the caller was cut off, a lookup might find this frame under a different stack.
-    var handle = @handles[node.caller]
-    if not handle.is_shortened() {
-      handle = table.intern(handle.node(), [node.frame], (_, _) => {})
+  claim @follows(plan, table, ledger) and table.extends(old table)
+  claim @has_taken(start, turn, first + batch.size)
+  claim every node in 0..first { @merged[node] == (old @merged)[node] }
+  claim every node in first..first + batch.size {
+    if turn.takes(start.handles, node) { @merged[node] == batch[node - first] }
+  }
+
+  for at, node in batch {
+    invariant @follows(plan, table, ledger) and table.extends(old table)
+    invariant @has_taken(start, turn, first + at)
+    invariant every earlier in 0..first { @merged[earlier] == (old @merged)[earlier] }
+    invariant every earlier in first..first + at {
+      if turn.takes(start.handles, earlier) { @merged[earlier] == batch[earlier - first] }
     }
 
-    @handles[first + at] = handle
-    charge(edit table, edit ledger, handle, node.times)
+    if turn.takes(@handles, first + at) { @store(edit table, edit ledger, first + at, node, plan) }
   }
+}
+
+inline fn HandleMap.store(
+  edit self,
+  edit table: FrameTable,
+  edit ledger: Ledger,
+  number: Int,
+  node: Incoming,
+  plan: Plan,
+) {
+  proved require @follows(plan, table, ledger) and 1 <= number < @handles.size
+  proved require node.caller == plan.nodes[number].caller and node.times == plan.nodes[number].times
+  proved require not @is_done(number) and @is_done(node.caller)
+  claim @follows(plan, table, ledger) and table.extends(old table)
+  claim @adds_to(old self, number, node)
+
+  // If the caller was cut off, a lookup might find this frame under a different stack.
+  var handle = @handles[node.caller]
+  if not handle.is_shortened() {
+    handle = table.intern(handle.node(), [node.frame], (_, _) => {})
+  }
+
+  @handles[number] = handle
+  @merged = proof_only(@merged.with_item_at(number, node))
+  @order = proof_only(@order + [number])
+  proof next_is_placed(old self, self, number, node, old table, table)
+  proof next_is_stored(old table, table, handle, stack_in(@merged, number))
+  proof same_stacks_are_stored(plan.stacks, table.capacity(), old @merged, @merged, old @order)
+  proof next_is_charged(old self, self, number, node)
+  prove @has_times_of(plan.nodes)
+  proof total_is_at_most(@merged, plan.nodes)
+  prove table.stacks == stacks_after(plan.stacks, table.capacity(), @merged, @order)
+  charge(edit table, edit ledger, handle, node.times)
 }
 
 // Charges a node's times to the handle that it has become.

@@ -380,7 +380,27 @@ pub fn merge_and_leave_out(
     }
   }
 
-  merge_at_rate(edit depot, other, translate, rate, is_saved)
+  map = merge_at_rate(edit depot, other, translate, rate, is_saved)
+  prove every node in 0..=other.size() {
+    merging.has_time(other.nodes(), node) == (other.weight_of(Handle.whole(u32(node))) > 0)
+      and merging.stack_in(map.merged, node) == other.stacks()[node].map(frame => translate(frame))
+  } by {
+    call_stack_depot.weight_is_time(other, u32(node))
+    call_stack_depot.stack_is_translated(other, map.merged, translate, rate, u32(node))
+  }
+
+  prove if map.get(theirs) is some(ours) and ours.is_shortened() {
+    theirs.node() >= 1 and not depot.stacks().has(merging.stack_in(map.merged, theirs.node()))
+  }
+
+  proof merging.room_goes_to_time(
+    (old depot).stacks(),
+    depot.capacity(),
+    other.nodes(),
+    map.merged,
+    theirs.node(),
+  )
+  map
 }
 
 pub fn trim_and_count(edit depot: Depot, limit: FrameLimit, held: [Handle]) -> HandleMap {

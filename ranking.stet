@@ -9,6 +9,8 @@ part proofs/ranking
 import ./frame_table { FrameTable, is_tree }
 import ./handle { Handle, Node, root }
 import ./ledger { Ledger, Time }
+import ./merging
+import ./saved
 import ./tree_walk { Scratch }
 
 // No weight is this high, since a depot's total time fits in an Int.

@@ -71,6 +71,13 @@ internal proof fn stack_is_translated(
   }
 }
 
+internal proof fn weight_is_time(other: Depot, node: handles.Node) {
+  require node <= other.size()
+  claim merging.has_time(other.nodes(), node) == (other.weight_of(Handle.whole(node)) > 0)
+
+  ranking.weight_is_time(other.table, other.ledger, node)
+}
+
 internal proof fn time_is_near(other: Depot, rate: Rate, node: handles.Node) {
   require node <= other.size() and rate.nearest(other.total_time()) <= Int.max_value()
 

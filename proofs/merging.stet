@@ -2,6 +2,110 @@
 
 part of merging
 
+spec fn HandleMap.is_done(self, node: Int) -> Bool { node == root or @order.has(node) }
+
+// Whether the nodes that are done are in the table, and their times are in the ledger.
+spec fn HandleMap.follows(self, plan: Plan, table: FrameTable, ledger: Ledger) -> Bool {
+  @are_placed(table)
+    and @has_times_of(plan.nodes)
+    and table.stacks == stacks_after(plan.stacks, table.capacity(), @merged, @order)
+    and plan.ledger.total + total_of(plan.nodes) <= Int.max_value()
+    and ledger.agrees_with(table.tallies())
+    and ledger.total == plan.ledger.total + total_of(@merged)
+    and every handle: Handle {
+      ledger.charged_to(handle) == plan.ledger.charged_to(handle) + @time_given_to(handle)
+    }
+}
+
+spec fn HandleMap.are_placed(self, table: FrameTable) -> Bool {
+  @handles.size == @merged.size
+    and 1 <= @merged.size <= max_capacity + 1
+    and are_in_order(@merged)
+    and (every node in 1..@merged.size {
+      if @is_done(node) { @is_done(@merged[node].caller) }
+    })
+    and (every node in @order { 1 <= node < @merged.size })
+    and every node, handle in @handles {
+      if @is_done(node) { table.is_handle_of(handle, stack_in(@merged, node)) }
+    }
+}
+
+// Until a node is done, the map has it with no time.
+spec fn HandleMap.has_times_of(self, nodes: [Incoming]) -> Bool {
+  @merged.size == nodes.size and every at, node in @merged {
+    node.caller == nodes[at].caller
+      and node.times == if @is_done(at) { nodes[at].times } else { no_times }
+  }
+}
+
+spec fn only_root_of(nodes: [Incoming]) -> [Incoming] {
+  claim result.size == nodes.size
+  claim every at, node in result {
+    node == if at == root { nodes[at] } else { Incoming { ..nodes[at], times: no_times } }
+  }
+
+  range_list(0, nodes.size)
+    .map(at => if at == root { nodes[at] } else { Incoming { ..nodes[at], times: no_times } })
+}
+
+// Whether a turn takes no node that's done, and none whose caller wouldn't be done first.
+spec fn HandleMap.is_ready_for(self, turn: Turn) -> Bool {
+  @handles.size == @merged.size and are_in_order(@merged) and every node in 1..@merged.size {
+    caller = @merged[node].caller
+    if turn.takes(@handles, node) {
+      not @is_done(node) and (@is_done(caller) or turn.takes(@handles, caller))
+    }
+  }
+}
+
+spec fn Turn.taken(self, entries: [Handle], end: Int) -> [Int] {
+  if not 1 < end <= entries.size { return [] }
+  earlier = @taken(entries, end - 1)
+  if self == :all or (entries[end - 1] == unplaced) == (self == :rest) {
+    earlier + [end - 1]
+  } else {
+    earlier
+  }
+}
+
+// Whether a turn has done its nodes before this next one, and has changed no others.
+spec fn HandleMap.has_taken(self, start: HandleMap, turn: Turn, next: Int) -> Bool {
+  1 <= next <= @handles.size
+    and @handles.size == start.handles.size == @merged.size == start.merged.size
+    and @order == start.order + turn.taken(start.handles, next)
+    and every node in 0..@handles.size {
+      if 1 <= node < next and turn.takes(start.handles, node) {
+        @is_done(node)
+      } else {
+        @is_done(node) == start.is_done(node)
+          and @handles[node] == start.handles[node]
+          and @merged[node] == start.merged[node]
+      }
+    }
+}
+
+spec fn HandleMap.adds_to(self, earlier: HandleMap, number: Int, node: Incoming) -> Bool {
+  1 <= number < @handles.size
+    and @handles.size == earlier.handles.size == earlier.merged.size
+    and @handles == earlier.handles.with_item_at(number, @handles[number])
+    and @merged == earlier.merged.with_item_at(number, node)
+    and @order == earlier.order + [number]
+}
+
+// Whether each entry has its node's caller, and is marked if the node has time from first on.
+spec fn are_marked_from(entries: [Handle], nodes: [Incoming], first: Int) -> Bool {
+  entries.size <= nodes.size and every node in 1..entries.size {
+    entries[node].node() == nodes[node].caller
+      and entries[node].is_shortened() == has_time_from(nodes, node, first)
+  }
+}
+
+spec fn is_converted_before(converter: Converter, nodes: [Incoming], node: Int) -> Bool {
+  0 <= node <= nodes.size
+    and converter.their_rest == total_of(nodes[node..])
+    and converter.our_rest == our_rest(nodes, converter.rate, node)
+}
+
 // What goes to a handle from a node that was placed here. Shortened time stays marked.
 spec fn share(placed: Handle, times: NodeTimes, handle: Handle) -> Int {
   (if handle == placed { times.whole } else { 0 })
@@ -12,12 +116,35 @@ pub spec fn fits_at(nodes: [Incoming], rate: Rate) -> Bool {
   max(total_of(nodes), rate.nearest(total_of(nodes))) <= Int.max_value()
 }
 
+proof fn rest_falls(nodes: [Incoming], node: Int) {
+  require 0 <= node < nodes.size
+
+  spec times = nodes[node].times
+  claim total_of(nodes[node..]) == times.whole + times.shortened + total_of(nodes[node + 1..])
+  claim 0 <= total_of(nodes[node + 1..]) and total_of(nodes[node..]) <= total_of(nodes)
+}
+
 proof fn rests_stay_near(nodes: [Incoming], rate: Rate, node: Int) {
   require 0 <= node <= nodes.size and fits_at(nodes, rate)
 
   spec rest = our_rest(nodes, rate, node)
   claim rate.is_near(total_of(nodes[node..]), rest)
   claim rest == rate.nearest(total_of(nodes)) - total_of(at_rate(nodes, rate)[..node])
+
+  decreases node
+
+  if node == 0 {
+    rates.nearest_is_within_half(rate, total_of(nodes))
+  } else {
+    rests_stay_near(nodes, rate, node - 1)
+    rest_falls(nodes, node - 1)
+    rates.times_are_near(
+      rate,
+      total_of(nodes[node - 1..]),
+      our_rest(nodes, rate, node - 1),
+      nodes[node - 1].times,
+    )
+  }
 }
 
 pub proof fn times_are_near(nodes: [Incoming], rate: Rate, node: Int) {
@@ -26,6 +153,15 @@ pub proof fn times_are_near(nodes: [Incoming], rate: Rate, node: Int) {
   spec converted = at_rate(nodes, rate)[node].times
   claim rate.is_near(nodes[node].times.whole, converted.whole)
   claim rate.is_near(nodes[node].times.shortened, converted.shortened)
+
+  rests_stay_near(nodes, rate, node)
+  rest_falls(nodes, node)
+  rates.times_are_near(
+    rate,
+    total_of(nodes[node..]),
+    our_rest(nodes, rate, node),
+    nodes[node].times,
+  )
 }
 
 proof fn total_is_rounded_once(nodes: [Incoming], rate: Rate) {
@@ -37,6 +173,176 @@ proof fn total_is_rounded_once(nodes: [Incoming], rate: Rate) {
 
 pub proof fn times_are_unchanged(nodes: [Incoming], rate: Rate) {
   claim if rate.ours == rate.theirs { at_rate(nodes, rate) == nodes }
+
+  prove every node in 0..nodes.size {
+    if rate.ours == rate.theirs { at_rate(nodes, rate)[node] == nodes[node] }
+  } by {
+    rates.times_are_kept(
+      rate,
+      total_of(nodes[node..]),
+      our_rest(nodes, rate, node),
+      nodes[node].times,
+    )
+  }
+}
+
+proof fn total_is_at_most(nodes: [Incoming], others: [Incoming]) {
+  require nodes.size == others.size
+  require every at, node in nodes { node.times == others[at].times or node.times == no_times }
+  claim total_of(nodes) <= total_of(others)
+
+  if nodes.size > 0 {
+    total_is_at_most(nodes[..nodes.size - 1], others[..nodes.size - 1])
+  }
+}
+
+proof fn root_is_charged(map: HandleMap, nodes: [Incoming]) {
+  require map.handles.size == nodes.size >= 1 and map.merged == only_root_of(nodes)
+
+  spec times = nodes[root].times
+  claim total_of(map.merged) == times.whole + times.shortened <= total_of(nodes)
+  claim every handle: Handle {
+    map.time_given_to(handle) == share(map.handles[root], times, handle)
+  } by {
+    sum_differs_at(range_list(0, nodes.size), root, node => map.time_given_by(node, handle), _ => 0)
+  }
+
+  rest_falls(nodes, root)
+  rest_falls(map.merged, root)
+}
+
+proof fn has_time_from_earlier(nodes: [Incoming], node: Int, first: Int, later: Int) {
+  require node < first <= later and has_time_from(nodes, node, later)
+  claim has_time_from(nodes, node, first)
+  decreases later - first
+
+  if first < later { has_time_from_earlier(nodes, node, first + 1, later) }
+}
+
+proof fn callers_have_time(nodes: [Incoming]) {
+  require are_in_order(nodes)
+  claim every node in 1..nodes.size {
+    if has_time(nodes, node) { has_time(nodes, nodes[node].caller) }
+  } by {
+    caller = nodes[node].caller
+    has_time_from_earlier(nodes, caller, caller + 1, node)
+  }
+}
+
+proof fn marks_are_ignored(
+  map: HandleMap,
+  marked: HandleMap,
+  plan: Plan,
+  table: FrameTable,
+  ledger: Ledger,
+) {
+  require map.follows(plan, table, ledger) and map.order.is_empty()
+  require marked.order == map.order and marked.merged == map.merged
+  require marked.handles.size == map.handles.size and marked.handles[root] == map.handles[root]
+  claim marked.follows(plan, table, ledger)
+
+  prove every handle: Handle { marked.time_given_to(handle) == map.time_given_to(handle) } by {
+    sum_same(
+      range_list(0, map.handles.size),
+      node => marked.time_given_by(node, handle),
+      node => map.time_given_by(node, handle),
+    )
+  }
+}
+
+proof fn turn_takes_all(entries: [Handle], end: Int) {
+  require 1 <= end <= entries.size
+  claim Turn.all.taken(entries, end) == range_list(1, end)
+
+  if end > 1 { turn_takes_all(entries, end - 1) }
+}
+
+proof fn turn_takes_group(turn: Turn, entries: [Handle], nodes: [Incoming], end: Int) {
+  require turn != :all and 1 <= end <= entries.size
+  require every node in 1..end { (entries[node] != unplaced) == has_time(nodes, node) }
+  claim turn.taken(entries, end) == group_of(nodes, turn == :marked, end)
+
+  if end > 1 { turn_takes_group(turn, entries, nodes, end - 1) }
+}
+
+proof fn done_nodes_are_placed(map: HandleMap, table: FrameTable) {
+  require map.are_placed(table)
+  claim every node in 1..map.handles.size {
+    if map.is_done(node) { map.handles[node] != unplaced }
+  }
+}
+
+// A done node's stack has only done nodes' frames.
+proof fn stack_is_kept(
+  earlier: HandleMap,
+  table: FrameTable,
+  number: Int,
+  next: Incoming,
+  node: Int,
+) {
+  require earlier.are_placed(table)
+    and 0 <= number < earlier.merged.size
+    and not earlier.is_done(number)
+  require 0 <= node < earlier.merged.size and earlier.is_done(node)
+  claim stack_in(earlier.merged.with_item_at(number, next), node) == stack_in(earlier.merged, node)
+  decreases node
+
+  if node != root {
+    stack_is_kept(earlier, table, number, next, earlier.merged[node].caller)
+  }
+}
+
+proof fn next_is_placed(
+  earlier: HandleMap,
+  map: HandleMap,
+  number: Int,
+  next: Incoming,
+  table_before: FrameTable,
+  table: FrameTable,
+) {
+  require earlier.are_placed(table_before) and table.extends(table_before)
+  require map.adds_to(earlier, number, next) and next.caller == earlier.merged[number].caller
+  require not earlier.is_done(number) and earlier.is_done(next.caller)
+
+  spec caller = earlier.handles[next.caller]
+
+  require if caller.is_shortened() {
+    map.handles[number] == caller
+  } else {
+    table.is_handle_of(map.handles[number], table_before.stacks[caller.node()] + [next.frame])
+  }
+
+  claim map.are_placed(table)
+  claim every node in earlier.order { stack_in(earlier.merged, node) == stack_in(map.merged, node) }
+
+  prove every node in 0..map.merged.size {
+    if earlier.is_done(node) { stack_in(earlier.merged, node) == stack_in(map.merged, node) }
+  } by {
+    stack_is_kept(earlier, table_before, number, next, node)
+  }
+
+  prove stack_in(map.merged, number) == stack_in(earlier.merged, next.caller) + [next.frame]
+  prove table_before.is_handle_of(caller, stack_in(earlier.merged, next.caller))
+  prove table.is_handle_of(map.handles[number], stack_in(map.merged, number))
+  prove every node, placed in earlier.handles {
+    if earlier.is_done(node) { table.is_handle_of(placed, stack_in(map.merged, node)) }
+  }
+}
+
+proof fn next_is_charged(earlier: HandleMap, map: HandleMap, number: Int, next: Incoming) {
+  require map.adds_to(earlier, number, next) and earlier.merged[number].times == no_times
+  claim total_of(map.merged) == total_of(earlier.merged) + next.times.whole + next.times.shortened
+  claim every handle: Handle {
+    map.time_given_to(handle)
+      == earlier.time_given_to(handle) + share(map.handles[number], next.times, handle)
+  } by {
+    sum_differs_at(
+      range_list(0, map.handles.size),
+      number,
+      node => map.time_given_by(node, handle),
+      node => earlier.time_given_by(node, handle),
+    )
+  }
 }
 
 proof fn next_is_stored(earlier: FrameTable, table: FrameTable, handle: Handle, stack: [Frame]) {
@@ -67,7 +373,111 @@ pub proof fn same_stacks_are_stored(
   }
 }
 
+// A stack is only left out if the table filled up first, and nothing else is stored.
+proof fn offered_stacks_are_stored(
+  stacks: [List<Frame>],
+  capacity: Int,
+  nodes: [Incoming],
+  order: [Int],
+) {
+  spec after = stacks_after(stacks, capacity, nodes, order)
+  claim stacks.is_prefix_of(after) and after.size <= stacks.size + order.size
+  claim stacks.size <= capacity or after == stacks
+  claim every node in order {
+    after.has(stack_in(nodes, node)) or capacity < after.size < stacks.size + order.size
+  }
+
+  claim every at in stacks.size..after.size {
+    any node in order { after[at] == stack_in(nodes, node) }
+  }
+
+  if order.size > 0 {
+    offered_stacks_are_stored(stacks, capacity, nodes, order[..order.size - 1])
+  }
+}
+
+proof fn turns_follow(
+  stacks: [List<Frame>],
+  capacity: Int,
+  nodes: [Incoming],
+  first: [Int],
+  rest: [Int],
+) {
+  claim stacks_after(stacks, capacity, nodes, first + rest)
+    == stacks_after(stacks_after(stacks, capacity, nodes, first), capacity, nodes, rest)
+
+  if rest.size > 0 {
+    turns_follow(stacks, capacity, nodes, first, rest[..rest.size - 1])
+  }
+}
+
+pub proof fn room_goes_to_time(
+  stacks: [List<Frame>],
+  capacity: Int,
+  nodes: [Incoming],
+  merged: [Incoming],
+  timed: Int,
+) {
+  spec room = capacity + 1 - stacks.size
+  spec after = stacks_after(stacks, capacity, merged, storing_order(nodes, room))
+  spec is_left_out =
+    1 <= timed < nodes.size and has_time(nodes, timed) and not after.has(stack_in(merged, timed))
+  claim not is_left_out or every at in stacks.size..after.size {
+    any node in 1..nodes.size {
+      has_time(nodes, node) and after[at] == stack_in(merged, node)
+    }
+  }
+
+  if not is_left_out { return }
+  all = range_list(1, nodes.size)
+  prove all[timed - 1] == timed
+  if 0 < room < all.size {
+    first = group_of(nodes, true, nodes.size)
+    rest = group_of(nodes, false, nodes.size)
+    halfway = stacks_after(stacks, capacity, merged, first)
+    turns_follow(stacks, capacity, merged, first, rest)
+    offered_stacks_are_stored(stacks, capacity, merged, first)
+    offered_stacks_are_stored(halfway, capacity, merged, rest)
+    prove first.has(timed)
+    prove after == halfway
+  } else {
+    offered_stacks_are_stored(stacks, capacity, merged, all)
+  }
+}
+
 pub proof fn equal_rates_convert_alike(nodes: [Incoming], first: Rate, second: Rate) {
   require first.ours * second.theirs == second.ours * first.theirs
   claim at_rate(nodes, first) == at_rate(nodes, second)
+
+  prove every node in 0..nodes.size {
+    at_rate(nodes, first)[node] == at_rate(nodes, second)[node]
+  } by {
+    equal_rates_leave_alike(nodes, first, second, node)
+    rates.equal_rates_draw_alike(
+      first,
+      second,
+      total_of(nodes[node..]),
+      our_rest(nodes, first, node),
+      nodes[node].times,
+    )
+  }
+}
+
+proof fn equal_rates_leave_alike(nodes: [Incoming], first: Rate, second: Rate, node: Int) {
+  require first.ours * second.theirs == second.ours * first.theirs and 0 <= node <= nodes.size
+  claim our_rest(nodes, first, node) == our_rest(nodes, second, node)
+  decreases node
+
+  if node == 0 {
+    rates.equal_rates_round_alike(first, second, total_of(nodes))
+  } else {
+    equal_rates_leave_alike(nodes, first, second, node - 1)
+    rates.equal_rates_draw_alike(
+      first,
+      second,
+      total_of(nodes[node - 1..]),
+      our_rest(nodes, first, node - 1),
+      nodes[node - 1].times,
+    )
+  }
 }

@@ -85,6 +85,33 @@ pub proof fn weight_is_within_total(table: FrameTable, ledger: Ledger, node: Int
   gathered_is_within_total(table.callers(), ledger, node, node + 1)
 }
 
+proof fn gathered_is_time(table: FrameTable, ledger: Ledger, node: Int, first: Int) {
+  require table.size < ledger.charged.size and 0 <= node < first <= table.size + 1
+  claim merging.has_time_from(saved.nodes_of(table, ledger), node, first)
+    == (gathered(table.callers(), ledger, node, first) > 0)
+  decreases table.size + 1 - first
+
+  callers = table.callers()
+  if first == callers.size {
+    nothing_is_gathered_at_first(callers, ledger, node)
+  } else {
+    caller_gathers(callers, ledger, node, first)
+    gathered_is_time(table, ledger, node, first + 1)
+    gathered_is_time(table, ledger, first, first + 1)
+    gathered_is_within_total(callers, ledger, node, first + 1)
+    gathered_is_within_total(callers, ledger, first, first + 1)
+  }
+}
+
+// A merge and a trim agree on which frames have time.
+pub proof fn weight_is_time(table: FrameTable, ledger: Ledger, node: Int) {
+  require 0 <= node <= table.size < ledger.charged.size
+  claim merging.has_time(saved.nodes_of(table, ledger), node) == (weight(table, ledger, node) > 0)
+
+  gathered_is_time(table, ledger, node, node + 1)
+  all_is_gathered(table, ledger, node)
+}
+
 pub proof fn caller_ranks_as_high(table: FrameTable, ledger: Ledger, held: [Handle], node: Int) {
   require 1 <= node <= table.size
 
