@@ -245,6 +245,7 @@ pub fn merge<S: Source>(
     map.take_turn(:all, edit table, edit ledger, source, translate, converter, plan)
   }
 
+  // Every node is done, so the map has all of the planned time.
   prove every node in 0..nodes.size { map.is_done(node) }
   proof total_is_at_most(map.merged, plan.nodes)
   proof total_is_at_most(plan.nodes, map.merged)
@@ -322,8 +323,6 @@ fn mark_frames_with_time<S: Source>(edit entries: [Handle], source: S) {
 
   var reader = copy source
   for node in root + 1..u32(entries.size) {
-    invariant reader.nodes() == nodes and reader.is_before(node)
-    invariant entries[root] == (old entries)[root]
     invariant are_marked_from(entries[..node], nodes, nodes.size)
 
     Incoming { caller, times, .. } = reader.read_node(node)
@@ -332,7 +331,6 @@ fn mark_frames_with_time<S: Source>(edit entries: [Handle], source: S) {
 
   // Callees come after their callers, so a node's mark is settled before it's passed on.
   for node in reverse 1..entries.size {
-    invariant entries[root] == (old entries)[root]
     invariant are_marked_from(entries[..node], nodes, node)
     invariant every done in node..entries.size {
       (entries[done] != unplaced) == has_time(nodes, done)
@@ -372,6 +370,7 @@ simd fn HandleMap.take_turn<S: Source>(
   var reader = copy source, converter = start, first = 1
   var buffer = [Incoming { caller: root, frame: 0, times: no_times }; batch_size]
   while first < @handles.size {
+    // The reader and the converter are at first, and the turn has stored its nodes before that.
     invariant 1 <= first <= nodes.size and reader.nodes() == nodes and reader.is_before(first)
     invariant converter.rate == start.rate
     invariant not converter.changes_times() or is_converted_before(converter, nodes, first)
@@ -417,15 +416,6 @@ inline fn HandleMap.read_batch<S: Source>(
   }
 
   for at in 0..batch.size {
-    invariant reader.nodes() == nodes and reader.is_before(first + at)
-    invariant every place, node in batch[..at] {
-      node.caller == nodes[first + place].caller and node.times == nodes[first + place].times
-    }
-
-    invariant every place, node in batch[..at] {
-      if turn.takes(@handles, first + place) { node.frame == translate(nodes[first + place].frame) }
-    }
-
     edit node = batch[at]
     node = reader.read_node(u32(first + at))
     if not turn.takes(@handles, first + at) { continue }
@@ -461,7 +451,6 @@ fn convert_batch(
         == if place < at { Incoming { ..was, times: converted[first + place].times } } else { was }
     }
 
-    proof rest_falls(nodes, first + at)
     batch[at].times = converter.convert(batch[at].times)
   }
 }
@@ -490,12 +479,7 @@ inline fn HandleMap.store_batch(
   }
 
   for at, node in batch {
-    invariant @follows(plan, table, ledger) and table.extends(old table)
     invariant @has_taken(start, turn, first + at)
-    invariant every earlier in 0..first { @merged[earlier] == (old @merged)[earlier] }
-    invariant every earlier in first..first + at {
-      if turn.takes(start.handles, earlier) { @merged[earlier] == batch[earlier - first] }
-    }
 
     if turn.takes(@handles, first + at) { @store(edit table, edit ledger, first + at, node, plan) }
   }
@@ -528,9 +512,7 @@ inline fn HandleMap.store(
   proof next_is_stored(old table, table, handle, stack_in(@merged, number))
   proof same_stacks_are_stored(plan.stacks, table.capacity(), old @merged, @merged, old @order)
   proof next_is_charged(old self, self, number, node)
-  prove @has_times_of(plan.nodes)
   proof total_is_at_most(@merged, plan.nodes)
-  prove table.stacks == stacks_after(plan.stacks, table.capacity(), @merged, @order)
   charge(edit table, edit ledger, handle, node.times)
 }
 

@@ -101,7 +101,6 @@ pub fn Converter.new(rate: Rate, total: Time) -> Converter fails TimeOverflow {
     result.rate == rate and result.their_rest == total and result.our_rest == rate.nearest(total)
   }
 
-  proof nearest_is_within_half(rate, total)
   Converter { rate, their_rest: total, our_rest: rate.convert(total) }
 }
 

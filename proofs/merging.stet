@@ -112,7 +112,7 @@ spec fn share(placed: Handle, times: NodeTimes, handle: Handle) -> Int {
     + (if handle.is_shortened() and handle.node() == placed.node() { times.shortened } else { 0 })
 }
 
-pub spec fn fits_at(nodes: [Incoming], rate: Rate) -> Bool {
+spec fn fits_at(nodes: [Incoming], rate: Rate) -> Bool {
   max(total_of(nodes), rate.nearest(total_of(nodes))) <= Int.max_value()
 }
 
@@ -133,11 +133,8 @@ proof fn rests_stay_near(nodes: [Incoming], rate: Rate, node: Int) {
 
   decreases node
 
-  if node == 0 {
-    rates.nearest_is_within_half(rate, total_of(nodes))
-  } else {
+  if node > 0 {
     rests_stay_near(nodes, rate, node - 1)
-    rest_falls(nodes, node - 1)
     rates.times_are_near(
       rate,
       total_of(nodes[node - 1..]),
@@ -155,7 +152,6 @@ pub proof fn times_are_near(nodes: [Incoming], rate: Rate, node: Int) {
   claim rate.is_near(nodes[node].times.shortened, converted.shortened)
 
   rests_stay_near(nodes, rate, node)
-  rest_falls(nodes, node)
   rates.times_are_near(
     rate,
     total_of(nodes[node..]),
@@ -206,9 +202,6 @@ proof fn root_is_charged(map: HandleMap, nodes: [Incoming]) {
   } by {
     sum_differs_at(range_list(0, nodes.size), root, node => map.time_given_by(node, handle), _ => 0)
   }
-
-  rest_falls(nodes, root)
-  rest_falls(map.merged, root)
 }
 
 proof fn has_time_from_earlier(nodes: [Incoming], node: Int, first: Int, later: Int) {
@@ -321,12 +314,7 @@ proof fn next_is_placed(
     stack_is_kept(earlier, table_before, number, next, node)
   }
 
-  prove stack_in(map.merged, number) == stack_in(earlier.merged, next.caller) + [next.frame]
-  prove table_before.is_handle_of(caller, stack_in(earlier.merged, next.caller))
   prove table.is_handle_of(map.handles[number], stack_in(map.merged, number))
-  prove every node, placed in earlier.handles {
-    if earlier.is_done(node) { table.is_handle_of(placed, stack_in(map.merged, node)) }
-  }
 }
 
 proof fn next_is_charged(earlier: HandleMap, map: HandleMap, number: Int, next: Incoming) {
@@ -438,8 +426,6 @@ pub proof fn room_goes_to_time(
     turns_follow(stacks, capacity, merged, first, rest)
     offered_stacks_are_stored(stacks, capacity, merged, first)
     offered_stacks_are_stored(halfway, capacity, merged, rest)
-    prove first.has(timed)
-    prove after == halfway
   } else {
     offered_stacks_are_stored(stacks, capacity, merged, all)
   }

@@ -98,8 +98,6 @@ proof fn gathered_is_time(table: FrameTable, ledger: Ledger, node: Int, first: I
     caller_gathers(callers, ledger, node, first)
     gathered_is_time(table, ledger, node, first + 1)
     gathered_is_time(table, ledger, first, first + 1)
-    gathered_is_within_total(callers, ledger, node, first + 1)
-    gathered_is_within_total(callers, ledger, first, first + 1)
   }
 }
 

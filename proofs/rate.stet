@@ -7,16 +7,6 @@ pub proof fn nearest_is_within_half(rate: Rate, time: Int) {
   claim -rate.theirs < 2 * (rate.nearest(time) * rate.theirs - time * rate.ours) <= rate.theirs
 }
 
-proof fn step_is_near(rate: Rate, their_rest: Int, our_rest: Int, time: Time) {
-  require time <= their_rest <= Int.max_value() and our_rest <= Int.max_value()
-  require rate.is_near(their_rest, our_rest)
-
-  spec converted = rate.rounded(their_rest, our_rest, time)
-  claim rate.is_near(time, converted) and rate.is_near(their_rest - time, our_rest - converted)
-
-  prove our_rest >= 0
-}
-
 pub proof fn times_are_near(rate: Rate, their_rest: Int, our_rest: Int, times: NodeTimes) {
   require times.whole + times.shortened <= their_rest <= Int.max_value()
   require our_rest <= Int.max_value() and rate.is_near(their_rest, our_rest)
@@ -28,9 +18,6 @@ pub proof fn times_are_near(rate: Rate, their_rest: Int, our_rest: Int, times: N
     their_rest - times.whole - times.shortened,
     our_rest - converted.whole - converted.shortened,
   )
-
-  step_is_near(rate, their_rest, our_rest, times.whole)
-  step_is_near(rate, their_rest - times.whole, our_rest - converted.whole, times.shortened)
 }
 
 pub proof fn times_are_kept(rate: Rate, their_rest: Int, our_rest: Int, times: NodeTimes) {
@@ -72,17 +59,11 @@ proof fn equal_rates_step_alike(
   require first.ours * second.theirs == second.ours * first.theirs
   claim first.rounded(their_rest, our_rest, time) == second.rounded(their_rest, our_rest, time)
 
-  prove first.is_near(their_rest, our_rest) == second.is_near(their_rest, our_rest) by {
-    signs_agree(first, second, their_rest, our_rest - 1)
-    signs_agree(first, second, their_rest, our_rest + 1)
-  }
-
   fits = 0 < time <= their_rest <= Int.max_value() and 0 <= our_rest <= Int.max_value()
   if fits and first.is_near(their_rest, our_rest) {
     below = time * first.ours / first.theirs
     signs_agree(first, second, time, below)
     signs_agree(first, second, time, below + 1)
-    prove below == time * second.ours / second.theirs
 
     // Whichever way the lag is, the draw asks whether some time is more than some of our units.
     draw = Int(scramble(u64(their_rest)))
@@ -140,7 +121,6 @@ proof fn draw_compares(
   size = rate.theirs - max(lag, -lag)
   odds = rate.excess(time, below) + min(lag, 0)
   prove rate.excess(theirs, ours) == odds * (1 << 32) - draw * size
-  prove hashing.position(u32(draw), size) == draw * size / (1 << 32)
   prove rate.rounded(their_rest, our_rest, time)
     == below + Int(hashing.position(u32(draw), size) < odds)
 }
