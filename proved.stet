@@ -173,6 +173,10 @@ pub fn merge_either_way(
     depot.is_merged(old depot, result) and are_translated(result.merged, other.nodes(), translate)
   }
 
+  claim if succeeds {
+    result.order == storing_order(other.nodes(), (old depot).room())
+  }
+
   map = if is_saved {
     depot.merge_bytes(other.to_bytes(), translate)
   } else {
