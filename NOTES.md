@@ -36,4 +36,3 @@ There are none.
 - A handle from another depot, or from before a trim, is only noticed if it's out of range. Then `expand` and `time_of` panic, and a trim that holds it is refused.
 - A trim that could be refused for both reasons is refused for the first held handle that's out of range.
 - `reused_frames()` also counts what's saved for the threads that a large depot remembers beyond the option `threads`.
-- A depot holds a lock that nothing takes, so that it isn't copied silently. So it can't be part of a constant or be kept as a stored function's argument, and a function that uses one and claims `terminates` also has to claim `cost.wait_time() <= 0s`.

@@ -84,6 +84,8 @@ fn main() {
 
 A copy takes a whole allowance of resident memory, so your code only makes one where it says `copy depot`. Generic code that copies its items, as `List.filled` and `filter` do, still copies depots.
 
+The same rule has `stet check` warn, with `lost-edit`, of a change to a depot in a local variable that's never stored or returned, as in these examples. If you made that depot yourself, nothing is lost. To silence it, write `// allow(lost-edit): its depots aren't copies` above the function.
+
 ## Merging a run that was timed in another unit
 A depot doesn't know its unit, and nor do saved bytes. So give the merge a rate: so many of this depot's units for so many of the other's.
 

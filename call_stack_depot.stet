@@ -10,7 +10,6 @@ pub module
 
 part proofs/call_stack_depot
 
-import cost
 import ./allowance
 import ./frame_table { FrameTable }
 import ./handle as handles
@@ -48,22 +47,14 @@ pub type TimeOverflow = ledger.TimeOverflow
 pub type TooManyFunctions = reports.TooManyFunctions
 pub type Unreadable = saved.Unreadable
 
-// A copy of a depot takes a whole allowance. Stet only copies a value that holds a locked type with
-// an array where the program says `copy`. Nothing takes this lock. EditedInPlace has the same
-// effect, but it would give callers false warnings that edits of their local depots are lost.
-locked type CopyGuard { nothing: [u8; 0] = [] }
-
-pub type Depot {
-  table: FrameTable,
-  ledger: Ledger,
-  threads: Threads,
-  workspace: Workspace,
-  guard: CopyGuard = CopyGuard {},
-}
+pub type Depot { table: FrameTable, ledger: Ledger, threads: Threads, workspace: Workspace }
   claim @ledger.agrees_with(@table.tallies()) and @threads.agrees_with(@table)
   claim @workspace.walk.scratch().size == @table.capacity() + 1
   // Only a trim moves or removes what's stored. proved.stet says that a report doesn't.
   claim every method except [report, trim] { @extends(old self) }
+
+// A copy takes a whole allowance, so Stet only makes one where a program says `copy`.
+Depot is EditedInPlace
 
 // The stack that each stored node stands for, starting with the empty one.
 pub spec fn Depot.stacks(self) -> [List<Frame>] { @table.stacks }
@@ -386,7 +377,6 @@ pub fn Depot.trim(edit self, limit: FrameLimit, held: [Handle] = []) -> HandleMa
     fails HeldOutOfRange | HeldDontFit {
   spec are_in_range = held.all(handle => (old self).has(handle))
   claim terminates
-  claim cost.wait_time() <= 0s
   claim never panics
   claim (fails HeldOutOfRange) == not are_in_range
   claim (fails HeldDontFit) == (are_in_range and (old self).frames_needed_by(held) > limit)
@@ -411,7 +401,6 @@ pub fn Depot.new_window(edit self) {
   claim never allocates
   claim never panics
   claim terminates
-  claim cost.wait_time() <= 0s
   claim @total_time() == 0 and @shortened_time() == 0 and @unattributed_time() == 0
   claim every handle: Handle { @charged_to(handle) == 0 }
   claim @stacks() == (old self).stacks() and @remembers_same_stacks(old self)

@@ -122,6 +122,7 @@ fn expand(depot: Depot, handles: [Handle]) -> Text {
   "{frame_count} frames, {digest.hex(16)}"
 }
 
+// allow(lost-edit): its depots aren't copies
 fn whole_job(megabytes: Size) {
   Console.print("{megabytes} MiB for each depot")
   var watch = Stopwatch {}, kept = List<Handle>()

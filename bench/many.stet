@@ -10,6 +10,7 @@ pub fn peak_mib() -> Int {
   (line.words().get(1)?.to_int() else panic("the peak is in KiB")) / 1024
 }
 
+// allow(lost-edit): its depots aren't copies
 fn main() {
   args = Env.args()
   allowance = ((args.first()?.to_int()) else 64) << 20

@@ -6,6 +6,7 @@ import ./server { Server }
 const rounds = 9
 
 // Each round merges into an empty depot.
+// allow(lost-edit): its depots aren't copies
 inline fn time_merge<E>(label: Str, allowance: Size, merge: fn(edit Depot) fails E) {
   var micros = List<Int>(), longest = 0
   for _ in 0..rounds {

@@ -15,6 +15,7 @@ fn median(times: [Duration]) -> Text {
 }
 
 // Each call of next makes a sample's stack, and returns its time.
+// allow(lost-edit): its depots aren't copies
 inline fn time_pauses(label: Str, allowance: Size, next: fn(edit List<u64>) -> Int) {
   var depot = Depot.new(allowance), stack = List<u64>(), row_count = 0
   var reports = List<Duration>(), trims = List<Duration>(), windows = List<Duration>()

@@ -33,6 +33,7 @@ inline fn time_once<E>(label: Str, job: fn() -> Text fails E) fails E {
   Console.print("  {label.pad_end(30)}{(Clock.monotonic() - start).ms()} ms, {outcome}")
 }
 
+// allow(lost-edit): its depots aren't copies
 fn time_depot(choices: Int, allowance: Size) {
   var depot = Depot.new(allowance)
   time_samples("record", choices, sample_count, (thread, stack) => {
@@ -62,6 +63,7 @@ fn time_depot(choices: Int, allowance: Size) {
 }
 
 // These are slower, so they get a tenth of the samples.
+// allow(lost-edit): its depots aren't copies
 fn time_alternatives(choices: Int, allowance: Size) {
   var forgetful = Depot.new(allowance, Options { remembered_depth: 0 })
   time_samples("record, remembering nothing", choices, sample_count / 10, (thread, stack) => {

@@ -9,6 +9,7 @@ inline fn lap<E>(job: fn() fails E) -> Text fails E {
 }
 
 // Each call of next makes a sample's stack, and returns its thread.
+// allow(lost-edit): its depots aren't copies
 inline fn time_load(label: Str, count: Int, next: fn(Int, edit List<u64>) -> u64) {
   var depot = Depot.new(256 << 20), merged = Depot.new(256 << 20)
   var handles = List<Handle>(), stack = List<u64>(), digest = 0
@@ -28,6 +29,7 @@ inline fn time_load(label: Str, count: Int, next: fn(Int, edit List<u64>) -> u64
   Console.print("{label.pad_end(28)}{record}{merge}{report}{expand}  {digest}")
 }
 
+// allow(lost-edit): its depots aren't copies
 fn main() {
   Console.print("{"ms".pad_end(28)}  record   merge  report  expand")
   var rng = random.new(1)

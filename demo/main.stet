@@ -38,6 +38,7 @@ fn print_report(edit depot: Depot) {
 
 fn column(time: Int, width: Size) -> Text { "{time}".pad_start(width) }
 
+// allow(lost-edit): its depots aren't copies
 fn main() {
   var depot = Depot.new(1 << 20)
   profile(edit depot, [

@@ -7,6 +7,7 @@ fn ensure(holds: Bool, rule: Str) {
   if not holds { panic("broken: {rule}") }
 }
 
+// allow(lost-edit): its depots aren't copies
 fn main() {
   var run = Depot.new(allowance_for(4 * million))
   for n in 0..2 * million { _ = run.record(0, [u64(n)]) }

@@ -13,6 +13,7 @@ fn error_of(rate: Rate, time: Int, converted: Int) -> i128 {
   (i128(converted) * rate.theirs - i128(time) * rate.ours).abs()
 }
 
+// allow(lost-edit): its depots aren't copies
 fn merge_both_ways(longest: Int, rate: Rate) {
   allowance = allowance_for(stack_count)
   var other = Depot.new(allowance), direct = Depot.new(allowance), saved = Depot.new(allowance)

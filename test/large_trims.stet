@@ -15,6 +15,7 @@ fn can_report(edit depot: Depot) -> Bool {
   true
 }
 
+// allow(lost-edit): its depots aren't copies
 fn trim_wide() {
   options = Options { max_functions: 1 }
   var depot = Depot.new(allowance_for(600_000, options), options)
@@ -36,6 +37,7 @@ fn trim_wide() {
   ensure(depot.total_time() == 180_000_300_000, "no time is lost")
 }
 
+// allow(lost-edit): its depots aren't copies
 fn trim_deep() {
   depth = 3_000_000
   stack = List.filled_by(depth, n => u64(n % 5))

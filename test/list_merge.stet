@@ -6,6 +6,7 @@ fn ensure(holds: Bool, rule: Str) {
   if not holds { panic("broken: {rule}") }
 }
 
+// allow(lost-edit): its depots aren't copies
 fn merge_a_list() {
   start = Clock.monotonic()
   var depots = List.filled_by(20, _ => Depot.new(1 << 30))

@@ -64,6 +64,7 @@ fn profile(seed: Int, edit tally: Tally) -> Depot {
   depot
 }
 
+// allow(lost-edit): its depots aren't copies
 fn main() {
   var tally = Tally {}, combined = Depot.new(allowance_for(2 * capacity))
   combined.merge(profile(1, edit tally))
