@@ -163,7 +163,7 @@ period 3: 400000 under function 3
 ## Memory and speed
 A frame costs 48 bytes of the allowance, and space to report a function costs 56. Without `max_functions` there's space for a function for each frame. The remembered stacks cost 12 bytes a frame, or 0.4 MB by default. What a call returns is yours, and is outside the allowance: an expanded stack, saved bytes, or a map, which has 4 bytes for each frame of the depot that was merged in or trimmed.
 
-That's the worst case, and a large depot only touches the memory that it needs. A stored frame usually takes about 18 bytes, and 3 more once there's been a report, or 8 more after a trim. Shortened samples add up to 8. The allowance counts the bytes that a depot asks for, and the allocator's rounding can add some 20 KB.
+That's the worst case, and a large depot only touches the memory that it needs. A stored frame usually takes about 18 bytes, and 3 more once there's been a report, or 8 more after a trim. Shortened samples add up to 8. The allowance counts the bytes that a depot asks for, and the allocator's rounding can add some 50 KB.
 
 An empty depot of 32 MiB or more takes at most about 1 MiB of resident memory, and a smaller one up to 5 MiB. A hundred of 64 MiB take 23 MiB in all (bench/many.stet). Two things come with that:
 - **A depot that's made after another was dropped can take its whole allowance,** because Stet reuses that memory and has to clear it. If processes come and go, reuse their depots: `trim(0)` and then `new_window()` empties one.
@@ -180,7 +180,7 @@ bench/main.stet times a profiler's whole job. Two runs of a server record ten mi
 | Report | 410 ms | 35 ms |
 | Expand a handle | 350 ns | 220 ns |
 | The whole job | 4.9 s | 3.2 s |
-| The process's peak memory | 151 MiB | 46 to 57 MiB |
+| The process's peak memory | 156 MiB | 52 to 57 MiB |
 
 Recording mostly waits for memory, so it depends on how many samples leave the hot paths. bench/scattered.stet has none of those paths, and takes from 75 ns a sample with 57,000 frames stored to 580 ns with 21 million. bench/unusual.stet has tiny, very deep and very wide loads.
 
@@ -225,7 +225,7 @@ These hold for every depot that a caller can make, with any options, including o
 - With a rate, they keep each stack's time and the total near their exact values. A function's time adds up its stacks' rounding errors, and that those mostly cancel is only tested.
 - What's said of a report's rows, of translated stacks and of a merge's times supposes that `function_of` and `translate` change nothing and use no ports.
 - They rely on the claims of Stet's own libraries, for varints, the CRC and sorting.
-- `stet prove` in a program that uses this package proves much of this again, which takes under a minute the first time.
+- `stet prove` in a program that uses this package proves much of this again, which takes about a minute the first time.
 
 ## What's only tested
 The package is compared with a plain model on generated samples, with a plain depot on a server's samples and generated ones, down to each handle's number and saved byte (tests/whole_job.tests), and with separate sums on two million samples (test/millions.stet). Trims, windows and rates are compared with both, and test/large_trims.stet and test/large_rates.stet trim and merge depots of up to three million frames. Those and the other tests are all that stands behind these:
