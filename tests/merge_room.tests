@@ -76,6 +76,26 @@ test "each frame is translated once, however much room there is" {
   expect seen.sorted() == [1, 2, 3, 4, 5]
 }
 
+test "frames are translated in the order that they get the room" {
+  (room, order) = each((4, [1, 5, 3, 4, 2]), (5, [1, 2, 5, 3, 4]))
+  var depot = depot_with_room(room), seen = List<Int>()
+  each(Way.all).merge(edit depot, run_of_two_windows(), translate: frame => {
+    seen.push(Int(frame))
+    frame
+  })
+
+  expect seen == order
+}
+
+test "frames with time are numbered first in little room, even if all turn out to fit" {
+  var depot = depot_with_room(5)
+  _ = depot.record(0, [1], time: 1)
+  numbers = merge_both_ways(edit depot, run_of_two_windows())
+  expect stacks_of(depot) == [[1], [1, 5], [3], [3, 4], [1, 2]]
+  expect [2, 4, 6, 8, 10].map(old_number => numbers[old_number]) == [2, 10, 4, 6, 8]
+  expect depot.total_time() == 108 and depot.shortened_time() == 0
+}
+
 test "a stack that the depot already has is found even if it has no time and there's no room" {
   var depot = depot_with_room(4)
   ours = depot.record(0, [1, 2])

@@ -101,6 +101,25 @@ test "three runs are averaged, and recording goes on" {
   expect depot.record(0, [5, 5, 6], time: 7).number == 6 and time_of(depot, 6) == 67
 }
 
+test "a run's draws are always the same" {
+  var depot = depot_with_room(8), other = depot_with_room(8)
+  for k in u64(1)..=8 { _ = other.record(0, [k], time: 1) }
+  each(Way.all).merge(edit depot, other, Rate { ours: 1, theirs: 2 })
+  expect stacks_of(depot) == [[1], [2], [3], [4], [5], [6], [7], [8]]
+  expect times_of(depot, [2, 4, 6, 8, 10, 12, 14, 16]) == [0, 1, 1, 0, 0, 1, 1, 0]
+}
+
+test "each merge rounds by itself, so equal runs repeat one error" {
+  way = each(Way.all)
+  var coarse = depot_with_room(10), fine = depot_with_room(10)
+  for _ in 0..3 {
+    way.merge(edit coarse, run_of([1], 1), Rate { ours: 1, theirs: 3 })
+    way.merge(edit fine, run_of([1], 1), Rate { ours: 1000, theirs: 3 })
+  }
+
+  expect coarse.total_time() == 0 and fine.total_time() == 999
+}
+
 test "a run of many short stacks keeps its total, across a merge's batches" {
   var depot = depot_with_room(1000), other = depot_with_room(1000)
   for n in 0..1000 { _ = other.record(0, [u64(n)], time: 1) }

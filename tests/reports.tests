@@ -1,5 +1,5 @@
 import call_stack_depot { Depot, Options, TooManyFunctions }
-import ./helpers { depot_with_room, rows }
+import ./helpers { depot_with_room, report_of, rows }
 import ./model { Row }
 
 test "a recursive function counts once for each sample" {
@@ -91,6 +91,16 @@ test "a report with more than max_functions is refused, and a later one is right
     Row { function: 2, own: 5, inclusive: 5, shortened: 0 },
     Row { function: 1, own: 0, inclusive: 5, shortened: 0 },
   ]
+}
+
+test "functions with no time count toward max_functions, until a trim drops them" {
+  var depot = depot_with_room(9, Options { max_functions: 2 })
+  _ = depot.record(0, [1, 2])
+  depot.new_window()
+  _ = depot.record(0, [3], time: 4)
+  expect depot.report() fails TooManyFunctions { limit: 2 }
+  _ = depot.trim(2)
+  expect report_of(edit depot) == [(3, 4, 4), (1, 0, 0)]
 }
 
 test "max_functions leaves more room for frames" {

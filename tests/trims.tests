@@ -102,6 +102,15 @@ test "a trim weighs only the time of the current window" {
   expect depot.total_time() == 1 and depot.shortened_time() == 0
 }
 
+test "a trim just after a new window keeps the oldest frames, and marks last through the next" {
+  var depot = depot_a()
+  depot.new_window()
+  first = new_numbers(depot.trim(2))
+  expect stacks_of(depot) == [[1], [1, 2]] and first[6] == 5 and first[8] == 3
+  second = new_numbers(depot.trim(1))
+  expect second[5] == 3 and second[3] == 3
+}
+
 test "a trim moves the longest times exactly" {
   var depot = depot_with_room(3)
   _ = depot.record(0, [1, 2], time: 1 << 62)

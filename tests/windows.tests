@@ -33,6 +33,15 @@ test "a new window leaves nothing of a long time, whole or shortened" {
   expect depot.total_time() == (1 << 40) + 1
 }
 
+test "a trim to 0 and a new window leave a depot as good as new" {
+  var depot = depot_a()
+  _ = depot.trim(0)
+  depot.new_window()
+  expect depot.to_bytes() == depot_with_room(4).to_bytes()
+  expect depot.record(0, [1, 4], time: 1).number == 4
+  expect depot.size() == 2 and depot.total_time() == 1
+}
+
 test "each window agrees with the model" (setup: Setup, windows: [List<Step>; 3]) {
   var run = Run(setup, [])
   for steps in windows {
