@@ -14,9 +14,9 @@ import ./allowance
 import ./frame_table { FrameTable }
 import ./handle as handles
 import ./ledger { Ledger }
-import ./merging {
-  Incoming, Outline, Source, are_translated, at_rate, stacks_after, storing_order, total_of,
-}
+import ./merging { are_translated, at_rate, stacks_after, storing_order }
+import ./node_list { NodeData, nodes_of, total_of }
+import ./node_source { Outline, Source }
 import ./ranking
 import ./rate as rates
 import ./report as reports { Workspace }
@@ -237,7 +237,7 @@ pub fn Depot.report(
 internal spec fn Depot.room(self) -> Int { @capacity() - @size() }
 
 // Each node's caller, frame and times, which is all that's merged or saved of a depot.
-internal spec fn Depot.nodes(self) -> [Incoming] { saved.nodes_of(@table, @ledger) }
+internal spec fn Depot.nodes(self) -> [NodeData] { nodes_of(@table, @ledger) }
 
 // Whether a depot is an earlier one with a map's nodes added in its order. Each has the handle that
 // recording its stack would give, and each handle has gained just the time of those that became it.
@@ -253,12 +253,12 @@ pub spec fn Depot.is_merged(self, earlier: Depot, map: HandleMap) -> Bool {
 type DepotSource { depot: read Depot }
 
 DepotSource is Source {
-  spec fn nodes(self) -> [Incoming] { @depot.nodes() }
+  spec fn nodes(self) -> [NodeData] { @depot.nodes() }
 
   spec fn is_before(self, _node: Int) -> Bool { true }
 
-  inline fn read_node(edit self, node: handles.Node) -> Incoming {
-    Incoming {
+  inline fn read_node(edit self, node: handles.Node) -> NodeData {
+    NodeData {
       caller: @depot.table.caller(node),
       frame: @depot.table.frame(node),
       times: @depot.ledger.times_at(@depot.table, node),
@@ -293,7 +293,7 @@ pub fn Depot.merge(
     are_translated(result.merged, at_rate(other.nodes(), rate), translate)
   }
 
-  proof saved.nodes_have_total(other.table, other.ledger)
+  proof node_list.nodes_have_total(other.table, other.ledger)
   outline = Outline {
     frame_count: other.table.size,
     root_times: other.ledger.times_at(other.table, handles.root),
@@ -308,7 +308,7 @@ pub fn Depot.to_bytes(self) -> List<u8> {
   claim saved.is_readable(result) and saved.nodes_in(result) == @nodes()
   claim total_of(saved.nodes_in(result)) == @total_time()
 
-  proof saved.nodes_have_total(@table, @ledger)
+  proof node_list.nodes_have_total(@table, @ledger)
   saved.write(@table, @ledger)
 }
 

@@ -5,6 +5,8 @@ part proofs/merging
 import ./frame_table { FrameTable }
 import ./handle { Frame, Handle, Node, max_capacity, root }
 import ./ledger { Ledger, NodeTimes, Time, TimeOverflow, no_times }
+import ./node_list { NodeData, are_in_order, has_time, has_time_from, stack_in, total_of }
+import ./node_source { Outline, Source }
 import ./rate as rates { Converter, Rate }
 
 // Says which handle of a merged depot stands for each handle of the depot that was added to it. For
@@ -13,14 +15,14 @@ pub type HandleMap {
   // Indexed by the added depot's nodes.
   internal readonly handles: List<Handle>,
   // Those nodes, once they were translated and converted.
-  internal readonly merged: ProofOnly<List<Incoming>>,
+  internal readonly merged: ProofOnly<List<NodeData>>,
   // The order in which a merge stored them.
   internal readonly order: ProofOnly<List<Int>> = proof_only([]),
 }
 
 internal fn HandleMap.new(
   take handles: List<Handle>,
-  merged: ProofOnly<List<Incoming>>,
+  merged: ProofOnly<List<NodeData>>,
 ) -> HandleMap {
   HandleMap { handles, merged }
 }
@@ -51,19 +53,9 @@ internal spec fn HandleMap.time_given_by(self, node: Int, handle: Handle) -> Int
   share(@handles[node], @merged[node].times, handle)
 }
 
-// One of the other depot's nodes. Only the times matter of its root.
-pub data Incoming { caller: Node, frame: Frame, times: NodeTimes }
-
-pub spec fn stack_in(nodes: [Incoming], node: Int) -> [Frame] {
-  decreases node
-
-  if not (0 < node < nodes.size and nodes[node].caller < node) { return [] }
-  stack_in(nodes, nodes[node].caller) + [nodes[node].frame]
-}
-
 pub spec fn are_translated(
-  nodes: [Incoming],
-  originals: [Incoming],
+  nodes: [NodeData],
+  originals: [NodeData],
   translate: fn(Frame) -> Frame,
 ) -> Bool {
   nodes.size == originals.size and every at, node in nodes {
@@ -73,56 +65,36 @@ pub spec fn are_translated(
   }
 }
 
-pub spec fn total_of(nodes: [Incoming]) -> Int {
-  nodes.sum(node => node.times.whole + node.times.shortened)
-}
-
 // The same nodes, with the times that a merge at this rate gives them.
-pub spec fn at_rate(nodes: [Incoming], rate: Rate) -> [Incoming] {
+pub spec fn at_rate(nodes: [NodeData], rate: Rate) -> [NodeData] {
   claim result.size == nodes.size
   claim every at, node in result {
     node.caller == nodes[at].caller and node.frame == nodes[at].frame
   }
 
-  range_list(0, nodes.size).map(node => Incoming {
+  range_list(0, nodes.size).map(node => NodeData {
     ..nodes[node],
     times: rate.times_from(total_of(nodes[node..]), our_rest(nodes, rate, node), nodes[node].times),
   })
 }
 
 // What's left of the converted total, once the nodes before this one have had theirs.
-pub spec fn our_rest(nodes: [Incoming], rate: Rate, node: Int) -> Int {
+pub spec fn our_rest(nodes: [NodeData], rate: Rate, node: Int) -> Int {
   if not 0 < node <= nodes.size { return rate.nearest(total_of(nodes)) }
   before = our_rest(nodes, rate, node - 1)
   times = rate.times_from(total_of(nodes[node - 1..]), before, nodes[node - 1].times)
   before - times.whole - times.shortened
 }
 
-// Whether a node weighs more than 0, which is if it or a node beneath it has been charged any time.
-pub spec fn has_time(nodes: [Incoming], node: Int) -> Bool { has_time_from(nodes, node, node + 1) }
-
-// The same, leaving out its callees that come before first.
-pub spec fn has_time_from(nodes: [Incoming], node: Int, first: Int) -> Bool {
-  decreases nodes.size - first
-
-  if not 0 <= node < min(first, nodes.size) { return false }
-  if first >= nodes.size {
-    return nodes[node].times.whole + nodes[node].times.shortened > 0
-  }
-
-  has_time_from(nodes, node, first + 1)
-    or (nodes[first].caller == node and has_time_from(nodes, first, first + 1))
-}
-
 // The order in which the nodes get a table's room. If they might compete for it, those that have
 // time go first.
-pub spec fn storing_order(nodes: [Incoming], room: Int) -> [Int] {
+pub spec fn storing_order(nodes: [NodeData], room: Int) -> [Int] {
   if not 0 < room < nodes.size - 1 { return range_list(1, nodes.size) }
   group_of(nodes, true, nodes.size) + group_of(nodes, false, nodes.size)
 }
 
 // The frames before end that have time, or those that have none, in their order.
-pub spec fn group_of(nodes: [Incoming], with_time: Bool, end: Int) -> [Int] {
+pub spec fn group_of(nodes: [NodeData], with_time: Bool, end: Int) -> [Int] {
   claim every node in result { 1 <= node < end and has_time(nodes, node) == with_time }
   claim every node in 1..end { has_time(nodes, node) != with_time or result.has(node) }
 
@@ -135,38 +107,13 @@ pub spec fn group_of(nodes: [Incoming], with_time: Bool, end: Int) -> [Int] {
 pub spec fn stacks_after(
   stacks: [List<Frame>],
   capacity: Int,
-  nodes: [Incoming],
+  nodes: [NodeData],
   order: [Int],
 ) -> [List<Frame>] {
   last = order.last() else return stacks
   earlier = stacks_after(stacks, capacity, nodes, order[..order.size - 1])
   stack = stack_in(nodes, last)
   if earlier.size > capacity or earlier.has(stack) { earlier } else { earlier + [stack] }
-}
-
-// Reads the other depot's nodes in order, after its root. A merge copies one for each pass.
-pub trait Source: Copy {
-  spec nodes(self) -> [Incoming]
-  spec is_before(self, node: Int) -> Bool
-
-  read_node(edit self, node: Node) -> Incoming
-    proved require @is_before(node) and root < node < @nodes().size
-    claim @nodes() == (old self).nodes() and @is_before(node + 1)
-    claim result == @nodes()[node] and result.caller < node
-}
-
-// What a merge has to know of the other depot before it reads any frames.
-pub data Outline { frame_count: Node, root_times: NodeTimes, total_time: Time }
-
-pub spec fn Outline.describes(self, nodes: [Incoming]) -> Bool {
-  nodes.size == @frame_count + 1
-    and nodes[root].times == @root_times
-    and total_of(nodes) == @total_time
-    and are_in_order(nodes)
-}
-
-pub spec fn are_in_order(nodes: [Incoming]) -> Bool {
-  every node in 1..nodes.size { nodes[node].caller < node }
 }
 
 // No frame's handle is the empty stack's whole one, so in a map it means that there's none yet.
@@ -185,7 +132,7 @@ inline fn Turn.takes(self, entries: [Handle], node: Int) -> Bool {
 type Plan {
   ledger: ProofOnly<Ledger>,
   stacks: ProofOnly<List<List<Frame>>>,
-  nodes: ProofOnly<List<Incoming>>,
+  nodes: ProofOnly<List<NodeData>>,
 }
 
 // Adds all of a source's nodes, or else fails and changes nothing.
@@ -298,7 +245,7 @@ fn HandleMap.take_time_first<S: Source>(
 
   mark_frames_with_time(edit @handles, source)
   proof marks_are_ignored(old self, self, plan, table, ledger)
-  proof callers_have_time(nodes)
+  proof node_list.callers_have_time(nodes)
   proof turn_takes_group(:marked, @handles, nodes, nodes.size)
   @take_turn(:marked, edit table, edit ledger, source, translate, converter, plan)
 
@@ -325,7 +272,7 @@ fn mark_frames_with_time<S: Source>(edit entries: [Handle], source: S) {
   for node in root + 1..u32(entries.size) {
     invariant are_marked_from(entries[..node], nodes, nodes.size)
 
-    Incoming { caller, times, .. } = reader.read_node(node)
+    NodeData { caller, times, .. } = reader.read_node(node)
     entries[node] = if times == no_times { Handle.whole(caller) } else { Handle.shortened(caller) }
   }
 
@@ -368,7 +315,7 @@ simd fn HandleMap.take_turn<S: Source>(
   }
 
   var reader = copy source, converter = start, first = 1
-  var buffer = [Incoming { caller: root, frame: 0, times: no_times }; batch_size]
+  var buffer = [NodeData { caller: root, frame: 0, times: no_times }; batch_size]
   while first < @handles.size {
     // The reader and the converter are at first, and the turn has stored its nodes before that.
     invariant 1 <= first <= nodes.size and reader.nodes() == nodes and reader.is_before(first)
@@ -401,7 +348,7 @@ inline fn HandleMap.read_batch<S: Source>(
   edit reader: S,
   translate: fn(Frame) -> Frame,
   first: Int,
-  edit batch: [Incoming],
+  edit batch: [NodeData],
 ) {
   spec nodes = (old reader).nodes()
   proved require reader.is_before(first) and @handles.size == nodes.size <= max_capacity + 1
@@ -428,8 +375,8 @@ inline fn HandleMap.read_batch<S: Source>(
 
 fn convert_batch(
   edit converter: Converter,
-  edit batch: [Incoming],
-  nodes: ProofOnly<List<Incoming>>,
+  edit batch: [NodeData],
+  nodes: ProofOnly<List<NodeData>>,
   first: ProofOnly<Int>,
 ) {
   spec converted = at_rate(nodes, (old converter).rate)
@@ -439,7 +386,7 @@ fn convert_batch(
   claim converter.rate == old converter.rate
     and is_converted_before(converter, nodes, first + batch.size)
   claim every at, node in batch {
-    node == Incoming { ..(old batch)[at], times: converted[first + at].times }
+    node == NodeData { ..(old batch)[at], times: converted[first + at].times }
   }
 
   for at in 0..batch.size {
@@ -448,7 +395,7 @@ fn convert_batch(
     invariant every place, node in batch {
       was = (old batch)[place]
       node
-        == if place < at { Incoming { ..was, times: converted[first + place].times } } else { was }
+        == if place < at { NodeData { ..was, times: converted[first + place].times } } else { was }
     }
 
     batch[at].times = converter.convert(batch[at].times)
@@ -461,7 +408,7 @@ inline fn HandleMap.store_batch(
   edit table: FrameTable,
   edit ledger: Ledger,
   first: Int,
-  batch: [Incoming],
+  batch: [NodeData],
   plan: Plan,
   start: ProofOnly<HandleMap>,
 ) {
@@ -490,7 +437,7 @@ inline fn HandleMap.store(
   edit table: FrameTable,
   edit ledger: Ledger,
   number: Int,
-  node: Incoming,
+  node: NodeData,
   plan: Plan,
 ) {
   proved require @follows(plan, table, ledger) and 1 <= number < @handles.size

@@ -5,6 +5,7 @@ import ./call_stack_depot {
   Depot, Frame, FrameLimit, Function, FunctionTime, Handle, HandleMap, Rate, ThreadId, Time,
 }
 import ./merging { are_translated, at_rate, storing_order, times_are_unchanged }
+import ./node_list
 import ./rate { nearest_is_within_half, one_for_one }
 import ./report { inclusive_time, is_report_of }
 
@@ -312,7 +313,7 @@ pub fn merge_twice(
   first_map = merge_at_rate(edit first, other, translate, rates.0, are_saved.0)
   second_map = merge_at_rate(edit second, other, translate, rates.1, are_saved.1)
   prove every node in 0..=other.size() {
-    merging.stack_in(first_map.merged, node) == merging.stack_in(second_map.merged, node)
+    node_list.stack_in(first_map.merged, node) == node_list.stack_in(second_map.merged, node)
   } by {
     call_stack_depot.stack_is_translated(other, first_map.merged, translate, rates.0, u32(node))
     call_stack_depot.stack_is_translated(other, second_map.merged, translate, rates.1, u32(node))
@@ -386,15 +387,16 @@ pub fn merge_and_leave_out(
 
   map = merge_at_rate(edit depot, other, translate, rate, is_saved)
   prove every node in 0..=other.size() {
-    merging.has_time(other.nodes(), node) == (other.weight_of(Handle.whole(u32(node))) > 0)
-      and merging.stack_in(map.merged, node) == other.stacks()[node].map(frame => translate(frame))
+    node_list.has_time(other.nodes(), node) == (other.weight_of(Handle.whole(u32(node))) > 0)
+      and node_list.stack_in(map.merged, node)
+        == other.stacks()[node].map(frame => translate(frame))
   } by {
     call_stack_depot.weight_is_time(other, u32(node))
     call_stack_depot.stack_is_translated(other, map.merged, translate, rate, u32(node))
   }
 
   prove if map.get(theirs) is some(ours) and ours.is_shortened() {
-    theirs.node() >= 1 and not depot.stacks().has(merging.stack_in(map.merged, theirs.node()))
+    theirs.node() >= 1 and not depot.stacks().has(node_list.stack_in(map.merged, theirs.node()))
   }
 
   proof merging.room_goes_to_time(

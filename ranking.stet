@@ -9,8 +9,7 @@ part proofs/ranking
 import ./frame_table { FrameTable, is_tree }
 import ./handle { Handle, Node, root }
 import ./ledger { Ledger, Time }
-import ./merging
-import ./saved
+import ./node_list { has_time, has_time_from, nodes_of }
 import ./tree_walk { Scratch }
 
 // No weight is this high, since a depot's total time fits in an Int.

@@ -16,7 +16,8 @@ import leb128
 import ./frame_table { FrameTable }
 import ./handle { Node, max_capacity, root }
 import ./ledger { Ledger, NodeTimes, Time }
-import ./merging { Incoming, Outline, Source, total_of }
+import ./node_list { NodeData, nodes_of, total_of }
+import ./node_source { Outline, Source }
 
 const magic = "CSD"
 const version: u8 = 1
@@ -37,23 +38,6 @@ Unreadable is Shown {
   }
 }
 
-// What's saved of each node.
-pub spec fn nodes_of(table: FrameTable, ledger: Ledger) -> [Incoming] {
-  require table.size < ledger.charged.size
-  claim result.size == table.size + 1
-  claim every node, saved in result {
-    saved.caller == table.callers()[node]
-      and saved.times == ledger.charged[node]
-      and saved.frame == (table.stacks[node].last() else 0)
-  }
-
-  range_list(0, table.size + 1).map(node => Incoming {
-    caller: table.callers()[node],
-    frame: table.stacks[node].last() else 0,
-    times: ledger.charged[node],
-  })
-}
-
 // Whether these are bytes that check accepts.
 pub spec fn is_readable(bytes: [u8]) -> Bool {
   end = bytes.size - checksum_size
@@ -64,7 +48,7 @@ pub spec fn is_readable(bytes: [u8]) -> Bool {
 }
 
 // The nodes that readable bytes have.
-pub spec fn nodes_in(bytes: [u8]) -> [Incoming] {
+pub spec fn nodes_in(bytes: [u8]) -> [NodeData] {
   body = body_of(bytes)
   range_list(0, number(body, 0) + 1).map(node => node_in(body, node))
 }
@@ -92,7 +76,7 @@ pub fn write(table: FrameTable, ledger: Ledger) -> List<u8> {
     leb128.put(edit out, u64(times.shortened))
   }
 
-  proof nodes_have_total(table, ledger)
+  proof node_list.nodes_have_total(table, ledger)
   out.put_le32(crc.crc32(0, out))
   proof nodes_read_back(out, nodes)
   out
@@ -109,13 +93,13 @@ spec fn Reader.is_before(self, bytes: [u8], node: Int) -> Bool {
 pub type Checked { bytes: [u8], reader: Reader }
 
 pub Checked is Source {
-  spec fn nodes(self) -> [Incoming] { nodes_in(@bytes) }
+  spec fn nodes(self) -> [NodeData] { nodes_in(@bytes) }
 
   spec fn is_before(self, node: Int) -> Bool {
     is_readable(@bytes) and @reader.is_before(@bytes, node)
   }
 
-  inline fn read_node(edit self, node: Node) -> Incoming {
+  inline fn read_node(edit self, node: Node) -> NodeData {
     @reader.read_node(@bytes, node) catch _ { never }
   }
 }
@@ -152,7 +136,7 @@ pub fn check(bytes: [u8]) -> (Outline, Checked) fails Unreadable {
 }
 
 // Reads the next node, which has this number. This doesn't look at the header or the checksum.
-inline fn Reader.read_node(edit self, bytes: [u8], node: Node) -> Incoming fails Unreadable {
+inline fn Reader.read_node(edit self, bytes: [u8], node: Node) -> NodeData fails Unreadable {
   require bytes.size >= header_size + checksum_size
   proved require node != root and @is_before(bytes, node)
   claim succeeds == is_sound(body_of(bytes), node)
@@ -165,7 +149,7 @@ inline fn Reader.read_node(edit self, bytes: [u8], node: Node) -> Incoming fails
   body = bytes[..bytes.size - checksum_size]
   caller = node - u32(read_number(body, edit @at, 1, node))
   frame = read_number(body, edit @at, 0, u64.max_value())
-  Incoming { caller, frame, times: @read_times(body, proof_only(node)) }
+  NodeData { caller, frame, times: @read_times(body, proof_only(node)) }
 }
 
 inline fn Reader.read_times(edit self, body: [u8], node: ProofOnly<Node>) -> NodeTimes

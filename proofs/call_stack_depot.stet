@@ -57,13 +57,13 @@ internal proof fn charge_counts_once(
 
 internal proof fn stack_is_translated(
   other: Depot,
-  merged: [Incoming],
+  merged: [NodeData],
   translate: fn(Frame) -> Frame,
   rate: Rate,
   node: handles.Node,
 ) {
   require node <= other.size() and are_translated(merged, at_rate(other.nodes(), rate), translate)
-  claim merging.stack_in(merged, node) == other.stacks()[node].map(frame => translate(frame))
+  claim node_list.stack_in(merged, node) == other.stacks()[node].map(frame => translate(frame))
   decreases node
 
   if node != handles.root {
@@ -73,7 +73,7 @@ internal proof fn stack_is_translated(
 
 internal proof fn weight_is_time(other: Depot, node: handles.Node) {
   require node <= other.size()
-  claim merging.has_time(other.nodes(), node) == (other.weight_of(Handle.whole(node)) > 0)
+  claim node_list.has_time(other.nodes(), node) == (other.weight_of(Handle.whole(node)) > 0)
 
   ranking.weight_is_time(other.table, other.ledger, node)
 }
@@ -86,7 +86,7 @@ internal proof fn time_is_near(other: Depot, rate: Rate, node: handles.Node) {
   claim rate.is_near(times.whole, converted.whole)
   claim rate.is_near(times.shortened, converted.shortened)
 
-  saved.nodes_have_total(other.table, other.ledger)
+  node_list.nodes_have_total(other.table, other.ledger)
   merging.times_are_near(other.nodes(), rate, node)
 }
 

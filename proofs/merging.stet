@@ -31,21 +31,21 @@ spec fn HandleMap.are_placed(self, table: FrameTable) -> Bool {
 }
 
 // Until a node is done, the map has it with no time.
-spec fn HandleMap.has_times_of(self, nodes: [Incoming]) -> Bool {
+spec fn HandleMap.has_times_of(self, nodes: [NodeData]) -> Bool {
   @merged.size == nodes.size and every at, node in @merged {
     node.caller == nodes[at].caller
       and node.times == if @is_done(at) { nodes[at].times } else { no_times }
   }
 }
 
-spec fn only_root_of(nodes: [Incoming]) -> [Incoming] {
+spec fn only_root_of(nodes: [NodeData]) -> [NodeData] {
   claim result.size == nodes.size
   claim every at, node in result {
-    node == if at == root { nodes[at] } else { Incoming { ..nodes[at], times: no_times } }
+    node == if at == root { nodes[at] } else { NodeData { ..nodes[at], times: no_times } }
   }
 
   range_list(0, nodes.size)
-    .map(at => if at == root { nodes[at] } else { Incoming { ..nodes[at], times: no_times } })
+    .map(at => if at == root { nodes[at] } else { NodeData { ..nodes[at], times: no_times } })
 }
 
 // Whether a turn takes no node that's done, and none whose caller wouldn't be done first.
@@ -84,7 +84,7 @@ spec fn HandleMap.has_taken(self, start: HandleMap, turn: Turn, next: Int) -> Bo
     }
 }
 
-spec fn HandleMap.adds_to(self, earlier: HandleMap, number: Int, node: Incoming) -> Bool {
+spec fn HandleMap.adds_to(self, earlier: HandleMap, number: Int, node: NodeData) -> Bool {
   1 <= number < @handles.size
     and @handles.size == earlier.handles.size == earlier.merged.size
     and @handles == earlier.handles.with_item_at(number, @handles[number])
@@ -93,14 +93,14 @@ spec fn HandleMap.adds_to(self, earlier: HandleMap, number: Int, node: Incoming)
 }
 
 // Whether each entry has its node's caller, and is marked if the node has time from first on.
-spec fn are_marked_from(entries: [Handle], nodes: [Incoming], first: Int) -> Bool {
+spec fn are_marked_from(entries: [Handle], nodes: [NodeData], first: Int) -> Bool {
   entries.size <= nodes.size and every node in 1..entries.size {
     entries[node].node() == nodes[node].caller
       and entries[node].is_shortened() == has_time_from(nodes, node, first)
   }
 }
 
-spec fn is_converted_before(converter: Converter, nodes: [Incoming], node: Int) -> Bool {
+spec fn is_converted_before(converter: Converter, nodes: [NodeData], node: Int) -> Bool {
   0 <= node <= nodes.size
     and converter.their_rest == total_of(nodes[node..])
     and converter.our_rest == our_rest(nodes, converter.rate, node)
@@ -112,11 +112,11 @@ spec fn share(placed: Handle, times: NodeTimes, handle: Handle) -> Int {
     + (if handle.is_shortened() and handle.node() == placed.node() { times.shortened } else { 0 })
 }
 
-spec fn fits_at(nodes: [Incoming], rate: Rate) -> Bool {
+spec fn fits_at(nodes: [NodeData], rate: Rate) -> Bool {
   max(total_of(nodes), rate.nearest(total_of(nodes))) <= Int.max_value()
 }
 
-proof fn rest_falls(nodes: [Incoming], node: Int) {
+proof fn rest_falls(nodes: [NodeData], node: Int) {
   require 0 <= node < nodes.size
 
   spec times = nodes[node].times
@@ -124,7 +124,7 @@ proof fn rest_falls(nodes: [Incoming], node: Int) {
   claim 0 <= total_of(nodes[node + 1..]) and total_of(nodes[node..]) <= total_of(nodes)
 }
 
-proof fn rests_stay_near(nodes: [Incoming], rate: Rate, node: Int) {
+proof fn rests_stay_near(nodes: [NodeData], rate: Rate, node: Int) {
   require 0 <= node <= nodes.size and fits_at(nodes, rate)
 
   spec rest = our_rest(nodes, rate, node)
@@ -144,7 +144,7 @@ proof fn rests_stay_near(nodes: [Incoming], rate: Rate, node: Int) {
   }
 }
 
-pub proof fn times_are_near(nodes: [Incoming], rate: Rate, node: Int) {
+pub proof fn times_are_near(nodes: [NodeData], rate: Rate, node: Int) {
   require 0 <= node < nodes.size and fits_at(nodes, rate)
 
   spec converted = at_rate(nodes, rate)[node].times
@@ -160,14 +160,14 @@ pub proof fn times_are_near(nodes: [Incoming], rate: Rate, node: Int) {
   )
 }
 
-proof fn total_is_rounded_once(nodes: [Incoming], rate: Rate) {
+proof fn total_is_rounded_once(nodes: [NodeData], rate: Rate) {
   require fits_at(nodes, rate)
   claim total_of(at_rate(nodes, rate)) == rate.nearest(total_of(nodes))
 
   rests_stay_near(nodes, rate, nodes.size)
 }
 
-pub proof fn times_are_unchanged(nodes: [Incoming], rate: Rate) {
+pub proof fn times_are_unchanged(nodes: [NodeData], rate: Rate) {
   claim if rate.ours == rate.theirs { at_rate(nodes, rate) == nodes }
 
   prove every node in 0..nodes.size {
@@ -182,7 +182,7 @@ pub proof fn times_are_unchanged(nodes: [Incoming], rate: Rate) {
   }
 }
 
-proof fn total_is_at_most(nodes: [Incoming], others: [Incoming]) {
+proof fn total_is_at_most(nodes: [NodeData], others: [NodeData]) {
   require nodes.size == others.size
   require every at, node in nodes { node.times == others[at].times or node.times == no_times }
   claim total_of(nodes) <= total_of(others)
@@ -192,7 +192,7 @@ proof fn total_is_at_most(nodes: [Incoming], others: [Incoming]) {
   }
 }
 
-proof fn root_is_charged(map: HandleMap, nodes: [Incoming]) {
+proof fn root_is_charged(map: HandleMap, nodes: [NodeData]) {
   require map.handles.size == nodes.size >= 1 and map.merged == only_root_of(nodes)
 
   spec times = nodes[root].times
@@ -201,24 +201,6 @@ proof fn root_is_charged(map: HandleMap, nodes: [Incoming]) {
     map.time_given_to(handle) == share(map.handles[root], times, handle)
   } by {
     sum_differs_at(range_list(0, nodes.size), root, node => map.time_given_by(node, handle), _ => 0)
-  }
-}
-
-proof fn has_time_from_earlier(nodes: [Incoming], node: Int, first: Int, later: Int) {
-  require node < first <= later and has_time_from(nodes, node, later)
-  claim has_time_from(nodes, node, first)
-  decreases later - first
-
-  if first < later { has_time_from_earlier(nodes, node, first + 1, later) }
-}
-
-proof fn callers_have_time(nodes: [Incoming]) {
-  require are_in_order(nodes)
-  claim every node in 1..nodes.size {
-    if has_time(nodes, node) { has_time(nodes, nodes[node].caller) }
-  } by {
-    caller = nodes[node].caller
-    has_time_from_earlier(nodes, caller, caller + 1, node)
   }
 }
 
@@ -250,7 +232,7 @@ proof fn turn_takes_all(entries: [Handle], end: Int) {
   if end > 1 { turn_takes_all(entries, end - 1) }
 }
 
-proof fn turn_takes_group(turn: Turn, entries: [Handle], nodes: [Incoming], end: Int) {
+proof fn turn_takes_group(turn: Turn, entries: [Handle], nodes: [NodeData], end: Int) {
   require turn != :all and 1 <= end <= entries.size
   require every node in 1..end { (entries[node] != unplaced) == has_time(nodes, node) }
   claim turn.taken(entries, end) == group_of(nodes, turn == :marked, end)
@@ -270,7 +252,7 @@ proof fn stack_is_kept(
   earlier: HandleMap,
   table: FrameTable,
   number: Int,
-  next: Incoming,
+  next: NodeData,
   node: Int,
 ) {
   require earlier.are_placed(table)
@@ -289,7 +271,7 @@ proof fn next_is_placed(
   earlier: HandleMap,
   map: HandleMap,
   number: Int,
-  next: Incoming,
+  next: NodeData,
   table_before: FrameTable,
   table: FrameTable,
 ) {
@@ -317,7 +299,7 @@ proof fn next_is_placed(
   prove table.is_handle_of(map.handles[number], stack_in(map.merged, number))
 }
 
-proof fn next_is_charged(earlier: HandleMap, map: HandleMap, number: Int, next: Incoming) {
+proof fn next_is_charged(earlier: HandleMap, map: HandleMap, number: Int, next: NodeData) {
   require map.adds_to(earlier, number, next) and earlier.merged[number].times == no_times
   claim total_of(map.merged) == total_of(earlier.merged) + next.times.whole + next.times.shortened
   claim every handle: Handle {
@@ -348,8 +330,8 @@ proof fn next_is_stored(earlier: FrameTable, table: FrameTable, handle: Handle, 
 pub proof fn same_stacks_are_stored(
   stacks: [List<Frame>],
   capacity: Int,
-  first: [Incoming],
-  second: [Incoming],
+  first: [NodeData],
+  second: [NodeData],
   order: [Int],
 ) {
   require every node in order { stack_in(first, node) == stack_in(second, node) }
@@ -365,7 +347,7 @@ pub proof fn same_stacks_are_stored(
 proof fn offered_stacks_are_stored(
   stacks: [List<Frame>],
   capacity: Int,
-  nodes: [Incoming],
+  nodes: [NodeData],
   order: [Int],
 ) {
   spec after = stacks_after(stacks, capacity, nodes, order)
@@ -387,7 +369,7 @@ proof fn offered_stacks_are_stored(
 proof fn turns_follow(
   stacks: [List<Frame>],
   capacity: Int,
-  nodes: [Incoming],
+  nodes: [NodeData],
   first: [Int],
   rest: [Int],
 ) {
@@ -402,8 +384,8 @@ proof fn turns_follow(
 pub proof fn room_goes_to_time(
   stacks: [List<Frame>],
   capacity: Int,
-  nodes: [Incoming],
-  merged: [Incoming],
+  nodes: [NodeData],
+  merged: [NodeData],
   timed: Int,
 ) {
   spec room = capacity + 1 - stacks.size
@@ -431,7 +413,7 @@ pub proof fn room_goes_to_time(
   }
 }
 
-pub proof fn equal_rates_convert_alike(nodes: [Incoming], first: Rate, second: Rate) {
+pub proof fn equal_rates_convert_alike(nodes: [NodeData], first: Rate, second: Rate) {
   require first.ours * second.theirs == second.ours * first.theirs
   claim at_rate(nodes, first) == at_rate(nodes, second)
 
@@ -449,7 +431,7 @@ pub proof fn equal_rates_convert_alike(nodes: [Incoming], first: Rate, second: R
   }
 }
 
-proof fn equal_rates_leave_alike(nodes: [Incoming], first: Rate, second: Rate, node: Int) {
+proof fn equal_rates_leave_alike(nodes: [NodeData], first: Rate, second: Rate, node: Int) {
   require first.ours * second.theirs == second.ours * first.theirs and 0 <= node <= nodes.size
   claim our_rest(nodes, first, node) == our_rest(nodes, second, node)
   decreases node

@@ -87,7 +87,7 @@ pub proof fn weight_is_within_total(table: FrameTable, ledger: Ledger, node: Int
 
 proof fn gathered_is_time(table: FrameTable, ledger: Ledger, node: Int, first: Int) {
   require table.size < ledger.charged.size and 0 <= node < first <= table.size + 1
-  claim merging.has_time_from(saved.nodes_of(table, ledger), node, first)
+  claim has_time_from(nodes_of(table, ledger), node, first)
     == (gathered(table.callers(), ledger, node, first) > 0)
   decreases table.size + 1 - first
 
@@ -104,7 +104,7 @@ proof fn gathered_is_time(table: FrameTable, ledger: Ledger, node: Int, first: I
 // A merge and a trim agree on which frames have time.
 pub proof fn weight_is_time(table: FrameTable, ledger: Ledger, node: Int) {
   require 0 <= node <= table.size < ledger.charged.size
-  claim merging.has_time(saved.nodes_of(table, ledger), node) == (weight(table, ledger, node) > 0)
+  claim has_time(nodes_of(table, ledger), node) == (weight(table, ledger, node) > 0)
 
   gathered_is_time(table, ledger, node, node + 1)
   all_is_gathered(table, ledger, node)

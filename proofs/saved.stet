@@ -51,8 +51,8 @@ spec fn is_well_formed(body: [u8]) -> Bool {
 }
 
 // The limits here change nothing of a node that's sound.
-spec fn node_in(body: [u8], node: Int) -> Incoming {
-  Incoming {
+spec fn node_in(body: [u8], node: Int) -> NodeData {
+  NodeData {
     caller: if node <= 0 {
       root
     } else {
@@ -78,15 +78,8 @@ proof fn times_add_up(bytes: [u8], count: Int) {
   if count > 0 { times_add_up(bytes, count - 1) }
 }
 
-pub proof fn nodes_have_total(table: FrameTable, ledger: Ledger) {
-  require ledger.agrees_with(table.tallies())
-  claim total_of(nodes_of(table, ledger)) == ledger.total
-
-  prove ledger.charged[table.size + 1..].sum(times => times.whole + times.shortened) == 0
-}
-
 // The numbers that have been written once this many nodes have.
-spec fn numbers_of(nodes: [Incoming], count: Int) -> [Int] {
+spec fn numbers_of(nodes: [NodeData], count: Int) -> [Int] {
   require nodes.size >= 1 and count <= nodes.size
   claim result.size == max(4 * count - 1, 1) and result[0] == nodes.size - 1
 
@@ -101,7 +94,7 @@ spec fn body_with(numbers: [Int]) -> [u8] {
   body_with(numbers[..numbers.size - 1]) + leb128.encoding(max(last, 0))
 }
 
-proof fn next_node_is_appended(nodes: [Incoming], node: Int) {
+proof fn next_node_is_appended(nodes: [NodeData], node: Int) {
   require 0 <= node < nodes.size and (node == root or nodes[node].caller < node)
 
   spec next = nodes[node]
@@ -127,7 +120,7 @@ proof fn numbers_read_back(body: [u8], numbers: [Int]) {
   }
 }
 
-proof fn numbers_are_in_order(nodes: [Incoming], count: Int) {
+proof fn numbers_are_in_order(nodes: [NodeData], count: Int) {
   require nodes.size >= 1 and count <= nodes.size <= max_capacity + 1
   require every node in 1..nodes.size { nodes[node].caller < node }
 
@@ -149,7 +142,7 @@ proof fn header_comes_first(numbers: [Int]) {
   claim (magic.bytes + [version]).is_prefix_of(body_with(numbers))
 }
 
-proof fn nodes_read_back(bytes: [u8], nodes: [Incoming]) {
+proof fn nodes_read_back(bytes: [u8], nodes: [NodeData]) {
   spec body = body_of(bytes)
 
   require 1 <= nodes.size <= max_capacity + 1 and body == body_with(numbers_of(nodes, nodes.size))
