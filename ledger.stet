@@ -153,6 +153,33 @@ pub inline fn Ledger.charge(edit self, edit table: FrameTable, handle: Handle, t
   }
 }
 
+// What goes to a handle from a node that was placed here. Shortened time stays marked.
+pub spec fn share(placed: Handle, times: NodeTimes, handle: Handle) -> Int {
+  (if handle == placed { times.whole } else { 0 })
+    + (if handle.is_shortened() and handle.node() == placed.node() { times.shortened } else { 0 })
+}
+
+// Charges a node's times to the handle that a merge or a trim has made of it.
+pub inline fn Ledger.charge_times(
+  edit self,
+  edit table: FrameTable,
+  handle: Handle,
+  times: NodeTimes,
+) {
+  proved require @agrees_with(table.tallies()) and handle.node() <= table.size
+  proved require @total + times.whole + times.shortened <= Int.max_value()
+  claim @agrees_with(table.tallies()) and table.has_same_stacks(old table)
+  claim @total == old @total + times.whole + times.shortened
+  claim every other: Handle {
+    @charged_to(other) == (old self).charged_to(other) + share(handle, times, other)
+  }
+
+  if times.whole > 0 { @charge(edit table, handle, times.whole) }
+  if times.shortened > 0 {
+    @charge(edit table, Handle.shortened(handle.node()), times.shortened)
+  }
+}
+
 // Removes all that has been charged to a node, and returns it.
 pub inline fn Ledger.withdraw(edit self, edit table: FrameTable, node: Node) -> NodeTimes {
   proved require @agrees_with(table.tallies()) and node <= table.size

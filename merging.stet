@@ -4,7 +4,7 @@ part proofs/merging
 
 import ./frame_table { FrameTable }
 import ./handle { Frame, Handle, Node, max_capacity, root }
-import ./ledger { Ledger, NodeTimes, Time, TimeOverflow, no_times }
+import ./ledger { Ledger, NodeTimes, TimeOverflow, no_times, share }
 import ./node_list { NodeData, are_in_order, has_time, has_time_from, stack_in, total_of }
 import ./node_source { Outline, Source }
 import ./rate as rates { Converter, Rate }
@@ -221,7 +221,7 @@ fn begin(
   }
 
   proof root_is_charged(map, plan.nodes)
-  charge(edit table, edit ledger, Handle.whole(root), root_times)
+  ledger.charge_times(edit table, Handle.whole(root), root_times)
   map
 }
 
@@ -460,26 +460,5 @@ inline fn HandleMap.store(
   proof same_stacks_are_stored(plan.stacks, table.capacity(), old @merged, @merged, old @order)
   proof next_is_charged(old self, self, number, node)
   proof total_is_at_most(@merged, plan.nodes)
-  charge(edit table, edit ledger, handle, node.times)
-}
-
-// Charges a node's times to the handle that it has become.
-pub inline fn charge(
-  edit table: FrameTable,
-  edit ledger: Ledger,
-  handle: Handle,
-  times: NodeTimes,
-) {
-  proved require ledger.agrees_with(table.tallies()) and handle.node() <= table.size
-  proved require ledger.total + times.whole + times.shortened <= Int.max_value()
-  claim ledger.agrees_with(table.tallies()) and table.has_same_stacks(old table)
-  claim ledger.total == old ledger.total + times.whole + times.shortened
-  claim every other: Handle {
-    ledger.charged_to(other) == (old ledger).charged_to(other) + share(handle, times, other)
-  }
-
-  if times.whole > 0 { ledger.charge(edit table, handle, times.whole) }
-  if times.shortened > 0 {
-    ledger.charge(edit table, Handle.shortened(handle.node()), times.shortened)
-  }
+  ledger.charge_times(edit table, handle, node.times)
 }

@@ -191,6 +191,6 @@ fn move_times(map: HandleMap, edit table: FrameTable, edit ledger: Ledger) {
       prove times.shortened == (old ledger).charged_to(Handle.shortened(node))
     }
 
-    merging.charge(edit table, edit ledger, map.handles[node], times)
+    ledger.charge_times(edit table, map.handles[node], times)
   }
 }

@@ -106,12 +106,6 @@ spec fn is_converted_before(converter: Converter, nodes: [NodeData], node: Int) 
     and converter.our_rest == our_rest(nodes, converter.rate, node)
 }
 
-// What goes to a handle from a node that was placed here. Shortened time stays marked.
-spec fn share(placed: Handle, times: NodeTimes, handle: Handle) -> Int {
-  (if handle == placed { times.whole } else { 0 })
-    + (if handle.is_shortened() and handle.node() == placed.node() { times.shortened } else { 0 })
-}
-
 spec fn fits_at(nodes: [NodeData], rate: Rate) -> Bool {
   max(total_of(nodes), rate.nearest(total_of(nodes))) <= Int.max_value()
 }
