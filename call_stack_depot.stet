@@ -13,6 +13,7 @@ part proofs/call_stack_depot
 import ./allowance
 import ./frame_table { FrameTable }
 import ./handle as handles
+import ./handle_map
 import ./ledger { Ledger }
 import ./merging { are_translated, at_rate, stacks_after, storing_order }
 import ./node_list { NodeData, nodes_of, total_of }
@@ -28,7 +29,7 @@ pub type Frame = handles.Frame
 pub type ThreadId = threads.ThreadId
 pub type Time = ledger.Time
 pub type Handle = handles.Handle
-pub type HandleMap = merging.HandleMap
+pub type HandleMap = handle_map.HandleMap
 pub type Rate = rates.Rate
 pub type UnitCount = rates.UnitCount
 pub type Function = reports.Function
@@ -243,7 +244,7 @@ internal spec fn Depot.nodes(self) -> [NodeData] { nodes_of(@table, @ledger) }
 // recording its stack would give, and each handle has gained just the time of those that became it.
 pub spec fn Depot.is_merged(self, earlier: Depot, map: HandleMap) -> Bool {
   map.agrees_with(@table)
-    and @stacks() == stacks_after(earlier.stacks(), @capacity(), map.merged, map.order)
+    and @stacks() == stacks_after(earlier.stacks(), @capacity(), map.nodes, map.order)
     and every handle: Handle {
       @charged_to(handle) == earlier.charged_to(handle) + map.time_given_to(handle)
     }
@@ -290,7 +291,7 @@ pub fn Depot.merge(
   }
 
   claim if succeeds {
-    are_translated(result.merged, at_rate(other.nodes(), rate), translate)
+    are_translated(result.nodes, at_rate(other.nodes(), rate), translate)
   }
 
   proof node_list.nodes_have_total(other.table, other.ledger)
@@ -329,7 +330,7 @@ pub fn Depot.merge_bytes(
   claim if succeeds { @is_merged(old self, result) }
   claim if succeeds { result.order == storing_order(nodes, (old self).room()) }
   claim if succeeds {
-    are_translated(result.merged, at_rate(nodes, rate), translate)
+    are_translated(result.nodes, at_rate(nodes, rate), translate)
   }
 
   (outline, source) = saved.check(bytes)
@@ -358,7 +359,7 @@ pub spec fn Depot.frames_needed_by(self, held: [Handle]) -> Int {
 // Whether a depot is what a trim makes of an earlier one. It has the best frames, in their order,
 // and each handle has just the time of those that became it.
 pub spec fn Depot.is_trimmed(self, earlier: Depot, held: [Handle], map: HandleMap) -> Bool {
-  map.merged == earlier.nodes()
+  map.nodes == earlier.nodes()
     and trimming.keeps_best(map.handles, earlier.table, earlier.ledger, held)
     and frame_table.is_renumbering(map.handles, earlier.table.callers())
     and frame_table.kept_nodes(map.handles).size == @size() + 1

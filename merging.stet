@@ -4,54 +4,11 @@ part proofs/merging
 
 import ./frame_table { FrameTable }
 import ./handle { Frame, Handle, Node, max_capacity, root }
+import ./handle_map { HandleMap, time_given, time_given_by }
 import ./ledger { Ledger, NodeTimes, TimeOverflow, no_times, share }
 import ./node_list { NodeData, are_in_order, has_time, has_time_from, stack_in, total_of }
 import ./node_source { Outline, Source }
 import ./rate as rates { Converter, Rate }
-
-// Says which handle of a merged depot stands for each handle of the depot that was added to it. For
-// a trim, that's the same depot as it was before.
-pub type HandleMap {
-  // Indexed by the added depot's nodes.
-  internal readonly handles: List<Handle>,
-  // Those nodes, once they were translated and converted.
-  internal readonly merged: ProofOnly<List<NodeData>>,
-  // The order in which a merge stored them.
-  internal readonly order: ProofOnly<List<Int>> = proof_only([]),
-}
-
-internal fn HandleMap.new(
-  take handles: List<Handle>,
-  merged: ProofOnly<List<NodeData>>,
-) -> HandleMap {
-  HandleMap { handles, merged }
-}
-
-// Returns the new handle. It's shortened if the old one was, if a merge ran out of space, or if a
-// trim dropped its stack.
-pub fn HandleMap.get(self, old_handle: Handle) -> Handle? { @get_by_number(old_handle.number) }
-
-// The same, for a handle that was kept as its number.
-pub fn HandleMap.get_by_number(self, number: u32) -> Handle? {
-  handle = try @handles.get(number / 2)
-  if number % 2 == 0 { handle } else { Handle.shortened(handle.node()) }
-}
-
-// Whether each merged node has the handle that recording its stack would give.
-internal spec fn HandleMap.agrees_with(self, table: FrameTable) -> Bool {
-  @handles.size == @merged.size
-    and every node, handle in @handles { table.is_handle_of(handle, stack_in(@merged, node)) }
-}
-
-// The merged time of all the handles that became this one.
-internal spec fn HandleMap.time_given_to(self, handle: Handle) -> Int {
-  range_list(0, min(@handles.size, @merged.size)).sum(node => @time_given_by(node, handle))
-}
-
-internal spec fn HandleMap.time_given_by(self, node: Int, handle: Handle) -> Int {
-  if not 0 <= node < min(@handles.size, @merged.size) { return 0 }
-  share(@handles[node], @merged[node].times, handle)
-}
 
 pub spec fn are_translated(
   nodes: [NodeData],
@@ -135,6 +92,19 @@ type Plan {
   nodes: ProofOnly<List<NodeData>>,
 }
 
+// A merge that's under way. Its handles only become a map once it has stored every node.
+type Merge<S: Source> {
+  // These two are just past the other's root. Each turn reads on with its own copies.
+  source: S,
+  converter: Converter,
+  // Indexed by the other's nodes. Until a node is stored, its entry only says which turn takes it.
+  handles: List<Handle>,
+  plan: Plan,
+  // The nodes as they've been stored so far, and in what order.
+  stored: ProofOnly<List<NodeData>>,
+  order: ProofOnly<List<Int>> = proof_only([]),
+}
+
 // Adds all of a source's nodes, or else fails and changes nothing.
 pub fn merge<S: Source>(
   edit table: FrameTable,
@@ -156,7 +126,7 @@ pub fn merge<S: Source>(
   claim table.extends(old table) and ledger.agrees_with(table.tallies())
   claim if succeeds { ledger.total == total and result.agrees_with(table) }
   claim if succeeds {
-    table.stacks == stacks_after(old table.stacks, table.capacity(), result.merged, result.order)
+    table.stacks == stacks_after(old table.stacks, table.capacity(), result.nodes, result.order)
       and result.order == storing_order(nodes, table.capacity() - old table.size)
   }
 
@@ -167,87 +137,89 @@ pub fn merge<S: Source>(
   }
 
   claim if succeeds {
-    are_translated(result.merged, at_rate(nodes, rate), translate)
+    are_translated(result.nodes, at_rate(nodes, rate), translate)
   }
 
-  var converter = Converter(rate, outline.total_time)
+  converter = Converter(rate, outline.total_time)
   ledger.check_room(converter.our_rest)
+  var merging = Merge.begin(edit table, edit ledger, outline, source, converter)
+
+  // With room for all or for none, the order doesn't matter.
+  if 0 < table.capacity() - table.size < outline.frame_count {
+    merging.store_time_first(edit table, edit ledger, translate)
+  } else {
+    proof turn_takes_all(merging.handles, nodes.size)
+    merging.take_turn(:all, edit table, edit ledger, translate)
+  }
+
+  proof total_is_rounded_once(nodes, rate)
+  proof plan_is_carried_out(merging, table, ledger)
+  HandleMap.new(take merging.handles, merging.stored, merging.order)
+}
+
+// Charges the time of the other's empty stack, which needs no room.
+fn Merge.begin(
+  edit table: FrameTable,
+  edit ledger: Ledger,
+  outline: Outline,
+  source: S,
+  start: Converter,
+) -> Merge<S> {
+  spec nodes = source.nodes()
+  proved require outline.describes(nodes) and source.is_before(root + 1)
+  proved require start.their_rest == outline.total_time
+    and start.our_rest == start.rate.nearest(outline.total_time)
+  proved require ledger.agrees_with(table.tallies())
+    and ledger.total + start.our_rest <= Int.max_value()
+  claim result.follows_plan(table, ledger) and result.order.is_empty()
+  claim result.reads_as_planned()
+    and result.source.nodes() == nodes
+    and result.converter.rate == start.rate
+  claim identical(result.plan.ledger, proof_only(old ledger)) and result.plan.stacks == table.stacks
+  claim table.has_same_stacks(old table)
 
   plan = Plan {
     ledger: proof_only(ledger),
     stacks: table.stacks,
-    nodes: proof_only(at_rate(nodes, rate)),
+    nodes: proof_only(at_rate(nodes, start.rate)),
   }
 
-  proof total_is_rounded_once(nodes, rate)
+  proof total_is_rounded_once(nodes, start.rate)
   proof rest_falls(nodes, root)
+  var converter = start
   root_times = converter.convert(outline.root_times)
-  var map = begin(edit table, edit ledger, outline.frame_count, root_times, plan)
-
-  // With room for all or for none, the order doesn't matter.
-  if 0 < table.capacity() - table.size < outline.frame_count {
-    map.take_time_first(edit table, edit ledger, source, translate, converter, plan)
-  } else {
-    proof turn_takes_all(map.handles, nodes.size)
-    map.take_turn(:all, edit table, edit ledger, source, translate, converter, plan)
+  prove root_times == plan.nodes[root].times and are_in_order(plan.nodes)
+  merging = Merge {
+    source,
+    converter,
+    handles: List.filled(Int(outline.frame_count) + 1, unplaced),
+    plan,
+    stored: proof_only(only_root_of(plan.nodes)),
   }
 
-  // Every node is done, so the map has all of the planned time.
-  prove every node in 0..nodes.size { map.is_done(node) }
-  proof total_is_at_most(map.merged, plan.nodes)
-  proof total_is_at_most(plan.nodes, map.merged)
-  map
-}
-
-// Charges the time of the other's empty stack, and returns a map that has only its handle so far.
-fn begin(
-  edit table: FrameTable,
-  edit ledger: Ledger,
-  frame_count: Node,
-  root_times: NodeTimes,
-  plan: Plan,
-) -> HandleMap {
-  proved require ledger.agrees_with(table.tallies()) and identical(plan.ledger, proof_only(ledger))
-  proved require plan.stacks == table.stacks
-    and ledger.total + total_of(plan.nodes) <= Int.max_value()
-  proved require plan.nodes.size == frame_count + 1 and plan.nodes[root].times == root_times
-  proved require are_in_order(plan.nodes)
-  claim result.follows(plan, table, ledger) and result.order.is_empty()
-  claim table.has_same_stacks(old table)
-
-  map = HandleMap {
-    handles: List.filled(Int(frame_count) + 1, unplaced),
-    merged: proof_only(only_root_of(plan.nodes)),
-  }
-
-  proof root_is_charged(map, plan.nodes)
+  proof root_is_charged(merging.handles, plan.nodes)
   ledger.charge_times(edit table, Handle.whole(root), root_times)
-  map
+  merging
 }
 
-fn HandleMap.take_time_first<S: Source>(
+fn Merge.store_time_first(
   edit self,
   edit table: FrameTable,
   edit ledger: Ledger,
-  source: S,
   translate: fn(Frame) -> Frame,
-  converter: Converter,
-  plan: Plan,
 ) {
-  spec nodes = source.nodes()
-  proved require @follows(plan, table, ledger) and @order.is_empty()
-  proved require source.is_before(root + 1) and plan.nodes == at_rate(nodes, converter.rate)
-  proved require is_converted_before(converter, nodes, root + 1)
-  claim @follows(plan, table, ledger) and table.extends(old table)
+  spec nodes = (old @source).nodes()
+  proved require @follows_plan(table, ledger) and @reads_as_planned() and @order.is_empty()
+  claim @follows_plan(table, ledger) and table.extends(old table)
   claim @order == group_of(nodes, true, nodes.size) + group_of(nodes, false, nodes.size)
   claim every node in 1..nodes.size { @is_done(node) }
-  claim every node in 1..nodes.size { @merged[node].frame == translate(nodes[node].frame) }
+  claim every node in 1..nodes.size { @stored[node].frame == translate(nodes[node].frame) }
 
-  mark_frames_with_time(edit @handles, source)
-  proof marks_are_ignored(old self, self, plan, table, ledger)
+  mark_frames_with_time(edit @handles, @source)
+  proof marks_are_ignored(old self, self, table, ledger)
   proof node_list.callers_have_time(nodes)
   proof turn_takes_group(:marked, @handles, nodes, nodes.size)
-  @take_turn(:marked, edit table, edit ledger, source, translate, converter, plan)
+  @take_turn(:marked, edit table, edit ledger, translate)
 
   proof done_nodes_are_placed(self, table)
   prove every node in 1..nodes.size {
@@ -256,7 +228,7 @@ fn HandleMap.take_time_first<S: Source>(
   }
 
   proof turn_takes_group(:rest, @handles, nodes, nodes.size)
-  @take_turn(:rest, edit table, edit ledger, source, translate, converter, plan)
+  @take_turn(:rest, edit table, edit ledger, translate)
 }
 
 // Leaves something other than unplaced in the entries of just the nodes that have time. A merge
@@ -294,54 +266,49 @@ fn mark_frames_with_time<S: Source>(edit entries: [Handle], source: S) {
 
 // Only one turn takes each node, so each frame is translated once. Every turn converts all of the
 // times, since each one's rounding depends on those before it.
-simd fn HandleMap.take_turn<S: Source>(
+simd fn Merge.take_turn(
   edit self,
   turn: Turn,
   edit table: FrameTable,
   edit ledger: Ledger,
-  source: S,
   translate: fn(Frame) -> Frame,
-  start: Converter,
-  plan: Plan,
 ) {
-  spec nodes = source.nodes()
-  proved require @follows(plan, table, ledger) and @is_ready_for(turn)
-  proved require source.is_before(root + 1) and plan.nodes == at_rate(nodes, start.rate)
-  proved require is_converted_before(start, nodes, root + 1)
-  claim @follows(plan, table, ledger) and table.extends(old table)
+  spec nodes = (old @source).nodes()
+  proved require @follows_plan(table, ledger) and @reads_as_planned() and @is_ready_for(turn)
+  claim @follows_plan(table, ledger) and table.extends(old table)
   claim @has_taken(old self, turn, @handles.size)
   claim every node in 1..nodes.size {
-    if turn.takes((old self).handles, node) { @merged[node].frame == translate(nodes[node].frame) }
+    if turn.takes((old self).handles, node) { @stored[node].frame == translate(nodes[node].frame) }
   }
 
-  var reader = copy source, converter = start, first = 1
+  var reader = copy @source, converter = copy @converter, first = 1
   var buffer = [NodeData { caller: root, frame: 0, times: no_times }; batch_size]
   while first < @handles.size {
     // The reader and the converter are at first, and the turn has stored its nodes before that.
     invariant 1 <= first <= nodes.size and reader.nodes() == nodes and reader.is_before(first)
-    invariant converter.rate == start.rate
+    invariant converter.rate == @converter.rate
     invariant not converter.changes_times() or is_converted_before(converter, nodes, first)
-    invariant @follows(plan, table, ledger) and table.extends(old table)
+    invariant @follows_plan(table, ledger) and table.extends(old table)
     invariant @has_taken(old self, turn, first)
     invariant every node in 1..first {
       if turn.takes((old self).handles, node) {
-        @merged[node].frame == translate(nodes[node].frame)
+        @stored[node].frame == translate(nodes[node].frame)
       }
     }
 
     edit batch = buffer[..min(batch_size, @handles.size - first)]
     @read_batch(turn, table, edit reader, translate, first, edit batch)
-    proof times_are_unchanged(nodes, start.rate)
+    proof times_are_unchanged(nodes, @converter.rate)
     if converter.changes_times() {
       convert_batch(edit converter, edit batch, proof_only(nodes), proof_only(first))
     }
 
-    @store_batch(turn, edit table, edit ledger, first, batch, plan, proof_only(old self))
+    @store_batch(turn, edit table, edit ledger, first, batch, proof_only(old self))
     first += batch.size
   }
 }
 
-inline fn HandleMap.read_batch<S: Source>(
+inline fn Merge.read_batch(
   self,
   turn: Turn,
   table: FrameTable,
@@ -402,48 +369,47 @@ fn convert_batch(
   }
 }
 
-inline fn HandleMap.store_batch(
+inline fn Merge.store_batch(
   edit self,
   turn: Turn,
   edit table: FrameTable,
   edit ledger: Ledger,
   first: Int,
   batch: [NodeData],
-  plan: Plan,
-  start: ProofOnly<HandleMap>,
+  start: ProofOnly<Merge<S>>,
 ) {
-  proved require @follows(plan, table, ledger) and 1 <= first <= @handles.size - batch.size
+  proved require @follows_plan(table, ledger) and 1 <= first <= @handles.size - batch.size
   proved require start.is_ready_for(turn) and @has_taken(start, turn, first)
   proved require every at, node in batch {
-    node.caller == plan.nodes[first + at].caller and node.times == plan.nodes[first + at].times
+    node.caller == @plan.nodes[first + at].caller and node.times == @plan.nodes[first + at].times
   }
 
-  claim @follows(plan, table, ledger) and table.extends(old table)
+  claim @follows_plan(table, ledger) and table.extends(old table)
   claim @has_taken(start, turn, first + batch.size)
-  claim every node in 0..first { @merged[node] == (old @merged)[node] }
+  claim every node in 0..first { @stored[node] == (old @stored)[node] }
   claim every node in first..first + batch.size {
-    if turn.takes(start.handles, node) { @merged[node] == batch[node - first] }
+    if turn.takes(start.handles, node) { @stored[node] == batch[node - first] }
   }
 
   for at, node in batch {
     invariant @has_taken(start, turn, first + at)
 
-    if turn.takes(@handles, first + at) { @store(edit table, edit ledger, first + at, node, plan) }
+    if turn.takes(@handles, first + at) { @store(edit table, edit ledger, first + at, node) }
   }
 }
 
-inline fn HandleMap.store(
+inline fn Merge.store(
   edit self,
   edit table: FrameTable,
   edit ledger: Ledger,
   number: Int,
   node: NodeData,
-  plan: Plan,
 ) {
-  proved require @follows(plan, table, ledger) and 1 <= number < @handles.size
-  proved require node.caller == plan.nodes[number].caller and node.times == plan.nodes[number].times
+  proved require @follows_plan(table, ledger) and 1 <= number < @handles.size
+  proved require node.caller == @plan.nodes[number].caller
+    and node.times == @plan.nodes[number].times
   proved require not @is_done(number) and @is_done(node.caller)
-  claim @follows(plan, table, ledger) and table.extends(old table)
+  claim @follows_plan(table, ledger) and table.extends(old table)
   claim @adds_to(old self, number, node)
 
   // If the caller was cut off, a lookup might find this frame under a different stack.
@@ -453,12 +419,12 @@ inline fn HandleMap.store(
   }
 
   @handles[number] = handle
-  @merged = proof_only(@merged.with_item_at(number, node))
+  @stored = proof_only(@stored.with_item_at(number, node))
   @order = proof_only(@order + [number])
   proof next_is_placed(old self, self, number, node, old table, table)
-  proof next_is_stored(old table, table, handle, stack_in(@merged, number))
-  proof same_stacks_are_stored(plan.stacks, table.capacity(), old @merged, @merged, old @order)
+  proof next_is_stored(old table, table, handle, stack_in(@stored, number))
+  proof same_stacks_are_stored(@plan.stacks, table.capacity(), old @stored, @stored, old @order)
   proof next_is_charged(old self, self, number, node)
-  proof total_is_at_most(@merged, plan.nodes)
+  proof total_is_at_most(@stored, @plan.nodes)
   ledger.charge_times(edit table, handle, node.times)
 }

@@ -4,6 +4,7 @@
 import ./call_stack_depot {
   Depot, Frame, FrameLimit, Function, FunctionTime, Handle, HandleMap, Rate, ThreadId, Time,
 }
+import ./handle_map
 import ./merging { are_translated, at_rate, storing_order, times_are_unchanged }
 import ./node_list
 import ./rate { nearest_is_within_half, one_for_one }
@@ -171,7 +172,7 @@ pub fn merge_either_way(
   }
 
   claim if succeeds {
-    depot.is_merged(old depot, result) and are_translated(result.merged, other.nodes(), translate)
+    depot.is_merged(old depot, result) and are_translated(result.nodes, other.nodes(), translate)
   }
 
   claim if succeeds {
@@ -190,12 +191,12 @@ pub fn merge_either_way(
 }
 
 proof fn given_time_is_mapped(map: HandleMap, other: Depot) {
-  require map.handles.size == map.merged.size == other.size() + 1
-  require every node, merged in map.merged { merged.times == other.nodes()[node].times }
+  require map.handles.size == map.nodes.size == other.size() + 1
+  require every node, merged in map.nodes { merged.times == other.nodes()[node].times }
   claim every ours: Handle { map.time_given_to(ours) == time_mapped_to(ours, map, other) } by {
     sum_same(
       range_list(0, other.size() + 1),
-      node => map.time_given_by(node, ours),
+      node => handle_map.time_given_by(map.handles, map.nodes, node, ours),
       node => node_time_mapped_to(ours, map, other, node),
     )
   }
@@ -241,7 +242,7 @@ pub fn merge_at_rate(
   }
 
   claim if succeeds {
-    are_translated(result.merged, at_rate(other.nodes(), rate), translate)
+    are_translated(result.nodes, at_rate(other.nodes(), rate), translate)
   }
 
   // The order in which the stacks get the room doesn't depend on the rate.
@@ -259,7 +260,7 @@ pub fn merge_at_rate(
 
 // What a merge added for one of the other's handles.
 spec fn time_added_for(theirs: Handle, map: HandleMap) -> Int {
-  merged = map.merged.get(theirs.node()) else return 0
+  merged = map.nodes.get(theirs.node()) else return 0
   if theirs.is_shortened() { merged.times.shortened } else { merged.times.whole }
 }
 
@@ -313,17 +314,17 @@ pub fn merge_twice(
   first_map = merge_at_rate(edit first, other, translate, rates.0, are_saved.0)
   second_map = merge_at_rate(edit second, other, translate, rates.1, are_saved.1)
   prove every node in 0..=other.size() {
-    node_list.stack_in(first_map.merged, node) == node_list.stack_in(second_map.merged, node)
+    node_list.stack_in(first_map.nodes, node) == node_list.stack_in(second_map.nodes, node)
   } by {
-    call_stack_depot.stack_is_translated(other, first_map.merged, translate, rates.0, u32(node))
-    call_stack_depot.stack_is_translated(other, second_map.merged, translate, rates.1, u32(node))
+    call_stack_depot.stack_is_translated(other, first_map.nodes, translate, rates.0, u32(node))
+    call_stack_depot.stack_is_translated(other, second_map.nodes, translate, rates.1, u32(node))
   }
 
   proof merging.same_stacks_are_stored(
     depot.stacks(),
     depot.capacity(),
-    first_map.merged,
-    second_map.merged,
+    first_map.nodes,
+    second_map.nodes,
     first_map.order,
   )
   prove first_map.handles == second_map.handles
@@ -359,7 +360,7 @@ pub fn merge_and_expand(
   }
 
   map = merge_at_rate(edit depot, other, translate, rate, is_saved)
-  proof call_stack_depot.stack_is_translated(other, map.merged, translate, rate, theirs.node())
+  proof call_stack_depot.stack_is_translated(other, map.nodes, translate, rate, theirs.node())
   handle = try map.get(theirs)
   Expansion { handle, frames: depot.expand(handle) }
 }
@@ -388,22 +389,21 @@ pub fn merge_and_leave_out(
   map = merge_at_rate(edit depot, other, translate, rate, is_saved)
   prove every node in 0..=other.size() {
     node_list.has_time(other.nodes(), node) == (other.weight_of(Handle.whole(u32(node))) > 0)
-      and node_list.stack_in(map.merged, node)
-        == other.stacks()[node].map(frame => translate(frame))
+      and node_list.stack_in(map.nodes, node) == other.stacks()[node].map(frame => translate(frame))
   } by {
     call_stack_depot.weight_is_time(other, u32(node))
-    call_stack_depot.stack_is_translated(other, map.merged, translate, rate, u32(node))
+    call_stack_depot.stack_is_translated(other, map.nodes, translate, rate, u32(node))
   }
 
   prove if map.get(theirs) is some(ours) and ours.is_shortened() {
-    theirs.node() >= 1 and not depot.stacks().has(node_list.stack_in(map.merged, theirs.node()))
+    theirs.node() >= 1 and not depot.stacks().has(node_list.stack_in(map.nodes, theirs.node()))
   }
 
   proof merging.room_goes_to_time(
     (old depot).stacks(),
     depot.capacity(),
     other.nodes(),
-    map.merged,
+    map.nodes,
     theirs.node(),
   )
   map

@@ -4,8 +4,8 @@ part proofs/trimming
 
 import ./frame_table { FrameTable, is_renumbering, kept_nodes }
 import ./handle { Handle, Node, root }
+import ./handle_map { HandleMap, time_given_by }
 import ./ledger { Ledger, unused_tallies_can_be_cleared }
-import ./merging { HandleMap }
 import ./node_list { nodes_of }
 import ./ranking { Cutoff, frames_above, frames_held, held_rank, is_held, weight }
 import ./tree_walk { Scratch }
@@ -63,7 +63,7 @@ pub fn choose(
   claim (fails HeldOutOfRange) == not are_in_range
   claim (fails HeldDontFit) == (are_in_range and frames_held(table, held) > limit)
   claim if succeeds {
-    result.merged == nodes_of(table, ledger)
+    result.nodes == nodes_of(table, ledger)
       and is_renumbering(result.handles, table.callers())
       and kept_nodes(result.handles).size == min(limit, table.size) + 1
       and keeps_best(result.handles, table, ledger, held)
@@ -97,7 +97,7 @@ pub fn choose(
 
   handles = new_handles(ranks, table, cutoff)
   proof ties_are_counted(ranks, cutoff.rank)
-  HandleMap.new(handles, proof_only(nodes_of(table, ledger)))
+  HandleMap.new(handles, proof_only(nodes_of(table, ledger)), order: proof_only([]))
 }
 
 // A node that makes the cutoff gets the next number. Any other gets its caller's, with a mark.
@@ -152,7 +152,7 @@ pub spec fn are_moved(handles: [Handle], earlier: FrameTable, table: FrameTable)
 
 // Moves each node and its time to its new handle.
 pub fn apply(map: HandleMap, edit table: FrameTable, edit ledger: Ledger) {
-  proved require ledger.agrees_with(table.tallies()) and map.merged == nodes_of(table, ledger)
+  proved require ledger.agrees_with(table.tallies()) and map.nodes == nodes_of(table, ledger)
   proved require map.handles.size == table.size + 1 and is_renumbering(map.handles, table.callers())
   claim ledger.agrees_with(table.tallies()) and table.capacity() == (old table).capacity()
   claim table.size + 1 == kept_nodes(map.handles).size and are_moved(map.handles, old table, table)
@@ -168,7 +168,7 @@ pub fn apply(map: HandleMap, edit table: FrameTable, edit ledger: Ledger) {
 
 // No node's number rises, so time only goes to a node whose own has already been moved.
 fn move_times(map: HandleMap, edit table: FrameTable, edit ledger: Ledger) {
-  proved require ledger.agrees_with(table.tallies()) and map.merged == nodes_of(table, ledger)
+  proved require ledger.agrees_with(table.tallies()) and map.nodes == nodes_of(table, ledger)
   proved require map.handles.size == table.size + 1
   proved require every node, handle in map.handles { handle.node() <= node }
   claim ledger.agrees_with(table.tallies()) and table.has_same_stacks(old table)
@@ -186,7 +186,7 @@ fn move_times(map: HandleMap, edit table: FrameTable, edit ledger: Ledger) {
 
     proof nothing_is_given_past(map, node, node)
     times = ledger.withdraw(edit table, node)
-    prove times == map.merged[node].times by {
+    prove times == map.nodes[node].times by {
       prove times.whole == (old ledger).charged_to(Handle.whole(node))
       prove times.shortened == (old ledger).charged_to(Handle.shortened(node))
     }

@@ -2,37 +2,45 @@
 
 part of merging
 
-spec fn HandleMap.is_done(self, node: Int) -> Bool { node == root or @order.has(node) }
+spec fn Merge.is_done(self, node: Int) -> Bool { node == root or @order.has(node) }
 
 // Whether the nodes that are done are in the table, and their times are in the ledger.
-spec fn HandleMap.follows(self, plan: Plan, table: FrameTable, ledger: Ledger) -> Bool {
+spec fn Merge.follows_plan(self, table: FrameTable, ledger: Ledger) -> Bool {
   @are_placed(table)
-    and @has_times_of(plan.nodes)
-    and table.stacks == stacks_after(plan.stacks, table.capacity(), @merged, @order)
-    and plan.ledger.total + total_of(plan.nodes) <= Int.max_value()
+    and @has_times_of(@plan.nodes)
+    and table.stacks == stacks_after(@plan.stacks, table.capacity(), @stored, @order)
+    and @plan.ledger.total + total_of(@plan.nodes) <= Int.max_value()
     and ledger.agrees_with(table.tallies())
-    and ledger.total == plan.ledger.total + total_of(@merged)
+    and ledger.total == @plan.ledger.total + total_of(@stored)
     and every handle: Handle {
-      ledger.charged_to(handle) == plan.ledger.charged_to(handle) + @time_given_to(handle)
+      ledger.charged_to(handle)
+        == @plan.ledger.charged_to(handle) + time_given(@handles, @stored, handle)
     }
 }
 
-spec fn HandleMap.are_placed(self, table: FrameTable) -> Bool {
-  @handles.size == @merged.size
-    and 1 <= @merged.size <= max_capacity + 1
-    and are_in_order(@merged)
-    and (every node in 1..@merged.size {
-      if @is_done(node) { @is_done(@merged[node].caller) }
+// Whether the source and the converter will give the plan's nodes, from the one after the root.
+spec fn Merge.reads_as_planned(self) -> Bool {
+  @source.is_before(root + 1)
+    and is_converted_before(@converter, @source.nodes(), root + 1)
+    and @plan.nodes == at_rate(@source.nodes(), @converter.rate)
+}
+
+spec fn Merge.are_placed(self, table: FrameTable) -> Bool {
+  @handles.size == @stored.size
+    and 1 <= @stored.size <= max_capacity + 1
+    and are_in_order(@stored)
+    and (every node in 1..@stored.size {
+      if @is_done(node) { @is_done(@stored[node].caller) }
     })
-    and (every node in @order { 1 <= node < @merged.size })
+    and (every node in @order { 1 <= node < @stored.size })
     and every node, handle in @handles {
-      if @is_done(node) { table.is_handle_of(handle, stack_in(@merged, node)) }
+      if @is_done(node) { table.is_handle_of(handle, stack_in(@stored, node)) }
     }
 }
 
-// Until a node is done, the map has it with no time.
-spec fn HandleMap.has_times_of(self, nodes: [NodeData]) -> Bool {
-  @merged.size == nodes.size and every at, node in @merged {
+// Until a node is done, the merge has it with no time.
+spec fn Merge.has_times_of(self, nodes: [NodeData]) -> Bool {
+  @stored.size == nodes.size and every at, node in @stored {
     node.caller == nodes[at].caller
       and node.times == if @is_done(at) { nodes[at].times } else { no_times }
   }
@@ -49,9 +57,9 @@ spec fn only_root_of(nodes: [NodeData]) -> [NodeData] {
 }
 
 // Whether a turn takes no node that's done, and none whose caller wouldn't be done first.
-spec fn HandleMap.is_ready_for(self, turn: Turn) -> Bool {
-  @handles.size == @merged.size and are_in_order(@merged) and every node in 1..@merged.size {
-    caller = @merged[node].caller
+spec fn Merge.is_ready_for(self, turn: Turn) -> Bool {
+  @handles.size == @stored.size and are_in_order(@stored) and every node in 1..@stored.size {
+    caller = @stored[node].caller
     if turn.takes(@handles, node) {
       not @is_done(node) and (@is_done(caller) or turn.takes(@handles, caller))
     }
@@ -69,9 +77,9 @@ spec fn Turn.taken(self, entries: [Handle], end: Int) -> [Int] {
 }
 
 // Whether a turn has done its nodes before this next one, and has changed no others.
-spec fn HandleMap.has_taken(self, start: HandleMap, turn: Turn, next: Int) -> Bool {
+spec fn Merge.has_taken(self, start: Merge<S>, turn: Turn, next: Int) -> Bool {
   1 <= next <= @handles.size
-    and @handles.size == start.handles.size == @merged.size == start.merged.size
+    and @handles.size == start.handles.size == @stored.size == start.stored.size
     and @order == start.order + turn.taken(start.handles, next)
     and every node in 0..@handles.size {
       if 1 <= node < next and turn.takes(start.handles, node) {
@@ -79,16 +87,16 @@ spec fn HandleMap.has_taken(self, start: HandleMap, turn: Turn, next: Int) -> Bo
       } else {
         @is_done(node) == start.is_done(node)
           and @handles[node] == start.handles[node]
-          and @merged[node] == start.merged[node]
+          and @stored[node] == start.stored[node]
       }
     }
 }
 
-spec fn HandleMap.adds_to(self, earlier: HandleMap, number: Int, node: NodeData) -> Bool {
+spec fn Merge.adds_to(self, earlier: Merge<S>, number: Int, node: NodeData) -> Bool {
   1 <= number < @handles.size
-    and @handles.size == earlier.handles.size == earlier.merged.size
+    and @handles.size == earlier.handles.size == earlier.stored.size
     and @handles == earlier.handles.with_item_at(number, @handles[number])
-    and @merged == earlier.merged.with_item_at(number, node)
+    and @stored == earlier.stored.with_item_at(number, node)
     and @order == earlier.order + [number]
 }
 
@@ -186,35 +194,46 @@ proof fn total_is_at_most(nodes: [NodeData], others: [NodeData]) {
   }
 }
 
-proof fn root_is_charged(map: HandleMap, nodes: [NodeData]) {
-  require map.handles.size == nodes.size >= 1 and map.merged == only_root_of(nodes)
+proof fn root_is_charged(handles: [Handle], nodes: [NodeData]) {
+  require handles.size == nodes.size >= 1
 
+  spec stored = only_root_of(nodes)
   spec times = nodes[root].times
-  claim total_of(map.merged) == times.whole + times.shortened <= total_of(nodes)
+  claim total_of(stored) == times.whole + times.shortened <= total_of(nodes)
   claim every handle: Handle {
-    map.time_given_to(handle) == share(map.handles[root], times, handle)
+    time_given(handles, stored, handle) == share(handles[root], times, handle)
   } by {
-    sum_differs_at(range_list(0, nodes.size), root, node => map.time_given_by(node, handle), _ => 0)
+    sum_differs_at(
+      range_list(0, nodes.size),
+      root,
+      node => time_given_by(handles, stored, node, handle),
+      _ => 0,
+    )
   }
 }
 
-proof fn marks_are_ignored(
-  map: HandleMap,
-  marked: HandleMap,
-  plan: Plan,
+proof fn marks_are_ignored<S: Source>(
+  earlier: Merge<S>,
+  later: Merge<S>,
   table: FrameTable,
   ledger: Ledger,
 ) {
-  require map.follows(plan, table, ledger) and map.order.is_empty()
-  require marked.order == map.order and marked.merged == map.merged
-  require marked.handles.size == map.handles.size and marked.handles[root] == map.handles[root]
-  claim marked.follows(plan, table, ledger)
+  require earlier.follows_plan(table, ledger) and earlier.order.is_empty()
+  require later.order == earlier.order
+    and later.stored == earlier.stored
+    and identical(later.plan, earlier.plan)
+  require later.handles.size == earlier.handles.size
+    and later.handles[root] == earlier.handles[root]
+  claim later.follows_plan(table, ledger)
 
-  prove every handle: Handle { marked.time_given_to(handle) == map.time_given_to(handle) } by {
+  prove every handle: Handle {
+    time_given(later.handles, later.stored, handle)
+      == time_given(earlier.handles, earlier.stored, handle)
+  } by {
     sum_same(
-      range_list(0, map.handles.size),
-      node => marked.time_given_by(node, handle),
-      node => map.time_given_by(node, handle),
+      range_list(0, earlier.handles.size),
+      node => time_given_by(later.handles, later.stored, node, handle),
+      node => time_given_by(earlier.handles, earlier.stored, node, handle),
     )
   }
 }
@@ -234,77 +253,104 @@ proof fn turn_takes_group(turn: Turn, entries: [Handle], nodes: [NodeData], end:
   if end > 1 { turn_takes_group(turn, entries, nodes, end - 1) }
 }
 
-proof fn done_nodes_are_placed(map: HandleMap, table: FrameTable) {
-  require map.are_placed(table)
-  claim every node in 1..map.handles.size {
-    if map.is_done(node) { map.handles[node] != unplaced }
+proof fn done_nodes_are_placed<S: Source>(merging: Merge<S>, table: FrameTable) {
+  require merging.are_placed(table)
+  claim every node in 1..merging.handles.size {
+    if merging.is_done(node) { merging.handles[node] != unplaced }
   }
 }
 
+// Once every node is done, each has its handle, and the ledger has all of the planned time.
+proof fn plan_is_carried_out<S: Source>(merging: Merge<S>, table: FrameTable, ledger: Ledger) {
+  require merging.follows_plan(table, ledger)
+  require every node in 1..merging.stored.size { merging.is_done(node) }
+  claim ledger.total == merging.plan.ledger.total + total_of(merging.plan.nodes)
+  claim every node, handle in merging.handles {
+    table.is_handle_of(handle, stack_in(merging.stored, node))
+  }
+
+  claim every at, node in merging.stored {
+    node.caller == merging.plan.nodes[at].caller and node.times == merging.plan.nodes[at].times
+  }
+
+  total_is_at_most(merging.stored, merging.plan.nodes)
+  total_is_at_most(merging.plan.nodes, merging.stored)
+}
+
 // A done node's stack has only done nodes' frames.
-proof fn stack_is_kept(
-  earlier: HandleMap,
+proof fn stack_is_kept<S: Source>(
+  earlier: Merge<S>,
   table: FrameTable,
   number: Int,
   next: NodeData,
   node: Int,
 ) {
   require earlier.are_placed(table)
-    and 0 <= number < earlier.merged.size
+    and 0 <= number < earlier.stored.size
     and not earlier.is_done(number)
-  require 0 <= node < earlier.merged.size and earlier.is_done(node)
-  claim stack_in(earlier.merged.with_item_at(number, next), node) == stack_in(earlier.merged, node)
+  require 0 <= node < earlier.stored.size and earlier.is_done(node)
+  claim stack_in(earlier.stored.with_item_at(number, next), node) == stack_in(earlier.stored, node)
   decreases node
 
   if node != root {
-    stack_is_kept(earlier, table, number, next, earlier.merged[node].caller)
+    stack_is_kept(earlier, table, number, next, earlier.stored[node].caller)
   }
 }
 
-proof fn next_is_placed(
-  earlier: HandleMap,
-  map: HandleMap,
+proof fn next_is_placed<S: Source>(
+  earlier: Merge<S>,
+  later: Merge<S>,
   number: Int,
   next: NodeData,
   table_before: FrameTable,
   table: FrameTable,
 ) {
   require earlier.are_placed(table_before) and table.extends(table_before)
-  require map.adds_to(earlier, number, next) and next.caller == earlier.merged[number].caller
+  require later.adds_to(earlier, number, next) and next.caller == earlier.stored[number].caller
   require not earlier.is_done(number) and earlier.is_done(next.caller)
 
   spec caller = earlier.handles[next.caller]
 
   require if caller.is_shortened() {
-    map.handles[number] == caller
+    later.handles[number] == caller
   } else {
-    table.is_handle_of(map.handles[number], table_before.stacks[caller.node()] + [next.frame])
+    table.is_handle_of(later.handles[number], table_before.stacks[caller.node()] + [next.frame])
   }
 
-  claim map.are_placed(table)
-  claim every node in earlier.order { stack_in(earlier.merged, node) == stack_in(map.merged, node) }
+  claim later.are_placed(table)
+  claim every node in earlier.order {
+    stack_in(earlier.stored, node) == stack_in(later.stored, node)
+  }
 
-  prove every node in 0..map.merged.size {
-    if earlier.is_done(node) { stack_in(earlier.merged, node) == stack_in(map.merged, node) }
+  prove every node in 0..later.stored.size {
+    if earlier.is_done(node) {
+      stack_in(earlier.stored, node) == stack_in(later.stored, node)
+    }
   } by {
     stack_is_kept(earlier, table_before, number, next, node)
   }
 
-  prove table.is_handle_of(map.handles[number], stack_in(map.merged, number))
+  prove table.is_handle_of(later.handles[number], stack_in(later.stored, number))
 }
 
-proof fn next_is_charged(earlier: HandleMap, map: HandleMap, number: Int, next: NodeData) {
-  require map.adds_to(earlier, number, next) and earlier.merged[number].times == no_times
-  claim total_of(map.merged) == total_of(earlier.merged) + next.times.whole + next.times.shortened
+proof fn next_is_charged<S: Source>(
+  earlier: Merge<S>,
+  later: Merge<S>,
+  number: Int,
+  next: NodeData,
+) {
+  require later.adds_to(earlier, number, next) and earlier.stored[number].times == no_times
+  claim total_of(later.stored) == total_of(earlier.stored) + next.times.whole + next.times.shortened
   claim every handle: Handle {
-    map.time_given_to(handle)
-      == earlier.time_given_to(handle) + share(map.handles[number], next.times, handle)
+    time_given(later.handles, later.stored, handle)
+      == time_given(earlier.handles, earlier.stored, handle)
+        + share(later.handles[number], next.times, handle)
   } by {
     sum_differs_at(
-      range_list(0, map.handles.size),
+      range_list(0, later.handles.size),
       number,
-      node => map.time_given_by(node, handle),
-      node => earlier.time_given_by(node, handle),
+      node => time_given_by(later.handles, later.stored, node, handle),
+      node => time_given_by(earlier.handles, earlier.stored, node, handle),
     )
   }
 }

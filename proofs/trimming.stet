@@ -4,7 +4,7 @@ part of trimming
 
 // The time that the map's first nodes give to a handle.
 spec fn time_given_before(map: HandleMap, count: Int, handle: Handle) -> Int {
-  range_list(0, count).sum(node => map.time_given_by(node, handle))
+  range_list(0, count).sum(node => time_given_by(map.handles, map.nodes, node, handle))
 }
 
 proof fn nothing_is_given_past(map: HandleMap, count: Int, end: Int) {
