@@ -60,7 +60,8 @@ pub spec fn group_of(nodes: [NodeData], with_time: Bool, end: Int) -> [Int] {
   if has_time(nodes, end - 1) == with_time { earlier + [end - 1] } else { earlier }
 }
 
-// A table's stacks, once it has had these nodes in turn. Each new one is stored if there's room.
+// A table's stacks, once it has had these nodes in this order. Each new one is stored if there's
+// room.
 pub spec fn stacks_after(
   stacks: [List<Frame>],
   capacity: Int,
@@ -73,16 +74,17 @@ pub spec fn stacks_after(
   if earlier.size > capacity or earlier.has(stack) { earlier } else { earlier + [stack] }
 }
 
-// No frame's handle is the empty stack's whole one, so in a map it means that there's none yet.
+// No frame's handle is the empty stack's whole one, so as an entry it means that there's none yet.
 const unplaced = Handle.whole(root)
 
 const batch_size = 64
 
-// Which of the other's nodes a pass stores: all, those that are marked in the map, or the rest.
-type Turn = all | marked | rest
+// One reading of the other depot, named for the nodes that it stores. For the last two,
+// find_frames_with_time leaves unplaced in the entries of just the nodes that have no time.
+type Pass = all | with_time | without_time
 
-inline fn Turn.takes(self, entries: [Handle], node: Int) -> Bool {
-  self == :all or (entries[node] == unplaced) == (self == :rest)
+inline fn Pass.takes(self, entries: [Handle], node: Int) -> Bool {
+  self == :all or (entries[node] == unplaced) == (self == :without_time)
 }
 
 // The ledger and the stacks before a merge, and the nodes that it's to add, with converted times.
@@ -94,10 +96,10 @@ type Plan {
 
 // A merge that's under way. Its handles only become a map once it has stored every node.
 type Merge<S: Source> {
-  // These two are just past the other's root. Each turn reads on with its own copies.
+  // These two are just past the other's root. Each pass reads on with its own copies.
   source: S,
   converter: Converter,
-  // Indexed by the other's nodes. Until a node is stored, its entry only says which turn takes it.
+  // Indexed by the other's nodes. Until a node is stored, its entry only says which pass takes it.
   handles: List<Handle>,
   plan: Plan,
   // The nodes as they've been stored so far, and in what order.
@@ -148,8 +150,8 @@ pub fn merge<S: Source>(
   if 0 < table.capacity() - table.size < outline.frame_count {
     merging.store_time_first(edit table, edit ledger, translate)
   } else {
-    proof turn_takes_all(merging.handles, nodes.size)
-    merging.take_turn(:all, edit table, edit ledger, translate)
+    proof pass_takes_all(merging.handles, nodes.size)
+    merging.run_pass(:all, edit table, edit ledger, translate)
   }
 
   proof total_is_rounded_once(nodes, rate)
@@ -215,11 +217,11 @@ fn Merge.store_time_first(
   claim every node in 1..nodes.size { @is_done(node) }
   claim every node in 1..nodes.size { @stored[node].frame == translate(nodes[node].frame) }
 
-  mark_frames_with_time(edit @handles, @source)
-  proof marks_are_ignored(old self, self, table, ledger)
+  find_frames_with_time(edit @handles, @source)
+  proof notes_are_ignored(old self, self, table, ledger)
   proof node_list.callers_have_time(nodes)
-  proof turn_takes_group(:marked, @handles, nodes, nodes.size)
-  @take_turn(:marked, edit table, edit ledger, translate)
+  proof pass_takes_group(:with_time, @handles, nodes, nodes.size)
+  @run_pass(:with_time, edit table, edit ledger, translate)
 
   proof done_nodes_are_placed(self, table)
   prove every node in 1..nodes.size {
@@ -227,13 +229,13 @@ fn Merge.store_time_first(
       and (@handles[node] != unplaced) == has_time(nodes, node)
   }
 
-  proof turn_takes_group(:rest, @handles, nodes, nodes.size)
-  @take_turn(:rest, edit table, edit ledger, translate)
+  proof pass_takes_group(:without_time, @handles, nodes, nodes.size)
+  @run_pass(:without_time, edit table, edit ledger, translate)
 }
 
 // Leaves something other than unplaced in the entries of just the nodes that have time. A merge
-// has no other space, so meanwhile each entry has its node's caller, and is marked if it has time.
-fn mark_frames_with_time<S: Source>(edit entries: [Handle], source: S) {
+// has no other space, so meanwhile each entry has a note on its node.
+fn find_frames_with_time<S: Source>(edit entries: [Handle], source: S) {
   spec nodes = source.nodes()
   proved require source.is_before(root + 1) and are_in_order(nodes)
   proved require entries.size == nodes.size and 1 <= nodes.size <= max_capacity + 1
@@ -242,75 +244,87 @@ fn mark_frames_with_time<S: Source>(edit entries: [Handle], source: S) {
 
   var reader = copy source
   for node in root + 1..u32(entries.size) {
-    invariant are_marked_from(entries[..node], nodes, nodes.size)
+    invariant are_noted_from(entries[..node], nodes, nodes.size)
 
     NodeData { caller, times, .. } = reader.read_node(node)
-    entries[node] = if times == no_times { Handle.whole(caller) } else { Handle.shortened(caller) }
+    entries[node] = note_of(caller, has_any_time: times != no_times)
   }
 
-  // Callees come after their callers, so a node's mark is settled before it's passed on.
+  // Callees come after their callers, so a node's note is settled before its caller needs it.
   for node in reverse 1..entries.size {
-    invariant are_marked_from(entries[..node], nodes, node)
+    invariant are_noted_from(entries[..node], nodes, node)
     invariant every done in node..entries.size {
       (entries[done] != unplaced) == has_time(nodes, done)
     }
 
-    caller = entries[node].node()
-    if not entries[node].is_shortened() {
+    caller = noted_caller(entries[node])
+    if not notes_time(entries[node]) {
       entries[node] = unplaced
     } else if caller != root {
-      entries[caller] = Handle.shortened(entries[caller].node())
+      entries[caller] = note_of(noted_caller(entries[caller]), has_any_time: true)
     }
   }
 }
 
-// Only one turn takes each node, so each frame is translated once. Every turn converts all of the
+// A node's caller, and whether the node has time. It only borrows a handle's bits, and stands for
+// no stack. One that notes time is never equal to unplaced.
+type Note = Handle
+
+inline fn note_of(caller: Node, has_any_time: Bool) -> Note {
+  if has_any_time { Handle.shortened(caller) } else { Handle.whole(caller) }
+}
+
+inline fn noted_caller(note: Note) -> Node { note.node() }
+
+inline fn notes_time(note: Note) -> Bool { note.is_shortened() }
+
+// Only one pass takes each node, so each frame is translated once. Every pass converts all of the
 // times, since each one's rounding depends on those before it.
-simd fn Merge.take_turn(
+simd fn Merge.run_pass(
   edit self,
-  turn: Turn,
+  pass: Pass,
   edit table: FrameTable,
   edit ledger: Ledger,
   translate: fn(Frame) -> Frame,
 ) {
   spec nodes = (old @source).nodes()
-  proved require @follows_plan(table, ledger) and @reads_as_planned() and @is_ready_for(turn)
+  proved require @follows_plan(table, ledger) and @reads_as_planned() and @is_ready_for(pass)
   claim @follows_plan(table, ledger) and table.extends(old table)
-  claim @has_taken(old self, turn, @handles.size)
+  claim @has_taken(old self, pass, @handles.size)
   claim every node in 1..nodes.size {
-    if turn.takes((old self).handles, node) { @stored[node].frame == translate(nodes[node].frame) }
+    if pass.takes((old self).handles, node) { @stored[node].frame == translate(nodes[node].frame) }
   }
 
   var reader = copy @source, converter = copy @converter, first = 1
   var buffer = [NodeData { caller: root, frame: 0, times: no_times }; batch_size]
   while first < @handles.size {
-    // The reader and the converter are at first, and the turn has stored its nodes before that.
+    // The reader and the converter are at first, and the pass has stored its nodes before that.
     invariant 1 <= first <= nodes.size and reader.nodes() == nodes and reader.is_before(first)
     invariant converter.rate == @converter.rate
     invariant not converter.changes_times() or is_converted_before(converter, nodes, first)
     invariant @follows_plan(table, ledger) and table.extends(old table)
-    invariant @has_taken(old self, turn, first)
+    invariant @has_taken(old self, pass, first)
     invariant every node in 1..first {
-      if turn.takes((old self).handles, node) {
+      if pass.takes((old self).handles, node) {
         @stored[node].frame == translate(nodes[node].frame)
       }
     }
 
     edit batch = buffer[..min(batch_size, @handles.size - first)]
-    @read_batch(turn, table, edit reader, translate, first, edit batch)
+    @read_batch(pass, table, edit reader, translate, first, edit batch)
     proof times_are_unchanged(nodes, @converter.rate)
     if converter.changes_times() {
       convert_batch(edit converter, edit batch, proof_only(nodes), proof_only(first))
     }
 
-    @store_batch(turn, edit table, edit ledger, first, batch, proof_only(old self))
+    @store_batch(pass, edit table, edit ledger, first, batch, proof_only(old self))
     first += batch.size
   }
 }
 
 inline fn Merge.read_batch(
   self,
-  turn: Turn,
+  pass: Pass,
   table: FrameTable,
   edit reader: S,
   translate: fn(Frame) -> Frame,
@@ -326,13 +340,13 @@ inline fn Merge.read_batch(
   }
 
   claim every at, node in batch {
-    if turn.takes(@handles, first + at) { node.frame == translate(nodes[first + at].frame) }
+    if pass.takes(@handles, first + at) { node.frame == translate(nodes[first + at].frame) }
   }
 
   for at in 0..batch.size {
     edit node = batch[at]
     node = reader.read_node(u32(first + at))
-    if not turn.takes(@handles, first + at) { continue }
+    if not pass.takes(@handles, first + at) { continue }
     node.frame = translate(node.frame)
 
     // The searches whose callers are known start now, so that their cache misses overlap.
@@ -371,7 +385,7 @@ fn convert_batch(
 
 inline fn Merge.store_batch(
   edit self,
-  turn: Turn,
+  pass: Pass,
   edit table: FrameTable,
   edit ledger: Ledger,
   first: Int,
@@ -379,22 +393,22 @@ inline fn Merge.store_batch(
   start: ProofOnly<Merge<S>>,
 ) {
   proved require @follows_plan(table, ledger) and 1 <= first <= @handles.size - batch.size
-  proved require start.is_ready_for(turn) and @has_taken(start, turn, first)
+  proved require start.is_ready_for(pass) and @has_taken(start, pass, first)
   proved require every at, node in batch {
     node.caller == @plan.nodes[first + at].caller and node.times == @plan.nodes[first + at].times
   }
 
   claim @follows_plan(table, ledger) and table.extends(old table)
-  claim @has_taken(start, turn, first + batch.size)
+  claim @has_taken(start, pass, first + batch.size)
   claim every node in 0..first { @stored[node] == (old @stored)[node] }
   claim every node in first..first + batch.size {
-    if turn.takes(start.handles, node) { @stored[node] == batch[node - first] }
+    if pass.takes(start.handles, node) { @stored[node] == batch[node - first] }
   }
 
   for at, node in batch {
-    invariant @has_taken(start, turn, first + at)
+    invariant @has_taken(start, pass, first + at)
 
-    if turn.takes(@handles, first + at) { @store(edit table, edit ledger, first + at, node) }
+    if pass.takes(@handles, first + at) { @store(edit table, edit ledger, first + at, node) }
   }
 }
 

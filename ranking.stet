@@ -95,7 +95,7 @@ pub fn hold(edit ranks: [Scratch], table: FrameTable, held: [Handle]) -> Int {
   var count = 0
   for at, handle in held {
     invariant count == frames_above(ranks, held_rank - 1)
-    invariant every earlier in held[..at] { is_marked(ranks, earlier.node()) }
+    invariant every earlier in held[..at] { has_held_rank(ranks, earlier.node()) }
 
     // Stopping at a frame that's already held means that none is climbed past twice.
     var node = handle.node()
@@ -103,8 +103,8 @@ pub fn hold(edit ranks: [Scratch], table: FrameTable, held: [Handle]) -> Int {
       invariant node <= table.size and is_held(table, held, node)
       invariant count == frames_above(ranks, held_rank - 1)
       invariant are_partly_held(ranks, old ranks, table, held, node)
-      invariant every earlier in held[..at] { is_marked(ranks, earlier.node()) }
-      invariant node == handle.node() or is_marked(ranks, handle.node())
+      invariant every earlier in held[..at] { has_held_rank(ranks, earlier.node()) }
+      invariant node == handle.node() or has_held_rank(ranks, handle.node())
       decreases node
 
       spec before = ranks
@@ -120,11 +120,13 @@ pub fn hold(edit ranks: [Scratch], table: FrameTable, held: [Handle]) -> Int {
     }
   }
 
-  prove every node in 1..ranks.size { is_held(table, held, node) == is_marked(ranks, node) } by {
+  prove every node in 1..ranks.size {
+    is_held(table, held, node) == has_held_rank(ranks, node)
+  } by {
     prove every handle in held {
-      if table.stacks[node].is_prefix_of(table.stacks[handle.node()]) { is_marked(ranks, node) }
+      if table.stacks[node].is_prefix_of(table.stacks[handle.node()]) { has_held_rank(ranks, node) }
     } by {
-      prefix_is_marked(ranks, old ranks, table, held, node, handle.node())
+      prefix_has_held_rank(ranks, old ranks, table, held, node, handle.node())
     }
   }
 

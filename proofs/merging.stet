@@ -56,33 +56,33 @@ spec fn only_root_of(nodes: [NodeData]) -> [NodeData] {
     .map(at => if at == root { nodes[at] } else { NodeData { ..nodes[at], times: no_times } })
 }
 
-// Whether a turn takes no node that's done, and none whose caller wouldn't be done first.
-spec fn Merge.is_ready_for(self, turn: Turn) -> Bool {
+// Whether a pass takes no node that's done, and none whose caller wouldn't be done first.
+spec fn Merge.is_ready_for(self, pass: Pass) -> Bool {
   @handles.size == @stored.size and are_in_order(@stored) and every node in 1..@stored.size {
     caller = @stored[node].caller
-    if turn.takes(@handles, node) {
-      not @is_done(node) and (@is_done(caller) or turn.takes(@handles, caller))
+    if pass.takes(@handles, node) {
+      not @is_done(node) and (@is_done(caller) or pass.takes(@handles, caller))
     }
   }
 }
 
-spec fn Turn.taken(self, entries: [Handle], end: Int) -> [Int] {
+spec fn Pass.taken(self, entries: [Handle], end: Int) -> [Int] {
   if not 1 < end <= entries.size { return [] }
   earlier = @taken(entries, end - 1)
-  if self == :all or (entries[end - 1] == unplaced) == (self == :rest) {
+  if self == :all or (entries[end - 1] == unplaced) == (self == :without_time) {
     earlier + [end - 1]
   } else {
     earlier
   }
 }
 
-// Whether a turn has done its nodes before this next one, and has changed no others.
-spec fn Merge.has_taken(self, start: Merge<S>, turn: Turn, next: Int) -> Bool {
+// Whether a pass has done its nodes before this next one, and has changed no others.
+spec fn Merge.has_taken(self, start: Merge<S>, pass: Pass, next: Int) -> Bool {
   1 <= next <= @handles.size
     and @handles.size == start.handles.size == @stored.size == start.stored.size
-    and @order == start.order + turn.taken(start.handles, next)
+    and @order == start.order + pass.taken(start.handles, next)
     and every node in 0..@handles.size {
-      if 1 <= node < next and turn.takes(start.handles, node) {
+      if 1 <= node < next and pass.takes(start.handles, node) {
         @is_done(node)
       } else {
         @is_done(node) == start.is_done(node)
@@ -100,11 +100,11 @@ spec fn Merge.adds_to(self, earlier: Merge<S>, number: Int, node: NodeData) -> B
     and @order == earlier.order + [number]
 }
 
-// Whether each entry has its node's caller, and is marked if the node has time from first on.
-spec fn are_marked_from(entries: [Handle], nodes: [NodeData], first: Int) -> Bool {
+// Whether each entry notes its node's caller, and whether the node has time from first on.
+spec fn are_noted_from(entries: [Note], nodes: [NodeData], first: Int) -> Bool {
   entries.size <= nodes.size and every node in 1..entries.size {
-    entries[node].node() == nodes[node].caller
-      and entries[node].is_shortened() == has_time_from(nodes, node, first)
+    noted_caller(entries[node]) == nodes[node].caller
+      and notes_time(entries[node]) == has_time_from(nodes, node, first)
   }
 }
 
@@ -212,7 +212,7 @@ proof fn root_is_charged(handles: [Handle], nodes: [NodeData]) {
   }
 }
 
-proof fn marks_are_ignored<S: Source>(
+proof fn notes_are_ignored<S: Source>(
   earlier: Merge<S>,
   later: Merge<S>,
   table: FrameTable,
@@ -238,19 +238,19 @@ proof fn marks_are_ignored<S: Source>(
   }
 }
 
-proof fn turn_takes_all(entries: [Handle], end: Int) {
+proof fn pass_takes_all(entries: [Handle], end: Int) {
   require 1 <= end <= entries.size
-  claim Turn.all.taken(entries, end) == range_list(1, end)
+  claim Pass.all.taken(entries, end) == range_list(1, end)
 
-  if end > 1 { turn_takes_all(entries, end - 1) }
+  if end > 1 { pass_takes_all(entries, end - 1) }
 }
 
-proof fn turn_takes_group(turn: Turn, entries: [Handle], nodes: [NodeData], end: Int) {
-  require turn != :all and 1 <= end <= entries.size
+proof fn pass_takes_group(pass: Pass, entries: [Handle], nodes: [NodeData], end: Int) {
+  require pass != :all and 1 <= end <= entries.size
   require every node in 1..end { (entries[node] != unplaced) == has_time(nodes, node) }
-  claim turn.taken(entries, end) == group_of(nodes, turn == :marked, end)
+  claim pass.taken(entries, end) == group_of(nodes, pass == :with_time, end)
 
-  if end > 1 { turn_takes_group(turn, entries, nodes, end - 1) }
+  if end > 1 { pass_takes_group(pass, entries, nodes, end - 1) }
 }
 
 proof fn done_nodes_are_placed<S: Source>(merging: Merge<S>, table: FrameTable) {
@@ -406,7 +406,7 @@ proof fn offered_stacks_are_stored(
   }
 }
 
-proof fn turns_follow(
+proof fn passes_follow(
   stacks: [List<Frame>],
   capacity: Int,
   nodes: [NodeData],
@@ -417,7 +417,7 @@ proof fn turns_follow(
     == stacks_after(stacks_after(stacks, capacity, nodes, first), capacity, nodes, rest)
 
   if rest.size > 0 {
-    turns_follow(stacks, capacity, nodes, first, rest[..rest.size - 1])
+    passes_follow(stacks, capacity, nodes, first, rest[..rest.size - 1])
   }
 }
 
@@ -445,7 +445,7 @@ pub proof fn room_goes_to_time(
     first = group_of(nodes, true, nodes.size)
     rest = group_of(nodes, false, nodes.size)
     halfway = stacks_after(stacks, capacity, merged, first)
-    turns_follow(stacks, capacity, merged, first, rest)
+    passes_follow(stacks, capacity, merged, first, rest)
     offered_stacks_are_stored(stacks, capacity, merged, first)
     offered_stacks_are_stored(halfway, capacity, merged, rest)
   } else {

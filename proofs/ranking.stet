@@ -118,11 +118,11 @@ pub proof fn caller_ranks_as_high(table: FrameTable, ledger: Ledger, held: [Hand
   claim if is_held(table, held, node) { is_held(table, held, caller) }
 }
 
-spec fn is_marked(ranks: [Scratch], node: Int) -> Bool {
+spec fn has_held_rank(ranks: [Scratch], node: Int) -> Bool {
   node == root or (0 < node < ranks.size and ranks[node].get() == held_rank)
 }
 
-// Whether only held frames have been marked, and each one's caller has too, unless it's the next.
+// Whether only held frames have the held rank, and each one's caller has too, unless it's the next.
 spec fn are_partly_held(
   ranks: [Scratch],
   weights: [Scratch],
@@ -133,14 +133,14 @@ spec fn are_partly_held(
   ranks.size == weights.size == table.size + 1 and every node in 1..ranks.size {
     caller = table.callers()[node]
     if ranks[node].get() == held_rank {
-      is_held(table, held, node) and (caller == next or is_marked(ranks, caller))
+      is_held(table, held, node) and (caller == next or has_held_rank(ranks, caller))
     } else {
       ranks[node].get() == weights[node].get()
     }
   }
 }
 
-proof fn prefix_is_marked(
+proof fn prefix_has_held_rank(
   ranks: [Scratch],
   weights: [Scratch],
   table: FrameTable,
@@ -148,12 +148,12 @@ proof fn prefix_is_marked(
   prefix: Int,
   node: Int,
 ) {
-  require are_partly_held(ranks, weights, table, held, root) and is_marked(ranks, node)
+  require are_partly_held(ranks, weights, table, held, root) and has_held_rank(ranks, node)
   require 0 <= prefix <= table.size and table.stacks[prefix].is_prefix_of(table.stacks[node])
-  claim is_marked(ranks, prefix)
+  claim has_held_rank(ranks, prefix)
   decreases node
 
   if node != root and node != prefix {
-    prefix_is_marked(ranks, weights, table, held, prefix, table.callers()[node])
+    prefix_has_held_rank(ranks, weights, table, held, prefix, table.callers()[node])
   }
 }
