@@ -31,7 +31,11 @@ pub spec fn at_rate(nodes: [NodeData], rate: Rate) -> [NodeData] {
 
   range_list(0, nodes.size).map(node => NodeData {
     ..nodes[node],
-    times: rate.times_from(total_of(nodes[node..]), our_rest(nodes, rate, node), nodes[node].times),
+    times: rate.drawn_times(
+      total_of(nodes[node..]),
+      our_rest(nodes, rate, node),
+      nodes[node].times,
+    ),
   })
 }
 
@@ -39,7 +43,7 @@ pub spec fn at_rate(nodes: [NodeData], rate: Rate) -> [NodeData] {
 pub spec fn our_rest(nodes: [NodeData], rate: Rate, node: Int) -> Int {
   if not 0 < node <= nodes.size { return rate.nearest(total_of(nodes)) }
   before = our_rest(nodes, rate, node - 1)
-  times = rate.times_from(total_of(nodes[node - 1..]), before, nodes[node - 1].times)
+  times = rate.drawn_times(total_of(nodes[node - 1..]), before, nodes[node - 1].times)
   before - times.whole - times.shortened
 }
 
@@ -189,7 +193,7 @@ fn Merge.begin(
   proof total_is_rounded_once(nodes, start.rate)
   proof rest_falls(nodes, root)
   var converter = start
-  root_times = converter.convert(outline.root_times)
+  root_times = converter.draw_times(outline.root_times)
   prove root_times == plan.nodes[root].times and are_in_order(plan.nodes)
   merging = Merge {
     source,
@@ -279,7 +283,7 @@ inline fn noted_caller(note: Note) -> Node { note.node() }
 inline fn notes_time(note: Note) -> Bool { note.is_shortened() }
 
 // Only one pass takes each node, so each frame is translated once. Every pass converts all of the
-// times, since each one's rounding depends on those before it.
+// times, since each one's draw depends on those before it.
 simd fn Merge.run_pass(
   edit self,
   pass: Pass,
@@ -379,7 +383,7 @@ fn convert_batch(
         == if place < at { NodeData { ..was, times: converted[first + place].times } } else { was }
     }
 
-    batch[at].times = converter.convert(batch[at].times)
+    batch[at].times = converter.draw_times(batch[at].times)
   }
 }
 

@@ -27,12 +27,13 @@ pub spec fn Rate.is_near(self, time: Int, converted: Int) -> Bool {
   (converted - 1) * @theirs < time * @ours < (converted + 1) * @theirs
 }
 
-fn Rate.convert(self, time: Time) -> Time fails TimeOverflow {
+// Converts a run's total, which is the only time that goes to the nearest unit.
+fn Rate.round_total(self, total: Time) -> Time fails TimeOverflow {
   claim never panics
-  claim fails == (@nearest(time) > Int.max_value())
-  claim if succeeds { result == @nearest(time) }
+  claim fails == (@nearest(total) > Int.max_value())
+  claim if succeeds { result == @nearest(total) }
 
-  time.mul_div(@ours, @theirs, :half_up) else fail TimeOverflow {}
+  total.mul_div(@ours, @theirs, :half_up) else fail TimeOverflow {}
 }
 
 // Converts the next time of a run, given the rest of the run in both units, which includes that
@@ -41,7 +42,7 @@ fn Rate.convert(self, time: Time) -> Time fails TimeOverflow {
 // Within that limit a draw decides, so that no place in a pattern is favored. Its odds make up for
 // the lag, and over many draws a time that's 0.3 past a whole number goes up 3 times in 10. This is
 // Chromy's sequential rounding.
-inline fn Rate.round(self, their_rest: Time, our_rest: Time, time: Time) -> Time {
+inline fn Rate.draw_time(self, their_rest: Time, our_rest: Time, time: Time) -> Time {
   proved require time <= their_rest and @is_near(their_rest, our_rest)
   claim never panics
   claim @is_near(time, result) and @is_near(their_rest - time, our_rest - result)
@@ -65,23 +66,27 @@ inline fn scramble(key: u64) -> u32 {
   u32(bits >> 32)
 }
 
-// The same as round, for any numbers. It only leaves a time as it is in a run whose total doesn't
-// fit.
-internal spec fn Rate.rounded(self, their_rest: Int, our_rest: Int, time: Time) -> Time {
+// The same as draw_time, for any numbers. It only leaves a time as it is in a run whose total
+// doesn't fit.
+internal spec fn Rate.drawn_time(self, their_rest: Int, our_rest: Int, time: Time) -> Time {
   opaque
 
   fits = time <= their_rest <= Int.max_value() and 0 <= our_rest <= Int.max_value()
-  if fits and @is_near(their_rest, our_rest) { @round(their_rest, our_rest, time) } else { time }
+  if fits and @is_near(their_rest, our_rest) {
+    @draw_time(their_rest, our_rest, time)
+  } else {
+    time
+  }
 }
 
-internal spec fn Rate.times_from(
+internal spec fn Rate.drawn_times(
   self,
   their_rest: Int,
   our_rest: Int,
   times: NodeTimes,
 ) -> NodeTimes {
-  whole = @rounded(their_rest, our_rest, times.whole)
-  shortened = @rounded(their_rest - times.whole, our_rest - whole, times.shortened)
+  whole = @drawn_time(their_rest, our_rest, times.whole)
+  shortened = @drawn_time(their_rest - times.whole, our_rest - whole, times.shortened)
   NodeTimes { whole, shortened }
 }
 
@@ -101,29 +106,30 @@ pub fn Converter.new(rate: Rate, total: Time) -> Converter fails TimeOverflow {
     result.rate == rate and result.their_rest == total and result.our_rest == rate.nearest(total)
   }
 
-  Converter { rate, their_rest: total, our_rest: rate.convert(total) }
+  Converter { rate, their_rest: total, our_rest: rate.round_total(total) }
 }
 
 pub fn Converter.changes_times(self) -> Bool { @rate.ours != @rate.theirs }
 
-pub inline fn Converter.convert(edit self, times: NodeTimes) -> NodeTimes {
+// Converts the next node's times, with its whole time first.
+pub inline fn Converter.draw_times(edit self, times: NodeTimes) -> NodeTimes {
   proved require times.whole + times.shortened <= @their_rest
   claim never panics
-  claim result == @rate.times_from(old @their_rest, old @our_rest, times) and @rate == old @rate
+  claim result == @rate.drawn_times(old @their_rest, old @our_rest, times) and @rate == old @rate
   claim @their_rest == old @their_rest - times.whole - times.shortened
   claim @our_rest == old @our_rest - result.whole - result.shortened
 
-  whole = @convert_time(times.whole)
-  NodeTimes { whole, shortened: @convert_time(times.shortened) }
+  whole = @draw_next(times.whole)
+  NodeTimes { whole, shortened: @draw_next(times.shortened) }
 }
 
-inline fn Converter.convert_time(edit self, time: Time) -> Time {
+inline fn Converter.draw_next(edit self, time: Time) -> Time {
   proved require time <= @their_rest
   claim never panics
-  claim result == @rate.rounded(old @their_rest, old @our_rest, time) and @rate == old @rate
+  claim result == @rate.drawn_time(old @their_rest, old @our_rest, time) and @rate == old @rate
   claim @their_rest == old @their_rest - time and @our_rest == old @our_rest - result
 
-  converted = @rate.round(@their_rest, @our_rest, time)
+  converted = @rate.draw_time(@their_rest, @our_rest, time)
   @their_rest -= time
   @our_rest -= converted
   converted

@@ -1,4 +1,4 @@
-// Why each time stays near its exact value, and equal rates round alike.
+// Why each time stays near its exact value, and equal rates give the same times.
 
 part of rate
 
@@ -11,7 +11,7 @@ pub proof fn times_are_near(rate: Rate, their_rest: Int, our_rest: Int, times: N
   require times.whole + times.shortened <= their_rest <= Int.max_value()
   require our_rest <= Int.max_value() and rate.is_near(their_rest, our_rest)
 
-  spec converted = rate.times_from(their_rest, our_rest, times)
+  spec converted = rate.drawn_times(their_rest, our_rest, times)
   claim rate.is_near(times.whole, converted.whole)
   claim rate.is_near(times.shortened, converted.shortened)
   claim rate.is_near(
@@ -21,7 +21,7 @@ pub proof fn times_are_near(rate: Rate, their_rest: Int, our_rest: Int, times: N
 }
 
 pub proof fn times_are_kept(rate: Rate, their_rest: Int, our_rest: Int, times: NodeTimes) {
-  claim if rate.ours == rate.theirs { rate.times_from(their_rest, our_rest, times) == times }
+  claim if rate.ours == rate.theirs { rate.drawn_times(their_rest, our_rest, times) == times }
 }
 
 pub proof fn equal_rates_round_alike(first: Rate, second: Rate, time: Int) {
@@ -41,10 +41,10 @@ pub proof fn equal_rates_draw_alike(
   times: NodeTimes,
 ) {
   require first.ours * second.theirs == second.ours * first.theirs
-  claim first.times_from(their_rest, our_rest, times)
-    == second.times_from(their_rest, our_rest, times)
+  claim first.drawn_times(their_rest, our_rest, times)
+    == second.drawn_times(their_rest, our_rest, times)
 
-  whole = first.rounded(their_rest, our_rest, times.whole)
+  whole = first.drawn_time(their_rest, our_rest, times.whole)
   equal_rates_step_alike(first, second, their_rest, our_rest, times.whole)
   equal_rates_step_alike(first, second, their_rest - times.whole, our_rest - whole, times.shortened)
 }
@@ -57,7 +57,8 @@ proof fn equal_rates_step_alike(
   time: Time,
 ) {
   require first.ours * second.theirs == second.ours * first.theirs
-  claim first.rounded(their_rest, our_rest, time) == second.rounded(their_rest, our_rest, time)
+  claim first.drawn_time(their_rest, our_rest, time)
+    == second.drawn_time(their_rest, our_rest, time)
 
   fits = 0 < time <= their_rest <= Int.max_value() and 0 <= our_rest <= Int.max_value()
   if fits and first.is_near(their_rest, our_rest) {
@@ -115,12 +116,12 @@ proof fn draw_compares(
       and ours == (below - our_rest) * (1 << 32) + draw * (1 + our_rest)
   }
 
-  claim rate.rounded(their_rest, our_rest, time) == below + Int(rate.excess(theirs, ours) > 0)
+  claim rate.drawn_time(their_rest, our_rest, time) == below + Int(rate.excess(theirs, ours) > 0)
 
   lag = -rate.excess(their_rest, our_rest)
   size = rate.theirs - max(lag, -lag)
   odds = rate.excess(time, below) + min(lag, 0)
   prove rate.excess(theirs, ours) == odds * (1 << 32) - draw * size
-  prove rate.rounded(their_rest, our_rest, time)
+  prove rate.drawn_time(their_rest, our_rest, time)
     == below + Int(hashing.position(u32(draw), size) < odds)
 }
