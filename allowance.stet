@@ -32,9 +32,10 @@ AllowanceTooSmall is Shown {
 // The depot's own record, and the rounding of its shortest lists.
 const overhead_bytes = 1024
 
-// What a frame costs. It decides a depot's capacity, and so which samples are shortened, so it
-// stays the same when a part gets smaller. The difference is spare.
-const bytes_per_node = 48
+// How many bytes of the allowance a node is counted as. It's more than the table, the ledger and
+// the walk take for one, and the difference is spare. It decides a depot's capacity, and so which
+// samples are shortened, so it stays the same when a part gets smaller.
+const budget_per_node = 48
 
 // More rows than this wouldn't stay in the processor's cache, and a cold row saves no time.
 const max_useful_rows = 1024
@@ -43,9 +44,9 @@ pub data SpareUse { thread_rows: ThreadCount, index_bytes: Size }
 
 // Spends the spare bytes on remembering more threads, and gives what's left to the table's index.
 pub fn spend_spare(capacity: Capacity, options: Options) -> SpareUse {
-  used = (capacity + 1) * (frame_table.bytes_per_node + ledger.bytes_per_node)
+  used = (capacity + 1) * (frame_table.table_bytes_per_node + ledger.ledger_bytes_per_node)
     + tree_walk.bytes_needed(capacity)
-  spare = (capacity + 1) * bytes_per_node - used
+  spare = (capacity + 1) * budget_per_node - used
   row_bytes = threads.bytes_needed(1, options.remembered_depth)
   more_rows = min(spare / row_bytes, max(max_useful_rows - options.threads, 0))
   SpareUse { thread_rows: options.threads + more_rows, index_bytes: spare - more_rows * row_bytes }
@@ -60,7 +61,7 @@ pub fn function_capacity(capacity: Capacity, options: Options) -> Capacity {
 pub fn bytes_needed(capacity: Capacity, options: Options) -> Int {
   thread_bytes = threads.bytes_needed(options.threads, options.remembered_depth)
   function_bytes = function_capacity(capacity, options) * report.bytes_per_function
-  overhead_bytes + thread_bytes + function_bytes + (capacity + 1) * bytes_per_node
+  overhead_bytes + thread_bytes + function_bytes + (capacity + 1) * budget_per_node
 }
 
 // Returns the most frames that fit in an allowance.
@@ -74,8 +75,8 @@ pub fn capacity_within(allowance: Size, options: Options) -> Capacity fails Allo
 
   // Each frame also pays for a function, until max_functions of those are paid for.
   spare = allowance - needed
-  below_limit = spare / (bytes_per_node + report.bytes_per_function)
-  past_limit = (spare - options.max_functions * report.bytes_per_function) / bytes_per_node
+  below_limit = spare / (budget_per_node + report.bytes_per_function)
+  past_limit = (spare - options.max_functions * report.bytes_per_function) / budget_per_node
   min(max(below_limit, past_limit), max_capacity)
 }
 

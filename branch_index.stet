@@ -16,7 +16,8 @@ import ./handle { Frame, Node }
 import ./hashing
 
 const bucket_slots = 16
-pub const bytes_per_bucket = 4 * bucket_slots
+const bytes_per_slot = 4
+pub const bytes_per_bucket = bucket_slots * bytes_per_slot
 
 // The buckets are never over three quarters full, so probes are short and always reach an empty
 // slot.

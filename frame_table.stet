@@ -19,9 +19,12 @@ type Entry { frame: Frame = 0, caller: Node = root, tally: u32 = 0 }
 
 const entries_per_line = 4
 
-// An entry, and enough of the index for every node to be a branch.
+const bytes_per_entry = 16
+
+// This is enough of the index for every node to be a branch.
 const index_bytes_per_node = 6
-pub const bytes_per_node = 16 + index_bytes_per_node
+
+pub const table_bytes_per_node = bytes_per_entry + index_bytes_per_node
 
 // How many branches have their buckets loading at once, while the index is rebuilt.
 const batch_size = 32

@@ -17,7 +17,9 @@ TimeOverflow is Shown {
   fn text(self) -> Text { "the depot's total time would be over 2^63 - 1" }
 }
 
-pub const bytes_per_node = 4 + 8
+const bytes_per_carry = 4
+const bytes_per_shortened_time = 8
+pub const ledger_bytes_per_node = bytes_per_carry + bytes_per_shortened_time
 
 // A tally has the low 31 bits of its node's whole time, and a flag in its top bit, which is set if
 // the lists have more for that node.

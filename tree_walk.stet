@@ -28,7 +28,12 @@ pub type TreeWalk {
 
 fn group_count(last: Int) -> Int { last / callers_per_group + 1 }
 
-pub fn bytes_needed(capacity: Capacity) -> Int { 8 * (capacity + 1) + 4 * group_count(capacity) }
+const bytes_per_branch = 8
+const bytes_per_start = 4
+
+pub fn bytes_needed(capacity: Capacity) -> Int {
+  (capacity + 1) * bytes_per_branch + group_count(capacity) * bytes_per_start
+}
 
 pub fn TreeWalk.new(capacity: Capacity) -> TreeWalk {
   TreeWalk {
