@@ -1,12 +1,14 @@
 // The rules that take several calls to state. Each is a function that makes those calls, and is
-// only here for its proof.
+// only here for its proof. The lemmas that they use are in proofs/.
+
+part proofs/proved
 
 import ./call_stack_depot {
   Depot, Frame, FrameLimit, Function, FunctionTime, Handle, HandleMap, Rate, ThreadId, Time,
 }
 import ./handle_map
 import ./merging { are_translated, at_rate, storing_order, times_are_unchanged }
-import ./node_list
+import ./node_list { stack_in }
 import ./rate { nearest_is_within_half, one_for_one }
 import ./report { inclusive_time, is_report_of }
 
@@ -101,12 +103,7 @@ pub fn report_rows(edit depot: Depot, function_of: fn(Frame) -> Function) -> Lis
   claim depot.has_same_samples(old depot)
 
   rows = copy depot.report(function_of)
-  prove every row in rows {
-    row.shortened <= row.own <= row.inclusive <= depot.total_time()
-  } by {
-    call_stack_depot.times_are_within_total(depot, function_of, row.function)
-  }
-
+  proof rows_are_within_total(depot, function_of, rows)
   rows
 }
 
@@ -188,18 +185,6 @@ pub fn merge_either_way(
   proof times_are_unchanged(other.nodes(), one_for_one)
   proof given_time_is_mapped(map, other)
   map
-}
-
-proof fn given_time_is_mapped(map: HandleMap, other: Depot) {
-  require map.handles.size == map.nodes.size == other.size() + 1
-  require every node, merged in map.nodes { merged.times == other.nodes()[node].times }
-  claim every ours: Handle { map.time_given_to(ours) == time_mapped_to(ours, map, other) } by {
-    sum_same(
-      range_list(0, other.size() + 1),
-      node => handle_map.time_given_by(map.handles, map.nodes, node, ours),
-      node => node_time_mapped_to(ours, map, other, node),
-    )
-  }
 }
 
 spec fn time_mapped_to(ours: Handle, map: HandleMap, other: Depot) -> Int {
@@ -313,29 +298,8 @@ pub fn merge_twice(
   var first = copy depot, second = copy depot
   first_map = merge_at_rate(edit first, other, translate, rates.0, are_saved.0)
   second_map = merge_at_rate(edit second, other, translate, rates.1, are_saved.1)
-  prove every node in 0..=other.size() {
-    node_list.stack_in(first_map.nodes, node) == node_list.stack_in(second_map.nodes, node)
-  } by {
-    call_stack_depot.stack_is_translated(other, first_map.nodes, translate, rates.0, u32(node))
-    call_stack_depot.stack_is_translated(other, second_map.nodes, translate, rates.1, u32(node))
-  }
-
-  proof merging.same_stacks_are_stored(
-    depot.stacks(),
-    depot.capacity(),
-    first_map.nodes,
-    second_map.nodes,
-    first_map.order,
-  )
-  prove first_map.handles == second_map.handles
-  prove if rates.0.ours * rates.1.theirs == rates.1.ours * rates.0.theirs {
-    every ours: Handle {
-      first_map.time_given_to(ours) == second_map.time_given_to(ours)
-    }
-  } by {
-    merging.equal_rates_convert_alike(other.nodes(), rates.0, rates.1)
-  }
-
+  proof merges_store_alike(depot, other, translate, rates, first, first_map, second, second_map)
+  proof merges_give_time_alike(other, translate, rates, first_map, second_map)
   (Merged { depot: first, map: first_map }, Merged { depot: second, map: second_map })
 }
 
@@ -387,25 +351,7 @@ pub fn merge_and_leave_out(
   }
 
   map = merge_at_rate(edit depot, other, translate, rate, is_saved)
-  prove every node in 0..=other.size() {
-    node_list.has_time(other.nodes(), node) == (other.weight_of(Handle.whole(u32(node))) > 0)
-      and node_list.stack_in(map.nodes, node) == other.stacks()[node].map(frame => translate(frame))
-  } by {
-    call_stack_depot.weight_is_time(other, u32(node))
-    call_stack_depot.stack_is_translated(other, map.nodes, translate, rate, u32(node))
-  }
-
-  prove if map.get(theirs) is some(ours) and ours.is_shortened() {
-    theirs.node() >= 1 and not depot.stacks().has(node_list.stack_in(map.nodes, theirs.node()))
-  }
-
-  proof merging.room_goes_to_time(
-    (old depot).stacks(),
-    depot.capacity(),
-    other.nodes(),
-    map.nodes,
-    theirs.node(),
-  )
+  proof room_goes_to_weight(old depot, depot, other, theirs, translate, rate, map)
   map
 }
 
