@@ -7,9 +7,9 @@ import ./call_stack_depot {
   Depot, Frame, FrameLimit, Function, FunctionTime, Handle, HandleMap, Rate, ThreadId, Time,
 }
 import ./handle_map
-import ./merging { are_translated, at_rate, storing_order, times_are_unchanged }
+import ./merging { are_translated, at_rate, storing_order }
 import ./node_list { stack_in }
-import ./rate { nearest_is_within_half, one_for_one }
+import ./rate { nearest_is_within_half }
 import ./report { inclusive_time, is_report_of }
 
 pub data Sample { thread: ThreadId, stack: List<Frame>, time: Time }
@@ -147,71 +147,22 @@ fn reported_time(
   rows.first_where(row => row.function == function)?.inclusive else 0
 }
 
-// Merges another depot, either directly or by way of its bytes.
-pub fn merge_either_way(
-  edit depot: Depot,
-  other: Depot,
-  translate: fn(Frame) -> Frame,
-  is_saved: Bool,
-) -> HandleMap {
-  // A depot's own bytes are never unreadable, and a merge adds exactly the other's total.
-  claim fails == ((old depot).total_time() + other.total_time() > Int.max_value())
-  claim if fails { identical(depot, old depot) }
-  claim if succeeds {
-    depot.total_time() == (old depot).total_time() + other.total_time()
-  }
-
-  // Each handle gains just the time of the other's handles that the map turns into it.
-  claim if succeeds {
-    every ours: Handle {
-      depot.charged_to(ours) == (old depot).charged_to(ours) + time_mapped_to(ours, result, other)
-    }
-  }
-
-  claim if succeeds {
-    depot.is_merged(old depot, result) and are_translated(result.nodes, other.nodes(), translate)
-  }
-
-  claim if succeeds {
-    result.order == storing_order(other.nodes(), (old depot).room())
-  }
-
-  map = if is_saved {
-    depot.merge_bytes(other.to_bytes(), translate)
-  } else {
-    depot.merge(other, translate)
-  }
-
-  proof times_are_unchanged(other.nodes(), one_for_one)
-  proof given_time_is_mapped(map, other)
-  map
-}
-
-spec fn time_mapped_to(ours: Handle, map: HandleMap, other: Depot) -> Int {
-  range_list(0, other.size() + 1).sum(node => node_time_mapped_to(ours, map, other, node))
-}
-
-spec fn node_time_mapped_to(ours: Handle, map: HandleMap, other: Depot, node: Int) -> Int {
-  if not 0 <= node <= other.size() { return 0 }
-  whole = Handle.whole(u32(node))
-  shortened = Handle.shortened(u32(node))
-  (if map.get(whole) == ours { other.charged_to(whole) } else { 0 })
-    + (if map.get(shortened) == ours { other.charged_to(shortened) } else { 0 })
-}
-
-// The same, with a rate.
+// Merges another depot, either directly or by way of its bytes, and with or without a rate.
 pub fn merge_at_rate(
   edit depot: Depot,
   other: Depot,
   translate: fn(Frame) -> Frame,
-  rate: Rate,
+  given_rate: Rate?,
   is_saved: Bool,
 ) -> HandleMap {
+  spec rate = given_rate else Rate { ours: 1, theirs: 1 }
+
   // These are in our units, multiplied by the rate's second number so that they're whole.
   spec exact = other.total_time() * rate.ours
   spec room = (Int.max_value() - (old depot).total_time()) * rate.theirs
 
-  // A run is refused just if its converted time is over the limit by half a unit or more.
+  // A depot's own bytes are never unreadable, so a run is refused just if its converted time is
+  // over the limit by half a unit or more.
   claim fails == (2 * (exact - room) >= rate.theirs)
   claim if fails { identical(depot, old depot) }
 
@@ -236,11 +187,51 @@ pub fn merge_at_rate(
   }
 
   proof nearest_is_within_half(rate, other.total_time())
-  if is_saved {
-    depot.merge_bytes(other.to_bytes(), translate, rate)
-  } else {
-    depot.merge(other, translate, rate)
+  match (given_rate, is_saved) {
+    (none, false) => depot.merge(other, translate)
+    (none, true) => depot.merge_bytes(other.to_bytes(), translate)
+    (some(given), false) => depot.merge(other, translate, given)
+    (some(given), true) => depot.merge_bytes(other.to_bytes(), translate, given)
   }
+}
+
+pub fn merge_without_rate_is_exact(
+  edit depot: Depot,
+  other: Depot,
+  translate: fn(Frame) -> Frame,
+  is_saved: Bool,
+) -> HandleMap {
+  // A merge adds exactly the other's total, if that fits.
+  claim fails == ((old depot).total_time() + other.total_time() > Int.max_value())
+  claim if succeeds {
+    depot.total_time() == (old depot).total_time() + other.total_time()
+  }
+
+  // No time is changed, and each handle gains just that of the handles that the map turns into it.
+  claim if succeeds { are_translated(result.nodes, other.nodes(), translate) }
+  claim if succeeds {
+    every ours: Handle {
+      depot.charged_to(ours) == (old depot).charged_to(ours) + time_mapped_to(ours, result, other)
+    }
+  }
+
+  map = merge_at_rate(edit depot, other, translate, none, is_saved)
+  proof merging.times_are_unchanged(other.nodes(), Rate { ours: 1, theirs: 1 })
+  proof given_time_is_mapped(map, other)
+  map
+}
+
+// The time of the other's handles that a map turns into this one.
+spec fn time_mapped_to(ours: Handle, map: HandleMap, other: Depot) -> Int {
+  range_list(0, other.size() + 1).sum(node => node_time_mapped_to(ours, map, other, node))
+}
+
+spec fn node_time_mapped_to(ours: Handle, map: HandleMap, other: Depot, node: Int) -> Int {
+  if not 0 <= node <= other.size() { return 0 }
+  whole = Handle.whole(u32(node))
+  shortened = Handle.shortened(u32(node))
+  (if map.get(whole) == ours { other.charged_to(whole) } else { 0 })
+    + (if map.get(shortened) == ours { other.charged_to(shortened) } else { 0 })
 }
 
 // What a merge added for one of the other's handles.
