@@ -1,5 +1,6 @@
-// The rules that take several calls to state. Each is a function that makes those calls, and is
-// only here for its proof. The lemmas that they use are in proofs/.
+// The rules that take several calls to state. Each pub function is named for a rule, which its
+// claims give exactly. Its body makes the calls, and is only here for its proof. The lemmas that
+// those need are in proofs/.
 
 part proofs/proved
 
@@ -23,23 +24,7 @@ pub type Change =
   | report
   | new_window
 
-fn apply(edit depot: Depot, changes: [Change]) {
-  claim depot.extends(old depot)
-
-  for change in changes {
-    match change {
-      :record(sample) => _ = depot.record(sample.thread, sample.stack, sample.time) catch _ {
-        continue
-      }
-      :merge(other, rate) => _ = depot.merge(other, rate: rate) catch _ { continue }
-      :merge_bytes(bytes, rate) => _ = depot.merge_bytes(bytes, rate: rate) catch _ { continue }
-      :report => _ = depot.report().size catch _ { continue }
-      :new_window => depot.new_window()
-    }
-  }
-}
-
-pub fn record_twice(
+pub fn equal_stacks_get_equal_handles(
   edit depot: Depot,
   first: Sample,
   changes: [Change],
@@ -61,7 +46,11 @@ pub fn record_twice(
 
 pub data Expansion { handle: Handle, frames: List<Frame> }
 
-pub fn record_and_expand(edit depot: Depot, sample: Sample, changes: [Change]) -> Expansion {
+pub fn handle_expands_to_longest_prefix(
+  edit depot: Depot,
+  sample: Sample,
+  changes: [Change],
+) -> Expansion {
   // A handle expands to its stack. It's marked exactly when that's only a prefix.
   claim if succeeds { result.frames.is_prefix_of(sample.stack) }
   claim if succeeds {
@@ -89,7 +78,10 @@ pub fn record_and_expand(edit depot: Depot, sample: Sample, changes: [Change]) -
 }
 
 // Depot.report returns a place, so it can't have claims of its own.
-pub fn report_rows(edit depot: Depot, function_of: fn(Frame) -> Function) -> List<FunctionTime> {
+pub fn report_has_exact_times(
+  edit depot: Depot,
+  function_of: fn(Frame) -> Function,
+) -> List<FunctionTime> {
   claim if succeeds { is_report_of(result, depot.samples(function_of)) }
 
   // No function takes longer than the whole run, or has more time in it than in and beneath it.
@@ -109,7 +101,7 @@ pub fn report_rows(edit depot: Depot, function_of: fn(Frame) -> Function) -> Lis
 
 pub data Growth { handle: Handle, before: Time, after: Time }
 
-pub fn record_between_reports(
+pub fn recursion_counts_once(
   edit depot: Depot,
   sample: Sample,
   function: Function,
@@ -132,23 +124,8 @@ pub fn record_between_reports(
   Growth { handle, before, after: reported_time(edit depot, function, function_of) }
 }
 
-fn reported_time(
-  edit depot: Depot,
-  function: Function,
-  function_of: fn(Frame) -> Function,
-) -> Time {
-  claim if succeeds {
-    result == inclusive_time(depot.samples(function_of), function)
-  }
-
-  claim depot.has_same_samples(old depot)
-
-  rows = report_rows(edit depot, function_of)
-  rows.first_where(row => row.function == function)?.inclusive else 0
-}
-
 // Merges another depot, either directly or by way of its bytes, and with or without a rate.
-pub fn merge_at_rate(
+pub fn merge_adds_stacks_and_total(
   edit depot: Depot,
   other: Depot,
   translate: fn(Frame) -> Frame,
@@ -215,7 +192,7 @@ pub fn merge_without_rate_is_exact(
     }
   }
 
-  map = merge_at_rate(edit depot, other, translate, none, is_saved)
+  map = merge_adds_stacks_and_total(edit depot, other, translate, none, is_saved)
   proof merging.times_are_unchanged(other.nodes(), Rate { ours: 1, theirs: 1 })
   proof given_time_is_mapped(map, other)
   map
@@ -240,7 +217,7 @@ spec fn time_added_for(theirs: Handle, map: HandleMap) -> Int {
   if theirs.is_shortened() { merged.times.shortened } else { merged.times.whole }
 }
 
-pub fn merge_and_convert(
+pub fn converted_time_is_near_exact(
   edit depot: Depot,
   other: Depot,
   theirs: Handle,
@@ -258,7 +235,7 @@ pub fn merge_and_convert(
 
   claim if succeeds { rate.is_near(time, time_added_for(theirs, result)) }
 
-  map = merge_at_rate(edit depot, other, translate, rate, is_saved)
+  map = merge_adds_stacks_and_total(edit depot, other, translate, rate, is_saved)
   proof call_stack_depot.time_is_near(other, rate, theirs.node())
   map
 }
@@ -266,7 +243,7 @@ pub fn merge_and_convert(
 pub data Merged { depot: Depot, map: HandleMap }
 
 // Merges a run into two copies of a depot, each at its own rate and in either way.
-pub fn merge_twice(
+pub fn rate_changes_only_times(
   depot: Depot,
   other: Depot,
   translate: fn(Frame) -> Frame,
@@ -287,14 +264,14 @@ pub fn merge_twice(
   }
 
   var first = copy depot, second = copy depot
-  first_map = merge_at_rate(edit first, other, translate, rates.0, are_saved.0)
-  second_map = merge_at_rate(edit second, other, translate, rates.1, are_saved.1)
+  first_map = merge_adds_stacks_and_total(edit first, other, translate, rates.0, are_saved.0)
+  second_map = merge_adds_stacks_and_total(edit second, other, translate, rates.1, are_saved.1)
   proof merges_store_alike(depot, other, translate, rates, first, first_map, second, second_map)
   proof merges_give_time_alike(other, translate, rates, first_map, second_map)
   (Merged { depot: first, map: first_map }, Merged { depot: second, map: second_map })
 }
 
-pub fn merge_and_expand(
+pub fn merged_handle_has_translated_stack(
   edit depot: Depot,
   other: Depot,
   theirs: Handle,
@@ -314,13 +291,13 @@ pub fn merge_and_expand(
       and ours.handle.is_shortened() == (theirs.is_shortened() or ours.frames != stack)
   }
 
-  map = merge_at_rate(edit depot, other, translate, rate, is_saved)
+  map = merge_adds_stacks_and_total(edit depot, other, translate, rate, is_saved)
   proof call_stack_depot.stack_is_translated(other, map.nodes, translate, rate, theirs.node())
   handle = try map.get(theirs)
   Expansion { handle, frames: depot.expand(handle) }
 }
 
-pub fn merge_and_leave_out(
+pub fn merge_gives_room_to_time_first(
   edit depot: Depot,
   other: Depot,
   theirs: Handle,
@@ -341,12 +318,12 @@ pub fn merge_and_leave_out(
     }
   }
 
-  map = merge_at_rate(edit depot, other, translate, rate, is_saved)
+  map = merge_adds_stacks_and_total(edit depot, other, translate, rate, is_saved)
   proof room_goes_to_weight(old depot, depot, other, theirs, translate, rate, map)
   map
 }
 
-pub fn trim_and_count(edit depot: Depot, limit: FrameLimit, held: [Handle]) -> HandleMap {
+pub fn trim_loses_no_time(edit depot: Depot, limit: FrameLimit, held: [Handle]) -> HandleMap {
   // No time is lost or counted twice. Each handle has just the time of those that became it.
   claim depot.total_time() == (old depot).total_time()
   claim if succeeds {
@@ -365,7 +342,7 @@ pub fn trim_and_count(edit depot: Depot, limit: FrameLimit, held: [Handle]) -> H
   map
 }
 
-pub fn trim_and_expand(
+pub fn trimmed_handle_has_longest_kept_prefix(
   edit depot: Depot,
   limit: FrameLimit,
   held: [Handle],
@@ -395,7 +372,7 @@ pub fn trim_and_expand(
 }
 
 // Maps two frames' whole handles, which stay whole if those frames are kept.
-pub fn trim_and_compare(
+pub fn trim_keeps_heaviest_in_order(
   edit depot: Depot,
   limit: FrameLimit,
   held: [Handle],
@@ -426,7 +403,7 @@ pub fn trim_and_compare(
 
 // A caller's closures may change things, and answer differently each time, and the depot still
 // keeps its claims.
-pub fn use_changing_closures(
+pub fn changing_closures_move_no_stack(
   edit depot: Depot,
   other: Depot,
   bytes: [u8],
@@ -438,6 +415,39 @@ pub fn use_changing_closures(
   depot.merge(other, frame => number_of(edit calls, frame), rate)
   depot.merge_bytes(bytes, frame => number_of(edit calls, frame), rate)
   _ = depot.report(frame => number_of(edit calls, frame)).size
+}
+
+// The rest only make calls for the rules above.
+
+fn apply(edit depot: Depot, changes: [Change]) {
+  claim depot.extends(old depot)
+
+  for change in changes {
+    match change {
+      :record(sample) => _ = depot.record(sample.thread, sample.stack, sample.time) catch _ {
+        continue
+      }
+      :merge(other, rate) => _ = depot.merge(other, rate: rate) catch _ { continue }
+      :merge_bytes(bytes, rate) => _ = depot.merge_bytes(bytes, rate: rate) catch _ { continue }
+      :report => _ = depot.report().size catch _ { continue }
+      :new_window => depot.new_window()
+    }
+  }
+}
+
+fn reported_time(
+  edit depot: Depot,
+  function: Function,
+  function_of: fn(Frame) -> Function,
+) -> Time {
+  claim if succeeds {
+    result == inclusive_time(depot.samples(function_of), function)
+  }
+
+  claim depot.has_same_samples(old depot)
+
+  rows = report_has_exact_times(edit depot, function_of)
+  rows.first_where(row => row.function == function)?.inclusive else 0
 }
 
 fn number_of(edit calls: u64, frame: Frame) -> u64 {
