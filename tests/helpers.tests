@@ -42,16 +42,31 @@ pub fn SmallRate.rate(self) -> Rate { Rate { ours: @ours, theirs: @theirs } }
 // A test can run once with direct merges, and once with merges from bytes.
 pub type Way = direct | from_bytes
 
+// With no rate, it leaves that argument out, so that the depot's own default is tested.
 pub fn Way.merge(
   self,
   edit depot: Depot,
   other: Depot,
-  rate: Rate = Rate { ours: 1, theirs: 1 },
+  rate: Rate? = none,
   translate: fn(Frame) -> Frame = unchanged,
 ) -> ignorable HandleMap {
-  match self {
-    :direct => depot.merge(other, translate, rate)
-    :from_bytes => depot.merge_bytes(other.to_bytes(), translate, rate)
+  @merge_with_bytes(edit depot, other, other.to_bytes(), rate, translate)
+}
+
+// The same, given the other's bytes, for a test that mustn't measure the saving of them.
+pub fn Way.merge_with_bytes(
+  self,
+  edit depot: Depot,
+  other: Depot,
+  bytes: [u8],
+  rate: Rate? = none,
+  translate: fn(Frame) -> Frame = unchanged,
+) -> ignorable HandleMap {
+  match (self, rate) {
+    (:direct, none) => depot.merge(other, translate)
+    (:direct, some(given)) => depot.merge(other, translate, given)
+    (:from_bytes, none) => depot.merge_bytes(bytes, translate)
+    (:from_bytes, some(given)) => depot.merge_bytes(bytes, translate, given)
   }
 }
 

@@ -1,5 +1,6 @@
 import call_stack_depot { Depot, Handle, Options, Rate, allowance_for }
 import sim
+import ./helpers { Way }
 
 // The allowance is divided by sizes that are written by hand, so this checks them against the heap.
 test "a depot takes nearly all of its allowance, and no more" {
@@ -52,10 +53,9 @@ test "a merge that has to choose among frames takes no more, whatever the option
   var depot = Depot.new(allowance_for(each(1, 6000), options), options), other = Depot.new(2 << 20)
   for n in 0..10_000 { _ = other.record(0, [u64(n)], time: n % 2) }
   bytes = other.to_bytes()
-  is_saved = each(false, true)
-  expect sim.bytes_allocated(() => {
-    if is_saved { depot.merge_bytes(bytes) } else { depot.merge(other) }
-  }) < 4 * 10_000 + 1000
+  way = each(Way.all)
+  taken = sim.bytes_allocated(() => { way.merge_with_bytes(edit depot, other, bytes) })
+  expect taken < 4 * 10_000 + 1000
 }
 
 test "a list of depots is merged with no copies, in both of README.md's ways" {

@@ -1,6 +1,6 @@
 import call_stack_depot { Rate, TimeOverflow }
 import random
-import ./helpers { Run, Setup, SmallRate, Step, depot_with_room, expect_same, stacks_of }
+import ./helpers { Run, Setup, SmallRate, Step, Way, depot_with_room, expect_same, stacks_of }
 import ./model { Model, Sample }
 
 test "runs that loaded the program at different addresses add up" {
@@ -51,7 +51,7 @@ test "merging agrees with recording the other's samples" (
   next_window: List<Step>?,
   divisor: Divisor,
   given: SmallRate?,
-  is_saved: Bool,
+  way: Way,
 ) {
   var ours = Run(setups[0], steps[0]), theirs = Run(setups[1], steps[1])
   if next_window is some(later_steps) {
@@ -61,12 +61,7 @@ test "merging agrees with recording the other's samples" (
   }
 
   rate = given?.rate() else Rate { ours: 1, theirs: 1 }
-  map = if is_saved {
-    ours.depot.merge_bytes(theirs.depot.to_bytes(), frame => frame / divisor, rate)
-  } else {
-    ours.depot.merge(theirs.depot, frame => frame / divisor, rate)
-  }
-
+  map = way.merge(edit ours.depot, theirs.depot, rate, frame => frame / divisor)
   ours.model.merge(theirs.model, frame => frame / divisor, rate.ours, rate.theirs)
   expect stacks_of(ours.depot) == ours.model.prefixes
   for old_handle in theirs.handles {
@@ -104,12 +99,7 @@ test "merges that end around a batch's edge agree with the model" {
   theirs = random_run(frame_count, frame_count, 1)
   var ours = random_run(each(100, 300), 30, 2)
   rate = each(Rate { ours: 1, theirs: 1 }, Rate { ours: 2, theirs: 7 })
-  if each(false, true) {
-    ours.depot.merge_bytes(theirs.depot.to_bytes(), rate: rate)
-  } else {
-    ours.depot.merge(theirs.depot, rate: rate)
-  }
-
+  each(Way.all).merge(edit ours.depot, theirs.depot, rate)
   ours.model.merge(theirs.model, frame => frame, rate.ours, rate.theirs)
   expect_same(edit ours.depot, ours.model)
 }

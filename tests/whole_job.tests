@@ -3,7 +3,7 @@
 import call_stack_depot { Depot, Handle, HeldDontFit, Rate, TimeOverflow }
 import random
 import ../bench/server { Server, function_of }
-import ./helpers { depot_with_room, rows }
+import ./helpers { Way, depot_with_room, rows }
 import ./plain { PlainDepot }
 
 type Both { depot: Depot, plain: PlainDepot }
@@ -22,30 +22,22 @@ fn Both.handle(self, number: Int) -> Handle {
   @depot.handle(u32(number)) else panic("the depot has no handle {number}")
 }
 
-fn Both.merge(edit self, other: Both, is_saved: Bool) {
-  bytes = other.depot.to_bytes()
-  expect bytes == other.plain.to_bytes()
-  map = if is_saved { @depot.merge_bytes(bytes) } else { @depot.merge(other.depot) }
-  for old_number, number in @plain.merge(other.plain, other.plain.times) {
-    expect map.get(other.handle(old_number)) == @handle(number)
-  }
-}
+fn Both.merge(edit self, other: Both, way: Way, rate: Rate? = none) {
+  expect other.depot.to_bytes() == other.plain.to_bytes()
+  var times = copy other.plain.times
+  if rate is some(given) {
+    room = Int.max_value() - @depot.total_time()
+    times = other.plain.converted(given.ours, given.theirs, room) else {
+      for any_way in Way.all {
+        expect any_way.merge(edit @depot, other.depot, rate) fails TimeOverflow {}
+      }
 
-fn Both.merge_at(edit self, other: Both, is_saved: Bool, rate: Rate) {
-  room = Int.max_value() - @depot.total_time()
-  converted = other.plain.converted(rate.ours, rate.theirs, room) else {
-    expect @depot.merge(other.depot, rate: rate) fails TimeOverflow {}
-    expect @depot.merge_bytes(other.depot.to_bytes(), rate: rate) fails TimeOverflow {}
-    return
+      return
+    }
   }
 
-  map = if is_saved {
-    @depot.merge_bytes(other.depot.to_bytes(), rate: rate)
-  } else {
-    @depot.merge(other.depot, rate: rate)
-  }
-
-  for old_number, number in @plain.merge(other.plain, converted) {
+  map = way.merge(edit @depot, other.depot, rate)
+  for old_number, number in @plain.merge(other.plain, times) {
     expect map.get(other.handle(old_number)) == @handle(number)
   }
 }
@@ -93,7 +85,7 @@ test "two runs of a server agree with the plain depot" {
 
   capacity = each(4000, 40_000)
   var first = server_run(capacity, 32)
-  first.merge(server_run(capacity, 256), is_saved: true)
+  first.merge(server_run(capacity, 256), :from_bytes)
   expect (first.depot.shortened_time() > 0) == (capacity == 4000)
   first.expect_same(function_of)
 }
@@ -123,11 +115,11 @@ fn Both.record_shape(edit self, shape: Shape) {
   }
 }
 
-test "generated runs agree with the plain depot" (ours: Shape, theirs: Shape, is_saved: Bool) {
+test "generated runs agree with the plain depot" (ours: Shape, theirs: Shape, way: Way) {
   var first = Both.new(ours.capacity), second = Both.new(theirs.capacity)
   first.record_shape(ours)
   second.record_shape(Shape { ..theirs, frame_shift: ours.frame_shift })
-  first.merge(second, is_saved)
+  first.merge(second, way)
   first.expect_same(frame => frame)
 
   // Recording goes on after a merge and a report, and finds what the merge stored.
@@ -138,13 +130,13 @@ test "generated runs agree with the plain depot" (ours: Shape, theirs: Shape, is
 test "generated runs at any rates agree with the plain depot" (
   ours: Shape,
   theirs: Shape,
-  merges: [(Rate, Bool); 2],
+  merges: [(Rate, Way); 2],
 ) {
   var first = Both.new(ours.capacity), second = Both.new(theirs.capacity)
   first.record_shape(ours)
   second.record_shape(Shape { ..theirs, frame_shift: ours.frame_shift })
-  for (rate, is_saved) in merges {
-    first.merge_at(second, is_saved, rate)
+  for (rate, way) in merges {
+    first.merge(second, way, rate)
     first.expect_same(frame => frame)
 
     // A trim leaves stacks that have both whole and shortened time.
@@ -157,7 +149,7 @@ data Period {
   percent_kept: Int where 0 <= it <= 110,
   held: List<u16>,
   is_new_window: Bool,
-  is_saved: Bool,
+  way: Way,
 }
 
 test "generated periods agree with the plain depot" (ours: Shape, periods: [Period; 3]) {
@@ -169,9 +161,9 @@ test "generated periods agree with the plain depot" (ours: Shape, periods: [Peri
     both.expect_same(frame => frame % 7)
 
     // A trimmed depot is merged into another, and another is merged into the room that it has made.
-    history.merge(both, period.is_saved)
+    history.merge(both, period.way)
     if period.is_new_window { both.new_window() }
-    both.merge(history, period.is_saved)
+    both.merge(history, period.way)
     both.expect_same(frame => frame)
     history.new_window()
     both.trim(both.depot.size() / 2, [])
