@@ -1,4 +1,4 @@
-const most_units = (1 << 32) - 1
+import ./test/checks { error_of, most_units }
 
 fn convert_all(rate: Rate, times: [Time]) -> List<Time> {
   var converter = Converter(rate, times.sum(time => Int(time))), converted = List<Time>()
@@ -46,11 +46,6 @@ test "a node's whole time comes before its shortened time" {
   expect together.draw_times(NodeTimes { whole: 1, shortened: 1 }) == NodeTimes { whole, shortened }
 }
 
-// How far a converted time is from the exact one, multiplied by the rate's second number.
-fn error_of(rate: Rate, time: Int, converted: Int) -> i128 {
-  i128(converted) * rate.theirs - i128(time) * rate.ours
-}
-
 type ShortTime = Int where 0 <= it < 1 << 24
 
 test "each time is under a unit from its exact value, and the total is within a half" (
@@ -58,9 +53,7 @@ test "each time is under a unit from its exact value, and the total is within a 
   times: List<ShortTime>,
 ) {
   converted = convert_all(rate, times.map(time => Time(time)))
-  for at, time in times {
-    expect error_of(rate, time, converted[at]).abs() < rate.theirs
-  }
+  for at, time in times { expect error_of(rate, time, converted[at]) < rate.theirs }
 
-  expect 2 * error_of(rate, times.sum(time => Int(time)), converted.sum()).abs() <= rate.theirs
+  expect 2 * error_of(rate, times.sum(time => Int(time)), converted.sum()) <= rate.theirs
 }

@@ -1,11 +1,8 @@
 // Merges millions of frames into too little room, with one deep stack and a wide bush of them.
 import call_stack_depot { Depot, Rate, allowance_for }
+import ./checks { ensure, handle_in }
 
 const million = 1_000_000
-
-fn ensure(holds: Bool, rule: Str) {
-  if not holds { panic("broken: {rule}") }
-}
 
 // allow(lost-edit): its depots aren't copies
 fn main() {
@@ -28,7 +25,7 @@ fn main() {
 
     moved = map.get(deep) else panic("the map has each handle")
     ensure(direct.expand(moved).size == million, "the deep stack is whole")
-    last = direct.handle(u32(2 * direct.size())) else panic("the depot has its last handle")
+    last = handle_in(direct, 2 * direct.size())
     ensure(direct.expand(last) == [3], "the rest goes to the oldest frames with no time")
   }
 

@@ -1,20 +1,11 @@
 // Merges millions of stacks at the widest rates, and checks every time against its exact value.
 import call_stack_depot { Depot, Rate, allowance_for }
+import ./checks { ensure, error_of, most_units }
 
 const stack_count = 3_000_000
-const most_units = (1 << 32) - 1
-
-fn ensure(holds: Bool, rule: Str) {
-  if not holds { panic("broken: {rule}") }
-}
-
-// How far a converted time is from the exact one, multiplied by the rate's second number.
-fn error_of(rate: Rate, time: Int, converted: Int) -> i128 {
-  (i128(converted) * rate.theirs - i128(time) * rate.ours).abs()
-}
 
 // allow(lost-edit): its depots aren't copies
-fn merge_both_ways(longest: Int, rate: Rate) {
+fn check_every_time(longest: Int, rate: Rate) {
   allowance = allowance_for(stack_count)
   var other = Depot.new(allowance), direct = Depot.new(allowance), saved = Depot.new(allowance)
   for n in 0..stack_count { _ = other.record(0, [u64(n)], time: longest - n % 3) }
@@ -33,9 +24,9 @@ fn merge_both_ways(longest: Int, rate: Rate) {
 
 fn main() {
   longest = Int.max_value() / stack_count
-  merge_both_ways(2, Rate { ours: 1, theirs: 1000 })
-  merge_both_ways(longest, Rate { ours: most_units - 1, theirs: most_units })
-  merge_both_ways(longest, Rate { ours: 1, theirs: most_units })
-  merge_both_ways(longest / most_units, Rate { ours: most_units, theirs: 1 })
+  check_every_time(2, Rate { ours: 1, theirs: 1000 })
+  check_every_time(longest, Rate { ours: most_units - 1, theirs: most_units })
+  check_every_time(longest, Rate { ours: 1, theirs: most_units })
+  check_every_time(longest / most_units, Rate { ours: most_units, theirs: 1 })
   Console.print("merged {stack_count} stacks at four rates")
 }

@@ -1,14 +1,7 @@
 // Trims very wide and very deep depots. A trim that climbed each stack would take hours on the deep
 // one.
-import call_stack_depot { Depot, Handle, Options, allowance_for }
-
-fn ensure(holds: Bool, rule: Str) {
-  if not holds { panic("broken: {rule}") }
-}
-
-fn handle_in(depot: Depot, number: Int) -> Handle {
-  depot.handle(u32(number)) else panic("the depot has no handle {number}")
-}
+import call_stack_depot { Depot, Options, allowance_for }
+import ./checks { ensure, handle_in }
 
 fn can_report(edit depot: Depot) -> Bool {
   _ = depot.report().size catch _ { return false }

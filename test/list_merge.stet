@@ -1,10 +1,7 @@
 // Checks the time and the resident memory of README.md's way to merge a list of large depots.
 import call_stack_depot { Depot }
 import ../bench/many { peak_mib }
-
-fn ensure(holds: Bool, rule: Str) {
-  if not holds { panic("broken: {rule}") }
-}
+import ./checks { ensure }
 
 // allow(lost-edit): its depots aren't copies
 fn merge_a_list() {

@@ -2,6 +2,7 @@
 // report against sums that were kept as the samples were taken.
 import call_stack_depot { Depot, Handle, allowance_for }
 import ../bench/workload { Workload, function_of, thread_count }
+import ./checks { ensure }
 
 const samples_per_run = 1_000_000
 const capacity = 1_000_000
@@ -22,10 +23,6 @@ fn Tally.add(edit self, stack: [u64], time: Int, is_shortened: Bool) {
   }
 
   @samples += 1
-}
-
-fn ensure(holds: Bool, rule: Str) {
-  if not holds { panic("broken: {rule}") }
 }
 
 fn profile(seed: Int, edit tally: Tally) -> Depot {

@@ -3,6 +3,7 @@
 import call_stack_depot {
   Depot, Frame, FunctionTime, Handle, HandleMap, Options, Rate, allowance_for, unchanged,
 }
+import ../test/checks { handle_in }
 import ./model { Model, Row }
 
 // With few frames, stacks often overlap and recurse. With little room, depots often fill up.
@@ -96,15 +97,11 @@ pub fn depot_a() -> Depot {
   depot
 }
 
-pub fn handle_in(depot: Depot, number: u32) -> Handle {
-  depot.handle(number) else panic("the depot has no handle {number}")
-}
-
 pub fn time_of(depot: Depot, number: u32) -> Int { depot.time_of(handle_in(depot, number)) }
 
 // The stored stacks, in the order of their handles.
 pub fn stacks_of(depot: Depot) -> List<List<u64>> {
-  List.filled_by(depot.size(), n => depot.expand(handle_in(depot, u32(2 * n + 2))))
+  List.filled_by(depot.size(), n => depot.expand(handle_in(depot, 2 * n + 2)))
 }
 
 // Each function, with its own and inclusive time.

@@ -1,7 +1,8 @@
 // Which stacks get the room, when a merge has too little for all of them.
 
 import call_stack_depot { Depot, Rate }
-import ./helpers { Way, depot_with_room, handle_in, merge_both_ways, report_of, stacks_of, time_of }
+import ../test/checks { handle_in }
+import ./helpers { Way, depot_with_room, merge_both_ways, report_of, stacks_of, time_of }
 
 test "a stack from an earlier window doesn't take the room of one that has time" {
   var run = depot_with_room(10), depot = depot_with_room(2)

@@ -1,9 +1,8 @@
 import call_stack_depot { Depot, Frame, Rate, TimeOverflow }
+import ../test/checks { most_units }
 import ./helpers {
   Run, Setup, SmallRate, Step, Way, depot_with_room, new_numbers, report_of, stacks_of, time_of,
 }
-
-const most_units = (1 << 32) - 1
 
 fn run_b() -> Depot {
   var depot = depot_with_room(4)

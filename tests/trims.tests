@@ -1,7 +1,8 @@
 import call_stack_depot { Depot, Handle, HeldDontFit, HeldOutOfRange, TimeOverflow }
+import ../test/checks { handle_in }
 import ./helpers {
-  Room, Run, Setup, Step, depot_a, depot_with_room, expect_same, handle_in, new_numbers, rows,
-  stacks_of, time_of,
+  Room, Run, Setup, Step, depot_a, depot_with_room, expect_same, new_numbers, rows, stacks_of,
+  time_of,
 }
 import ./model { Row, Sample }
 
@@ -142,7 +143,7 @@ fn sample_of(depot: Depot, handle: Handle) -> Sample {
 
 fn trim_both(edit run: Run, period: Period) {
   before = copy run.depot
-  handles = List.filled_by(2 * before.size() + 2, number => handle_in(before, u32(number)))
+  handles = List.filled_by(2 * before.size() + 2, number => handle_in(before, number))
   held = period.held.first_items(3).map(pick => handles[Int(pick) % handles.size])
   if not run.model.trim(period.limit, held.map(handle => before.expand(handle))) {
     expect run.depot.trim(period.limit, held) fails HeldDontFit { .. }

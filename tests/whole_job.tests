@@ -1,9 +1,10 @@
 // Compares every answer of a profiler's whole job with the plain depot's.
 
-import call_stack_depot { Depot, Handle, HeldDontFit, Rate, TimeOverflow }
+import call_stack_depot { Depot, HeldDontFit, Rate, TimeOverflow }
 import random
 import ../bench/server { Server, function_of }
 import ./helpers { Way, depot_with_room, rows }
+import ../test/checks { handle_in }
 import ./plain { PlainDepot }
 
 type Both { depot: Depot, plain: PlainDepot }
@@ -16,10 +17,6 @@ fn Both.record(edit self, thread: Int, stack: [u64], time: Int) {
   handle = @depot.record(u64(thread), stack, time)
   expect Int(handle.number) == @plain.record(stack, time)
   expect @depot.expand(handle) == stack or handle.is_shortened()
-}
-
-fn Both.handle(self, number: Int) -> Handle {
-  @depot.handle(u32(number)) else panic("the depot has no handle {number}")
 }
 
 fn Both.merge(edit self, other: Both, way: Way, rate: Rate? = none) {
@@ -38,19 +35,21 @@ fn Both.merge(edit self, other: Both, way: Way, rate: Rate? = none) {
 
   map = way.merge(edit @depot, other.depot, rate)
   for old_number, number in @plain.merge(other.plain, times) {
-    expect map.get(other.handle(old_number)) == @handle(number)
+    expect map.get(handle_in(other.depot, old_number)) == handle_in(@depot, number)
   }
 }
 
 fn Both.trim(edit self, limit: Int, held: [Int]) {
-  handles = held.map(number => @handle(number))
+  handles = held.map(number => handle_in(@depot, number))
   numbers = @plain.trim(limit, held) else {
     expect @depot.trim(limit, handles) fails HeldDontFit { .. }
     return
   }
 
   map = @depot.trim(limit, handles)
-  for old_number, number in numbers { expect map.get_by_number(u32(old_number)) == @handle(number) }
+  for old_number, number in numbers {
+    expect map.get_by_number(u32(old_number)) == handle_in(@depot, number)
+  }
 }
 
 fn Both.new_window(edit self) {
@@ -63,9 +62,9 @@ fn Both.expect_same(edit self, function_of: fn(u64) -> u64) {
   expect rows(@depot.report(function_of)) == @plain.report(function_of)
   for number in 0..@plain.handle_count() {
     time = @plain.time_of(number)
-    expect @depot.time_of(@handle(number)) == time
+    expect @depot.time_of(handle_in(@depot, number)) == time
     if time > 0 {
-      expect @depot.expand(@handle(number)) == @plain.expand(number)
+      expect @depot.expand(handle_in(@depot, number)) == @plain.expand(number)
     }
   }
 }
