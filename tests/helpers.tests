@@ -89,7 +89,7 @@ pub fn depot_with_room(capacity: Int, options: Options = Options {}) -> Depot {
 }
 
 // A full depot, whose three samples got the handles 6, 8 and 1.
-pub fn depot_a() -> Depot {
+pub fn full_depot() -> Depot {
   var depot = depot_with_room(4)
   expect depot.record(0, [1, 2, 3], time: 5).number == 6
   expect depot.record(0, [1, 4], time: 9).number == 8
@@ -117,15 +117,15 @@ pub fn new_numbers(map: HandleMap) -> List<u32> {
 }
 
 // A depot and a model that have been given the same samples, and the handle of each sample.
-pub data Run { depot: Depot, model: Model, handles: List<Handle> = [] }
+pub data DepotAndModel { depot: Depot, model: Model, handles: List<Handle> = [] }
 
-pub fn Run.new(setup: Setup, steps: [Step]) -> Run {
-  var run = Run { depot: setup.depot(), model: Model { capacity: setup.capacity } }
+pub fn DepotAndModel.new(setup: Setup, steps: [Step]) -> DepotAndModel {
+  var run = DepotAndModel { depot: setup.depot(), model: Model { capacity: setup.capacity } }
   run.record(steps)
   run
 }
 
-pub fn Run.record(edit self, steps: [Step]) {
+pub fn DepotAndModel.record(edit self, steps: [Step]) {
   var stack = List<u64>()
   for step in steps {
     step.apply(edit stack)

@@ -1,6 +1,8 @@
 import call_stack_depot { Rate, TimeOverflow }
 import random
-import ./helpers { Run, Setup, SmallRate, Step, Way, depot_with_room, expect_same, stacks_of }
+import ./helpers {
+  DepotAndModel, Setup, SmallRate, Step, Way, depot_with_room, expect_same, stacks_of,
+}
 import ./model { Model, Sample }
 
 test "runs that loaded the program at different addresses add up" {
@@ -53,7 +55,7 @@ test "merging agrees with recording the other's samples" (
   given: SmallRate?,
   way: Way,
 ) {
-  var ours = Run(setups[0], steps[0]), theirs = Run(setups[1], steps[1])
+  var ours = DepotAndModel(setups[0], steps[0]), theirs = DepotAndModel(setups[1], steps[1])
   if next_window is some(later_steps) {
     theirs.depot.new_window()
     theirs.model.new_window()
@@ -81,8 +83,8 @@ test "merging agrees with recording the other's samples" (
   expect_same(edit ours.depot, ours.model)
 }
 
-fn random_run(capacity: Int, frame_count: Int, seed: Int) -> Run {
-  var run = Run { depot: depot_with_room(capacity), model: Model { capacity } }
+fn random_run(capacity: Int, frame_count: Int, seed: Int) -> DepotAndModel {
+  var run = DepotAndModel { depot: depot_with_room(capacity), model: Model { capacity } }
   var rng = random.new(seed)
   while run.depot.size() < frame_count {
     run.record([

@@ -1,10 +1,12 @@
 import call_stack_depot { Depot, Frame, Rate, TimeOverflow }
 import ../test/checks { most_units }
 import ./helpers {
-  Run, Setup, SmallRate, Step, Way, depot_with_room, new_numbers, report_of, stacks_of, time_of,
+  DepotAndModel, Setup, SmallRate, Step, Way, depot_with_room, new_numbers, report_of, stacks_of,
+  time_of,
 }
 
-fn run_b() -> Depot {
+// A full depot whose times are multiples of 12, so that the rates here convert them exactly.
+fn full_run_of_dozens() -> Depot {
   var depot = depot_with_room(4)
   expect depot.record(0, [1, 2, 3], time: 12).number == 6
   expect depot.record(0, [1, 4], time: 36).number == 8
@@ -24,30 +26,31 @@ fn times_of(depot: Depot, numbers: [u32]) -> List<Int> {
 
 test "microseconds become nanoseconds" {
   var depot = depot_with_room(10)
-  other = run_b()
+  other = full_run_of_dozens()
   map = each(Way.all).merge(edit depot, other, Rate { ours: 1000, theirs: 1 })
   expect new_numbers(map) == [0, 1, 2, 3, 4, 5, 6, 7, 8, 9]
   expect times_of(depot, [6, 8, 1]) == [12_000, 36_000, 24_000] and depot.total_time() == 72_000
   expect depot.shortened_time() == 24_000 and depot.unattributed_time() == 24_000
-  expect other.to_bytes() == run_b().to_bytes()
+  expect other.to_bytes() == full_run_of_dozens().to_bytes()
 }
 
 test "only the other's times are converted, and equal rates give the same depot" {
   way = each(Way.all)
   var depot = run_of([1, 4], 100), again = run_of([1, 4], 100)
-  numbers = new_numbers(way.merge(edit depot, run_b(), Rate { ours: 5, theirs: 12 }))
+  numbers = new_numbers(way.merge(edit depot, full_run_of_dozens(), Rate { ours: 5, theirs: 12 }))
   expect numbers[6] == 8 and numbers[8] == 4 and numbers[1] == 1
   expect times_of(depot, [8, 4, 1]) == [5, 115, 10] and depot.total_time() == 130
   expect report_of(edit depot) == [(1, 0, 120), (4, 115, 115), (3, 5, 5), (2, 0, 5)]
 
   equal = each(Rate { ours: 10, theirs: 24 }, Rate { ours: 1_000_000_000, theirs: 2_400_000_000 })
-  way.merge(edit again, run_b(), equal)
+  way.merge(edit again, full_run_of_dozens(), equal)
   expect again.to_bytes() == depot.to_bytes()
 }
 
 test "stacks that don't fit are shortened with their converted times" {
   var depot = depot_with_room(2)
-  numbers = new_numbers(each(Way.all).merge(edit depot, run_b(), Rate { ours: 1, theirs: 4 }))
+  numbers =
+    new_numbers(each(Way.all).merge(edit depot, full_run_of_dozens(), Rate { ours: 1, theirs: 4 }))
   expect stacks_of(depot) == [[1], [1, 2]]
   expect numbers[6] == 5 and numbers[8] == 3 and numbers[1] == 1
   expect times_of(depot, [5, 3, 1]) == [3, 9, 6]
@@ -57,7 +60,8 @@ test "stacks that don't fit are shortened with their converted times" {
 test "a rate can be used along with a translation" {
   var depot = depot_with_room(10)
   third = Rate { ours: 1, theirs: 3 }
-  map = each(Way.all).merge(edit depot, run_b(), third, frame => if frame == 4 { 2 } else { frame })
+  map = each(Way.all)
+    .merge(edit depot, full_run_of_dozens(), third, frame => if frame == 4 { 2 } else { frame })
   joined = try map.get_by_number(8)
   expect depot.size() == 3 and joined.number == 4 and depot.expand(joined) == [1, 2]
   expect times_of(depot, [4, 6, 1]) == [12, 4, 8] and depot.total_time() == 24
@@ -66,27 +70,30 @@ test "a rate can be used along with a translation" {
 test "the limit applies to the converted time" {
   way = each(Way.all)
   var depot = depot_with_room(10)
-  run_c = run_of([1], 1 << 62)
-  expect way.merge(edit depot, run_c, Rate { ours: 2, theirs: 1 }) fails TimeOverflow {}
+  half_of_limit = run_of([1], 1 << 62)
+  expect way.merge(edit depot, half_of_limit, Rate { ours: 2, theirs: 1 }) fails TimeOverflow {}
   expect depot.size() == 0
-  way.merge(edit depot, run_c, Rate { ours: 3, theirs: 2 })
+  way.merge(edit depot, half_of_limit, Rate { ours: 3, theirs: 2 })
   expect depot.total_time() == 3 << 61
 
-  expect depot.merge(run_c) fails TimeOverflow {}
-  expect depot.merge_bytes(run_c.to_bytes()) fails TimeOverflow {}
-  way.merge(edit depot, run_c, Rate { ours: 1, theirs: 4 })
+  expect depot.merge(half_of_limit) fails TimeOverflow {}
+  expect depot.merge_bytes(half_of_limit.to_bytes()) fails TimeOverflow {}
+  way.merge(edit depot, half_of_limit, Rate { ours: 1, theirs: 4 })
   expect time_of(depot, 2) == 7 << 60 and depot.total_time() == 7 << 60
 }
 
 test "the largest time converts at the largest rates" {
   way = each(Way.all)
   var same = depot_with_room(10), less = depot_with_room(10), more = depot_with_room(10)
-  run_d = run_of([1], Int.max_value())
-  way.merge(edit same, run_d, Rate { ours: most_units, theirs: most_units })
-  expect same.to_bytes() == run_d.to_bytes()
-  way.merge(edit less, run_d, Rate { ours: 6, theirs: 7 })
+  longest_run = run_of([1], Int.max_value())
+  way.merge(edit same, longest_run, Rate { ours: most_units, theirs: most_units })
+  expect same.to_bytes() == longest_run.to_bytes()
+  way.merge(edit less, longest_run, Rate { ours: 6, theirs: 7 })
   expect less.total_time() == 7_905_747_460_161_236_406
-  expect way.merge(edit more, run_d, Rate { ours: most_units, theirs: 1 }) fails TimeOverflow {}
+  expect way.merge(edit more, longest_run, Rate {
+    ours: most_units,
+    theirs: 1,
+  }) fails TimeOverflow {}
 }
 
 test "three runs are averaged, and recording goes on" {
@@ -147,8 +154,8 @@ test "both ways and equal rates give one result, and any other rate has the same
   factor: Factor,
   another: Rate,
 ) {
-  ours = Run(setups[0], steps[0]).depot
-  theirs = Run(setups[1], steps[1]).depot
+  ours = DepotAndModel(setups[0], steps[0]).depot
+  theirs = DepotAndModel(setups[1], steps[1]).depot
   var direct = copy ours, saved = copy ours, different = copy ours
   numbers = new_numbers(direct.merge(theirs, rate: small.rate()))
 

@@ -1,5 +1,5 @@
 import call_stack_depot { AllowanceTooSmall, Depot, Handle, Options, TimeOverflow, allowance_for }
-import ./helpers { Setup, Step, depot_a, depot_with_room, expect_same }
+import ./helpers { Setup, Step, depot_with_room, expect_same, full_depot }
 import ./model { Model }
 
 test "equal stacks get one handle, which expands to the stack" {
@@ -106,7 +106,7 @@ data VisitFailed { visit: Int }
 
 test "each_stack stops at its visitor's failure, and passes it on" {
   var visits = 0
-  expect depot_a().each_stack((_, _) => {
+  expect full_depot().each_stack((_, _) => {
     visits += 1
     if visits == 2 { fail VisitFailed { visit: visits } }
   }) fails VisitFailed { visit: 2 }

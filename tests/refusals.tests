@@ -1,7 +1,7 @@
 // How refusals read when they're printed.
 
 import call_stack_depot { Depot, Options }
-import ./helpers { depot_a, depot_with_room }
+import ./helpers { depot_with_room, full_depot }
 
 fn refusal_of<E: Shown>(call: fn() fails E) -> Text {
   call() catch e { return "{e}" }
@@ -14,7 +14,7 @@ test "an allowance that's too small says how much is needed" {
 }
 
 test "a time that's too long names the limit" {
-  var depot = depot_a()
+  var depot = full_depot()
   expect refusal_of(() => { _ = depot.record(0, [1], Int.max_value()) })
     == "the depot's total time would be over 2^63 - 1"
 }

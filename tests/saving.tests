@@ -1,7 +1,7 @@
 import call_stack_depot { Depot, TimeOverflow }
 import crc
 import leb128
-import ./helpers { Run, Setup, Step, depot_with_room, expect_same }
+import ./helpers { DepotAndModel, Setup, Step, depot_with_room, expect_same }
 
 fn sample_bytes() -> List<u8> {
   var depot = depot_with_room(3)
@@ -27,7 +27,7 @@ test "an empty depot loads the same stacks under the same handles" (
   setup: Setup,
   steps: List<Step>,
 ) {
-  run = Run(setup, steps)
+  run = DepotAndModel(setup, steps)
   var loaded = depot_with_room(setup.capacity)
   map = loaded.merge_bytes(run.depot.to_bytes())
   expect run.handles.all(handle => map.get_by_number(handle.number) == handle)

@@ -1,13 +1,13 @@
 import call_stack_depot { Depot, Handle, HeldDontFit, HeldOutOfRange, TimeOverflow }
 import ../test/checks { handle_in }
 import ./helpers {
-  Room, Run, Setup, Step, depot_a, depot_with_room, expect_same, new_numbers, rows, stacks_of,
-  time_of,
+  DepotAndModel, Room, Setup, Step, depot_with_room, expect_same, full_depot, new_numbers, rows,
+  stacks_of, time_of,
 }
 import ./model { Row, Sample }
 
 test "a trim keeps the heaviest frames, and later samples use the room" {
-  var depot = depot_a()
+  var depot = full_depot()
   expect new_numbers(depot.trim(2)) == [0, 1, 2, 3, 3, 3, 3, 3, 4, 5]
   expect stacks_of(depot) == [[1], [1, 4]]
   expect time_of(depot, 1) == 2 and time_of(depot, 3) == 5 and time_of(depot, 4) == 9
@@ -16,7 +16,7 @@ test "a trim keeps the heaviest frames, and later samples use the room" {
 }
 
 test "held stacks are kept, whatever they weigh" {
-  var depot = depot_a()
+  var depot = full_depot()
   held = [handle_in(depot, 6), handle_in(depot, 4), handle_in(depot, 7)]
   numbers = new_numbers(depot.trim(3, held))
   expect stacks_of(depot) == [[1], [1, 2], [1, 2, 3]]
@@ -24,7 +24,7 @@ test "held stacks are kept, whatever they weigh" {
 }
 
 test "a refused trim says why, and changes nothing" {
-  var depot = depot_a(), larger = depot_with_room(5)
+  var depot = full_depot(), larger = depot_with_room(5)
   bytes = depot.to_bytes()
   report = rows(depot.report())
   ours = handle_in(depot, 6)
@@ -95,7 +95,7 @@ test "the count of reused frames carries on after a trim" {
 }
 
 test "a trim weighs only the time of the current window" {
-  var depot = depot_a()
+  var depot = full_depot()
   depot.new_window()
   expect depot.record(0, [1, 2, 3], time: 1).number == 6
   _ = depot.trim(3)
@@ -104,7 +104,7 @@ test "a trim weighs only the time of the current window" {
 }
 
 test "a trim just after a new window keeps the oldest frames, and marks last through the next" {
-  var depot = depot_a()
+  var depot = full_depot()
   depot.new_window()
   first = new_numbers(depot.trim(2))
   expect stacks_of(depot) == [[1], [1, 2]] and first[6] == 5 and first[8] == 3
@@ -141,7 +141,7 @@ fn sample_of(depot: Depot, handle: Handle) -> Sample {
   Sample { stack: depot.expand(handle), is_shortened: handle.is_shortened(), time: 0 }
 }
 
-fn trim_both(edit run: Run, period: Period) {
+fn trim_both(edit run: DepotAndModel, period: Period) {
   before = copy run.depot
   handles = List.filled_by(2 * before.size() + 2, number => handle_in(before, number))
   held = period.held.first_items(3).map(pick => handles[Int(pick) % handles.size])
@@ -159,7 +159,7 @@ fn trim_both(edit run: Run, period: Period) {
 }
 
 test "trims and windows agree with the model" (setup: Setup, periods: [Period; 3]) {
-  var run = Run(setup, [])
+  var run = DepotAndModel(setup, [])
   for period in periods {
     run.record(period.steps)
     trim_both(edit run, period)

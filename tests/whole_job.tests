@@ -7,19 +7,20 @@ import ./helpers { Way, depot_with_room, rows }
 import ../test/checks { handle_in }
 import ./plain { PlainDepot }
 
-type Both { depot: Depot, plain: PlainDepot }
+// A depot and a plain one that have been given the same calls.
+type DepotAndPlain { depot: Depot, plain: PlainDepot }
 
-fn Both.new(capacity: Int) -> Both {
-  Both { depot: depot_with_room(capacity), plain: PlainDepot.new(capacity) }
+fn DepotAndPlain.new(capacity: Int) -> DepotAndPlain {
+  DepotAndPlain { depot: depot_with_room(capacity), plain: PlainDepot.new(capacity) }
 }
 
-fn Both.record(edit self, thread: Int, stack: [u64], time: Int) {
+fn DepotAndPlain.record(edit self, thread: Int, stack: [u64], time: Int) {
   handle = @depot.record(u64(thread), stack, time)
   expect Int(handle.number) == @plain.record(stack, time)
   expect @depot.expand(handle) == stack or handle.is_shortened()
 }
 
-fn Both.merge(edit self, other: Both, way: Way, rate: Rate? = none) {
+fn DepotAndPlain.merge(edit self, other: DepotAndPlain, way: Way, rate: Rate? = none) {
   expect other.depot.to_bytes() == other.plain.to_bytes()
   var times = copy other.plain.times
   if rate is some(given) {
@@ -39,7 +40,7 @@ fn Both.merge(edit self, other: Both, way: Way, rate: Rate? = none) {
   }
 }
 
-fn Both.trim(edit self, limit: Int, held: [Int]) {
+fn DepotAndPlain.trim(edit self, limit: Int, held: [Int]) {
   handles = held.map(number => handle_in(@depot, number))
   numbers = @plain.trim(limit, held) else {
     expect @depot.trim(limit, handles) fails HeldDontFit { .. }
@@ -52,12 +53,12 @@ fn Both.trim(edit self, limit: Int, held: [Int]) {
   }
 }
 
-fn Both.new_window(edit self) {
+fn DepotAndPlain.new_window(edit self) {
   @depot.new_window()
   @plain.new_window()
 }
 
-fn Both.expect_same(edit self, function_of: fn(u64) -> u64) {
+fn DepotAndPlain.expect_same(edit self, function_of: fn(u64) -> u64) {
   expect @depot.to_bytes() == @plain.to_bytes()
   expect rows(@depot.report(function_of)) == @plain.report(function_of)
   for number in 0..@plain.handle_count() {
@@ -69,8 +70,8 @@ fn Both.expect_same(edit self, function_of: fn(u64) -> u64) {
   }
 }
 
-fn server_run(capacity: Int, thread_count: Size) -> Both {
-  var both = Both.new(capacity), server = Server.new(thread_count, seed: thread_count)
+fn server_run(capacity: Int, thread_count: Size) -> DepotAndPlain {
+  var both = DepotAndPlain.new(capacity), server = Server.new(thread_count, seed: thread_count)
   for n in 0..2000 {
     thread = server.advance()
     both.record(thread, server.stack(thread), time: 10_000_000 + n)
@@ -100,7 +101,7 @@ data Shape {
   seed: Int,
 }
 
-fn Both.record_shape(edit self, shape: Shape) {
+fn DepotAndPlain.record_shape(edit self, shape: Shape) {
   var rng = random.new(shape.seed), stacks = List.filled(shape.thread_count, List<u64>())
   for _ in 0..150 {
     thread = rng.below(shape.thread_count)
@@ -115,7 +116,7 @@ fn Both.record_shape(edit self, shape: Shape) {
 }
 
 test "generated runs agree with the plain depot" (ours: Shape, theirs: Shape, way: Way) {
-  var first = Both.new(ours.capacity), second = Both.new(theirs.capacity)
+  var first = DepotAndPlain.new(ours.capacity), second = DepotAndPlain.new(theirs.capacity)
   first.record_shape(ours)
   second.record_shape(Shape { ..theirs, frame_shift: ours.frame_shift })
   first.merge(second, way)
@@ -131,7 +132,7 @@ test "generated runs at any rates agree with the plain depot" (
   theirs: Shape,
   merges: [(Rate, Way); 2],
 ) {
-  var first = Both.new(ours.capacity), second = Both.new(theirs.capacity)
+  var first = DepotAndPlain.new(ours.capacity), second = DepotAndPlain.new(theirs.capacity)
   first.record_shape(ours)
   second.record_shape(Shape { ..theirs, frame_shift: ours.frame_shift })
   for (rate, way) in merges {
@@ -152,7 +153,7 @@ data Period {
 }
 
 test "generated periods agree with the plain depot" (ours: Shape, periods: [Period; 3]) {
-  var both = Both.new(ours.capacity), history = Both.new(2000)
+  var both = DepotAndPlain.new(ours.capacity), history = DepotAndPlain.new(2000)
   for period in periods {
     both.record_shape(Shape { ..period.shape, frame_shift: ours.frame_shift })
     held = period.held.map(pick => Int(pick) % both.plain.handle_count())

@@ -1,9 +1,11 @@
 import call_stack_depot { Handle, TimeOverflow }
-import ./helpers { Run, Setup, Step, depot_a, depot_with_room, expect_same, rows, stack_times }
+import ./helpers {
+  DepotAndModel, Setup, Step, depot_with_room, expect_same, full_depot, rows, stack_times,
+}
 import ./model { Row }
 
 test "a new window has the same stacks, and no time" {
-  var depot = depot_a()
+  var depot = full_depot()
   depot.new_window()
   expect depot.size() == 4 and stack_times(depot).is_empty()
   expect depot.total_time() == 0 and depot.shortened_time() == 0 and depot.unattributed_time() == 0
@@ -34,7 +36,7 @@ test "a new window leaves nothing of a long time, whole or shortened" {
 }
 
 test "a trim to 0 and a new window leave a depot as good as new" {
-  var depot = depot_a()
+  var depot = full_depot()
   _ = depot.trim(0)
   depot.new_window()
   expect depot.to_bytes() == depot_with_room(4).to_bytes()
@@ -43,7 +45,7 @@ test "a trim to 0 and a new window leave a depot as good as new" {
 }
 
 test "each window agrees with the model" (setup: Setup, windows: [List<Step>; 3]) {
-  var run = Run(setup, [])
+  var run = DepotAndModel(setup, [])
   for steps in windows {
     run.record(steps)
     expect_same(edit run.depot, run.model)
