@@ -1,9 +1,11 @@
-// Times a profiler's whole job over two runs of a large server, as TICKET.md describes it. Its
-// arguments are each depot's allowance in MiB, and by default it runs with 1024 and then with 64.
+// Times a profiler's whole job. It records two runs of a large server, saves the second and merges
+// it into the first, reports, and expands a million handles. Its arguments are each depot's
+// allowance in MiB, and by default it runs with 1024 and then with 64.
 //
 // Each line ends with a digest of that part's answers, for comparing two builds.
 import call_stack_depot { Depot, Handle }
 import crc
+import ./measuring { Stopwatch, label_width, ms_column }
 import ./server { Server, function_of }
 
 const sample_count = 10_000_000
@@ -11,20 +13,6 @@ const batch_size = 100
 
 // This keeps a million handles from the two runs.
 const samples_per_kept_handle = 20
-
-type Stopwatch { total: Duration = 0s }
-
-fn Stopwatch.print(edit self, label: Str, spent: Duration, outcome: Str) {
-  @total += spent
-  Console.print("  {label.pad_end(20)}{"{spent.ms()}".pad_start(6)} ms  {outcome}")
-}
-
-// The job returns something to print, so that its work can't be optimized away.
-inline fn Stopwatch.time<E>(edit self, label: Str, job: fn() -> Text fails E) fails E {
-  start = Clock.monotonic()
-  outcome = job()
-  @print(label, Clock.monotonic() - start, outcome)
-}
 
 fn mix(digest: u64, number: u64) -> u64 {
   (digest.rotate_left(5) ^ number) *% 0x9e37_79b9_7f4a_7c15
@@ -130,7 +118,7 @@ fn whole_job(megabytes: Size) {
   add_second_run(edit watch, megabytes << 20, edit depot, edit kept)
   watch.time("report", () => report(edit depot))
   watch.time("expand", () => expand(depot, kept))
-  Console.print("  {"total".pad_end(20)}{"{watch.total.ms()}".pad_start(6)} ms")
+  Console.print("  {"total".pad_end(label_width)}{ms_column(watch.total)} ms")
 }
 
 fn main() {

@@ -1,14 +1,7 @@
 // Measures the resident memory of many nearly empty depots. Its arguments are their allowance in
 // MiB and their count, which are 64 and 100 by default.
 import call_stack_depot { Depot }
-import io
-
-// The most that this process has had resident so far, as Linux reports it.
-pub fn peak_mib() -> Int {
-  status = io.read_text("/proc/self/status")
-  line = status.lines().first_where(line => line.starts_with("VmHWM")) else panic("it has a peak")
-  (line.words().get(1)?.to_int() else panic("the peak is in KiB")) / 1024
-}
+import ./measuring { peak_mib }
 
 // allow(lost-edit): its depots aren't copies
 fn main() {

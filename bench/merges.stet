@@ -1,6 +1,7 @@
 // Times merges of a full depot of a server's stacks, with and without a rate, and with too little
 // room. Its argument is the allowance in MiB, which is 64 by default.
 import call_stack_depot { Depot, Rate }
+import ./measuring { median, ms_column, time_taken }
 import ./server { Server }
 
 const rounds = 9
@@ -8,17 +9,14 @@ const rounds = 9
 // Each round merges into an empty depot.
 // allow(lost-edit): its depots aren't copies
 inline fn time_merge<E>(label: Str, allowance: Size, merge: fn(edit Depot) fails E) {
-  var micros = List<Int>(), longest = 0
+  var times = List<Duration>(), longest = 0
   for _ in 0..rounds {
     var depot = Depot.new(allowance)
-    start = Clock.monotonic()
-    merge(edit depot)
-    micros.push((Clock.monotonic() - start).micros())
+    times.push(time_taken(() => merge(edit depot)))
     longest = depot.report()[0].inclusive
   }
 
-  median = F64(micros.sorted()[rounds / 2]) / 1000.0
-  Console.print("{label.pad_end(24)}{median.to_fixed(1).pad_start(8)} ms  longest {longest}")
+  Console.print("{label.pad_end(24)}{ms_column(median(times))} ms  longest {longest}")
 }
 
 fn main() {

@@ -2,17 +2,13 @@
 // argument is the allowance in MiB, which is 64 by default.
 import call_stack_depot { Depot, Handle }
 import random
+import ./measuring { median, ms_column, time_taken }
 import ./server { Server }
 
 const rounds = 5
 
 // This holds the handle of one sample in this many.
 const samples_per_held_handle = 100
-
-fn median(times: [Duration]) -> Text {
-  micros = times.map(time => time.micros()).sorted()[times.size / 2]
-  (F64(micros) / 1000.0).to_fixed(1).pad_start(8)
-}
 
 // Each call of next makes a sample's stack, and returns its time.
 // allow(lost-edit): its depots aren't copies
@@ -28,18 +24,12 @@ inline fn time_pauses(label: Str, allowance: Size, next: fn(edit List<u64>) -> I
       count += 1
     }
 
-    start = Clock.monotonic()
-    row_count = depot.report().size
-    reported = Clock.monotonic()
-    _ = depot.trim(depot.capacity() / 2, held)
-    trimmed = Clock.monotonic()
-    depot.new_window()
-    windows.push(Clock.monotonic() - trimmed)
-    trims.push(trimmed - reported)
-    reports.push(reported - start)
+    reports.push(time_taken(() => { row_count = depot.report().size }))
+    trims.push(time_taken(() => { _ = depot.trim(depot.capacity() / 2, held) }))
+    windows.push(time_taken(() => depot.new_window()))
   }
 
-  times = median(reports) + median(trims) + median(windows)
+  times = ms_column(median(reports)) + ms_column(median(trims)) + ms_column(median(windows))
   Console.print("{label.pad_end(32)}{times}  {depot.capacity()} frames, {row_count} rows")
 }
 

@@ -1,5 +1,6 @@
 // Times each job on ten million samples from 16 threads, where no path is hotter than another.
 import call_stack_depot { Depot, Options }
+import ./measuring { Stopwatch, label_width }
 import ./workload { Workload, function_of, thread_count }
 
 const sample_count = 10_000_000
@@ -23,40 +24,33 @@ inline fn time_samples<E>(label: Str, choices: Int, count: Int, take_sample: fn(
     spent += Clock.monotonic() - start
   }
 
-  Console.print("  {label.pad_end(30)}{spent.micros() * 1000 / count} ns a sample")
-}
-
-// The job returns something to print, so that its work can't be optimized away.
-inline fn time_once<E>(label: Str, job: fn() -> Text fails E) fails E {
-  start = Clock.monotonic()
-  outcome = job()
-  Console.print("  {label.pad_end(30)}{(Clock.monotonic() - start).ms()} ms, {outcome}")
+  Console.print("  {label.pad_end(label_width)}{spent.micros() * 1000 / count} ns a sample")
 }
 
 // allow(lost-edit): its depots aren't copies
 fn time_depot(choices: Int, allowance: Size) {
-  var depot = Depot.new(allowance)
+  var depot = Depot.new(allowance), watch = Stopwatch {}
   time_samples("record", choices, sample_count, (thread, stack) => {
     _ = depot.record(thread, stack)
   })
 
   Console.print(
-    "  {"".pad_end(30)}{depot.size()} frames, {depot.shortened_time()} samples shortened"
+    "  {"".pad_end(label_width)}{depot.size()} frames, {depot.shortened_time()} samples shortened"
   )
-  time_once("report", () => "{depot.report(function_of).size} functions")
+  watch.time("report", () => "{depot.report(function_of).size} functions")
 
   var merged = Depot.new(allowance), bytes = List<u8>()
-  time_once("merge into an empty depot", () => {
+  watch.time("merge into an empty depot", () => {
     merged.merge(depot)
     "{merged.size()} frames"
   })
 
-  time_once("to_bytes", () => {
+  watch.time("to_bytes", () => {
     bytes = depot.to_bytes()
     "{bytes.size} bytes"
   })
 
-  time_once("merge_bytes on top of that", () => {
+  watch.time("merge_bytes on top of that", () => {
     merged.merge_bytes(bytes)
     "{merged.total_time()} samples"
   })

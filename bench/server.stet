@@ -1,4 +1,5 @@
-// Made-up samples from a large server, as TICKET.md describes them.
+// Made-up samples from a large server, with hot paths as a real program has. Use these to time a
+// change, and workload.stet's to see what it does where no path is hot.
 //
 // A thread's stack is the path to a request's handler, and then 1 to 15 frames that keep changing.
 // A few handlers get most of the requests, and a function usually makes the same call.

@@ -1,32 +1,28 @@
 // Times loads that are unlike a server's, to see that tuning for that one hasn't slowed them.
 import call_stack_depot { Depot, Handle }
 import random
-
-inline fn lap<E>(job: fn() fails E) -> Text fails E {
-  start = Clock.monotonic()
-  job()
-  "{(Clock.monotonic() - start).ms()}".pad_start(8)
-}
+import ./measuring { ms_column, time_taken }
 
 // Each call of next makes a sample's stack, and returns its thread.
 // allow(lost-edit): its depots aren't copies
 inline fn time_load(label: Str, count: Int, next: fn(Int, edit List<u64>) -> u64) {
   var depot = Depot.new(256 << 20), merged = Depot.new(256 << 20)
   var handles = List<Handle>(), stack = List<u64>(), digest = 0
-  record = lap(() => {
+  record = time_taken(() => {
     for n in 0..count {
       thread = next(n, edit stack)
       handles.push(depot.record(thread, stack, time: Int(thread % 2) << 40))
     }
   })
 
-  merge = lap(() => { merged.merge_bytes(depot.to_bytes()) })
-  report = lap(() => { digest += merged.report().size })
-  expand = lap(() => {
+  merge = time_taken(() => { merged.merge_bytes(depot.to_bytes()) })
+  report = time_taken(() => { digest += merged.report().size })
+  expand = time_taken(() => {
     for handle in handles { digest += depot.expand(handle).size }
   })
 
-  Console.print("{label.pad_end(28)}{record}{merge}{report}{expand}  {digest}")
+  times = [record, merge, report, expand].map(time => ms_column(time)).join("")
+  Console.print("{label.pad_end(28)}{times}  {digest}")
 }
 
 // allow(lost-edit): its depots aren't copies
@@ -64,7 +60,7 @@ fn main() {
   })
 
   var rows = 0
-  tiny = lap(() => {
+  tiny = time_taken(() => {
     for n in 0..10_000 {
       var depot = Depot.new(1 << 20)
       _ = depot.record(0, [1, 2, u64(n)])
@@ -72,5 +68,5 @@ fn main() {
     }
   })
 
-  Console.print("{"10,000 one-sample depots".pad_end(28)}{tiny}{"".pad_end(24)}  {rows}")
+  Console.print("{"10,000 one-sample depots".pad_end(28)}{ms_column(tiny)}{"".pad_end(24)}  {rows}")
 }

@@ -1,4 +1,8 @@
 // Made-up samples from a large program, whose threads have deep stacks that differ near the top.
+//
+// Unlike in server.stet, no path is hotter than another, which is the worst case for the
+// processor's cache. A parameter also sets how many frames there are to store, so use these to see
+// how a job scales, or to fill a depot of a chosen size.
 import random
 
 pub const thread_count = 16

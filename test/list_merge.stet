@@ -1,6 +1,6 @@
 // Checks the time and the resident memory of README.md's way to merge a list of large depots.
 import call_stack_depot { Depot }
-import ../bench/many { peak_mib }
+import ../bench/measuring { peak_mib }
 import ./checks { ensure }
 
 // allow(lost-edit): its depots aren't copies
