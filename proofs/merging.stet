@@ -273,6 +273,7 @@ proof fn plan_is_carried_out<S: Source>(merging: Merge<S>, table: FrameTable, le
     node.caller == merging.plan.nodes[at].caller and node.times == merging.plan.nodes[at].times
   }
 
+  // Each list has all of the other's times, so their totals are equal.
   total_is_at_most(merging.stored, merging.plan.nodes)
   total_is_at_most(merging.plan.nodes, merging.stored)
 }
