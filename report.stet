@@ -107,12 +107,12 @@ const closed: u32 = 0
 
 const slots_per_function = 2
 
-const bytes_per_row = 32
+const bytes_per_report_row = 32
 const bytes_per_open_call = 16
-const bytes_per_slot = 4
+const bytes_per_report_slot = 4
 
 pub const bytes_per_function =
-  bytes_per_row + bytes_per_open_call + slots_per_function * bytes_per_slot
+  bytes_per_report_row + bytes_per_open_call + slots_per_function * bytes_per_report_slot
 
 // The slots in use double whenever a quarter are taken, until there are no more.
 const first_slot_count = 256

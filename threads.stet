@@ -59,14 +59,14 @@ pub proof fn still_agrees(threads: Threads, earlier: FrameTable, table: FrameTab
   claim threads.agrees_with(table)
 }
 
-const bytes_per_bucket = 8
-const bytes_per_row = 24
+const bytes_per_thread_bucket = 8
+const bytes_per_thread_row = 24
 const bytes_per_frame = 8
 const bytes_per_node_number = 4
 
 pub fn bytes_needed(count: ThreadCount, max_depth: Depth) -> Int {
   stack_bytes = max_depth * (bytes_per_frame + bytes_per_node_number)
-  count * (bytes_per_bucket + bytes_per_row + stack_bytes)
+  count * (bytes_per_thread_bucket + bytes_per_thread_row + stack_bytes)
 }
 
 pub fn Threads.new(count: ThreadCount, max_depth: Depth) -> Threads {
